@@ -1,0 +1,43 @@
+// The duty calendar, which every node knows in advance. Time passes in slots, and each validator
+// has one duty in each round from round 1 on.
+import random
+import ./votes { Round, Validator }
+
+pub const slots_per_round = 8
+
+const top_plain_reward = 9
+const bonus_odds = 10  // One duty in this many earns a bonus.
+const bonus_factor = 20
+
+pub type Slot = Size
+pub type Reward = Size
+
+pub data Duty { slot: Slot, reward: Reward }
+pub data Calendar { seed: u64 }
+
+pub fn first_slot(round: Round) -> Slot { round * slots_per_round }
+
+pub fn round_of(slot: Slot) -> Round { slot / slots_per_round }
+
+pub fn Calendar.duty(self, validator: Validator, round: Round) -> Duty {
+  require round >= 1
+
+  var seeds = random.stream(@seed, validator)
+  var rng = random.stream(seeds.next(), round)
+  slot = first_slot(round) + rng.below(slots_per_round)
+  reward = rng.between(1, top_plain_reward)
+  Duty { slot, reward: if rng.below(bonus_odds) == 0 { reward * bonus_factor } else { reward } }
+}
+
+// Returns what the validator earns in each slot from `from` up to, but not including, `until`.
+pub fn Calendar.rewards(self, validator: Validator, from: Slot, until: Slot) -> List<Reward> {
+  require from <= until
+
+  var rewards = List<Reward>.filled(until - from, 0)
+  for round in max(round_of(from), 1)..=round_of(until) {
+    duty = @duty(validator, round)
+    if from <= duty.slot < until { rewards[duty.slot - from] = duty.reward }
+  }
+
+  rewards
+}

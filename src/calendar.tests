@@ -1,0 +1,22 @@
+test "a duty lies in its own round, and earns something" (seed: u64, validator: u16, after: u16) {
+  round = Int(after) + 1
+  duty = Calendar { seed }.duty(validator, round)
+  expect round_of(duty.slot) == round and duty.reward > 0
+}
+
+test "the rewards of a stretch are those of the duties in it" (seed: u64, from: u8, length: u8) {
+  calendar = Calendar { seed }
+  duties = List.filled_by(64, index => calendar.duty(3, index + 1))
+  expected = List.filled_by(
+    length,
+    offset => duties.filter(duty => duty.slot == Int(from) + offset).sum(duty => duty.reward),
+  )
+
+  expect calendar.rewards(3, from, Int(from) + length).map(reward => Int(reward)) == expected
+}
+
+test "each validator and each seed has a calendar of its own" {
+  rewards = Calendar { seed: 1 }.rewards(0, 0, 200)
+  expect rewards != Calendar { seed: 1 }.rewards(1, 0, 200)
+  expect rewards != Calendar { seed: 2 }.rewards(0, 0, 200)
+}
