@@ -1,0 +1,79 @@
+// The nodes, with their network and their backups. Each method is one thing that can happen, and
+// they may be called in any order. The simulation picks one order.
+import ./calendar { Slot }
+import ./coordinator { Book, Coordinator }
+import ./host { Answer, Disk, Host }
+import ./messages { Envelope, HostId, Permit }
+import ./turns { Turns }
+import ./votes { Validator, Vote }
+
+// Every node's disk at one moment. Nodes are restored from it one at a time.
+pub data Backup { disks: List<Disk>, book: Book }
+
+pub type Cluster {
+  pub readonly turns: Turns,
+  pub readonly coordinator: Coordinator,
+  pub readonly hosts: List<Host>,
+  pub readonly in_flight: List<Envelope> = [],
+  pub readonly backups: List<Backup> = [],  // The oldest is first.
+  pub readonly cast: List<Vote> = [],       // What the chain has seen. No node reads it.
+}
+
+pub fn Cluster.new(host_count: Size, validator_count: Size) -> Cluster {
+  require host_count >= 1
+
+  turns = Turns(validator_count)
+  hosts = List.filled_by(host_count, id => Host.start(id, Disk {}, turns))
+  Cluster { turns, coordinator: Coordinator(host_count, validator_count), hosts }
+}
+
+pub fn Cluster.open_next_turn(edit self, validator: Validator) { @turns.advance(validator) }
+
+pub fn Cluster.ask(edit self, host: HostId, vote: Vote) -> Answer {
+  answer = @hosts[host].answer(vote, @turns)
+  if answer is :voted { @cast.push(vote) }
+  answer
+}
+
+pub fn Cluster.grant(edit self, validator: Validator) -> Permit? {
+  @coordinator.grant(validator, @turns)
+}
+
+pub fn Cluster.send_orders(edit self) {
+  @coordinator.forget_old_permits(@turns)
+  @in_flight.append(List.filled_by(@hosts.size, to => Envelope {
+    to,
+    message: @coordinator.orders(to),
+  }))
+}
+
+pub fn Cluster.send_handovers(edit self, host: HostId, now: Slot) {
+  @in_flight.append(@hosts[host].handovers(now))
+}
+
+// The message stays in flight, so it can arrive again. A reply joins the end of the list.
+pub fn Cluster.deliver(edit self, index: Size) {
+  envelope = @in_flight[index]
+  reply = @hosts[envelope.to].receive(envelope.message, @turns)
+  if reply is some(sent) { @in_flight.push(sent) }
+}
+
+// The last message in flight takes this one's place.
+pub fn Cluster.discard(edit self, index: Size) { _ = @in_flight.swap_remove(index) }
+
+pub fn Cluster.back_up(edit self) {
+  @backups.push(Backup { disks: @hosts.map(host => host.disk), book: @coordinator.book })
+}
+
+pub fn Cluster.delete_oldest_backup(edit self) { _ = @backups.remove(0) }
+
+// Restarts a host from one of the backups, or with none, from the disk that it had.
+pub fn Cluster.restart_host(edit self, host: HostId, backup: Size?) {
+  disk = if backup is some(index) { @backups[index].disks[host] } else { @hosts[host].disk }
+  @hosts[host] = Host.start(host, disk, @turns)
+}
+
+pub fn Cluster.restart_coordinator(edit self, backup: Size?) {
+  book = if backup is some(index) { @backups[index].book } else { @coordinator.book }
+  @coordinator = Coordinator.restart(book, @turns)
+}

@@ -1,0 +1,72 @@
+import random { Rng }
+import ./votes { Round, conflict }
+
+const host_count = 3
+
+// Lets the coordinator grant what it can, and delivers every message once.
+fn Cluster.settle(edit self) {
+  while @grant(0) is not none {}
+  @send_orders()
+  while not @in_flight.is_empty() {
+    @deliver(0)
+    @discard(0)
+  }
+}
+
+fn Cluster.ask_now(edit self, host: HostId, start: Round, block: Int = 0) -> Answer {
+  @ask(host, Vote { validator: 0, start, end: @turns.rounds[0], block })
+}
+
+test "a host restored in the middle of a turn doesn't vote in it again" {
+  var cluster = Cluster(2, 1)
+  cluster.settle()
+  cluster.open_next_turn(0)
+  cluster.back_up()
+  expect cluster.ask_now(1, 0) == :no_permit
+  expect cluster.ask_now(0, 0) == :voted
+
+  cluster.restart_host(0, 0)
+  expect cluster.ask_now(0, 0, block: 1) == :refused(:uncertain)
+  expect cluster.cast.size == 1
+}
+
+fn Cluster.pick_backup(self, edit rng: Rng) -> Size? {
+  if @backups.is_empty() or rng.chance(0.3) { none } else { rng.below(@backups.size) }
+}
+
+// Every host is asked, each about a vote of its own.
+fn Cluster.ask_all(edit self, edit rng: Rng) {
+  current = @turns.rounds[0]
+  if current == 0 { return }
+  for host in 0..host_count {
+    _ = @ask_now(host, max(current - rng.between(1, 5), 0), block: rng.below(2))
+  }
+}
+
+fn Cluster.take_any_step(edit self, edit rng: Rng) {
+  match rng.below(100) {
+    0..=9 => @open_next_turn(0)
+    10..=49 => @ask_all(edit rng)
+    50..=54 => _ = @grant(0)
+    55..=59 => @send_orders()
+    60..=74 => @settle()
+    75..=84 => if not @in_flight.is_empty() { @deliver(rng.below(@in_flight.size)) }
+    85..=89 => if not @in_flight.is_empty() { @discard(rng.below(@in_flight.size)) }
+    90..=94 => @back_up()
+    95..=98 => @restart_host(rng.below(host_count), @pick_backup(edit rng))
+    else => @restart_coordinator(@pick_backup(edit rng))
+  }
+}
+
+test "nodes that act in any order cast votes, and none that conflict" {
+  var vote_count = 0
+  for seed in 0..200 {
+    var cluster = Cluster(host_count, 1), rng = random.new(seed)
+    for _ in 0..400 { cluster.take_any_step(edit rng) }
+
+    expect not cluster.cast.any(a => cluster.cast.any(b => conflict(a, b)))
+    vote_count += cluster.cast.size
+  }
+
+  expect vote_count > 1000
+}
