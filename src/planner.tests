@@ -1,0 +1,79 @@
+const job = Maintenance { host: 0, begins: 16, deadline: 80, ends: 100 }
+
+const policy = Policy {
+  calendar: Calendar { seed: 1 },
+  host_count: 3,
+  maintenance: [job],
+  move_slots: 8,
+  lanes: 2,
+}
+
+// Every validator has permits up to round 3.
+fn planned(hosts: [HostId], settings: Policy, now: Slot) -> List<Placement> {
+  var placements = hosts.map(host => Placement { host })
+  plan_moves(edit placements, List<Round>.filled(hosts.size, 4), settings, now)
+  placements
+}
+
+test "nothing moves before or after the maintenance" {
+  expect planned([0], policy, each(15, 100)) == [Placement { host: 0 }]
+}
+
+test "each validator goes to the host that has the fewest" {
+  expect planned([0, 0, 0, 1, 1], policy, 16).map(placement => placement.host) == [2, 2, 1, 1, 1]
+}
+
+test "a host whose own maintenance begins before the deadline gets nothing" {
+  soon = Policy {
+    ..policy,
+    maintenance: [job, Maintenance { host: 1, begins: 79, deadline: 99, ends: 99 }],
+  }
+
+  expect planned([0, 2], soon, 16)[0].host == 2
+  expect planned([0], Policy { ..soon, host_count: 2 }, 16) == [Placement { host: 0 }]
+}
+
+test "when it's too late for a gap, the validator moves without one" {
+  expect planned([0], policy, 71)[0].move?.gap.start == 72
+  expect planned([0], policy, each(72, 80, 99)) == [Placement { host: 1 }]
+}
+
+test "a later plan leaves an earlier one alone, and keeps out of its lane" {
+  first = Move { validator: 0, from: 0, to: 1, gap: Gap { start: 17, end: 72, missed_reward: 0 } }
+  var placements: List<Placement> = [Placement { host: 1, move: first }, Placement { host: 0 }]
+  plan_moves(edit placements, [4, 4], Policy { ..policy, lanes: 1 }, 20)
+  expect placements[0].move == first and placements[1].move?.gap.start == 72
+}
+
+type Few = Int where 1 <= it <= 12
+
+// Tries every start in turn, and works out each cost from the duties themselves.
+fn plain_best_gap(settings: Policy, validator: Validator, others: [Gap]) -> Gap? {
+  duties = List.filled_by(12, index => settings.calendar.duty(validator, index + 1))
+  var available = List<Gap>()
+  for start in duties[2].slot + 1..=job.deadline - settings.move_slots {
+    end = start + settings.move_slots
+    slots = List.filled_by(settings.move_slots, offset => start + offset)
+    if slots.all(slot => others.count(gap => gap.start <= slot < gap.end) < settings.lanes) {
+      missed = duties.filter(duty => start <= duty.slot < end)
+      available.push(Gap { start, end, missed_reward: missed.sum(duty => duty.reward) })
+    }
+  }
+
+  available.sorted_by(gap => (gap.missed_reward, gap.start)).first()
+}
+
+test "each move gets the cheapest gap that's left" (
+  seed: u64,
+  count: Few,
+  move_slots: Few,
+  lanes: Few,
+) {
+  settings = Policy { ..policy, calendar: Calendar { seed }, move_slots, lanes: lanes % 3 + 1 }
+  var earlier = List<Gap>()
+  for validator, placement in planned(List<HostId>.filled(count, 0), settings, 16) {
+    expect placement.host != 0
+    expect placement.move?.gap == plain_best_gap(settings, validator, earlier)
+    if placement.move is some(move) { earlier.push(move.gap) }
+  }
+}
