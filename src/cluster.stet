@@ -4,6 +4,7 @@ import ./calendar { Slot }
 import ./coordinator { Book, Coordinator }
 import ./host { Answer, Disk, Host }
 import ./messages { Envelope, HostId, Permit }
+import ./planner { Policy }
 import ./turns { Turns }
 import ./votes { Validator, Vote }
 
@@ -19,12 +20,10 @@ pub type Cluster {
   pub readonly cast: List<Vote> = [],       // What the chain has seen. No node reads it.
 }
 
-pub fn Cluster.new(host_count: Size, validator_count: Size) -> Cluster {
-  require host_count >= 1
-
+pub fn Cluster.new(policy: Policy, validator_count: Size) -> Cluster {
   turns = Turns(validator_count)
-  hosts = List.filled_by(host_count, id => Host.start(id, Disk {}, turns))
-  Cluster { turns, coordinator: Coordinator(host_count, validator_count), hosts }
+  hosts = List.filled_by(policy.host_count, id => Host.start(id, Disk {}, turns))
+  Cluster { turns, coordinator: Coordinator(policy, validator_count), hosts }
 }
 
 pub fn Cluster.open_next_turn(edit self, validator: Validator) { @turns.advance(validator) }
@@ -35,16 +34,15 @@ pub fn Cluster.ask(edit self, host: HostId, vote: Vote) -> Answer {
   answer
 }
 
+pub fn Cluster.plan(edit self, now: Slot) { @coordinator.plan(now) }
+
 pub fn Cluster.grant(edit self, validator: Validator) -> Permit? {
   @coordinator.grant(validator, @turns)
 }
 
-pub fn Cluster.send_orders(edit self) {
+pub fn Cluster.send_orders(edit self, now: Slot) {
   @coordinator.forget_old_permits(@turns)
-  @in_flight.append(List.filled_by(@hosts.size, to => Envelope {
-    to,
-    message: @coordinator.orders(to),
-  }))
+  @in_flight.append(@coordinator.orders(now))
 }
 
 pub fn Cluster.send_handovers(edit self, host: HostId, now: Slot) {
@@ -75,5 +73,5 @@ pub fn Cluster.restart_host(edit self, host: HostId, backup: Size?) {
 
 pub fn Cluster.restart_coordinator(edit self, backup: Size?) {
   book = if backup is some(index) { @backups[index].book } else { @coordinator.book }
-  @coordinator = Coordinator.restart(book, @turns)
+  @coordinator.restart(book, @turns)
 }

@@ -1,12 +1,35 @@
 import random { Rng }
+import ./calendar { Calendar, first_slot }
+import ./planner { Maintenance }
 import ./votes { Round, conflict }
 
 const host_count = 3
 
-// Lets the coordinator grant what it can, and delivers every message once.
+// The hosts are emptied in turn, so the validator moves every eight rounds.
+const policy = Policy {
+  calendar: Calendar { seed: 1 },
+  host_count,
+  maintenance: List.filled_by(6, index => {
+    deadline = first_slot(8 * index + 7)
+    Maintenance {
+      host: index % host_count,
+      begins: first_slot(8 * index + 1),
+      deadline,
+      ends: deadline,
+    }
+  }),
+  move_slots: 8,
+  lanes: 1,
+}
+
+fn Cluster.now(self) -> Slot { first_slot(@turns.rounds[0]) }
+
+// Lets every node do what it can, and delivers every message once.
 fn Cluster.settle(edit self) {
+  @plan(@now())
   while @grant(0) is not none {}
-  @send_orders()
+  @send_orders(@now())
+  for host in 0..host_count { @send_handovers(host, @now()) }
   while not @in_flight.is_empty() {
     @deliver(0)
     @discard(0)
@@ -18,7 +41,7 @@ fn Cluster.ask_now(edit self, host: HostId, start: Round, block: Int = 0) -> Ans
 }
 
 test "a host restored in the middle of a turn doesn't vote in it again" {
-  var cluster = Cluster(2, 1)
+  var cluster = Cluster(policy, 1)
   cluster.settle()
   cluster.open_next_turn(0)
   cluster.back_up()
@@ -28,6 +51,22 @@ test "a host restored in the middle of a turn doesn't vote in it again" {
   cluster.restart_host(0, 0)
   expect cluster.ask_now(0, 0, block: 1) == :refused(:uncertain)
   expect cluster.cast.size == 1
+}
+
+test "a host restored to before a move doesn't vote beside the new host" {
+  var cluster = Cluster(policy, 1)
+  for round in 1..=8 {
+    cluster.settle()
+    cluster.open_next_turn(0)
+    for host in 0..host_count { _ = cluster.ask_now(host, round - 1) }
+    if round == 1 { cluster.back_up() }
+  }
+
+  cluster.restart_host(0, 0)
+  cluster.settle()
+  cluster.open_next_turn(0)
+  expect cluster.ask_now(0, 8) == :no_permit
+  expect cluster.ask_now(1, 0) == :refused(:would_surround)  // Only the handover tells it so.
 }
 
 fn Cluster.pick_backup(self, edit rng: Rng) -> Size? {
@@ -48,7 +87,8 @@ fn Cluster.take_any_step(edit self, edit rng: Rng) {
     0..=9 => @open_next_turn(0)
     10..=49 => @ask_all(edit rng)
     50..=54 => _ = @grant(0)
-    55..=59 => @send_orders()
+    55..=57 => @send_orders(@now())
+    58..=59 => @send_handovers(rng.below(host_count), rng.below(400))
     60..=74 => @settle()
     75..=84 => if not @in_flight.is_empty() { @deliver(rng.below(@in_flight.size)) }
     85..=89 => if not @in_flight.is_empty() { @discard(rng.below(@in_flight.size)) }
@@ -61,7 +101,7 @@ fn Cluster.take_any_step(edit self, edit rng: Rng) {
 test "nodes that act in any order cast votes, and none that conflict" {
   var vote_count = 0
   for seed in 0..200 {
-    var cluster = Cluster(host_count, 1), rng = random.new(seed)
+    var cluster = Cluster(policy, 1), rng = random.new(seed)
     for _ in 0..400 { cluster.take_any_step(edit rng) }
 
     expect not cluster.cast.any(a => cluster.cast.any(b => conflict(a, b)))

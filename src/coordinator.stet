@@ -1,14 +1,14 @@
 // The rules that the coordinator follows. It says which host may vote in each turn, and never
 // names two for one turn, even after it's restored from an old backup.
-import ./messages { HostId, Message, Permit }
+import ./calendar { Slot }
+import ./messages { Envelope, Move, Permit }
+import ./planner { Placement, Policy, plan_moves }
 import ./turns { Turn, Turns }
 import ./votes { Round, Validator }
 
 // How many turns ahead a permit may be granted. More would ride out a longer loss of messages, but
 // would delay each move.
 pub const lead_rounds = 2
-
-pub data Placement { host: HostId }
 
 // What outlasts a crash, and what a backup holds.
 pub data Book {
@@ -17,6 +17,7 @@ pub data Book {
 }
 
 pub type Coordinator {
+  policy: Policy,
   pub readonly book: Book,
   // Each validator's first round that certainly has no permit. A backup of this would be wrong, so
   // it isn't in the book.
@@ -24,17 +25,20 @@ pub type Coordinator {
 }
 
 // The very first start, with the validators dealt evenly to the hosts.
-pub fn Coordinator.new(host_count: Size, validator_count: Size) -> Coordinator {
-  require host_count >= 1
-
+pub fn Coordinator.new(policy: Policy, validator_count: Size) -> Coordinator {
   placements =
-    List.filled_by(validator_count, validator => Placement { host: validator % host_count })
-  Coordinator { book: Book { placements }, unpromised: List.filled(validator_count, 1) }
+    List.filled_by(validator_count, index => Placement { host: index % policy.host_count })
+  Coordinator { policy, book: Book { placements }, unpromised: List.filled(validator_count, 1) }
 }
 
 // The book may be old, so this skips every turn that could have been promised since.
-pub fn Coordinator.restart(take book: Book, turns: Turns) -> Coordinator {
-  Coordinator { book, unpromised: turns.rounds.map(round => round + lead_rounds + 1) }
+pub fn Coordinator.restart(edit self, take book: Book, turns: Turns) {
+  @book = book
+  @unpromised = turns.rounds.map(round => round + lead_rounds + 1)
+}
+
+pub fn Coordinator.plan(edit self, now: Slot) {
+  plan_moves(edit @book.placements, @unpromised, @policy, now)
 }
 
 // Grants a permit for the validator's next turn that has none, unless that's too far ahead.
@@ -43,7 +47,14 @@ pub fn Coordinator.grant(edit self, validator: Validator, turns: Turns) -> Permi
   round = max(@unpromised[validator], current + 1)
   if round > current + lead_rounds { return none }
 
-  permit = Permit { turn: Turn { validator, round }, host: @book.placements[validator].host }
+  placement = @book.placements[validator]
+  slot = @policy.calendar.duty(validator, round).slot
+  permit = Permit {
+    turn: Turn { validator, round },
+    host: placement.host_at(slot),
+    is_paused: placement.is_paused_at(slot),
+  }
+
   @unpromised[validator] = round + 1
   @book.permits.push(permit)
   permit
@@ -53,7 +64,18 @@ pub fn Coordinator.forget_old_permits(edit self, turns: Turns) {
   @book.permits.retain(permit => turns.is_ahead(permit.turn))
 }
 
-// All that a host needs to know. It's sent afresh in each slot, so a lost copy needs no retry.
-pub fn Coordinator.orders(self, host: HostId) -> Message {
-  :orders(@book.permits.filter(permit => permit.host == host), [])
+// All that each host needs to know. It's sent afresh in each slot, so a lost copy needs no retry.
+pub fn Coordinator.orders(self, now: Slot) -> List<Envelope> {
+  var permits = List.filled(@policy.host_count, List<Permit>())
+  for permit in @book.permits { permits[permit.host].push(permit) }
+
+  var departures = List.filled(@policy.host_count, List<Move>())
+  for placement in @book.placements {
+    if placement.unfinished_move(now) is some(move) { departures[move.from].push(move) }
+  }
+
+  List.filled_by(@policy.host_count, to => Envelope {
+    to,
+    message: :orders(permits[to], departures[to]),
+  })
 }

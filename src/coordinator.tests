@@ -1,3 +1,8 @@
+import ./calendar { Calendar }
+import ./planner { Maintenance }
+
+const policy = Policy { calendar: Calendar { seed: 1 }, host_count: 2, move_slots: 16, lanes: 1 }
+
 // Grants all that it can for validator 0, and returns those rounds.
 fn Coordinator.grant_all(edit self, turns: Turns) -> List<Round> {
   var rounds = List<Round>()
@@ -6,7 +11,7 @@ fn Coordinator.grant_all(edit self, turns: Turns) -> List<Round> {
 }
 
 test "each turn is granted once, at most two turns ahead" {
-  var coordinator = Coordinator(2, 1), turns = Turns(1)
+  var coordinator = Coordinator(policy, 1), turns = Turns(1)
   expect coordinator.grant_all(turns) == [1, 2]
   expect coordinator.grant_all(turns) == []
 
@@ -15,12 +20,12 @@ test "each turn is granted once, at most two turns ahead" {
 }
 
 test "a restored coordinator skips the turns that it may have promised" {
-  var coordinator = Coordinator(2, 1), turns = Turns(1)
+  var coordinator = Coordinator(policy, 1), turns = Turns(1)
   backup = copy coordinator.book
   turns.advance(0)
   expect coordinator.grant_all(turns) == [2, 3]
 
-  coordinator = Coordinator.restart(backup, turns)
+  coordinator.restart(backup, turns)
   expect coordinator.grant_all(turns) == []
 
   turns.advance(0)
@@ -28,11 +33,33 @@ test "a restored coordinator skips the turns that it may have promised" {
 }
 
 test "a host's orders hold its own permits for the turns that are ahead" {
-  var coordinator = Coordinator(2, 2), turns = Turns(2)
+  var coordinator = Coordinator(policy, 2), turns = Turns(2)
   for validator in [0, 0, 1, 1] { _ = coordinator.grant(validator, turns) }
   turns.advance(1)
   coordinator.forget_old_permits(turns)
 
   expected = Permit { turn: Turn { validator: 1, round: 2 }, host: 1 }
-  expect coordinator.orders(1) == :orders([expected], [])
+  expect coordinator.orders(0)[1].message == :orders([expected], [])
+}
+
+test "permits follow a move: the old host's, then paused ones, then the new host's" {
+  job = Maintenance { host: 0, begins: 0, deadline: 80, ends: 80 }
+  var coordinator = Coordinator(Policy { ..policy, maintenance: [job] }, 1), turns = Turns(1)
+  expect coordinator.grant_all(turns) == [1, 2]
+
+  coordinator.plan(0)
+  move = coordinator.book.placements[0].move else panic("there's time for a move")
+  expect coordinator.orders(move.gap.end - 1)[0].message is :orders(_, moves) and moves == [move]
+  expect coordinator.orders(move.gap.end)[0].message is :orders(_, [])
+
+  for _ in 0..10 {
+    turns.advance(0)
+    _ = coordinator.grant(0, turns)
+  }
+
+  for permit in coordinator.book.permits {
+    slot = policy.calendar.duty(0, permit.turn.round).slot
+    expect (permit.host == 1) == (slot >= move.gap.start)
+    expect permit.is_paused == (move.gap.start <= slot < move.gap.end)
+  }
 }

@@ -16,7 +16,7 @@ pub data Policy {
   maintenance: List<Maintenance> = [],
   move_slots: Size,  // How long a move keeps its validator stopped.
   lanes: Size,       // How many moves may be leaving one host at once.
-} where move_slots >= 1
+} where host_count >= 1 and move_slots >= 1
 
 // `host` is where the validator is or will be, and `move` is the planned move that takes it there.
 pub data Placement { host: HostId, move: Move? = none }
