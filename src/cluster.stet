@@ -1,12 +1,13 @@
 // The nodes, with their network and their backups. Each method is one thing that can happen, and
 // they may be called in any order. The simulation picks one order.
 import ./calendar { Slot }
-import ./coordinator { Book, Coordinator }
+import ./coordinator { Book, Coordinator, lead_rounds }
 import ./host { Answer, Disk, Host }
+import ./ledger { Ledger }
 import ./messages { Envelope, HostId, Permit }
 import ./planner { Policy }
 import ./turns { Turns }
-import ./votes { Validator, Vote }
+import ./votes { Validator, Vote, conflict }
 
 // Every node's disk at one moment. Nodes are restored from it one at a time.
 pub data Backup { disks: List<Disk>, book: Book }
@@ -18,7 +19,51 @@ pub type Cluster {
   pub readonly in_flight: List<Envelope> = [],
   pub readonly backups: List<Backup> = [],  // The oldest is first.
   pub readonly cast: List<Vote> = [],       // What the chain has seen. No node reads it.
+  ledger: ProofOnly<Ledger> = proof_only(Ledger { granted: [], answered: SpecMap() }),
 }
+  // No validator ever contradicts itself. The claims below are the reasons why.
+  claim every a in @cast {
+    every b in @cast { not conflict(a, b) }
+  }
+
+  // Each turn is permitted to one host at most, and never too far ahead.
+  claim @coordinator.unpromised.size == @turns.rounds.size
+  claim every validator, round in @turns.rounds {
+    @coordinator.unpromised[validator] <= round + lead_rounds + 1
+  }
+  claim every permit in @ledger.granted {
+    permit.turn.validator < @turns.rounds.size
+      and permit.turn.round < @coordinator.unpromised[permit.turn.validator]
+  }
+  claim every a in @ledger.granted {
+    every b in @ledger.granted {
+      if a.turn == b.turn { a.host == b.host }
+    }
+  }
+
+  // Each turn is answered once at most, since its host remembers that or has restarted since.
+  claim every validator, round in @turns.rounds { @ledger.last_answer(validator) <= round }
+  claim every vote in @cast { vote.end <= @ledger.last_answer(vote.validator) }
+  claim every id, host in @hosts {
+    host.id == id and host.started.rounds.size == @turns.rounds.size
+  }
+  claim every host in @hosts {
+    every permit in @ledger.granted {
+      if permit.host == host.id
+          and permit.turn.round == @ledger.last_answer(permit.turn.validator) {
+        host.is_past(permit.turn)
+      }
+    }
+  }
+
+  // All that's saved or sent is true.
+  claim @ledger.backs_book(@coordinator.book)
+  claim every host in @hosts { @ledger.backs_disk(@cast, host.disk) }
+  claim every envelope in @in_flight { @ledger.backs_message(@cast, envelope.message) }
+  claim every backup in @backups {
+    @ledger.backs_book(backup.book)
+      and every disk in backup.disks { @ledger.backs_disk(@cast, disk) }
+  }
 
 pub fn Cluster.new(policy: Policy, validator_count: Size) -> Cluster {
   turns = Turns(validator_count)
@@ -29,15 +74,25 @@ pub fn Cluster.new(policy: Policy, validator_count: Size) -> Cluster {
 pub fn Cluster.open_next_turn(edit self, validator: Validator) { @turns.advance(validator) }
 
 pub fn Cluster.ask(edit self, host: HostId, vote: Vote) -> Answer {
+  // A vote that a host casts is never left off the record.
+  claim @cast == if result is :voted { old @cast + [vote] } else { old @cast }
+
   answer = @hosts[host].answer(vote, @turns)
   if answer is :voted { @cast.push(vote) }
+
+  spec latest =
+    max(@ledger.last_answer(vote.validator), @hosts[host].disk.history(vote.validator).last)
+  @ledger =
+    proof_only(Ledger { ..@ledger, answered: @ledger.answered.with_entry(vote.validator, latest) })
   answer
 }
 
 pub fn Cluster.plan(edit self, now: Slot) { @coordinator.plan(now) }
 
 pub fn Cluster.grant(edit self, validator: Validator) -> Permit? {
-  @coordinator.grant(validator, @turns)
+  permit = try @coordinator.grant(validator, @turns)
+  @ledger = proof_only(Ledger { ..@ledger, granted: @ledger.granted + [permit] })
+  permit
 }
 
 pub fn Cluster.send_orders(edit self, now: Slot) {
@@ -67,7 +122,7 @@ pub fn Cluster.delete_oldest_backup(edit self) { _ = @backups.remove(0) }
 
 // Restarts a host from one of the backups, or with none, from the disk that it had.
 pub fn Cluster.restart_host(edit self, host: HostId, backup: Size?) {
-  disk = if backup is some(index) { @backups[index].disks[host] } else { @hosts[host].disk }
+  disk = if backup is some(index) { @backups[index].disks[host] } else { copy @hosts[host].disk }
   @hosts[host] = Host.start(host, disk, @turns)
 }
 

@@ -66,8 +66,19 @@ pub fn Coordinator.forget_old_permits(edit self, turns: Turns) {
 
 // All that each host needs to know. It's sent afresh in each slot, so a lost copy needs no retry.
 pub fn Coordinator.orders(self, now: Slot) -> List<Envelope> {
+  // It sends no permit that it hasn't granted.
+  claim every envelope in result {
+    envelope.message is :orders(sent, _) and every permit in sent { @book.permits.has(permit) }
+  }
+
   var permits = List.filled(@policy.host_count, List<Permit>())
-  for permit in @book.permits { permits[permit.host].push(permit) }
+  for permit in @book.permits {
+    invariant every batch in permits {
+      every sent in batch { @book.permits.has(sent) }
+    }
+
+    permits[permit.host].push(permit)
+  }
 
   var departures = List.filled(@policy.host_count, List<Move>())
   for placement in @book.placements {

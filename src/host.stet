@@ -24,6 +24,12 @@ pub fn Disk.history(self, validator: Validator) -> History {
   @histories.get(validator) else History {}
 }
 
+// Whether this host can no longer vote in the turn.
+pub spec fn Host.is_past(self, turn: Turn) -> Bool {
+  turn.round <= @disk.history(turn.validator).last
+    or turn.round <= (@started.rounds.get(turn.validator) else 0)
+}
+
 // Decides whether to cast a vote. The first answer in a turn is final, even if it's a refusal, so
 // that the history can cover that round and be handed over at once.
 pub fn Host.answer(edit self, vote: Vote, turns: Turns) -> Answer {
