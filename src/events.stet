@@ -1,0 +1,29 @@
+// What an observer of the simulation sees.
+import ./calendar { Reward }
+import ./history { Refusal }
+import ./messages { HostId, Move }
+import ./turns { Turn }
+import ./votes { Round, Validator, Vote }
+
+pub type Node = host(HostId) | coordinator
+
+pub type Miss = moving | refused(Refusal) | host_down | no_permit
+
+// A validator's permits go to another host from `first_round` on. With no plan, no history follows.
+pub data Reassignment {
+  validator: Validator,
+  from: HostId,
+  to: HostId,
+  first_round: Round,
+  plan: Move?,
+}
+
+// Each duty ends in one `voted` or one `missed`.
+pub type Event =
+  | voted(host: HostId, vote: Vote, reward: Reward)
+  | missed(turn: Turn, cause: Miss, reward: Reward)
+  | refused(host: HostId, vote: Vote, reason: Refusal)
+  | reassigned(Reassignment)
+  | history_arrived(Move)
+  | maintenance_began(HostId)
+  | restarted(Node)

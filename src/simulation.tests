@@ -1,0 +1,74 @@
+import ./calendar { Calendar }
+import ./planner { Maintenance }
+
+type Few = Int where 1 <= it <= 12
+
+fn drain(host: HostId, round: Round, notice: Round) -> Maintenance {
+  deadline = first_slot(round + notice)
+  Maintenance { host, begins: first_slot(round), deadline, ends: deadline + first_slot(3) }
+}
+
+// Three hosts and six validators, with each host emptied in turn.
+fn rolling(seed: u64, move_slots: Size = 8, notice: Round = 9) -> Scenario {
+  maintenance: List<Maintenance> = [drain(0, 1, notice), drain(1, 13, notice), drain(2, 25, notice)]
+  policy = Policy { calendar: Calendar { seed }, host_count: 3, maintenance, move_slots, lanes: 3 }
+  Scenario { policy, validator_count: 6, rounds: 40 }
+}
+
+fn events_of(scenario: Scenario) -> List<Event> {
+  var events = List<Event>()
+  _ = run(scenario, (_, event) => events.push(event))
+  events
+}
+
+fn reassignments(events: [Event]) -> List<Reassignment> {
+  events.filter_map(event => if event is :reassigned(change) { change } else { none })
+}
+
+fn misses(events: [Event]) -> List<(Turn, Miss, Reward)> {
+  events.filter_map(event => if event is :missed(turn, cause, reward) {
+    (turn, cause, reward)
+  } else {
+    none
+  })
+}
+
+test "with no maintenance, every duty is done" {
+  scenario = Scenario { ..rolling(1), policy: Policy { ..rolling(1).policy, maintenance: [] } }
+  events = events_of(scenario)
+  expect events.size == 6 * 40 and events.all(event => event is :voted(..))
+}
+
+test "with no faults, moves cost just what was planned" (seed: u64, move_slots: Few) {
+  events = events_of(rolling(seed, move_slots))
+  plans = reassignments(events).map(change => change.plan else panic("there's room for each move"))
+  expect plans.size >= 8 and plans.all(move => events.has(:history_arrived(move)))
+
+  expect misses(events).all(((_, cause, _)) => cause == :moving)
+  for validator in 0..6 {
+    lost = misses(events).filter(((turn, _, _)) => turn.validator == validator).sum(miss => miss.2)
+    expect lost
+      == plans.filter(move => move.validator == validator).sum(move => move.gap.missed_reward)
+  }
+}
+
+test "with no time for a gap, the host is still emptied, and its validators abstain" (seed: u64) {
+  events = events_of(rolling(seed, move_slots: 16, notice: 2))
+  changes = reassignments(events)
+  expect changes.size >= 8 and changes.all(change => change.plan is none)
+
+  expect misses(events).size == 2 * changes.size
+  expect misses(events).all(((_, cause, _)) => cause == :refused(:uncertain))
+}
+
+test "validators with nowhere to go wait for their host" {
+  policy = Policy { ..rolling(1).policy, host_count: 1, maintenance: [drain(0, 1, 9)] }
+  events = events_of(Scenario { policy, validator_count: 1, rounds: 20 })
+  expect misses(events).map(((turn, cause, _)) => (turn.round, cause)) == [
+    (10, :host_down),
+    (11, :host_down),
+    (12, :host_down),
+    (13, :refused(:uncertain)),
+    (14, :refused(:uncertain)),
+  ]
+}
