@@ -27,3 +27,12 @@ pub type Event =
   | history_arrived(Move)
   | maintenance_began(HostId)
   | restarted(Node)
+
+pub fn Miss.label(self) -> Str {
+  match self {
+    :moving => "stopped for a move"
+    :refused(reason) => reason.label
+    :host_down => "host down"
+    :no_permit => "no permit"
+  }
+}

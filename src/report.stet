@@ -1,0 +1,89 @@
+// Adds up a run's events, and writes the report.
+import unicode
+import ./calendar { Slot, round_of, slots_per_round }
+import ./events { Event, Miss, Reassignment }
+import ./history { Refusal }
+import ./messages { Move }
+
+data Tally { duties: Int = 0, reward: Int = 0 }
+
+pub type Report {
+  moves: List<Reassignment> = [],
+  arrivals: Map<Move, Slot> = Map(),
+  done: Tally = Tally {},
+  missed: Map<Miss, Tally> = Map(),
+  refused: Map<Refusal, Int> = Map(),
+}
+
+pub fn Report.new() -> Report { Report {} }
+
+fn Tally.add(edit self, reward: Int) {
+  @duties += 1
+  @reward += reward
+}
+
+pub fn Report.add(edit self, now: Slot, event: Event) {
+  match event {
+    :voted(_, _, reward) => @done.add(reward)
+    :missed(_, cause, reward) => @missed.get_or_insert(cause, Tally {}).add(reward)
+    :refused(_, _, reason) => @refused.increment(reason)
+    :reassigned(change) => @moves.push(change)
+    :history_arrived(move) => _ = @arrivals.get_or_insert(move, now)
+    :maintenance_began(_) | :restarted(_) => {}
+  }
+}
+
+pub fn Report.text(self) -> Text {
+  [@moves_section(), @missed_section(), @refused_section()].join("\n")
+}
+
+// A slot as ROUND:SLOT.
+pub fn time_text(slot: Slot) -> Text { "{round_of(slot)}:{slot % slots_per_round}" }
+
+// A title, and below it an indented table, if that has any rows. Its first column is of words.
+fn section(title: Str, header: List<Text>, rows: List<List<Text>>) -> Text {
+  var text = "{title}\n"
+  if rows.is_empty() { return text }
+
+  alignments =
+    List<unicode.Align>.filled_by(header.size, at => if at == 0 { :left } else { :right })
+  for line in unicode.format_table([header] + rows, alignments).lines() { text.add("  {line}\n") }
+  text
+}
+
+fn Report.moves_section(self) -> Text {
+  planned = @moves.count(change => change.plan is not none)
+  section(
+    "Moves: {planned} planned, {@moves.size - planned} unplanned",
+    ["validator", "from", "to", "first round", "gap", "gap's reward", "history arrived"],
+    @moves.map(change => @move_row(change)),
+  )
+}
+
+fn Report.move_row(self, change: Reassignment) -> List<Text> {
+  row: List<Text> = ["{change.validator}", "{change.from}", "{change.to}", "{change.first_round}"]
+  move = change.plan else return row + ["unplanned", "-", "-"]
+  gap = "{time_text(move.gap.start)}-{time_text(move.gap.end - 1)}"
+  arrival = @arrivals.get(move).map(slot => time_text(slot)) else "never"
+  row + [gap, "{move.gap.missed_reward}", arrival]
+}
+
+fn Report.missed_section(self) -> Text {
+  causes = @missed.entry_list().sorted_by(entry => -entry.value.duties)
+  duties = causes.sum(entry => entry.value.duties)
+  reward = causes.sum(entry => entry.value.reward)
+  section(
+    "Missed duties: {duties} of {duties + @done.duties}, worth {reward} of {reward + @done.reward}",
+    ["cause", "duties", "reward"],
+    causes.map(entry => [entry.key.label(), "{entry.value.duties}", "{entry.value.reward}"]),
+  )
+}
+
+fn Report.refused_section(self) -> Text {
+  reasons = @refused.entry_list().sorted_by(entry => -entry.value)
+  section(
+    "Refused votes: {reasons.sum(entry => entry.value)}",
+    ["reason", "votes"],
+    reasons.map(entry => [entry.key.label, "{entry.value}"]),
+  )
+}

@@ -1,0 +1,42 @@
+import ./messages { Gap }
+import ./turns { Turn }
+import ./votes { Vote }
+
+test "a report has each move, its history's first arrival, and the totals" {
+  move = Move { validator: 4, from: 0, to: 1, gap: Gap { start: 20, end: 28, missed_reward: 7 } }
+  change = Reassignment { validator: 4, from: 0, to: 1, first_round: 3, plan: move }
+  vote = Vote { validator: 4, start: 1, end: 3, block: 0 }
+  turn = Turn { validator: 4, round: 3 }
+  events: List<Event> = [
+    :reassigned(change),
+    :reassigned(Reassignment { ..change, validator: 5, plan: Move { ..move, validator: 5 } }),
+    :reassigned(Reassignment { ..change, validator: 6, plan: none }),
+    :history_arrived(move),
+    :history_arrived(move),
+    :voted(0, vote, 100),
+    :missed(turn, :moving, 7),
+    :missed(turn, :refused(:uncertain), 2),
+    :missed(turn, :refused(:uncertain), 3),
+    :refused(1, vote, :second_vote),
+  ]
+
+  var report = Report()
+  for index, event in events { report.add(20 + index, event) }
+  expect report.text() == """
+    Moves: 2 planned, 1 unplanned
+      validator  from  to  first round        gap  gap's reward  history arrived
+      4             0   1            3    2:4-3:3             7              2:7
+      5             0   1            3    2:4-3:3             7            never
+      6             0   1            3  unplanned             -                -
+
+    Missed duties: 3 of 4, worth 12 of 112
+      cause               duties  reward
+      uncertain history        2       5
+      stopped for a move       1       7
+
+    Refused votes: 1
+      reason                     votes
+      second vote for one round      1
+
+    """
+}
