@@ -56,7 +56,9 @@ fn Report.moves_section(self) -> Text {
   section(
     "Moves: {planned} planned, {@moves.size - planned} unplanned",
     ["validator", "from", "to", "first round", "gap", "gap's reward", "history arrived"],
-    @moves.map(change => @move_row(change)),
+    @moves
+      .sorted_by(change => (change.first_round, change.validator))
+      .map(change => @move_row(change)),
   )
 }
 
