@@ -23,9 +23,9 @@ test "a wrong option exits with 2, and says what's wrong" with scenarios {
   })
 }
 
-test "by default, host 0 is emptied" with scenarios {
+test "a calm run empties host 0, and misses only what it planned to" with scenarios {
   with_tool(() => {
-    expect run_command("") == CommandResult { stdout: calm_report }
+    expect run_command("--calm") == CommandResult { stdout: calm_report }
   })
 }
 

@@ -2,6 +2,7 @@
 import cli
 import ./calendar { Calendar, first_slot }
 import ./coordinator { lead_rounds }
+import ./faults { Faults, Percent }
 import ./planner { Maintenance, Policy }
 import ./simulation { Scenario }
 
@@ -45,6 +46,9 @@ pub data Options {
   downtime: Whole = 6,        // rounds that it stays off
   move_slots: Positive = 10,  // slots that a move stops its validator for
   lanes: Positive = 2,        // moves that may leave a host at once
+  stalls: Percent = 5,        // percent of rounds in which the chain stalls
+  forks: Percent = 2,         // percent of turns in which a host sees a fork
+  calm: Bool,                 // set every percentage to 0
 }
   where drains.all(drain => drain.host < hosts), "--drain names a host that doesn't exist",
     drains.all(drain => drain.round + notice <= rounds),
@@ -68,5 +72,6 @@ pub fn Options.scenario(self) -> Scenario {
     lanes: @lanes,
   }
 
-  Scenario { policy, validator_count: @validators, rounds: @rounds }
+  faults = if @calm { Faults {} } else { Faults { stalls: @stalls, forks: @forks } }
+  Scenario { policy, validator_count: @validators, rounds: @rounds, faults, seed: @seed }
 }

@@ -1,17 +1,28 @@
 // Runs a cluster slot by slot, and tells an observer what happens.
+import random
 import ./calendar { Reward, Slot, first_slot, round_of, slots_per_round }
+import ./chain { Chain }
 import ./cluster { Cluster }
 import ./events { Event, Miss, Node, Reassignment }
+import ./faults { Faults }
+import ./host { Answer }
 import ./messages { HostId, Permit }
 import ./planner { Policy }
 import ./turns { Turn }
 import ./votes { Round, Validator, Vote }
 
-pub data Scenario { policy: Policy, validator_count: Size, rounds: Round }
+pub data Scenario {
+  policy: Policy,
+  validator_count: Size,
+  rounds: Round,
+  faults: Faults = Faults {},
+  seed: u64 = 0,
+}
 
 type Simulation {
   scenario: Scenario,
   cluster: Cluster,
+  chain: Chain,
   now: Slot = 0,
   events: List<Event> = [],  // What has happened in this slot.
   agenda: List<List<(Validator, Reward)>> = [],  // The duties in each slot of this round.
@@ -35,7 +46,10 @@ fn Simulation.new(scenario: Scenario) -> Simulation {
   cluster = Cluster(scenario.policy, scenario.validator_count)
   key_holders: List<List<HostId>> =
     cluster.coordinator.book.placements.map(placement => [placement.host])
-  Simulation { scenario, cluster, key_holders }
+
+  // The calendar uses the seed's streams from 0 up.
+  chain = Chain(scenario.faults, random.stream(scenario.seed, -1))
+  Simulation { scenario, cluster, chain, key_holders }
 }
 
 fn Simulation.run_slot(edit self, now: Slot) {
@@ -59,6 +73,7 @@ fn Simulation.begin_round(edit self, round: Round) {
   // This round has no duties, which gives the first permits time to arrive.
   if round == 0 { return }
 
+  @chain.begin_round(round)
   for validator in 0..@scenario.validator_count {
     duty = @scenario.policy.calendar.duty(validator, round)
     @agenda[duty.slot % slots_per_round].push((validator, duty.reward))
@@ -133,24 +148,23 @@ fn Simulation.run_duty(edit self, validator: Validator, reward: Reward) {
   @cluster.open_next_turn(validator)
   turn = Turn { validator, round: round_of(@now) }
   is_host_down = @permitted.swap_remove(turn) is some(owner) and not @is_up(:host(owner))
-  var miss: Miss? = if is_host_down { :host_down } else { :no_permit }
 
-  vote = Vote { validator, start: max(turn.round - 2, 0), end: turn.round, block: 0 }
-  for host in copy @key_holders[validator] {
-    if not @is_up(:host(host)) { continue }
-    match @cluster.ask(host, vote) {
-      :voted => {
-        @events.push(:voted(host, vote, reward))
-        miss = none
-      }
-      :refused(reason) => {
-        @events.push(:refused(host, vote, reason))
-        if miss is not none { miss = :refused(reason) }
-      }
-      :paused => miss = :moving
-      :no_permit => {}
+  var first_answer: Answer = :no_permit
+  for host in @key_holders[validator].filter(holder => @is_up(:host(holder))) {
+    for vote in @chain.requests(turn) {
+      answer = @cluster.ask(host, vote)
+      if answer is :voted { @events.push(:voted(host, vote, reward)) }
+      if answer is :refused(reason) { @events.push(:refused(host, vote, reason)) }
+      if first_answer is :no_permit { first_answer = answer }
     }
   }
 
-  if miss is some(cause) { @events.push(:missed(turn, cause, reward)) }
+  cause: Miss = match first_answer {
+    :voted => return
+    :refused(reason) => :refused(reason)
+    :paused => :moving
+    :no_permit => if is_host_down { :host_down } else { :no_permit }
+  }
+
+  @events.push(:missed(turn, cause, reward))
 }

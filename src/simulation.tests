@@ -72,3 +72,21 @@ test "validators with nowhere to go wait for their host" {
     (14, :refused(:uncertain)),
   ]
 }
+
+test "forks are refused, and a rival block costs no duty" {
+  events = events_of(Scenario { ..rolling(1), faults: Faults { forks: 30 } })
+  expect events.any(event => event is :refused(_, _, :second_vote))
+  expect events.any(event => event is :refused(_, _, :would_surround))
+  expect misses(events).all(((_, cause, _)) => cause is :moving | :refused(:would_surround))
+}
+
+test "a stall costs nothing after a planned move, but silences a validator with no history" {
+  faults = Faults { stalls: 100 }
+  expect misses(events_of(Scenario { ..rolling(1), faults }))
+    .all(((_, cause, _)) => cause == :moving)
+
+  unplanned = events_of(Scenario { ..rolling(1, move_slots: 16, notice: 2), faults })
+  expect not unplanned.any(
+    event => event is :voted(_, vote, _) and vote.validator == 0 and vote.end > 2
+  )
+}

@@ -18,7 +18,7 @@ expect_text() {
   grep -qF -- "$2" "$1" || { echo "expected '$2' in $1, but got: $(cat "$1")"; exit 1; }
 }
 
-expect_exit 0 "$PROGRAM"
+expect_exit 0 "$PROGRAM" --calm
 expect_text out 'Moves: 6 planned, 0 unplanned'
 expect_text out 'Audit: no conflicts'
 
