@@ -1,5 +1,5 @@
 // What an observer of the simulation sees.
-import ./calendar { Reward }
+import ./calendar { Reward, Slot }
 import ./history { Refusal }
 import ./messages { HostId, Move }
 import ./turns { Turn }
@@ -26,7 +26,9 @@ pub type Event =
   | reassigned(Reassignment)
   | history_arrived(Move)
   | maintenance_began(HostId)
-  | restarted(Node)
+  | crashed(Node)
+  | restarted(node: Node, backup: Slot?)
+  | message_lost(to: HostId)
 
 pub fn Miss.label(self) -> Str {
   match self {

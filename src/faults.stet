@@ -3,9 +3,17 @@ import random { Rng }
 
 pub type Percent = Int where 0 <= it <= 100
 
+// At 100, no message would ever leave the network.
+pub type Lingering = Int where 0 <= it <= 90
+
 pub data Faults {
-  stalls: Percent = 0,  // of rounds
-  forks: Percent = 0,   // of turns
+  loss: Percent = 0,          // of messages
+  delays: Lingering = 0,      // of messages, again in each slot
+  duplicates: Lingering = 0,  // of deliveries
+  crashes: Percent = 0,       // of rounds, for each node
+  restores: Percent = 0,      // of crashes
+  stalls: Percent = 0,        // of rounds
+  forks: Percent = 0,         // of turns
 }
 
 pub fn happens(edit rng: Rng, chance: Percent) -> Bool { rng.below(100) < chance }

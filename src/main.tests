@@ -45,6 +45,16 @@ const calm_report = """
 
   Refused votes: 0
 
+  Faults: 0 crashes, 0 old backups restored, 0 messages lost
+
   Audit: no conflicts among 957 votes
 
   """
+
+test "a seed always gives the same run, and another seed gives another" with scenarios {
+  with_tool(() => {
+    first = run_command("--seed 5")
+    expect first.exit_code == 0 and run_command("--seed 5") == first
+    expect run_command("--seed 6").stdout != first.stdout
+  })
+}

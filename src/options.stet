@@ -2,7 +2,7 @@
 import cli
 import ./calendar { Calendar, first_slot }
 import ./coordinator { lead_rounds }
-import ./faults { Faults, Percent }
+import ./faults { Faults, Lingering, Percent }
 import ./planner { Maintenance, Policy }
 import ./simulation { Scenario }
 
@@ -46,6 +46,11 @@ pub data Options {
   downtime: Whole = 6,        // rounds that it stays off
   move_slots: Positive = 10,  // slots that a move stops its validator for
   lanes: Positive = 2,        // moves that may leave a host at once
+  loss: Percent = 10,         // percent of messages that are lost
+  delays: Lingering = 20,     // percent of messages that wait another slot
+  duplicates: Lingering = 5,  // percent of messages that arrive again
+  crashes: Percent = 2,       // percent of rounds in which each node crashes
+  restores: Percent = 50,     // percent of crashes that end with an old backup
   stalls: Percent = 5,        // percent of rounds in which the chain stalls
   forks: Percent = 2,         // percent of turns in which a host sees a fork
   calm: Bool,                 // set every percentage to 0
@@ -72,6 +77,19 @@ pub fn Options.scenario(self) -> Scenario {
     lanes: @lanes,
   }
 
-  faults = if @calm { Faults {} } else { Faults { stalls: @stalls, forks: @forks } }
-  Scenario { policy, validator_count: @validators, rounds: @rounds, faults, seed: @seed }
+  Scenario { policy, validator_count: @validators, rounds: @rounds, faults: @faults(), seed: @seed }
+}
+
+fn Options.faults(self) -> Faults {
+  if @calm { return Faults {} }
+
+  Faults {
+    loss: @loss,
+    delays: @delays,
+    duplicates: @duplicates,
+    crashes: @crashes,
+    restores: @restores,
+    stalls: @stalls,
+    forks: @forks,
+  }
 }

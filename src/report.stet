@@ -13,6 +13,9 @@ pub type Report {
   done: Tally = Tally {},
   missed: Map<Miss, Tally> = Map(),
   refused: Map<Refusal, Int> = Map(),
+  crashes: Int = 0,
+  restores: Int = 0,
+  lost_messages: Int = 0,
 }
 
 pub fn Report.new() -> Report { Report {} }
@@ -29,12 +32,15 @@ pub fn Report.add(edit self, now: Slot, event: Event) {
     :refused(_, _, reason) => @refused.increment(reason)
     :reassigned(change) => @moves.push(change)
     :history_arrived(move) => _ = @arrivals.get_or_insert(move, now)
-    :maintenance_began(_) | :restarted(_) => {}
+    :crashed(_) => @crashes += 1
+    :restarted(_, backup) => if backup is not none { @restores += 1 }
+    :message_lost(_) => @lost_messages += 1
+    :maintenance_began(_) => {}
   }
 }
 
 pub fn Report.text(self) -> Text {
-  [@moves_section(), @missed_section(), @refused_section()].join("\n")
+  [@moves_section(), @missed_section(), @refused_section(), @faults_line()].join("\n")
 }
 
 // A slot as ROUND:SLOT.
@@ -88,4 +94,10 @@ fn Report.refused_section(self) -> Text {
     ["reason", "votes"],
     reasons.map(entry => [entry.key.label, "{entry.value}"]),
   )
+}
+
+fn Report.faults_line(self) -> Text {
+  crashes = @crashes.with_noun("crash", "crashes")
+  restores = @restores.with_noun("old backup")
+  "Faults: {crashes}, {restores} restored, {@lost_messages.with_noun("message")} lost\n"
 }

@@ -18,6 +18,11 @@ test "a report has each move, its history's first arrival, and the totals" {
     :missed(turn, :refused(:uncertain), 2),
     :missed(turn, :refused(:uncertain), 3),
     :refused(1, vote, :second_vote),
+    :crashed(:coordinator),
+    :restarted(:coordinator, 0),
+    :crashed(:host(1)),
+    :restarted(:host(1), none),
+    :message_lost(1),
   ]
 
   var report = Report()
@@ -37,6 +42,8 @@ test "a report has each move, its history's first arrival, and the totals" {
     Refused votes: 1
       reason                     votes
       second vote for one round      1
+
+    Faults: 2 crashes, 1 old backup restored, 1 message lost
 
     """
 }

@@ -1,15 +1,19 @@
 // Runs a cluster slot by slot, and tells an observer what happens.
-import random
+import random { Rng }
 import ./calendar { Reward, Slot, first_slot, round_of, slots_per_round }
 import ./chain { Chain }
 import ./cluster { Cluster }
-import ./events { Event, Miss, Node, Reassignment }
-import ./faults { Faults }
+import ./events { Event, Miss, Reassignment }
+import ./faults { Faults, happens }
 import ./host { Answer }
 import ./messages { HostId, Permit }
 import ./planner { Policy }
+import ./power { Power }
 import ./turns { Turn }
 import ./votes { Round, Validator, Vote }
+
+const backup_interval = 4 * slots_per_round
+const backups_kept = 3
 
 pub data Scenario {
   policy: Policy,
@@ -23,10 +27,12 @@ type Simulation {
   scenario: Scenario,
   cluster: Cluster,
   chain: Chain,
+  power: Power,
+  network_rng: Rng,
   now: Slot = 0,
   events: List<Event> = [],  // What has happened in this slot.
   agenda: List<List<(Validator, Reward)>> = [],  // The duties in each slot of this round.
-  outages: Map<Node, Slot> = Map(),  // When each node that's down will be back.
+  backup_times: List<Slot> = [],  // When each of the cluster's backups was taken.
   permitted: Map<Turn, HostId> = Map(),  // The permits for turns that are still to come.
   key_holders: List<List<HostId>>,  // Every host that has had each validator, the latest last.
 }
@@ -49,19 +55,22 @@ fn Simulation.new(scenario: Scenario) -> Simulation {
 
   // The calendar uses the seed's streams from 0 up.
   chain = Chain(scenario.faults, random.stream(scenario.seed, -1))
-  Simulation { scenario, cluster, chain, key_holders }
+  power = Power(scenario.policy, scenario.faults, random.stream(scenario.seed, -2))
+  network_rng = random.stream(scenario.seed, -3)
+  Simulation { scenario, cluster, chain, power, network_rng, key_holders }
 }
 
 fn Simulation.run_slot(edit self, now: Slot) {
   @now = now
   @events.clear()
   if now % slots_per_round == 0 { @begin_round(round_of(now)) }
+  if now % backup_interval == 0 { @back_up() }
 
   @switch_nodes_off_and_on()
   @deliver_messages()
-  if @is_up(:coordinator) { @run_coordinator() }
+  if @power.is_up(:coordinator) { @run_coordinator() }
   for host in 0..@cluster.hosts.size {
-    if @is_up(:host(host)) { @cluster.send_handovers(host, now) }
+    if @power.is_up(:host(host)) { @cluster.send_handovers(host, now) }
   }
 
   for (validator, reward) in copy @agenda[now % slots_per_round] { @run_duty(validator, reward) }
@@ -80,38 +89,41 @@ fn Simulation.begin_round(edit self, round: Round) {
   }
 }
 
-fn Simulation.is_up(self, node: Node) -> Bool { not @outages.has(node) }
-
-fn Simulation.switch_nodes_off_and_on(edit self) {
-  for job in @scenario.policy.maintenance {
-    if job.deadline != @now { continue }
-    @events.push(:maintenance_began(job.host))
-    edit back_at = @outages.get_or_insert(:host(job.host), job.ends)
-    back_at = max(back_at, job.ends)
+fn Simulation.back_up(edit self) {
+  if @backup_times.size == backups_kept {
+    @cluster.delete_oldest_backup()
+    _ = @backup_times.remove(0)
   }
 
-  for node in @outages.keys() {
-    if @outages[node] <= @now { @restart(node) }
-  }
+  @cluster.back_up()
+  @backup_times.push(@now)
 }
 
-fn Simulation.restart(edit self, node: Node) {
-  _ = @outages.swap_remove(node)
-  match node {
-    :host(host) => @cluster.restart_host(host, none)
-    :coordinator => @cluster.restart_coordinator(none)
+fn Simulation.switch_nodes_off_and_on(edit self) {
+  for event in @power.step(@now, @backup_times) {
+    @events.push(event)
+    :restarted(node, backup_time) = event else continue
+    backup = backup_time.map(time => @backup_times.find(time) else panic("it chose a kept backup"))
+    match node {
+      :host(host) => @cluster.restart_host(host, backup)
+      :coordinator => @cluster.restart_coordinator(backup)
+    }
   }
-
-  @events.push(:restarted(node))
 }
 
 // Going backward leaves the replies, which join the end of the list, for the next slot.
 fn Simulation.deliver_messages(edit self) {
+  faults = @scenario.faults
   for index in reverse 0..@cluster.in_flight.size {
+    if happens(edit @network_rng, faults.delays) { continue }
+
     envelope = @cluster.in_flight[index]
-    if @is_up(:host(envelope.to)) {
+    if happens(edit @network_rng, faults.loss) {
+      @events.push(:message_lost(envelope.to))
+    } else if @power.is_up(:host(envelope.to)) {
       if envelope.message is :handover(move, _) { @events.push(:history_arrived(move)) }
       @cluster.deliver(index)
+      if happens(edit @network_rng, faults.duplicates) { continue }
     }
 
     @cluster.discard(index)
@@ -147,10 +159,10 @@ fn Simulation.note_permit(edit self, permit: Permit) {
 fn Simulation.run_duty(edit self, validator: Validator, reward: Reward) {
   @cluster.open_next_turn(validator)
   turn = Turn { validator, round: round_of(@now) }
-  is_host_down = @permitted.swap_remove(turn) is some(owner) and not @is_up(:host(owner))
+  is_host_down = @permitted.swap_remove(turn) is some(owner) and not @power.is_up(:host(owner))
 
   var first_answer: Answer = :no_permit
-  for host in @key_holders[validator].filter(holder => @is_up(:host(holder))) {
+  for host in @key_holders[validator].filter(holder => @power.is_up(:host(holder))) {
     for vote in @chain.requests(turn) {
       answer = @cluster.ask(host, vote)
       if answer is :voted { @events.push(:voted(host, vote, reward)) }

@@ -1,5 +1,6 @@
 import ./calendar { Calendar }
 import ./planner { Maintenance }
+import ./votes { conflict }
 
 type Few = Int where 1 <= it <= 12
 
@@ -89,4 +90,59 @@ test "a stall costs nothing after a planned move, but silences a validator with 
   expect not unplanned.any(
     event => event is :voted(_, vote, _) and vote.validator == 0 and vote.end > 2
   )
+}
+
+const rough = Faults {
+  loss: 30,
+  delays: 50,
+  duplicates: 30,
+  crashes: 8,
+  restores: 70,
+  stalls: 10,
+  forks: 10,
+}
+
+fn check_run(scenario: Scenario) {
+  var ended = List<Turn>(), voted = List<Vote>()
+  cast = run(scenario, (_, event) => {
+    if event is :missed(turn, _, _) { ended.push(turn) }
+    if event is :voted(_, vote, _) {
+      ended.push(Turn { validator: vote.validator, round: vote.end })
+      voted.push(vote)
+    }
+  })
+
+  expect cast == voted and not cast.any(a => cast.any(b => conflict(a, b)))
+  expect ended.size == 6 * 40 and Set.of(ended).size == 6 * 40
+}
+
+test "in a rough run, no votes conflict, and each duty is done or missed once" (seed: u64) {
+  check_run(Scenario { ..rolling(seed), faults: rough, seed })
+}
+
+test "the same holds for any rates of faults" (seed: u64, faults: Faults) {
+  check_run(Scenario { ..rolling(seed), faults, seed })
+}
+
+test "rough runs reach every cause of a miss, and still do most duties" {
+  var causes = Set<Miss>(), missed = 0
+  for seed in 0..20 {
+    found = misses(events_of(Scenario { ..rolling(u64(seed)), faults: rough, seed: u64(seed) }))
+    causes.extend(found.map(miss => miss.1))
+    missed += found.size
+  }
+
+  expect causes == Set<Miss>.of([
+    :moving,
+    :host_down,
+    :no_permit,
+    :refused(:uncertain),
+    :refused(:would_surround),
+  ])
+  expect missed < 20 * 6 * 40 / 2
+}
+
+test "when every message is lost, nobody votes" {
+  events = events_of(Scenario { ..rolling(1), faults: Faults { loss: 100 } })
+  expect misses(events).size == 6 * 40
 }

@@ -1,0 +1,58 @@
+// Decides which nodes are running, and what disk each comes back with.
+import random { Rng }
+import ./calendar { Slot, slots_per_round }
+import ./events { Event, Node }
+import ./faults { Faults, happens }
+import ./planner { Maintenance, Policy }
+
+const longest_crash = 2 * slots_per_round
+
+data Outage { until: Slot, loses_disk: Bool = false }
+
+pub type Power {
+  nodes: List<Node>,
+  maintenance: List<Maintenance>,
+  faults: Faults,
+  rng: Rng,
+  outages: Map<Node, Outage> = Map(),
+}
+
+pub fn Power.new(policy: Policy, faults: Faults, take rng: Rng) -> Power {
+  var nodes = List<Node>.filled_by(policy.host_count, host => :host(host))
+  nodes.push(:coordinator)
+  Power { nodes, maintenance: policy.maintenance, faults, rng }
+}
+
+pub fn Power.is_up(self, node: Node) -> Bool { not @outages.has(node) }
+
+// Returns what changes at the start of this slot. `backups` says when each one was taken.
+pub fn Power.step(edit self, now: Slot, backups: [Slot]) -> List<Event> {
+  var events = List<Event>()
+  for job in @maintenance.filter(planned => planned.deadline == now) {
+    @switch_off(:host(job.host), Outage { until: job.ends })
+    events.push(:maintenance_began(job.host))
+  }
+
+  for node in copy @nodes {
+    if @is_up(node) and happens(edit @rng, @faults.crashes) and @rng.below(slots_per_round) == 0 {
+      until = now + @rng.between(1, longest_crash)
+      @switch_off(node, Outage { until, loses_disk: happens(edit @rng, @faults.restores) })
+      events.push(:crashed(node))
+    }
+
+    if @outages.get(node) is some(outage) and outage.until <= now {
+      backup: Slot? = if outage.loses_disk { backups[@rng.below(backups.size)] } else { none }
+      events.push(:restarted(node, backup))
+      _ = @outages.swap_remove(node)
+    }
+  }
+
+  events
+}
+
+// A node that's down already stays down until both outages are over.
+fn Power.switch_off(edit self, node: Node, outage: Outage) {
+  edit current = @outages.get_or_insert(node, outage)
+  current.until = max(current.until, outage.until)
+  current.loses_disk = current.loses_disk or outage.loses_disk
+}
