@@ -1,10 +1,15 @@
-// How often things go wrong. The default is never.
+// What goes wrong in a run. The default is nothing.
 import random { Rng }
+import ./events { Node }
+import ./votes { Round }
 
 pub type Percent = Int where 0 <= it <= 100
 
 // At 100, no message would ever leave the network.
 pub type Lingering = Int where 0 <= it <= 90
+
+// A crash that the user asked for, which keeps the node down for that whole round.
+pub data Incident { node: Node, round: Round, loses_disk: Bool }
 
 pub data Faults {
   loss: Percent = 0,          // of messages

@@ -3,16 +3,19 @@ import server/scenarios { CommandResult, run_command }
 
 fn with_tool(scene: fn()) { scenarios.run(main, autostart: false, scene) }
 
-table Mistake  | arguments: Str                     | message: Str {
-  one_host     | "--hosts 1"                        | "--hosts"
-  no_rounds    | "--rounds 0"                       | "--rounds"
-  huge         | "--validators 9223372036854775807" | "--validators"
-  short_notice | "--notice 1"                       | "--notice"
-  no_lanes     | "--lanes 0"                        | "--lanes"
-  no_round     | "--drain 1"                        | "HOST@ROUND"
-  negative     | "--drain 1@-2"                     | "HOST@ROUND"
-  unknown_host | "--drain 4@1"                      | "a host that doesn't exist"
-  too_late     | "--drain 0@33"                     | "more than --rounds"
+table Mistake   | arguments: Str                     | message: Str {
+  one_host      | "--hosts 1"                        | "--hosts"
+  no_rounds     | "--rounds 0"                       | "--rounds"
+  huge          | "--validators 9223372036854775807" | "--validators"
+  short_notice  | "--notice 1"                       | "--notice"
+  no_lanes      | "--lanes 0"                        | "--lanes"
+  no_round      | "--drain 1"                        | "HOST@ROUND"
+  negative      | "--drain 1@-2"                     | "HOST@ROUND"
+  unknown_host  | "--drain 4@1"                      | "a host that doesn't exist"
+  too_late      | "--drain 0@33"                     | "more than --rounds"
+  not_a_node    | "--crash boss@3"                   | "coordinator@ROUND"
+  unknown_node  | "--crash 4@3"                      | "a host or a round that doesn't exist"
+  after_the_end | "--restore coordinator@41"         | "a host or a round that doesn't exist"
 }
 
 test "a wrong option exits with 2, and says what's wrong" with scenarios {
@@ -56,5 +59,12 @@ test "a seed always gives the same run, and another seed gives another" with sce
     first = run_command("--seed 5")
     expect first.exit_code == 0 and run_command("--seed 5") == first
     expect run_command("--seed 6").stdout != first.stdout
+  })
+}
+
+test "chosen faults happen even in a calm run" with scenarios {
+  with_tool(() => {
+    result = run_command("--calm --crash 1@20 --restore coordinator@7 --restore 0@6")
+    expect result.stdout.contains("Faults: 3 crashes, 2 old backups restored, 0 messages lost")
   })
 }

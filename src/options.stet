@@ -2,7 +2,8 @@
 import cli
 import ./calendar { Calendar, first_slot }
 import ./coordinator { lead_rounds }
-import ./faults { Faults, Lingering, Percent }
+import ./events { Node }
+import ./faults { Faults, Incident, Lingering, Percent }
 import ./planner { Maintenance, Policy }
 import ./simulation { Scenario }
 
@@ -31,6 +32,32 @@ Drain is FromText {
   }
 }
 
+data Crash { node: Node, round: Whole }
+
+Crash is Shown {
+  fn text(self) -> Text {
+    if @node is :host(host) { "{host}@{@round}" } else { "coordinator@{@round}" }
+  }
+}
+
+Crash is FromText {
+  misfit = "must be HOST@ROUND or coordinator@ROUND"
+
+  fn read(text: Str) -> Crash? {
+    (name, round) = text.cut('@')
+    node: Node = if name == "coordinator" { :coordinator } else { :host(try parse_whole(name)) }
+    Crash { node, round: try parse_whole(try round) }
+  }
+}
+
+fn Crash.is_within(self, hosts: Int, rounds: Int) -> Bool {
+  @round <= rounds and not (@node is :host(host) and host >= hosts)
+}
+
+fn Crash.incident(self, loses_disk: Bool) -> Incident {
+  Incident { node: @node, round: @round, loses_disk }
+}
+
 fn parse_whole(text: Str) -> Whole? { Whole.of(try text.parse_digits(10)) }
 
 // Simulates moving validators between hosts, and reports the moves, missed duties and refused
@@ -46,6 +73,8 @@ pub data Options {
   downtime: Whole = 6,        // rounds that it stays off
   move_slots: Positive = 10,  // slots that a move stops its validator for
   lanes: Positive = 2,        // moves that may leave a host at once
+  crash: List<Crash>,         // take a host, or the coordinator, down for that round
+  restore: List<Crash>,       // the same, and bring it back from an old backup
   loss: Percent = 10,         // percent of messages that are lost
   delays: Lingering = 20,     // percent of messages that wait another slot
   duplicates: Lingering = 5,  // percent of messages that arrive again
@@ -57,9 +86,15 @@ pub data Options {
 }
   where drains.all(drain => drain.host < hosts), "--drain names a host that doesn't exist",
     drains.all(drain => drain.round + notice <= rounds),
-    "a --drain's round plus --notice is more than --rounds"
+    "a --drain's round plus --notice is more than --rounds",
+    (crash + restore).all(chosen => chosen.is_within(hosts, rounds)),
+    "--crash or --restore names a host or a round that doesn't exist"
 
-pub Options is cli.Cli { drains as "--drain HOST@ROUND" }
+pub Options is cli.Cli {
+  drains as "--drain HOST@ROUND"
+  crash as "--crash NODE@ROUND"
+  restore as "--restore NODE@ROUND"
+}
 
 pub fn Options.scenario(self) -> Scenario {
   maintenance = @drains.map(drain => Maintenance {
@@ -77,7 +112,16 @@ pub fn Options.scenario(self) -> Scenario {
     lanes: @lanes,
   }
 
-  Scenario { policy, validator_count: @validators, rounds: @rounds, faults: @faults(), seed: @seed }
+  incidents = @crash.map(crash => crash.incident(loses_disk: false))
+    + @restore.map(crash => crash.incident(loses_disk: true))
+  Scenario {
+    policy,
+    validator_count: @validators,
+    rounds: @rounds,
+    faults: @faults(),
+    incidents,
+    seed: @seed,
+  }
 }
 
 fn Options.faults(self) -> Faults {

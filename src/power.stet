@@ -1,8 +1,8 @@
 // Decides which nodes are running, and what disk each comes back with.
 import random { Rng }
-import ./calendar { Slot, slots_per_round }
+import ./calendar { Slot, first_slot, slots_per_round }
 import ./events { Event, Node }
-import ./faults { Faults, happens }
+import ./faults { Faults, Incident, happens }
 import ./planner { Maintenance, Policy }
 
 const longest_crash = 2 * slots_per_round
@@ -12,15 +12,16 @@ data Outage { until: Slot, loses_disk: Bool = false }
 pub type Power {
   nodes: List<Node>,
   maintenance: List<Maintenance>,
+  incidents: List<Incident>,
   faults: Faults,
   rng: Rng,
   outages: Map<Node, Outage> = Map(),
 }
 
-pub fn Power.new(policy: Policy, faults: Faults, take rng: Rng) -> Power {
+pub fn Power.new(policy: Policy, incidents: [Incident], faults: Faults, take rng: Rng) -> Power {
   var nodes = List<Node>.filled_by(policy.host_count, host => :host(host))
   nodes.push(:coordinator)
-  Power { nodes, maintenance: policy.maintenance, faults, rng }
+  Power { nodes, maintenance: policy.maintenance, incidents, faults, rng }
 }
 
 pub fn Power.is_up(self, node: Node) -> Bool { not @outages.has(node) }
@@ -31,6 +32,15 @@ pub fn Power.step(edit self, now: Slot, backups: [Slot]) -> List<Event> {
   for job in @maintenance.filter(planned => planned.deadline == now) {
     @switch_off(:host(job.host), Outage { until: job.ends })
     events.push(:maintenance_began(job.host))
+  }
+
+  for incident in @incidents.filter(scripted => first_slot(scripted.round) == now) {
+    @switch_off(incident.node, Outage {
+      until: now + slots_per_round,
+      loses_disk: incident.loses_disk,
+    })
+
+    events.push(:crashed(incident.node))
   }
 
   for node in copy @nodes {

@@ -11,7 +11,7 @@ const policy = Policy {
 }
 
 test "a crash never brings a host back during its maintenance" (seed: u64) {
-  var power = Power(policy, Faults { crashes: 100 }, random.new(seed))
+  var power = Power(policy, [], Faults { crashes: 100 }, random.new(seed))
   for now in 0..80 {
     _ = power.step(now, [0])
     if now >= 40 { expect not power.is_up(:host(0)) }
@@ -21,7 +21,7 @@ test "a crash never brings a host back during its maintenance" (seed: u64) {
 test "a node comes back from a backup only if it lost its disk" {
   restores = each(0, 100)
   var power =
-    Power(Policy { ..policy, maintenance: [] }, Faults { crashes: 50, restores }, random.new(1))
+    Power(Policy { ..policy, maintenance: [] }, [], Faults { crashes: 50, restores }, random.new(1))
   var used = Set<Slot?>()
   for now in 0..400 {
     for event in power.step(now, [3, 5]) {

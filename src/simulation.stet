@@ -4,7 +4,7 @@ import ./calendar { Reward, Slot, first_slot, round_of, slots_per_round }
 import ./chain { Chain }
 import ./cluster { Cluster }
 import ./events { Event, Miss, Reassignment }
-import ./faults { Faults, happens }
+import ./faults { Faults, Incident, happens }
 import ./host { Answer }
 import ./messages { HostId, Permit }
 import ./planner { Policy }
@@ -20,6 +20,7 @@ pub data Scenario {
   validator_count: Size,
   rounds: Round,
   faults: Faults = Faults {},
+  incidents: List<Incident> = [],
   seed: u64 = 0,
 }
 
@@ -55,7 +56,8 @@ fn Simulation.new(scenario: Scenario) -> Simulation {
 
   // The calendar uses the seed's streams from 0 up.
   chain = Chain(scenario.faults, random.stream(scenario.seed, -1))
-  power = Power(scenario.policy, scenario.faults, random.stream(scenario.seed, -2))
+  power =
+    Power(scenario.policy, scenario.incidents, scenario.faults, random.stream(scenario.seed, -2))
   network_rng = random.stream(scenario.seed, -3)
   Simulation { scenario, cluster, chain, power, network_rng, key_holders }
 }

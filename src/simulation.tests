@@ -1,4 +1,5 @@
 import ./calendar { Calendar }
+import ./events { Node }
 import ./planner { Maintenance }
 import ./votes { conflict }
 
@@ -145,4 +146,40 @@ test "rough runs reach every cause of a miss, and still do most duties" {
 test "when every message is lost, nobody votes" {
   events = events_of(Scenario { ..rolling(1), faults: Faults { loss: 100 } })
   expect misses(events).size == 6 * 40
+}
+
+fn missed_by_first_validator(incident: Incident) -> List<(Round, Miss)> {
+  policy = Policy { ..rolling(1).policy, maintenance: [] }
+  misses(events_of(Scenario { ..rolling(1), policy, incidents: [incident] }))
+    .filter(((turn, _, _)) => turn.validator == 0)
+    .map(((turn, cause, _)) => (turn.round, cause))
+}
+
+test "a host that was down over a turn abstains until spans are clear of it" {
+  incident = Incident { node: :host(0), round: 10, loses_disk: each(false, true) }
+  expect missed_by_first_validator(incident)
+    == [(10, :host_down), (11, :refused(:uncertain)), (12, :refused(:uncertain))]
+}
+
+test "hosts vote on while the coordinator is down, and then sit out what it may have promised" {
+  incident = Incident { node: :coordinator, round: 10, loses_disk: each(false, true) }
+  expect missed_by_first_validator(incident)
+    == [(12, :no_permit), (13, :refused(:uncertain)), (14, :refused(:uncertain))]
+}
+
+test "whichever node is restored, at whatever point of a move, all is well soon after" {
+  set_time_limit(120s)
+
+  node = each(Node.coordinator, Node.host(0), Node.host(1))
+  policy = Policy { ..rolling(1).policy, maintenance: [drain(0, 4, 9)] }
+  for round in 0..20 {
+    scenario = Scenario {
+      ..rolling(1),
+      policy,
+      incidents: [Incident { node, round, loses_disk: true }],
+    }
+
+    check_run(scenario)
+    expect misses(events_of(scenario)).all(((turn, _, _)) => turn.round <= max(round, 13) + 5)
+  }
 }
