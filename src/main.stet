@@ -7,11 +7,16 @@ import ./audit
 import ./options { Options }
 import ./report { Report }
 import ./simulation
+import ./timeline
 
 fn main() -> u8 {
   chosen = cli.read<Options>("handover") catch e { return cli.report(e) }
   var summary = Report()
-  cast = simulation.run(chosen.scenario(), (now, event) => summary.add(now, event))
+  cast = simulation.run(chosen.scenario(), (now, event) => {
+    if chosen.trace { Console.print(timeline.line(now, event)) }
+    summary.add(now, event)
+  })
+
   Console.print(summary.text())
 
   vote_count = cast.size

@@ -68,3 +68,19 @@ test "chosen faults happen even in a calm run" with scenarios {
     expect result.stdout.contains("Faults: 3 crashes, 2 old backups restored, 0 messages lost")
   })
 }
+
+test "--trace prints the events, and then the same report" with scenarios {
+  arguments = "--calm --validators 1 --hosts 2 --rounds 11 --drain 0@1 --notice 4"
+    + " --downtime 2 --restore 1@7"
+  with_tool(() => {
+    output = run_command("{arguments} --trace").stdout
+    expect output.starts_with("1:6 host 0 casts validator 0's vote 0->1 for block 892\n")
+    expect output.ends_with(run_command(arguments).stdout)
+
+    lines = output.lines()
+    expect lines.has("2:7 validator 0 belongs to host 1 from round 4")
+    expect lines.has("3:3 host 1 gets validator 0's history from host 0")
+    expect lines.has("8:0 host 1 restarts from the backup of 0:0")
+    expect lines.has("8:0 validator 0 misses a duty worth 8: uncertain history")
+  })
+}

@@ -83,6 +83,7 @@ pub data Options {
   stalls: Percent = 5,        // percent of rounds in which the chain stalls
   forks: Percent = 2,         // percent of turns in which a host sees a fork
   calm: Bool,                 // set every percentage to 0
+  trace: Bool,                // print every event before the report
 }
   where drains.all(drain => drain.host < hosts), "--drain names a host that doesn't exist",
     drains.all(drain => drain.round + notice <= rounds),
