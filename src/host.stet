@@ -10,6 +10,7 @@ pub data Disk {
   histories: Map<Validator, History> = Map(),
   permits: Map<Turn, Permit> = Map(),
   departures: Set<Move> = Set(),  // Moves whose history the new host hasn't yet confirmed.
+  confirmed: Set<Move> = Set(),   // The others, which the coordinator's orders may still repeat.
 }
 
 pub type Host { pub readonly id: HostId, pub readonly disk: Disk, pub readonly started: Turns }
@@ -69,7 +70,7 @@ pub fn Host.receive(edit self, message: Message, turns: Turns) -> Envelope? {
     :orders(permits, departures) => {
       for permit in permits { @disk.permits[permit.turn] = permit }
       @disk.permits.retain((turn, _) => not turns.is_over(turn))
-      @disk.departures.extend(departures)
+      @disk.departures.extend(departures.filter(move => not @disk.confirmed.has(move)))
       none
     }
     :handover(move, history) => {
@@ -78,6 +79,7 @@ pub fn Host.receive(edit self, message: Message, turns: Turns) -> Envelope? {
     }
     :receipt(move) => {
       _ = @disk.departures.swap_remove(move)
+      _ = @disk.confirmed.add(move)
       none
     }
   }

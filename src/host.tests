@@ -80,6 +80,9 @@ test "a history is sent from the start of the gap until there's a receipt" {
   receipt = new_host.receive(handover.message, at(3)) else panic("a handover is confirmed")
   expect receipt.to == 0 and old_host.receive(receipt.message, at(3)) is none
   expect old_host.handovers(100).is_empty()
+
+  _ = old_host.receive(:orders([], [move]), at(3))
+  expect old_host.handovers(100).is_empty()
 }
 
 test "a new host sits out the gap, and abstains until the history comes" {
