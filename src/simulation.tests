@@ -183,3 +183,23 @@ test "whichever node is restored, at whatever point of a move, all is well soon 
     expect misses(events_of(scenario)).all(((turn, _, _)) => turn.round <= max(round, 13) + 5)
   }
 }
+
+type Sparing = Int where 0 <= it <= 1
+
+test "two hosts can be emptied at any times, together or not, with no duty stranded" (
+  seed: u64,
+  drains: [(Sparing, Few); 3],
+  notice: Few,
+  move_slots: Few,
+) {
+  // Host 2 always stays in service.
+  maintenance = drains.map(((host, when)) => drain(host, 2 * when - 2, notice + 1))
+  policy = Policy { ..rolling(seed, move_slots).policy, maintenance }
+  events = events_of(Scenario { ..rolling(seed), policy })
+
+  unplanned = reassignments(events).filter(change => change.plan is none)
+  for (turn, cause, _) in misses(events) {
+    is_unplanned = unplanned.any(change => change.validator == turn.validator)
+    expect cause == :moving or (cause == :refused(:uncertain) and is_unplanned)
+  }
+}
