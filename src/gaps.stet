@@ -38,6 +38,7 @@ pub fn cheapest_gap(rewards: [Reward], is_taken: [Bool], length: Size) -> Choice
         and found.missed_reward == rewards[found.start..found.start + length].sum()
     }
 
+    // The best gap so far is no worse than any that starts before the window.
     invariant every earlier in 0..start {
       if is_available(is_taken, earlier, length) { is_no_worse(best, rewards, earlier, length) }
     }
