@@ -34,6 +34,7 @@
 - Validators are planned in order of number, so a later one gets the best gap that's left.
 - A validator goes to the host with the fewest, among those with no maintenance from now to the
   deadline. If there's none, it waits, and misses its duties while its host is off.
+- If a host's maintenances overlap, its moves keep to the earliest deadline of those not yet over.
 - Validators don't move back after maintenance, and don't leave a host because it crashed.
 - A coordinator restored from a backup uses that backup's placements, which can cause unplanned moves.
 - Each turn that passes while the coordinator is down costs that validator a later turn, after which

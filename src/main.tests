@@ -69,6 +69,17 @@ test "chosen faults happen even in a calm run" with scenarios {
   })
 }
 
+test "the order of two drains of one host doesn't let a move run past a deadline" with scenarios {
+  // Host 1's validators have nowhere to go until round 10, when both of its drains have begun.
+  arguments = "--calm --hosts 2 --validators 4 --rounds 24 --notice 10 --downtime 0"
+    + " --move-slots 4 --drain 0@0"
+  with_tool(() => {
+    result = run_command("{arguments} --drain 1@4 --drain 1@2")
+    expect result.stdout.starts_with("Moves: 0 planned, 2 unplanned")
+    expect result == run_command("{arguments} --drain 1@2 --drain 1@4")
+  })
+}
+
 test "--trace prints the events, and then the same report" with scenarios {
   arguments = "--calm --validators 1 --hosts 2 --rounds 11 --drain 0@1 --notice 4"
     + " --downtime 2 --restore 1@7"

@@ -43,7 +43,9 @@ pub fn plan_moves(
   now: Slot,
 ) {
   for job in policy.maintenance {
-    if job.begins <= now < job.ends { empty_host(edit placements, unpromised, policy, job, now) }
+    if job.begins <= now < job.ends {
+      empty_host(edit placements, unpromised, policy, job.host, now)
+    }
   }
 }
 
@@ -51,29 +53,35 @@ fn empty_host(
   edit placements: List<Placement>,
   unpromised: [Round],
   policy: Policy,
-  job: Maintenance,
+  from: HostId,
   now: Slot,
 ) {
-  if not placements.any(placement => placement.host == job.host) { return }
+  if not placements.any(placement => placement.host == from) { return }
 
-  destinations = policy.hosts_in_service(now, max(job.deadline, now + 1))
-  var loads = List.filled(policy.host_count, 0), lanes = Lanes(now, job.deadline)
+  deadline = policy.next_deadline(from, now) else return
+  destinations = policy.hosts_in_service(now, max(deadline, now + 1))
+  var loads = List.filled(policy.host_count, 0), lanes = Lanes(now, deadline)
   for placement in placements {
     loads[placement.host] += 1
-    if placement.move is some(move) and move.from == job.host { lanes.reserve(move.gap) }
+    if placement.move is some(move) and move.from == from { lanes.reserve(move.gap) }
   }
 
   for validator, edit placement in placements {
-    if placement.host != job.host or placement.unfinished_move(now) is not none { continue }
+    if placement.host != from or placement.unfinished_move(now) is not none { continue }
 
     to = destinations.min_by(host => loads[host]) else return
     loads[to] += 1
     placement = Placement { host: to }
     if policy.best_gap(validator, unpromised[validator], lanes) is some(gap) {
       lanes.reserve(gap)
-      placement.move = Move { validator, from: job.host, to, gap }
+      placement.move = Move { validator, from, to, gap }
     }
   }
+}
+
+// A host can have several maintenances at once, and it's switched off at the first one's deadline.
+fn Policy.next_deadline(self, host: HostId, now: Slot) -> Slot? {
+  @maintenance.filter(job => job.host == host and now < job.ends).map(job => job.deadline).min()
 }
 
 // The hosts that aren't being emptied or serviced at any time from `from` up to `until`.

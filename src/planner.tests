@@ -45,6 +45,20 @@ test "a later plan leaves an earlier one alone, and keeps out of its lane" {
   expect placements[0].move == first and placements[1].move?.gap.start == 72
 }
 
+test "a host that's drained twice is emptied by the earlier deadline, in either order" {
+  later = Maintenance { host: 0, begins: 32, deadline: 200, ends: 220 }
+  twice = Policy {
+    ..policy,
+    maintenance: if each(false, true) { [job, later] } else { [later, job] },
+  }
+
+  expect planned([0, 0, 0], twice, 71).map(placement => placement.move?.gap.end) == [80, 80, none]
+
+  // While it's switched off, it can't send a history.
+  expect planned([0], twice, each(80, 99)) == [Placement { host: 1 }]
+  expect planned([0], twice, 100)[0].move is not none
+}
+
 type Few = Int where 1 <= it <= 12
 
 // Tries every start in turn, and works out each cost from the duties themselves.
