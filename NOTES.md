@@ -40,6 +40,7 @@
 - Each turn that passes while the coordinator is down costs that validator a later turn, after which
   its history is uncertain.
 - A move is reported once the coordinator permits the new host, even if that host never hears of it.
+  It counts as planned only if the old host had no turn from the start of its gap on.
 - A duty that's missed by a refusal counts both as a missed duty and as a refused vote. A host with no
   permit, or one that's sitting out a gap, isn't counted as refusing.
 - A random crash lasts 1 to 16 slots. Backups are taken every four rounds, and a restore uses any of

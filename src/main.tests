@@ -80,6 +80,18 @@ test "the order of two drains of one host doesn't let a move run past a deadline
   })
 }
 
+test "a move that an old backup repeats isn't reported as planned again" with scenarios {
+  with_tool(() => {
+    lines = run_command(
+      "--calm --hosts 2 --validators 1 --rounds 30 --seed 302 --notice 2 --downtime 1"
+        + " --move-slots 2 --drain 1@11 --drain 1@0 --drain 0@7 --restore coordinator@17"
+    ).stdout.lines()
+    expect lines[0] == "Moves: 2 planned, 1 unplanned"
+    expect lines[2].words().list() == ["0", "0", "1", "8", "7:4-7:5", "0", "7:5"]
+    expect lines[4].words().list() == ["0", "0", "1", "20", "unplanned", "-", "-"]
+  })
+}
+
 test "--trace prints the events, and then the same report" with scenarios {
   arguments = "--calm --validators 1 --hosts 2 --rounds 11 --drain 0@1 --notice 4"
     + " --downtime 2 --restore 1@7"

@@ -6,7 +6,7 @@ import ./cluster { Cluster }
 import ./events { Event, Miss, Reassignment }
 import ./faults { Faults, Incident, happens }
 import ./host { Answer }
-import ./messages { HostId, Permit }
+import ./messages { HostId, Move, Permit }
 import ./planner { Policy }
 import ./power { Power }
 import ./turns { Turn }
@@ -35,6 +35,7 @@ type Simulation {
   agenda: List<List<(Validator, Reward)>> = [],  // The duties in each slot of this round.
   backup_times: List<Slot> = [],  // When each of the cluster's backups was taken.
   permitted: Map<Turn, HostId> = Map(),  // The permits for turns that are still to come.
+  latest_permits: List<Round>,  // The round of each validator's latest permit, or 0.
   key_holders: List<List<HostId>>,  // Every host that has had each validator, the latest last.
 }
 
@@ -59,7 +60,8 @@ fn Simulation.new(scenario: Scenario) -> Simulation {
   power =
     Power(scenario.policy, scenario.incidents, scenario.faults, random.stream(scenario.seed, -2))
   network_rng = random.stream(scenario.seed, -3)
-  Simulation { scenario, cluster, chain, power, network_rng, key_holders }
+  latest_permits = List<Round>.filled(scenario.validator_count, 0)
+  Simulation { scenario, cluster, chain, power, network_rng, latest_permits, key_holders }
 }
 
 fn Simulation.run_slot(edit self, now: Slot) {
@@ -144,6 +146,7 @@ fn Simulation.run_coordinator(edit self) {
 fn Simulation.note_permit(edit self, permit: Permit) {
   Turn { validator, round } = permit.turn
   @permitted[permit.turn] = permit.host
+  previous_round = replace(edit @latest_permits[validator], round)
 
   edit holders = @key_holders[validator]
   from = holders.last() else panic("a validator starts on a host")
@@ -152,9 +155,23 @@ fn Simulation.note_permit(edit self, permit: Permit) {
 
   holders.retain(host => host != to)
   holders.push(to)
-  latest = @cluster.coordinator.book.placements[validator].move
-  plan = if latest is some(move) and move.from == from and move.to == to { latest } else { none }
+  plan = @followed_plan(validator, from, to, previous_round)
   @events.push(:reassigned(Reassignment { validator, from, to, first_round: round, plan }))
+}
+
+// A coordinator that's restored can hold a plan whose gap the validator has since run past, on the
+// old host. That move has no gap any more, and its history is out of date.
+fn Simulation.followed_plan(
+  self,
+  validator: Validator,
+  from: HostId,
+  to: HostId,
+  last_round_there: Round,
+) -> Move? {
+  move = try @cluster.coordinator.book.placements[validator].move
+  has_run_past = last_round_there >= 1
+    and @scenario.policy.calendar.duty(validator, last_round_there).slot >= move.gap.start
+  if move.from == from and move.to == to and not has_run_past { move } else { none }
 }
 
 // Every host that has ever had the validator tries to vote. Only their own rules hold them back.
