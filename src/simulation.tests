@@ -1,5 +1,6 @@
 import ./calendar { Calendar }
 import ./events { Node }
+import ./messages { Envelope }
 import ./planner { Maintenance }
 import ./votes { conflict }
 
@@ -202,4 +203,162 @@ test "two hosts can be emptied at any times, together or not, with no duty stran
     is_unplanned = unplanned.any(change => change.validator == turn.validator)
     expect cause == :moving or (cause == :refused(:uncertain) and is_unplanned)
   }
+}
+
+// The tests below look at the nodes themselves, since a fault could be reported and not inflicted.
+
+fn run_until(scenario: Scenario, end: Slot) -> Simulation {
+  var simulation = Simulation(scenario)
+  for now in 0..end { simulation.run_slot(now) }
+  simulation
+}
+
+test "a node restarts with the disk that it had at the reported backup, or else at its crash" {
+  node = each(Node.coordinator, Node.host(1))
+  loses_disk = each(false, true)
+  var used = Set<Slot?>()
+  for seed in 0..30 {
+    incident = Incident { node, round: 14, loses_disk }
+    scenario = Scenario { ..rolling(1), incidents: [incident], seed: u64(seed) }
+    var simulation = run_until(scenario, first_slot(15))
+    before = copy simulation.cluster
+
+    simulation.now = first_slot(15)
+    simulation.events.clear()
+    simulation.switch_nodes_off_and_on()
+    [:restarted(restarted, backup)] = simulation.events else panic("one node comes back")
+    expect restarted == node
+    _ = used.add(backup)
+
+    saved = run_until(scenario, backup else first_slot(14)).cluster
+    after = simulation.cluster
+    expect after.coordinator.book
+      == (if node == :coordinator { saved } else { before }).coordinator.book
+    for id, host in after.hosts {
+      expect host.disk == (if node == :host(id) { saved } else { before }).hosts[id].disk
+      expect host.started == if node == :host(id) { after.turns } else { before.hosts[id].started }
+    }
+  }
+
+  kept: List<Slot?> = [first_slot(4), first_slot(8), first_slot(12)]
+  expect used == Set<Slot?>.of(if loses_disk { kept } else { [none] })
+}
+
+fn Envelope.sender(self) -> Node {
+  match @message {
+    :orders(..) => :coordinator
+    :handover(move, _) => :host(move.from)
+    :receipt(move) => :host(move.to)
+  }
+}
+
+test "a node that's down changes nothing, sends nothing and answers nothing" {
+  var unheard = 0, unsent = 0
+  for seed in 0..10 {
+    // With no delays or duplicates, all that's in flight after a slot was sent in that slot.
+    faults = Faults { ..rough, delays: 0, duplicates: 0, crashes: 25 }
+    var simulation = Simulation(Scenario { ..rolling(u64(seed)), faults, seed: u64(seed) })
+    var down = Set<Node>()
+    for now in 0..first_slot(41) {
+      before = copy simulation.cluster
+      simulation.run_slot(now)
+      for event in simulation.events {
+        if event is :crashed(node) { _ = down.add(node) }
+        if event is :maintenance_began(host) { _ = down.add(:host(host)) }
+        if event is :restarted(node, _) { expect down.swap_remove(node) }
+        if event is :voted(host, _, _) | :refused(host, _, _) { expect not down.has(:host(host)) }
+        if event is :history_arrived(move) { expect not down.has(:host(move.to)) }
+      }
+
+      after = simulation.cluster
+      expect not after.in_flight.any(envelope => down.has(envelope.sender()))
+      if down.has(:coordinator) { expect after.coordinator == before.coordinator }
+      for id, host in after.hosts {
+        if not down.has(:host(id)) { continue }
+
+        expect host == before.hosts[id]
+        unheard += before.in_flight.count(envelope => envelope.to == id)
+        unsent += host.handovers(now).size
+      }
+    }
+  }
+
+  // The runs did have hosts that were down with something to hear, and with something to say.
+  expect unheard > 100 and unsent > 10
+}
+
+// Has host 0 put 1,000 copies of one history in flight.
+fn Simulation.flood(edit self) {
+  for now in 0..first_slot(2) { @run_slot(now) }
+  while not @cluster.in_flight.is_empty() { @cluster.discard(0) }
+
+  for _ in 0..1000 { @cluster.send_handovers(0, first_slot(40)) }
+  expect @cluster.in_flight.size == 1000
+  @events.clear()
+}
+
+// What becomes of 1,000 messages in one slot.
+table Weather | faults: Faults                                  | arrive: Int | lost: Int | stay: Int {
+  calm        | Faults {}                                       | 1000        | 0         | 0
+  lossy       | Faults { loss: 30 }                             | 700         | 300       | 0
+  dead        | Faults { loss: 100 }                            | 0           | 1000      | 0
+  slow        | Faults { delays: 30 }                           | 700         | 0         | 300
+  echoing     | Faults { duplicates: 30 }                       | 1000        | 0         | 300
+  mixed       | Faults { delays: 20, loss: 50, duplicates: 75 } | 400         | 400       | 500
+}
+
+// Chance may move a count by three standard deviations, but not away from none or all.
+fn is_near(count: Int, expected: Int) -> Bool {
+  (count - expected).pow(2) <= 9 * expected * (1000 - expected) / 1000
+}
+
+test "messages are lost, held back and repeated at the rates that were asked for" {
+  weather = each(Weather.all)
+  var simulation = Simulation(Scenario { ..rolling(1), validator_count: 1 })
+  simulation.flood()
+  simulation.scenario.faults = weather.faults
+  simulation.deliver_messages()
+
+  // A host answers each history that really reaches it.
+  receipts = simulation.cluster.in_flight.count(envelope => envelope.message is :receipt(_))
+  expect receipts == simulation.events.count(event => event is :history_arrived(_))
+  expect is_near(receipts, weather.arrive)
+  expect is_near(simulation.events.count(event => event is :message_lost(_)), weather.lost)
+  expect is_near(simulation.cluster.in_flight.size - receipts, weather.stay)
+}
+
+test "a message to a host that's down is dropped, and isn't counted as lost" {
+  incidents = [1, 2].map(host => Incident { node: :host(host), round: 2, loses_disk: false })
+  var simulation = Simulation(Scenario { ..rolling(1), validator_count: 1, incidents })
+  simulation.flood()
+  _ = simulation.power.step(first_slot(2), [])
+  simulation.deliver_messages()
+  expect simulation.cluster.in_flight.is_empty() and simulation.events.is_empty()
+}
+
+test "every host that has had a validator is remembered as holding its key" (seed: u64) {
+  var simulation = Simulation(Scenario { ..rolling(seed), faults: rough, seed })
+  var had = List.filled_by(6, validator => Set<HostId>.of([validator % 3]))
+  for now in 0..first_slot(41) {
+    simulation.run_slot(now)
+    for permit in simulation.cluster.coordinator.book.permits {
+      if permit.turn.round <= 40 { _ = had[permit.turn.validator].add(permit.host) }
+    }
+  }
+
+  expect simulation.key_holders.map(holders => holders.sorted())
+    == had.map(hosts => hosts.keys().sorted())
+}
+
+test "every host that holds a key is asked to vote, however long ago it had the validator" {
+  policy = Policy { ..rolling(1).policy, host_count: 5, maintenance: [] }
+  var simulation = run_until(Scenario { policy, validator_count: 1, rounds: 2 }, first_slot(1))
+
+  // Only host 0 has a permit, so only its answer shows.
+  var holders: List<HostId> = [1, 2, 3, 4]
+  holders.insert(each(0..5), 0)
+  simulation.key_holders[0] = holders
+  simulation.now = first_slot(1)
+  simulation.run_duty(0, 1)
+  expect simulation.events is [:voted(0, _, _)]
 }
