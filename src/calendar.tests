@@ -20,3 +20,13 @@ test "each validator and each seed has a calendar of its own" {
   expect rewards != Calendar { seed: 1 }.rewards(1, 0, 200)
   expect rewards != Calendar { seed: 2 }.rewards(0, 0, 200)
 }
+
+test "duties fall in every slot, are worth 1 to 9, and one in ten is worth 20 times that" {
+  duties = List.filled_by(2000, index => Calendar { seed: 1 }.duty(0, index + 1))
+  expect Set.of(duties.map(duty => duty.slot % slots_per_round)).size == 8
+
+  plain = List<Reward>.filled_by(9, index => index + 1)
+  expect Set.of(duties.map(duty => duty.reward))
+    == Set<Reward>.of(plain + plain.map(reward => Reward(20 * reward)))
+  expect 160 <= duties.count(duty => duty.reward > 9) <= 240
+}

@@ -26,3 +26,27 @@ test "forks ask for both kinds of conflicting vote" {
   expect asked.any(a => asked.any(b => conflict(a, b) and a.end == b.end))
   expect asked.any(a => asked.any(b => conflict(a, b) and a.end != b.end))
 }
+
+test "a stall holds the start back for 1 to 6 rounds" {
+  var chain = Chain(Faults { stalls: 100 }, random.new(1)), lengths = Set<Int>()
+  for round in 1..=500 {
+    is_free = round >= chain.stalled_until
+    chain.begin_round(round)
+    expect chain.settled == 0
+    if is_free { _ = lengths.add(chain.stalled_until - round) }
+  }
+
+  expect lengths.keys().sorted() == [1, 2, 3, 4, 5, 6]
+}
+
+test "forks come in their share of the turns, and half of them ask twice" {
+  var chain = Chain(Faults { forks: 20 }, random.new(1)), lagging = 0, rivals = 0
+  for round in 10..2010 {
+    chain.begin_round(round)
+    asked = chain.requests(Turn { validator: 0, round })
+    if asked.size == 2 { rivals += 1 }
+    if asked[0].start < round - 2 { lagging += 1 }
+  }
+
+  expect 160 <= lagging <= 240 and 160 <= rivals <= 240
+}

@@ -32,3 +32,43 @@ test "a node comes back from a backup only if it lost its disk" {
   expected: List<Slot?> = if restores == 0 { [none] } else { [3, 5] }
   expect used == Set.of(expected)
 }
+
+test "each node crashes in its share of the rounds, for 1 to 16 slots" {
+  unplanned = Policy { ..policy, maintenance: [] }
+  var power = Power(unplanned, [], Faults { crashes: 10 }, random.new(1))
+  var crashed_at = Map<Node, Slot>(), counts = Map<Node, Int>(), lengths = Set<Int>()
+  for now in 0..first_slot(4000) {
+    for event in power.step(now, [0]) {
+      if event is :crashed(node) {
+        expect crashed_at.put(node, now) is none
+        counts.increment(node)
+      }
+
+      if event is :restarted(node, _) {
+        _ = lengths.add(now - (crashed_at.swap_remove(node) else panic("it had crashed")))
+      }
+    }
+  }
+
+  // A node is up for about 3,600 of the rounds.
+  expect counts.size == 3 and counts.values().all(count => 300 <= count <= 420)
+  expect lengths.keys().sorted() == List.filled_by(16, index => index + 1)
+}
+
+test "outages that overlap end with the last of them, and a lost disk stays lost" {
+  // Maintenance keeps host 0 off in rounds 5 to 9.
+  (round, back) = each((4, 80), (5, 80), (7, 80), (10, 88))
+  incidents: List<Incident> = [
+    Incident { node: :host(0), round, loses_disk: true },
+    Incident { node: :host(0), round: 8, loses_disk: false },
+  ]
+
+  var power = Power(policy, incidents, Faults {}, random.new(1)), restarts = List<(Slot, Slot?)>()
+  for now in 0..100 {
+    for event in power.step(now, [3]) {
+      if event is :restarted(_, backup) { restarts.push((now, backup)) }
+    }
+  }
+
+  expect restarts is [(when, some(3))] and when == back
+}

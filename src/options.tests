@@ -1,0 +1,56 @@
+// No two numbers are the same, so that one can't stand in for another.
+const chosen = Options {
+  hosts: 5,
+  validators: 27,
+  rounds: 50,
+  seed: 99,
+  drains: [Drain { host: 2, round: 4 }],
+  notice: 10,
+  downtime: 7,
+  move_slots: 17,
+  lanes: 3,
+  crash: [Crash { node: :host(1), round: 20 }],
+  restore: [Crash { node: :coordinator, round: 21 }],
+  loss: 31,
+  delays: 32,
+  duplicates: 33,
+  crashes: 34,
+  restores: 35,
+  stalls: 36,
+  forks: 37,
+  calm: false,
+  trace: false,
+}
+
+test "each option reaches its place in the scenario" {
+  expect chosen.scenario() == Scenario {
+    policy: Policy {
+      calendar: Calendar { seed: 99 },
+      host_count: 5,
+      maintenance: [Maintenance { host: 2, begins: 32, deadline: 112, ends: 168 }],
+      move_slots: 17,
+      lanes: 3,
+    },
+    validator_count: 27,
+    rounds: 50,
+    faults: Faults {
+      loss: 31,
+      delays: 32,
+      duplicates: 33,
+      crashes: 34,
+      restores: 35,
+      stalls: 36,
+      forks: 37,
+    },
+    incidents: [
+      Incident { node: :host(1), round: 20, loses_disk: false },
+      Incident { node: :coordinator, round: 21, loses_disk: true },
+    ],
+    seed: 99,
+  }
+}
+
+test "--calm turns off the random faults, and nothing else" {
+  expect Options { ..chosen, calm: true }.scenario()
+    == Scenario { ..chosen.scenario(), faults: Faults {} }
+}
