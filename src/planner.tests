@@ -1,3 +1,7 @@
+import random
+import ./calendar { round_of }
+import ./plain_planner { plain_plan }
+
 const job = Maintenance { host: 0, begins: 16, deadline: 80, ends: 100 }
 
 const policy = Policy {
@@ -89,5 +93,68 @@ test "each move gets the cheapest gap that's left" (
     expect placement.host != 0
     expect placement.move?.gap == plain_best_gap(settings, validator, earlier)
     if placement.move is some(move) { earlier.push(move.gap) }
+  }
+}
+
+test "a move that's leaving another host takes none of this one's lanes" {
+  elsewhere = Move {
+    validator: 0,
+    from: 2,
+    to: 1,
+    gap: Gap { start: 17, end: 80, missed_reward: 0 },
+  }
+
+  var placements: List<Placement> = [Placement { host: 1, move: elsewhere }, Placement { host: 0 }]
+  plan_moves(edit placements, [4, 4], Policy { ..policy, lanes: 1 }, 20)
+  expect placements[1].move?.gap == plain_best_gap(policy, 1, [])
+}
+
+test "a validator that's still arriving isn't moved on until its gap is over" {
+  arriving = Move {
+    validator: 0,
+    from: 2,
+    to: 0,
+    gap: Gap { start: 17, end: 25, missed_reward: 0 },
+  }
+
+  (now, host) = each((24, 0), (25, 1))
+  var placements: List<Placement> = [Placement { host: 0, move: arriving }]
+  plan_moves(edit placements, [4], policy, now)
+  expect placements[0].host == host
+}
+
+// Up to five maintenances, in no order, which may overlap on one host or take out every host.
+fn any_policy(edit rng: random.Rng) -> Policy {
+  host_count = rng.between(2, 5)
+  maintenance = List.filled_by(rng.between(1, 5), _ => {
+    begins = 4 * rng.below(16)
+    deadline = begins + 4 * rng.between(1, 16)
+    Maintenance { host: rng.below(host_count), begins, deadline, ends: deadline + 4 * rng.below(4) }
+  })
+
+  Policy {
+    calendar: Calendar { seed: rng.next() },
+    host_count,
+    maintenance,
+    move_slots: rng.between(1, 18),
+    lanes: rng.between(1, 3),
+  }
+}
+
+test "with any maintenance, and at any moment, the plan is the plain planner's" (seed: u64) {
+  var rng = random.new(seed)
+  for _ in 0..5 {
+    settings = any_policy(edit rng)
+    var placements = List.filled_by(12, _ => Placement { host: rng.below(settings.host_count) })
+    var now = 0
+    while now < 140 {
+      unpromised = List<Round>.filled_by(12, _ => max(round_of(now) + rng.below(4), 1))
+      expected = plain_plan(placements, unpromised, settings, now)
+      plan_moves(edit placements, unpromised, settings, now)
+      expect placements == expected
+
+      // The coordinator may be down for a while.
+      now += rng.between(1, 12)
+    }
   }
 }

@@ -1,6 +1,7 @@
 import ./calendar { Calendar }
 import ./events { Node }
 import ./messages { Envelope }
+import ./plain_planner { plain_plan }
 import ./planner { Maintenance }
 import ./votes { conflict }
 
@@ -202,6 +203,82 @@ test "two hosts can be emptied at any times, together or not, with no duty stran
   for (turn, cause, _) in misses(events) {
     is_unplanned = unplanned.any(change => change.validator == turn.validator)
     expect cause == :moving or (cause == :refused(:uncertain) and is_unplanned)
+  }
+}
+
+// Runs a scenario with no faults. Each slot's plan has to be the plain planner's, given the permits
+// that were really granted before it.
+fn check_plans(scenario: Scenario) {
+  var simulation = Simulation(scenario)
+  var unpromised = List<Round>.filled(scenario.validator_count, 1)
+  for now in 0..first_slot(scenario.rounds + 1) {
+    expected =
+      plain_plan(simulation.cluster.coordinator.book.placements, unpromised, scenario.policy, now)
+    simulation.run_slot(now)
+
+    book = simulation.cluster.coordinator.book
+    expect book.placements == expected
+    for permit in book.permits {
+      Turn { validator, round } = permit.turn
+      unpromised[validator] = max(unpromised[validator], round + 1)
+    }
+  }
+}
+
+test "two hosts that are emptied at once each have their own lanes" {
+  maintenance: List<Maintenance> = [drain(2, 4, 10), drain(1, 4, 10), drain(1, 2, 10)]
+  calendar = Calendar { seed: 271493 }
+  policy = Policy { calendar, host_count: 5, maintenance, move_slots: 17, lanes: 3 }
+  check_plans(Scenario { policy, validator_count: 27, rounds: 16 })
+}
+
+// Each of the first `drained` hosts may be emptied, at any times.
+fn any_maintenance(seed: u64, drained: Size) -> Scenario {
+  var rng = random.new(seed)
+  notice = rng.between(2, 10)
+  policy = Policy {
+    calendar: Calendar { seed },
+    host_count: 3,
+    maintenance: List.filled_by(4, _ => drain(rng.below(drained), rng.below(20), notice)),
+    move_slots: rng.between(1, 18),
+    lanes: rng.between(1, 3),
+  }
+
+  Scenario { policy, validator_count: 6, rounds: 34 }
+}
+
+test "all through a run, the coordinator plans as the plain planner does" (seed: u64) {
+  check_plans(any_maintenance(seed, drained: 3))
+}
+
+test "with a host to spare, a drained host is empty in time, and only gaps cost duties" (
+  seed: u64,
+) {
+  scenario = any_maintenance(seed, drained: 2)
+  events = events_of(scenario)
+  for validator in 0..6 {
+    changes = reassignments(events).filter(change => change.validator == validator)
+    gaps = changes.filter_map(change => change.plan?.gap)
+
+    // Before its first turn, a validator has no history to lose.
+    without_history = changes.filter(change => change.plan is none and change.first_round > 1)
+    var expected = List<(Round, Miss)>()
+    for round in 1..=scenario.rounds {
+      slot = scenario.policy.calendar.duty(validator, round).slot
+      host = changes.last_where(change => change.first_round <= round)?.to else validator % 3
+      expect not scenario.policy.maintenance.any(
+        job => job.host == host and job.deadline <= slot < job.ends
+      )
+
+      if gaps.any(gap => gap.start <= slot < gap.end) {
+        expected.push((round, :moving))
+      } else if without_history.any(change => 0 <= round - change.first_round < 2) {
+        expected.push((round, :refused(:uncertain)))
+      }
+    }
+
+    missed = misses(events).filter(((turn, _, _)) => turn.validator == validator)
+    expect missed.map(((turn, cause, _)) => (turn.round, cause)) == expected
   }
 }
 

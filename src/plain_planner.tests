@@ -1,0 +1,76 @@
+// A slow and obvious planner, written from NOTES.md, to compare the real one with. It counts
+// everything afresh for each validator, and calls none of the real planner's functions.
+import ./calendar { Slot, round_of }
+import ./messages { Gap, HostId, Move }
+import ./planner { Placement, Policy }
+import ./votes { Round, Validator }
+
+pub fn plain_plan(
+  before: [Placement],
+  unpromised: [Round],
+  policy: Policy,
+  now: Slot,
+) -> List<Placement> {
+  var placements = copy before
+  for job in policy.maintenance.filter(any_job => any_job.begins <= now < any_job.ends) {
+    var deadline = job.deadline
+    for other in policy.maintenance {
+      if other.host == job.host and now < other.ends { deadline = min(deadline, other.deadline) }
+    }
+
+    for validator in 0..placements.size {
+      is_arriving = placements[validator].move is some(move) and now < move.gap.end
+      if placements[validator].host != job.host or is_arriving { continue }
+
+      to = emptiest_host(placements, policy, now, deadline) else continue
+      leaving =
+        placements.filter_map(placement => placement.move).filter(move => move.from == job.host)
+      gaps = available_gaps(policy, validator, unpromised[validator], leaving, now, deadline)
+      best = gaps.sorted_by(gap => (gap.missed_reward, gap.start)).first()
+      placements[validator] = Placement {
+        host: to,
+        move: best.map(gap => Move { validator, from: job.host, to, gap }),
+      }
+    }
+  }
+
+  placements
+}
+
+fn emptiest_host(placements: [Placement], policy: Policy, now: Slot, deadline: Slot) -> HostId? {
+  var hosts = List<HostId>.filled_by(policy.host_count, host => host)
+  for slot in now..=max(deadline - 1, now) {
+    for job in policy.maintenance {
+      if job.begins <= slot < job.ends { hosts.retain(host => host != job.host) }
+    }
+  }
+
+  hosts.sorted_by(host => (placements.count(placement => placement.host == host), host)).first()
+}
+
+fn available_gaps(
+  policy: Policy,
+  validator: Validator,
+  unpromised: Round,
+  leaving: [Move],
+  now: Slot,
+  deadline: Slot,
+) -> List<Gap> {
+  rounds = max(round_of(deadline), unpromised)
+  duties = List.filled_by(rounds, index => policy.calendar.duty(validator, index + 1))
+  var gaps = List<Gap>()
+  for start in now + 1..=deadline - policy.move_slots {
+    end = start + policy.move_slots
+    if duties[..unpromised - 1].any(promised => promised.slot >= start) { continue }
+
+    slots = List.filled_by(policy.move_slots, offset => start + offset)
+    if slots.all(
+      slot => leaving.count(move => move.gap.start <= slot < move.gap.end) < policy.lanes
+    ) {
+      missed = duties.filter(duty => start <= duty.slot < end)
+      gaps.push(Gap { start, end, missed_reward: missed.sum(duty => duty.reward) })
+    }
+  }
+
+  gaps
+}
