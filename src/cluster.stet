@@ -5,6 +5,7 @@ import ./coordinator { Book, Coordinator, lead_rounds }
 import ./host { Answer, Disk, Host }
 import ./ledger { Ledger }
 import ./messages { Envelope, HostId, Permit }
+import ./plan_rules { is_right_plan }
 import ./planner { Policy }
 import ./turns { Turns }
 import ./votes { Validator, Vote, conflict }
@@ -87,7 +88,18 @@ pub fn Cluster.ask(edit self, host: HostId, vote: Vote) -> Answer {
   answer
 }
 
-pub fn Cluster.plan(edit self, now: Slot) { @coordinator.plan(now) }
+pub fn Cluster.plan(edit self, now: Slot) {
+  // Each validator that has to move takes the cheapest gap that's available, and no other moves.
+  claim is_right_plan(
+    @coordinator.policy,
+    old @coordinator.book.placements,
+    @coordinator.book.placements,
+    @coordinator.unpromised,
+    now,
+  )
+
+  @coordinator.plan(now)
+}
 
 pub fn Cluster.grant(edit self, validator: Validator) -> Permit? {
   permit = try @coordinator.grant(validator, @turns)

@@ -2,6 +2,7 @@
 // names two for one turn, even after it's restored from an old backup.
 import ./calendar { Slot }
 import ./messages { Envelope, Move, Permit }
+import ./plan_rules { is_right_plan }
 import ./planner { Placement, Policy, plan_moves }
 import ./turns { Turn, Turns }
 import ./votes { Round, Validator }
@@ -17,7 +18,7 @@ pub data Book {
 }
 
 pub type Coordinator {
-  policy: Policy,
+  pub readonly policy: Policy,
   pub readonly book: Book,
   // Each validator's first round that certainly has no permit. A backup of this would be wrong, so
   // it isn't in the book.
@@ -38,6 +39,8 @@ pub fn Coordinator.restart(edit self, take book: Book, turns: Turns) {
 }
 
 pub fn Coordinator.plan(edit self, now: Slot) {
+  claim is_right_plan(@policy, old @book.placements, @book.placements, @unpromised, now)
+
   plan_moves(edit @book.placements, @unpromised, @policy, now)
 }
 

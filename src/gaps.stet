@@ -31,6 +31,8 @@ pub fn cheapest_gap(rewards: [Reward], is_taken: [Bool], length: Size) -> Choice
     invariant 0 <= start <= slot and slot - start < length
     invariant cost == rewards[start..slot].sum()
     invariant every inside in start..slot { not is_taken[inside] }
+
+    // The window starts as early as it can.
     invariant start == 0 or slot - start == length - 1 or is_taken[start - 1]
     invariant if best is some(found) {
       found.start < start

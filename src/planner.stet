@@ -1,9 +1,16 @@
 // Decides where each validator runs, and plans the moves that empty a host for maintenance. A
 // mistake here can cost rewards, but can't cause a conflicting vote.
-import ./calendar { Calendar, Slot }
+import ./calendar { Calendar, Reward, Slot }
 import ./gaps { cheapest_gap }
 import ./messages { Gap, HostId, Move }
+import ./plan_rules {
+  beats, can_take_over, has_best_gap, has_successor, has_to_move, is_after_permits, is_available,
+  is_draining, is_moved_well, is_priced_right, is_right_plan, is_settled, lanes_in_use,
+  meets_deadline,
+}
 import ./votes { Round, Validator }
+
+part proofs/planner
 
 // The host is emptied from the slot `begins`, and is switched off from `deadline` until `ends`.
 pub data Maintenance { host: HostId, begins: Slot, deadline: Slot, ends: Slot }
@@ -42,9 +49,16 @@ pub fn plan_moves(
   policy: Policy,
   now: Slot,
 ) {
-  for job in policy.maintenance {
+  claim is_right_plan(policy, old placements, placements, unpromised, now)
+
+  spec start = placements
+  for at, job in policy.maintenance {
+    invariant is_planned_for(policy, at, start, placements, unpromised, now)
+
+    spec earlier = placements
     if job.begins <= now < job.ends {
       empty_host(edit placements, unpromised, policy, job.host, now)
+      proof one_more_job(policy, at, start, earlier, placements, unpromised, now)
     }
   }
 }
@@ -56,36 +70,60 @@ fn empty_host(
   from: HostId,
   now: Slot,
 ) {
+  proved require is_draining(policy.maintenance, from, now)
+
+  claim is_emptied_up_to(placements.size, policy, from, old placements, placements, unpromised, now)
+
+  spec start = placements
   if not placements.any(placement => placement.host == from) { return }
 
   deadline = policy.next_deadline(from, now) else return
   destinations = policy.hosts_in_service(now, max(deadline, now + 1))
   var loads = List.filled(policy.host_count, 0), lanes = Lanes(now, deadline)
-  for placement in placements {
+  proof these_can_take_over(policy, destinations, from, now, deadline)
+
+  for counted, placement in placements {
+    invariant lanes.counts(placements[..counted], from, now, deadline)
+
     loads[placement.host] += 1
     if placement.move is some(move) and move.from == from { lanes.reserve(move.gap) }
   }
 
-  for validator, edit placement in placements {
+  for validator in 0..placements.size {
+    invariant lanes.counts(placements, from, now, deadline)
+    invariant is_emptied_up_to(validator, policy, from, start, placements, unpromised, now)
+
+    placement = placements[validator]
     if placement.host != from or placement.unfinished_move(now) is not none { continue }
 
     to = destinations.min_by(host => loads[host]) else return
     loads[to] += 1
-    placement = Placement { host: to }
-    if policy.best_gap(validator, unpromised[validator], lanes) is some(gap) {
+    spec decided = placements
+    best = policy.best_gap(validator, unpromised[validator], lanes)
+    proof best_fit_is_best_gap(policy, placements, validator, from, unpromised, lanes, best)
+
+    placements[validator] = Placement { host: to }
+    if best is some(gap) {
       lanes.reserve(gap)
-      placement.move = Move { validator, from, to, gap }
+      placements[validator].move = Move { validator, from, to, gap }
     }
+
+    proof one_more_validator(validator, policy, from, start, decided, placements, unpromised, now)
   }
 }
 
 // A host can have several maintenances at once, and it's switched off at the first one's deadline.
 fn Policy.next_deadline(self, host: HostId, now: Slot) -> Slot? {
+  claim (result is not none) == any job in @maintenance { job.host == host and now < job.ends }
+  claim if result is some(deadline) { is_deadline(self, host, now, deadline) }
+
   @maintenance.filter(job => job.host == host and now < job.ends).map(job => job.deadline).min()
 }
 
 // The hosts that aren't being emptied or serviced at any time from `from` up to `until`.
 fn Policy.hosts_in_service(self, from: Slot, until: Slot) -> List<HostId> {
+  claim every host: HostId { result.has(host) == is_in_service(self, host, from, until) }
+
   List<HostId>.filled_by(@host_count, host => host).filter(host => {
     not @maintenance.any(job => job.host == host and job.begins < until and from < job.ends)
   })
@@ -93,12 +131,18 @@ fn Policy.hosts_in_service(self, from: Slot, until: Slot) -> List<HostId> {
 
 // A permit can't be taken back, so the gap has to start after the last duty that has one.
 fn Policy.best_gap(self, validator: Validator, unpromised: Round, lanes: Lanes) -> Gap? {
+  claim @is_best_fit(validator, unpromised, lanes, result)
+
   last_promised = if unpromised > 1 { @calendar.duty(validator, unpromised - 1).slot } else { 0 }
   earliest = max(last_promised, lanes.now) + 1
+  prove if unpromised > 1 { @calendar.reward_at(validator, last_promised) > 0 }
+  prove is_earliest_start(@calendar, validator, unpromised, lanes.now, earliest)
   if earliest >= lanes.deadline { return none }
 
   rewards = @calendar.rewards(validator, earliest, lanes.deadline)
   is_taken = lanes.in_use[earliest - lanes.now..].map(count => count >= @lanes)
+  proof lists_match(self, validator, unpromised, lanes, earliest, rewards, is_taken)
+
   best = try cheapest_gap(rewards, is_taken, @move_slots)
   start = earliest + best.start
   Gap { start, end: start + @move_slots, missed_reward: best.missed_reward }
@@ -106,11 +150,16 @@ fn Policy.best_gap(self, validator: Validator, unpromised: Round, lanes: Lanes) 
 
 // How many moves are leaving a host in each slot from now until its deadline.
 type Lanes { now: Slot, deadline: Slot, in_use: List<Int> }
+  claim @in_use.size == max(@deadline - @now, 0)
 
 fn Lanes.new(now: Slot, deadline: Slot) -> Lanes {
   Lanes { now, deadline, in_use: List.filled(max(deadline - now, 0), 0) }
 }
 
 fn Lanes.reserve(edit self, gap: Gap) {
+  claim every slot in @now..@deadline {
+    @at(slot) == (old self).at(slot) + Int(gap.start <= slot < gap.end)
+  }
+
   for slot in max(gap.start, @now)..min(gap.end, @deadline) { @in_use[slot - @now] += 1 }
 }

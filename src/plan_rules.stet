@@ -1,0 +1,165 @@
+// What a plan has to be, in terms of the calendar, the permits, the other moves and the
+// maintenance. The planner is proved against these. None of this runs.
+import ./calendar { Calendar, Slot, slots_per_round }
+import ./messages { Gap, HostId }
+import ./planner { Maintenance, Placement, Policy }
+import ./votes { Round, Validator }
+
+// Whether each validator that has to move is moved well, and all the others are left alone.
+pub spec fn is_right_plan(
+  policy: Policy,
+  before: [Placement],
+  after: [Placement],
+  unpromised: [Round],
+  now: Slot,
+) -> Bool {
+  after.size == before.size and every validator, placement in before {
+    if has_to_move(policy, policy.maintenance, placement, now) {
+      is_moved_well(policy, before, after, unpromised, now, validator)
+    } else {
+      after[validator] == placement
+    }
+  }
+}
+
+// Whether one of these jobs is emptying the validator's host, and the validator can leave.
+pub spec fn has_to_move(
+  policy: Policy,
+  jobs: [Maintenance],
+  placement: Placement,
+  now: Slot,
+) -> Bool {
+  is_draining(jobs, placement.host, now)
+    and is_settled(placement, now)
+    and has_successor(policy, placement.host, now)
+}
+
+// Whether one of these jobs has the host being emptied, or switched off.
+pub spec fn is_draining(jobs: [Maintenance], host: HostId, now: Slot) -> Bool {
+  any job in jobs { job.host == host and job.begins <= now < job.ends }
+}
+
+// Whether the validator's last move, if it had one, is over.
+pub spec fn is_settled(placement: Placement, now: Slot) -> Bool {
+  if placement.move is some(move) { move.gap.end <= now } else { true }
+}
+
+pub spec fn has_successor(policy: Policy, from: HostId, now: Slot) -> Bool {
+  any to in 0..policy.host_count { can_take_over(policy, to, from, now) }
+}
+
+// Whether the host `to` has no maintenance from now until the deadline of the host `from`.
+pub spec fn can_take_over(policy: Policy, to: HostId, from: HostId, now: Slot) -> Bool {
+  to < policy.host_count and every job in policy.maintenance {
+    if job.host == to and now < job.ends {
+      now < job.begins and not meets_deadline(policy, from, now, job.begins + 1)
+    }
+  }
+}
+
+// Whether the validator has gone to a host in service, by the cheapest gap that was left for it.
+pub spec fn is_moved_well(
+  policy: Policy,
+  before: [Placement],
+  after: [Placement],
+  unpromised: [Round],
+  now: Slot,
+  validator: Validator,
+) -> Bool {
+  if not (validator < before.size and validator < after.size and validator < unpromised.size) {
+    return false
+  }
+
+  from = before[validator].host
+  Placement { host: to, move: plan } = after[validator]
+  if plan is some(move) and (move.validator, move.from, move.to) != (validator, from, to) {
+    return false
+  }
+
+  // Validators are planned in order of number.
+  decided = after[..validator] + before[validator..]
+  can_take_over(policy, to, from, now)
+    and has_best_gap(policy, decided, validator, from, unpromised[validator], now, plan?.gap)
+}
+
+// Whether the move has the cheapest available gap, or there's no move since no gap is available.
+// `placements` is what the planner had decided before it came to this validator.
+pub spec fn has_best_gap(
+  policy: Policy,
+  placements: [Placement],
+  validator: Validator,
+  host: HostId,
+  unpromised: Round,
+  now: Slot,
+  gap: Gap?,
+) -> Bool {
+  opaque
+  if gap is some(chosen) {
+    if not is_priced_right(policy, validator, chosen) { return false }
+    if not is_available(policy, placements, validator, host, unpromised, now, chosen.start) {
+      return false
+    }
+  }
+
+  every start: Int {
+    if is_available(policy, placements, validator, host, unpromised, now, start) {
+      beats(gap, policy, validator, start)
+    }
+  }
+}
+
+// Whether the gap is as long as a move takes, and its cost is what the calendar says.
+pub spec fn is_priced_right(policy: Policy, validator: Validator, gap: Gap) -> Bool {
+  gap.end == gap.start + policy.move_slots
+    and gap.missed_reward == policy.calendar.reward_between(validator, gap.start, gap.end)
+}
+
+// Whether there's a gap, and it's cheaper than the one at `start`, or else as cheap and no later.
+pub spec fn beats(gap: Gap?, policy: Policy, validator: Validator, start: Int) -> Bool {
+  cost = policy.calendar.reward_between(validator, start, start + policy.move_slots)
+  gap is some(best)
+    and (best.missed_reward < cost or (best.missed_reward == cost and best.start <= start))
+}
+
+// Whether the validator could be stopped from `start` on, given where all the others are going.
+pub spec fn is_available(
+  policy: Policy,
+  placements: [Placement],
+  validator: Validator,
+  host: HostId,
+  unpromised: Round,
+  now: Slot,
+  start: Int,
+) -> Bool {
+  end = start + policy.move_slots
+  now < start
+    and is_after_permits(policy.calendar, validator, unpromised, start)
+    and meets_deadline(policy, host, now, end)
+    and every slot in start..end { lanes_in_use(placements, host, slot) < policy.lanes }
+}
+
+// Whether every duty that has a permit comes before `start`.
+pub spec fn is_after_permits(
+  calendar: Calendar,
+  validator: Validator,
+  unpromised: Round,
+  start: Int,
+) -> Bool {
+  every slot in start..unpromised * slots_per_round { calendar.reward_at(validator, slot) == 0 }
+}
+
+// Whether a move that's over by `end` is done before the host is next switched off.
+pub spec fn meets_deadline(policy: Policy, host: HostId, now: Slot, end: Int) -> Bool {
+  every job in policy.maintenance {
+    if job.host == host and now < job.ends { end <= job.deadline }
+  }
+}
+
+pub spec fn lanes_in_use(placements: [Placement], host: HostId, slot: Int) -> Int {
+  placements.count(placement => is_leaving(placement, host, slot))
+}
+
+// Whether the validator takes up one of the host's lanes in this slot.
+spec fn is_leaving(placement: Placement, host: HostId, slot: Int) -> Bool {
+  placement.move is some(move) and move.from == host and move.gap.start <= slot < move.gap.end
+}
