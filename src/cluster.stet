@@ -8,7 +8,7 @@ import ./messages { Envelope, HostId, Permit }
 import ./plan_rules { is_right_plan }
 import ./planner { Policy }
 import ./turns { Turns }
-import ./votes { Validator, Vote, conflict }
+import ./votes { Validator, Vote, conflict, is_harmless }
 
 // Every node's disk at one moment. Nodes are restored from it one at a time.
 pub data Backup { disks: List<Disk>, book: Book }
@@ -77,6 +77,12 @@ pub fn Cluster.open_next_turn(edit self, validator: Validator) { @turns.advance(
 pub fn Cluster.ask(edit self, host: HostId, vote: Vote) -> Answer {
   // A vote that a host casts is never left off the record.
   claim @cast == if result is :voted { old @cast + [vote] } else { old @cast }
+
+  // A host with a permit and a full history casts any vote that contradicts none of the earlier
+  // ones.
+  claim if (old @hosts)[host].is_ready_for(vote, @turns) and is_harmless(vote, old @cast) {
+    result is :voted
+  }
 
   answer = @hosts[host].answer(vote, @turns)
   if answer is :voted { @cast.push(vote) }

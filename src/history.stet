@@ -23,6 +23,11 @@ pub spec fn describes(history: History, validator: Validator, cast: [Vote]) -> B
   }
 }
 
+// Whether the history covers every round of the vote's span before the last, and no later round.
+pub spec fn History.leads_up_to(self, vote: Vote) -> Bool {
+  @first <= vote.start and @last == vote.end - 1
+}
+
 // Returns why this vote can't be cast, or none if it can.
 pub fn History.refusal(self, vote: Vote) -> Refusal? {
   // A vote is allowed only if the history covers every round of its span before the last.

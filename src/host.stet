@@ -31,6 +31,23 @@ pub spec fn Host.is_past(self, turn: Turn) -> Bool {
     or turn.round <= (@started.rounds.get(turn.validator) else 0)
 }
 
+// Whether the turn is open and is this host's, and the host hasn't restarted during it.
+pub spec fn Host.holds(self, turn: Turn, turns: Turns) -> Bool {
+  @disk.permits.get(turn) is some(permit)
+    and permit.host == @id
+    and turns.rounds.get(turn.validator) == turn.round
+    and @started.rounds.get(turn.validator) is some(round)
+    and round < turn.round
+}
+
+// Whether it holds the vote's turn, isn't sitting out a gap, and has a full history for the vote.
+pub spec fn Host.is_ready_for(self, vote: Vote, turns: Turns) -> Bool {
+  turn = Turn { validator: vote.validator, round: vote.end }
+  @holds(turn, turns)
+    and @disk.permits.get(turn)?.is_paused == false
+    and @disk.history(vote.validator).leads_up_to(vote)
+}
+
 // Decides whether to cast a vote. The first answer in a turn is final, even if it's a refusal, so
 // that the history can cover that round and be handed over at once.
 pub fn Host.answer(edit self, vote: Vote, turns: Turns) -> Answer {
@@ -39,6 +56,24 @@ pub fn Host.answer(edit self, vote: Vote, turns: Turns) -> Answer {
   // A host that can't account for every round of the span abstains.
   claim if result is :voted { before.first <= vote.start and before.last == vote.end - 1 }
   claim if result is :voted { @started.rounds[vote.validator] < vote.end }
+
+  // It votes just when it's ready, and the vote starts no earlier than its history's did.
+  claim (result is :voted)
+    == ((old self).is_ready_for(vote, turns) and before.highest_start <= vote.start)
+
+  // Whatever it answers in a turn that it holds, its history then covers that round too. It forgets
+  // the earlier rounds only if it has skipped one.
+  claim if (old self).holds(Turn { validator: vote.validator, round: vote.end }, turns)
+      and before.last < vote.end {
+    after = @disk.history(vote.validator)
+    after.last == vote.end
+      and after.first == if before.last == vote.end - 1 { before.first } else { vote.end }
+  }
+
+  // No other validator's history changes.
+  claim every other: Validator {
+    other == vote.validator or @disk.history(other) == (old @disk).history(other)
+  }
 
   turn = Turn { validator: vote.validator, round: vote.end }
   permit = @disk.permits.get(turn) else return :no_permit

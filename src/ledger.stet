@@ -6,7 +6,7 @@ import ./coordinator { Book }
 import ./history { History, describes }
 import ./host { Disk }
 import ./messages { Message, Permit }
-import ./votes { Round, Validator, Vote }
+import ./votes { Round, Validator, Vote, latest_start }
 
 pub spec data Ledger {
   granted: List<Permit>,                // Every permit that there has ever been.
@@ -17,14 +17,17 @@ pub spec fn Ledger.last_answer(self, validator: Validator) -> Round {
   @answered.get(validator) else 0
 }
 
-// It stays true, since no vote can be added to a round that's been answered.
+// It stays true, since no vote can be added to a round that's been answered. Its highest start
+// isn't overstated either, so it never refuses a vote for surrounding one that wasn't cast.
 pub spec fn Ledger.backs_history(
   self,
   cast: [Vote],
   validator: Validator,
   history: History,
 ) -> Bool {
-  history.last <= @last_answer(validator) and describes(history, validator, cast)
+  history.last <= @last_answer(validator)
+    and describes(history, validator, cast)
+    and history.highest_start <= latest_start(cast, validator)
 }
 
 pub spec fn Ledger.backs_disk(self, cast: [Vote], disk: Disk) -> Bool {

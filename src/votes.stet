@@ -15,3 +15,16 @@ pub fn conflict(a: Vote, b: Vote) -> Bool {
 fn surrounds(outer: Vote, inner: Vote) -> Bool {
   outer.start < inner.start and inner.end < outer.end
 }
+
+// The latest round that any of the validator's votes starts in, or 0 if it has none.
+pub spec fn latest_start(cast: [Vote], validator: Validator) -> Round {
+  claim result == 0 or any vote in cast { vote.validator == validator and vote.start == result }
+
+  last = cast.last() else return 0
+  earlier = latest_start(cast[..cast.size - 1], validator)
+  if last.validator == validator { max(earlier, last.start) } else { earlier }
+}
+
+pub spec fn is_harmless(vote: Vote, cast: [Vote]) -> Bool {
+  every earlier in cast { not conflict(earlier, vote) }
+}
