@@ -2,13 +2,16 @@
 // they may be called in any order. The simulation picks one order.
 import ./calendar { Slot }
 import ./coordinator { Book, Coordinator, lead_rounds }
+import ./history { History }
 import ./host { Answer, Disk, Host }
 import ./ledger { Ledger }
-import ./messages { Envelope, HostId, Permit }
+import ./messages { Envelope, HostId, Move, Permit }
 import ./plan_rules { is_right_plan }
 import ./planner { Policy }
-import ./turns { Turns }
+import ./turns { Turn, Turns }
 import ./votes { Validator, Vote, conflict, is_harmless }
+
+part proofs/progress
 
 // Every node's disk at one moment. Nodes are restored from it one at a time.
 pub data Backup { disks: List<Disk>, book: Book }
@@ -38,7 +41,7 @@ pub type Cluster {
   }
   claim every a in @ledger.granted {
     every b in @ledger.granted {
-      if a.turn == b.turn { a.host == b.host }
+      if a.turn == b.turn { a == b }
     }
   }
 
@@ -49,6 +52,9 @@ pub type Cluster {
     host.id == id and host.started.rounds.size == @turns.rounds.size
   }
   claim every host in @hosts {
+    every validator, round in @turns.rounds { host.started.rounds[validator] <= round }
+  }
+  claim every host in @hosts {
     every permit in @ledger.granted {
       if permit.host == host.id
           and permit.turn.round == @ledger.last_answer(permit.turn.validator) {
@@ -56,6 +62,9 @@ pub type Cluster {
       }
     }
   }
+
+  // The coordinator has orders for every host.
+  claim @hosts.size == @coordinator.policy.host_count
 
   // All that's saved or sent is true.
   claim @ledger.backs_book(@coordinator.book)
@@ -108,6 +117,11 @@ pub fn Cluster.plan(edit self, now: Slot) {
 }
 
 pub fn Cluster.grant(edit self, validator: Validator) -> Permit? {
+  // A permit is withheld only if the validator's next two turns have been promised.
+  claim (result is none)
+    == ((old @coordinator).unpromised[validator] > @turns.rounds[validator] + lead_rounds)
+  claim if result is some(granted) { @coordinator.book.permits.has(granted) }
+
   permit = try @coordinator.grant(validator, @turns)
   @ledger = proof_only(Ledger { ..@ledger, granted: @ledger.granted + [permit] })
   permit
@@ -124,6 +138,14 @@ pub fn Cluster.send_handovers(edit self, host: HostId, now: Slot) {
 
 // The message stays in flight, so it can arrive again. A reply joins the end of the list.
 pub fn Cluster.deliver(edit self, index: Size) {
+  // A history that arrives is merged with the host's own, and costs it no permit.
+  claim if (old @in_flight)[index] is Envelope { to, message: :handover(move, history) } {
+    before = (old @hosts)[to]
+    @hosts[to].disk.history(move.validator) == before.disk.history(move.validator).merged(history)
+      and identical(@hosts[to].disk.permits, before.disk.permits)
+      and @hosts[to].started == before.started
+  }
+
   envelope = @in_flight[index]
   reply = @hosts[envelope.to].receive(envelope.message, @turns)
   if reply is some(sent) { @in_flight.push(sent) }

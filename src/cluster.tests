@@ -69,6 +69,46 @@ test "a host restored to before a move doesn't vote beside the new host" {
   expect cluster.ask_now(1, 0) == :refused(:would_surround)  // Only the handover tells it so.
 }
 
+// These two show that real runs meet the conditions of the proofs in proofs/progress.stet.
+test "a new cluster votes once a permit is granted" {
+  var cluster = Cluster(policy, 1)
+  permit = cluster.grant(0) else panic("the first turn is due")
+  expect cluster.vote_by_permit(permit, Vote { validator: 0, start: 0, end: 1, block: 0 }, 0)
+    == :voted
+}
+
+test "a new host votes on the handed history, however many turns it sat out" {
+  move_slots = each(1, 8, 24)
+  var cluster = Cluster(Policy { ..policy, move_slots }, 1), round = 0
+  cluster.settle()
+  loop {
+    round += 1
+    cluster.open_next_turn(0)
+    cluster.plan(cluster.now())
+    _ = cluster.grant(0)
+    cluster.send_orders(cluster.now())
+    for index in reverse 0..cluster.in_flight.size {
+      cluster.deliver(index)
+      cluster.discard(index)
+    }
+
+    // Every vote starts in round 0, so the new host needs all that the old one knew.
+    vote = Vote { validator: 0, start: 0, end: round, block: 0 }
+    move = cluster.coordinator.book.placements[0].move else panic("there's time for a move")
+    slot = policy.calendar.duty(0, round).slot
+    if slot < move.gap.start {
+      expect cluster.ask(move.from, vote) == :voted
+    } else if slot < move.gap.end {
+      expect cluster.ask(move.to, vote) == :paused
+    } else {
+      var unaided = copy cluster
+      expect unaided.ask(move.to, vote) == :refused(:uncertain)
+      expect cluster.vote_after_handover(move, vote, slot) == :voted
+      return
+    }
+  }
+}
+
 fn Cluster.pick_backup(self, edit rng: Rng) -> Size? {
   if @backups.is_empty() or rng.chance(0.3) { none } else { rng.below(@backups.size) }
 }

@@ -2,7 +2,7 @@
 // names two for one turn, even after it's restored from an old backup.
 import ./calendar { Slot }
 import ./messages { Envelope, Move, Permit }
-import ./plan_rules { is_right_plan }
+import ./plan_rules { follows_plan, is_right_plan }
 import ./planner { Placement, Policy, plan_moves }
 import ./turns { Turn, Turns }
 import ./votes { Round, Validator }
@@ -46,6 +46,20 @@ pub fn Coordinator.plan(edit self, now: Slot) {
 
 // Grants a permit for the validator's next turn that has none, unless that's too far ahead.
 pub fn Coordinator.grant(edit self, validator: Validator, turns: Turns) -> Permit? {
+  // It holds back no turn within its lead, and skips none that's still ahead.
+  spec due = max((old @unpromised)[validator], turns.rounds[validator] + 1)
+  claim (result is not none) == (due <= turns.rounds[validator] + lead_rounds)
+  claim if result is some(permit) {
+    permit.turn.validator == validator
+      and permit.turn.round == due
+      and @book.permits.has(permit)
+      and follows_plan(
+        permit,
+        @book.placements[validator],
+        @policy.calendar.duty(validator, permit.turn.round).slot,
+      )
+  }
+
   current = turns.rounds[validator]
   round = max(@unpromised[validator], current + 1)
   if round > current + lead_rounds { return none }
@@ -74,8 +88,24 @@ pub fn Coordinator.orders(self, now: Slot) -> List<Envelope> {
     envelope.message is :orders(sent, _) and every permit in sent { @book.permits.has(permit) }
   }
 
+  // Each permit goes to its host, and each move that isn't over goes to the host that it leaves.
+  claim result.size == @policy.host_count and every to, envelope in result { envelope.to == to }
+  claim every permit in @book.permits {
+    result.get(permit.host)?.message is some(:orders(sent, _)) and sent.has(permit)
+  }
+
+  claim every placement in @book.placements {
+    if placement.move is some(move) and now < move.gap.end {
+      result.get(move.from)?.message is some(:orders(_, moves)) and moves.has(move)
+    }
+  }
+
   var permits = List.filled(@policy.host_count, List<Permit>())
-  for permit in @book.permits {
+  for at, permit in @book.permits {
+    invariant every done in @book.permits[..at] {
+      done.host < permits.size and permits[done.host].has(done)
+    }
+
     invariant every batch in permits {
       every sent in batch { @book.permits.has(sent) }
     }
@@ -84,7 +114,13 @@ pub fn Coordinator.orders(self, now: Slot) -> List<Envelope> {
   }
 
   var departures = List.filled(@policy.host_count, List<Move>())
-  for placement in @book.placements {
+  for at, placement in @book.placements {
+    invariant every done in @book.placements[..at] {
+      if done.move is some(move) and now < move.gap.end {
+        move.from < departures.size and departures[move.from].has(move)
+      }
+    }
+
     if placement.unfinished_move(now) is some(move) { departures[move.from].push(move) }
   }
 

@@ -6,7 +6,7 @@ import ./votes { Round, Validator, Vote, conflict }
 // It only covers less than a newer one.
 //
 // The default covers round 0, in which nobody votes.
-pub data History { first: Round = 0, last: Round = 0, highest_start: Round = 0 }
+pub data History { first: Round = 0, last: Round = 0, highest_start: Round = 0 } where first <= last
 
 pub table Refusal | label: Str {
   uncertain       | "uncertain history"
@@ -69,6 +69,13 @@ pub fn History.with_vote(self, vote: Vote) -> History {
 // only the later one is of use.
 pub fn History.merged(self, other: History) -> History {
   claim result.last == max(@last, other.last)
+
+  // Nothing is lost from the later one, nor from the earlier one if the two touch.
+  claim if @last <= other.last { result.first <= other.first }
+  claim if other.last <= @last { result.first <= @first }
+  claim if @first - 1 <= other.last and other.first - 1 <= @last {
+    result.first == min(@first, other.first)
+  }
 
   (earlier, later) = if @last <= other.last { (self, other) } else { (other, self) }
   if earlier.last < later.first - 1 { return later }

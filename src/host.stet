@@ -101,6 +101,30 @@ pub fn Host.answer(edit self, vote: Vote, turns: Turns) -> Answer {
 
 // Returns the reply, if there is one.
 pub fn Host.receive(edit self, message: Message, turns: Turns) -> Envelope? {
+  // It keeps each permit that's still of use, and each move until that's confirmed.
+  claim if message is :orders(permits, departures) {
+    (every permit in permits { turns.is_over(permit.turn) or @disk.permits.has(permit.turn) })
+      and every move in departures { @disk.confirmed.has(move) or @disk.departures.has(move) }
+  }
+
+  claim every turn, _ in old @disk.permits {
+    turns.rounds.get(turn.validator) is some(round) and round > turn.round
+      or @disk.permits.has(turn)
+  }
+
+  claim every move in old @disk.departures {
+    message == :receipt(move) or @disk.departures.has(move)
+  }
+
+  // It confirms a move only when it has merged that move's history with its own.
+  claim if message is :handover(move, history) {
+    @disk.history(move.validator) == (old @disk).history(move.validator).merged(history)
+      and identical(@disk.permits, old @disk.permits)
+      and result == Envelope { to: move.from, message: :receipt(move) }
+  } else {
+    result is none and identical(@disk.histories, old @disk.histories)
+  }
+
   match message {
     :orders(permits, departures) => {
       for permit in permits { @disk.permits[permit.turn] = permit }
@@ -123,7 +147,15 @@ pub fn Host.receive(edit self, message: Message, turns: Turns) -> Envelope? {
 // Returns the histories of the validators that have stopped here. They're sent in every slot until
 // there's a receipt.
 pub fn Host.handovers(self, now: Slot) -> List<Envelope> {
+  claim every move in @disk.departures {
+    if move.gap.start <= now { result.has(@handover(move)) }
+  }
+
   @disk.departures
     .filter(move => move.gap.start <= now)
     .map(move => Envelope { to: move.to, message: :handover(move, @disk.history(move.validator)) })
+}
+
+pub spec fn Host.handover(self, move: Move) -> Envelope {
+  Envelope { to: move.to, message: :handover(move, @disk.history(move.validator)) }
 }

@@ -1,7 +1,7 @@
 // What a plan has to be, in terms of the calendar, the permits, the other moves and the
 // maintenance. The planner is proved against these. None of this runs.
 import ./calendar { Calendar, Slot, slots_per_round }
-import ./messages { Gap, HostId }
+import ./messages { Gap, HostId, Permit }
 import ./planner { Maintenance, Placement, Policy }
 import ./votes { Round, Validator }
 
@@ -162,4 +162,12 @@ pub spec fn lanes_in_use(placements: [Placement], host: HostId, slot: Int) -> In
 // Whether the validator takes up one of the host's lanes in this slot.
 spec fn is_leaving(placement: Placement, host: HostId, slot: Int) -> Bool {
   placement.move is some(move) and move.from == host and move.gap.start <= slot < move.gap.end
+}
+
+// A duty before the gap is the old host's, and any later one the new host's. Just those in the gap
+// are sat out.
+pub spec fn follows_plan(permit: Permit, placement: Placement, slot: Slot) -> Bool {
+  move = placement.move else return permit.host == placement.host and not permit.is_paused
+  if slot < move.gap.start { return permit.host == move.from and not permit.is_paused }
+  permit.host == placement.host and permit.is_paused == (slot < move.gap.end)
 }

@@ -41,6 +41,15 @@ type Simulation {
 
 // Returns every vote that was cast.
 pub fn run(scenario: Scenario, observe: fn(Slot, Event)) -> List<Vote> {
+  // The spec's two rules, written out so that they don't rest on `conflict` being right.
+  claim every a in result {
+    every b in result {
+      if a.validator == b.validator {
+        (a.end != b.end or a == b) and not (a.start < b.start and b.end < a.end)
+      }
+    }
+  }
+
   var simulation = Simulation(scenario)
   for now in 0..first_slot(scenario.rounds + 1) {
     simulation.run_slot(now)
