@@ -28,6 +28,7 @@ pub fn cheapest_gap(rewards: [Reward], is_taken: [Bool], length: Size) -> Choice
   var best: Choice? = none
   var start = 0, cost = 0  // The window is start..slot, and holds no slot that's taken.
   for slot in 0..rewards.size {
+    // The window is still too short to be a gap.
     invariant 0 <= start <= slot and slot - start < length
     invariant cost == rewards[start..slot].sum()
     invariant every inside in start..slot { not is_taken[inside] }

@@ -136,7 +136,6 @@ fn Policy.best_gap(self, validator: Validator, unpromised: Round, lanes: Lanes) 
   last_promised = if unpromised > 1 { @calendar.duty(validator, unpromised - 1).slot } else { 0 }
   earliest = max(last_promised, lanes.now) + 1
   prove if unpromised > 1 { @calendar.reward_at(validator, last_promised) > 0 }
-  prove is_earliest_start(@calendar, validator, unpromised, lanes.now, earliest)
   if earliest >= lanes.deadline { return none }
 
   rewards = @calendar.rewards(validator, earliest, lanes.deadline)

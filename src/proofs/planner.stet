@@ -154,9 +154,6 @@ proof fn these_can_take_over(
 
   claim every to in hosts { can_take_over(policy, to, from, now) }
   claim has_successor(policy, from, now) == (hosts.size > 0)
-
-  prove every to in 0..policy.host_count { hosts.has(to) == can_take_over(policy, to, from, now) }
-  prove every to in hosts { can_take_over(policy, to, from, now) }
 }
 
 // Whether this host's validators are moved well, among the first `count`, and no others are moved.
@@ -285,10 +282,6 @@ proof fn one_more_job(
         is_moved_well(policy, before, after, unpromised, now, validator)
       }
     } by {
-      prove every other in 0..before.size {
-        is_alike(earlier[other], after[other], placement.host, now)
-      }
-
       other_hosts_dont_matter(policy, before, earlier, before, after, unpromised, now, validator)
     }
 
@@ -299,7 +292,6 @@ proof fn one_more_job(
         is_moved_well(policy, before, after, unpromised, now, validator)
       }
     } by {
-      prove every other in 0..before.size { is_alike(earlier[other], before[other], host, now) }
       other_hosts_dont_matter(policy, earlier, after, before, after, unpromised, now, validator)
     }
   }
