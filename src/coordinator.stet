@@ -60,6 +60,14 @@ pub fn Coordinator.grant(edit self, validator: Validator, turns: Turns) -> Permi
       )
   }
 
+  // Only the turns up to that one count as promised.
+  claim @unpromised
+    == if result is none {
+      old @unpromised
+    } else {
+      (old @unpromised).with_item_at(validator, due + 1)
+    }
+
   current = turns.rounds[validator]
   round = max(@unpromised[validator], current + 1)
   if round > current + lead_rounds { return none }

@@ -116,6 +116,10 @@ pub fn Host.receive(edit self, message: Message, turns: Turns) -> Envelope? {
     message == :receipt(move) or @disk.departures.has(move)
   }
 
+  claim every move in @disk.confirmed {
+    message == :receipt(move) or (old @disk).confirmed.has(move)
+  }
+
   // It confirms a move only when it has merged that move's history with its own.
   claim if message is :handover(move, history) {
     @disk.history(move.validator) == (old @disk).history(move.validator).merged(history)

@@ -13,7 +13,7 @@ pub fn Cluster.vote_by_permit(edit self, permit: Permit, vote: Vote, now: Slot) 
       and not permit.is_paused
       and (old @hosts)[permit.host].disk.history(vote.validator).leads_up_to(vote)
       and is_harmless(vote, old @cast) {
-    result is :voted
+    result is :voted and @cast == old @cast + [vote]
   }
 
   orders_at = @in_flight.size + permit.host
@@ -49,7 +49,7 @@ pub fn Cluster.vote_after_handover(edit self, move: Move, vote: Vote, now: Slot)
         vote,
       )
       and is_harmless(vote, old @cast) {
-    result is :voted
+    result is :voted and @cast == old @cast + [vote]
   }
 
   handover = Envelope {
