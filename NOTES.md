@@ -9,8 +9,8 @@
   validator forever.
 - **Who decides where a validator runs?** A host with an old backup can't, so we added a coordinator
   node. It crashes, is restored and loses messages like the hosts.
-- **Which gaps are "available"?** Those that start after the turns already promised to the old host,
-  end by the maintenance deadline, and have a transfer lane free throughout.
+- **Which gaps are "available"?** Those that start after the current slot and the turns already
+  promised to the old host, end by the maintenance deadline, and have a transfer lane free throughout.
 - **What if no gap is available?** The deadline wins. The validator moves without its history, and
   abstains as any uncertain validator does.
 

@@ -52,22 +52,59 @@ All that a node saves or sends stays true for good, so an old backup or a late m
 
 ## What's proved
 
+These hold for any number of hosts and validators, after any order of requests, restarts, restored
+backups, and lost, late or repeated messages.
+
+**Votes are safe** (src/cluster.stet, src/host.stet).
+
 - No validator casts two different votes for one ending round, or a vote that strictly surrounds or
-  lies inside another of its own. That holds for any number of hosts and validators, and any order
-  of requests, restarts, restored backups, and lost, late or repeated messages.
+  lies inside another of its own.
 - A host votes only if its history covers every earlier round of the vote's span, and it hasn't
   restarted during that turn. Every history that's saved or sent is true of the votes cast.
-- Given each slot's reward and which slots are taken, the gap search returns the cheapest available
-  gap, the earliest on a tie, and finds one whenever there is one. Working out those rewards and
-  slots from the calendar, the permits and the other moves is only tested.
+
+**Votes do get cast** (src/proofs/progress.stet, and the claims on each step).
+
+- A host with a permit and a full history casts any vote that contradicts no earlier one, unless the
+  turn is in a move's gap or the host has restarted during it. Its history then covers that round.
+- The coordinator withholds a permit only if it may have promised the next two turns already. A
+  permit that it has granted is in its orders, and is enough if those arrive just before the turn.
+- Once a gap starts, an old host that knows of the move sends its history until that's
+  confirmed. If that history arrives, and with the turns that the new host sat out it covers the
+  vote's span, the new host votes just as above.
+
+These are about a few steps each. That a run takes those steps, and in time, is only tested.
+
+**Moves take the cheapest gap** (src/plan_rules.stet).
+
+- Each time that the coordinator plans, a validator on a host that's being emptied goes to a host
+  that's in service up to the deadline, if there is one, and its last move is over. The rest stay.
+- It gets the available gap whose duties are worth the least in the calendar, the earliest on a tie,
+  and goes without a gap only if none is available. A gap is available if it starts after this slot
+  and after every duty that may have a permit, ends by the host's deadline, and has a lane free.
+- A permit for a duty before the gap names the old host, and any later one the new host. Just the
+  duties in the gap are sat out.
+
+Lanes are counted from the coordinator's own book, with lower-numbered validators served first. So
+the total over all moves may not be the least, and a restored coordinator overlooks the moves that
+its backup lacks.
 
 The proofs assume that nodes follow these rules, that disks and messages can be old or lost but not
-corrupted, that there's one coordinator, and that all nodes agree on which turn it is.
+corrupted, that there's one coordinator, and that all nodes agree on which turn it is. They're about
+steps that finish, and don't rule out a panic or running out of memory.
 
 ## What's only tested
 
-- That validators do vote: with no faults a host is emptied by its deadline, planned moves cost just
-  what was planned, and voting resumes after a crash or a restore.
-- That the report counts each duty once, and that a seed repeats its run.
+- That whole runs go well. With no faults and a host that stays in service, a drained host is empty
+  by its deadline, and a planned move costs just the duties in its gap. Voting resumes after a crash
+  or a restore.
+- That a validator goes to the host with the fewest, and that the coordinator plans in every slot.
+  Whole runs are compared with a plain planner (src/plain_planner.tests).
+- That the simulation inflicts the faults that it reports, at the rates that were asked for. A
+  restored node gets that backup's disk, a node that's down does nothing, messages are lost, held
+  back and repeated, and every running host that has had a validator is asked to vote.
+- That the options reach the run, that the report counts each duty once and tells planned moves from
+  unplanned ones, and that a seed repeats its run.
 
-Each run's votes are also audited for conflicts at its end. Two million duties take about 2 seconds.
+## What's checked as it runs
+
+Each run's votes are audited for conflicts at its end. Two million duties take about 2 seconds.
