@@ -84,6 +84,16 @@ test "forks are refused, and a rival block costs no duty" {
   expect misses(events).all(((_, cause, _)) => cause is :moving | :refused(:would_surround))
 }
 
+test "a host that's sitting out a gap isn't counted as refusing a rival block" {
+  events = events_of(Scenario { ..rolling(1, move_slots: 16), faults: Faults { forks: 100 } })
+  sat_out = misses(events).filter(((_, cause, _)) => cause == :moving).map(miss => miss.0)
+  expect sat_out.size >= 8
+  expect not events.any(event => {
+    event is :refused(_, vote, _)
+      and sat_out.has(Turn { validator: vote.validator, round: vote.end })
+  })
+}
+
 test "a stall costs nothing after a planned move, but silences a validator with no history" {
   faults = Faults { stalls: 100 }
   expect misses(events_of(Scenario { ..rolling(1), faults }))
