@@ -31,11 +31,16 @@ pub spec fn Host.is_past(self, turn: Turn) -> Bool {
     or turn.round <= (@started.rounds.get(turn.validator) else 0)
 }
 
-// Whether the turn is open and is this host's, and the host hasn't restarted during it.
-pub spec fn Host.holds(self, turn: Turn, turns: Turns) -> Bool {
+// Whether the turn is open and is this host's.
+pub spec fn Host.is_permitted(self, turn: Turn, turns: Turns) -> Bool {
   @disk.permits.get(turn) is some(permit)
     and permit.host == @id
     and turns.rounds.get(turn.validator) == turn.round
+}
+
+// Whether the turn is open and is this host's, and the host hasn't restarted during it.
+pub spec fn Host.holds(self, turn: Turn, turns: Turns) -> Bool {
+  @is_permitted(turn, turns)
     and @started.rounds.get(turn.validator) is some(round)
     and round < turn.round
 }
@@ -52,6 +57,16 @@ pub spec fn Host.is_ready_for(self, vote: Vote, turns: Turns) -> Bool {
 // that the history can cover that round and be handed over at once.
 pub fn Host.answer(edit self, vote: Vote, turns: Turns) -> Answer {
   spec before = (old @disk).history(vote.validator)
+  spec asked = Turn { validator: vote.validator, round: vote.end }
+
+  // Only a host that's meant to vote can be said to refuse, however often it's asked.
+  claim if not (old self).is_permitted(asked, turns) {
+    result is :no_permit
+  } else if (old @disk).permits.get(asked)?.is_paused == true {
+    result is :paused
+  } else {
+    result is :voted | :refused(_)
+  }
 
   // A host that can't account for every round of the span abstains.
   claim if result is :voted { before.first <= vote.start and before.last == vote.end - 1 }
@@ -63,8 +78,7 @@ pub fn Host.answer(edit self, vote: Vote, turns: Turns) -> Answer {
 
   // Whatever it answers in a turn that it holds, its history then covers that round too. It forgets
   // the earlier rounds only if it has skipped one.
-  claim if (old self).holds(Turn { validator: vote.validator, round: vote.end }, turns)
-      and before.last < vote.end {
+  claim if (old self).holds(asked, turns) and before.last < vote.end {
     after = @disk.history(vote.validator)
     after.last == vote.end
       and after.first == if before.last == vote.end - 1 { before.first } else { vote.end }
