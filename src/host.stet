@@ -94,15 +94,17 @@ pub fn Host.answer(edit self, vote: Vote, turns: Turns) -> Answer {
   if permit.host != @id or not turns.is_open(turn) { return :no_permit }
 
   // It may have voted in this turn before it restarted, whatever the disk says.
-  if not @started.is_ahead(turn) { return :refused(:uncertain) }
-
+  has_restarted = not @started.is_ahead(turn)
   history = @disk.history(vote.validator)
   answer: Answer = match history.refusal(vote) {
-    some(:second_vote) => return :refused(:second_vote)
     _ if permit.is_paused => :paused
+    _ if has_restarted => :refused(:uncertain)
     some(reason) => :refused(reason)
     none => :voted
   }
+
+  // Only the turn's first answer goes into the history.
+  if has_restarted or vote.end <= history.last { return answer }
 
   @disk.histories[vote.validator] = if answer is :voted {
     history.with_vote(vote)
