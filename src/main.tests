@@ -107,6 +107,15 @@ test "chosen faults happen even in a calm run" with scenarios {
   })
 }
 
+test "--restore uses a backup from before the crash" with scenarios {
+  // The coordinator is down in round 7, and a backup is due just as it comes back.
+  with_tool(() => {
+    lines = run_command("--calm --restore coordinator@7 --trace").stdout.lines()
+    expect lines.any(line => line.starts_with("8:0 the coordinator restarts from the backup of "))
+    expect not lines.has("8:0 the coordinator restarts from the backup of 8:0")
+  })
+}
+
 test "the order of two drains of one host doesn't let a move run past a deadline" with scenarios {
   // Host 1's validators have nowhere to go until round 10, when both of its drains have begun.
   arguments = "--calm --hosts 2 --validators 4 --rounds 24 --notice 10 --downtime 0"
