@@ -331,6 +331,38 @@ test "a node restarts with the disk that it had at the reported backup, or else 
   expect used == Set<Slot?>.of(if loses_disk { kept } else { [none] })
 }
 
+test "however long a node is down, it's restored to one of the last three backups that it ran for" (
+  seed: u64,
+  downtime: Few,
+) {
+  job = drain(0, 1, 9)
+  long = Maintenance { ..job, ends: job.deadline + first_slot(2 * downtime) }
+  var simulation = Simulation(Scenario {
+    ..rolling(seed),
+    policy: Policy { ..rolling(seed).policy, maintenance: [long] },
+    faults: Faults { ..rough, crashes: 25 },
+    incidents: [Incident { node: :host(0), round: 11, loses_disk: true }],
+    seed,
+  })
+
+  // Every node has a backup of its first disk, and then one every four rounds while it's running.
+  nodes: List<Node> = [:host(0), :host(1), :host(2), :coordinator]
+  var taken = Map<Node, List<Slot>>.of(nodes, node => (node, [0])), restores = 0
+  for now in 0..first_slot(41) {
+    simulation.run_slot(now)
+    for event in simulation.events {
+      :restarted(node, some(backup)) = event else continue
+      expect taken[node].last_items(3).has(backup)
+      restores += 1
+    }
+
+    if now == 0 or now % first_slot(4) != 0 { continue }
+    for node in nodes.filter(any_node => simulation.power.is_up(any_node)) { taken[node].push(now) }
+  }
+
+  expect restores > 0
+}
+
 fn Envelope.sender(self) -> Node {
   match @message {
     :orders(..) => :coordinator
