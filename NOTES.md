@@ -43,8 +43,8 @@
   It counts as planned only if the old host had no turn from the start of its gap on.
 - A duty that's missed by a refusal counts both as a missed duty and as a refused vote. A host with no
   permit, or one that's sitting out a gap, isn't counted as refusing.
-- A random crash lasts 1 to 16 slots. Backups are taken every four rounds, and a restore uses any of
-  the last three.
+- A random crash lasts 1 to 16 slots. Each node is backed up at the start, and then every four rounds
+  if it's running. A restore uses any of that node's last three backups.
 - Messages to a host that's down are dropped, but only those that the network loses count as lost.
 - Every `--drain`'s deadline has to fall within the run, including the default one's, in round 12.
 - Counts stop at a billion, to rule out overflow. Delays and duplicates stop at 90 percent.

@@ -158,7 +158,7 @@ pub fn Cluster.back_up(edit self) {
   @backups.push(Backup { disks: @hosts.map(host => host.disk), book: @coordinator.book })
 }
 
-pub fn Cluster.delete_oldest_backup(edit self) { _ = @backups.remove(0) }
+pub fn Cluster.delete_backup(edit self, index: Size) { _ = @backups.remove(index) }
 
 // Restarts a host from one of the backups, or with none, from the disk that it had.
 pub fn Cluster.restart_host(edit self, host: HostId, backup: Size?) {

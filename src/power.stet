@@ -6,6 +6,7 @@ import ./faults { Faults, Incident, happens }
 import ./planner { Maintenance, Policy }
 
 const longest_crash = 2 * slots_per_round
+const backups_kept = 3
 
 data Outage { until: Slot, loses_disk: Bool = false }
 
@@ -15,19 +16,34 @@ pub type Power {
   incidents: List<Incident>,
   faults: Faults,
   rng: Rng,
+  backups: Map<Node, List<Slot>>,  // When each node's were taken, the oldest first.
   outages: Map<Node, Outage> = Map(),
 }
 
+// Every node starts with a backup from slot 0.
 pub fn Power.new(policy: Policy, incidents: [Incident], faults: Faults, take rng: Rng) -> Power {
   var nodes = List<Node>.filled_by(policy.host_count, host => :host(host))
   nodes.push(:coordinator)
-  Power { nodes, maintenance: policy.maintenance, incidents, faults, rng }
+  backups = Map<Node, List<Slot>>.of(nodes, node => (node, [0]))
+  Power { nodes, maintenance: policy.maintenance, incidents, faults, rng, backups }
 }
 
 pub fn Power.is_up(self, node: Node) -> Bool { not @outages.has(node) }
 
-// Returns what changes at the start of this slot. `backups` says when each one was taken.
-pub fn Power.step(edit self, now: Slot, backups: [Slot]) -> List<Event> {
+// A node that's down is left out, or it could be "restored" to the very disk that it lost.
+pub fn Power.back_up(edit self, now: Slot) {
+  for node in @nodes.filter(any_node => @is_up(any_node)) {
+    edit times = @backups[node]
+    times.push(now)
+    if times.size > backups_kept { _ = times.remove(0) }
+  }
+}
+
+// Whether any node may yet be restored from the backup that was taken then.
+pub fn Power.needs_backup(self, time: Slot) -> Bool { @backups.any((_, times) => times.has(time)) }
+
+// Returns what changes at the start of this slot.
+pub fn Power.step(edit self, now: Slot) -> List<Event> {
   var events = List<Event>()
   for job in @maintenance.filter(planned => planned.deadline == now) {
     @switch_off(:host(job.host), Outage { until: job.ends })
@@ -51,7 +67,8 @@ pub fn Power.step(edit self, now: Slot, backups: [Slot]) -> List<Event> {
     }
 
     if @outages.get(node) is some(outage) and outage.until <= now {
-      backup: Slot? = if outage.loses_disk { backups[@rng.below(backups.size)] } else { none }
+      times = @backups[node]
+      backup: Slot? = if outage.loses_disk { times[@rng.below(times.size)] } else { none }
       events.push(:restarted(node, backup))
       _ = @outages.swap_remove(node)
     }

@@ -13,7 +13,7 @@ const policy = Policy {
 test "a crash never brings a host back during its maintenance" (seed: u64) {
   var power = Power(policy, [], Faults { crashes: 100 }, random.new(seed))
   for now in 0..80 {
-    _ = power.step(now, [0])
+    _ = power.step(now)
     if now >= 40 { expect not power.is_up(:host(0)) }
   }
 }
@@ -22,14 +22,16 @@ test "a node comes back from a backup only if it lost its disk" {
   restores = each(0, 100)
   var power =
     Power(Policy { ..policy, maintenance: [] }, [], Faults { crashes: 50, restores }, random.new(1))
+  for time in [3, 5, 7] { power.back_up(time) }
+
   var used = Set<Slot?>()
-  for now in 0..400 {
-    for event in power.step(now, [3, 5]) {
+  for now in 8..408 {
+    for event in power.step(now) {
       if event is :restarted(_, backup) { _ = used.add(backup) }
     }
   }
 
-  expected: List<Slot?> = if restores == 0 { [none] } else { [3, 5] }
+  expected: List<Slot?> = if restores == 0 { [none] } else { [3, 5, 7] }
   expect used == Set.of(expected)
 }
 
@@ -38,7 +40,7 @@ test "each node crashes in its share of the rounds, for 1 to 16 slots" {
   var power = Power(unplanned, [], Faults { crashes: 10 }, random.new(1))
   var crashed_at = Map<Node, Slot>(), counts = Map<Node, Int>(), lengths = Set<Int>()
   for now in 0..first_slot(4000) {
-    for event in power.step(now, [0]) {
+    for event in power.step(now) {
       if event is :crashed(node) {
         expect crashed_at.put(node, now) is none
         counts.increment(node)
@@ -65,10 +67,10 @@ test "outages that overlap end with the last of them, and a lost disk stays lost
 
   var power = Power(policy, incidents, Faults {}, random.new(1)), restarts = List<(Slot, Slot?)>()
   for now in 0..100 {
-    for event in power.step(now, [3]) {
+    for event in power.step(now) {
       if event is :restarted(_, backup) { restarts.push((now, backup)) }
     }
   }
 
-  expect restarts is [(when, some(3))] and when == back
+  expect restarts is [(when, some(0))] and when == back
 }

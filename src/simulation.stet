@@ -13,7 +13,6 @@ import ./turns { Turn }
 import ./votes { Round, Validator, Vote }
 
 const backup_interval = 4 * slots_per_round
-const backups_kept = 3
 
 pub data Scenario {
   policy: Policy,
@@ -33,7 +32,7 @@ type Simulation {
   now: Slot = 0,
   events: List<Event> = [],  // What has happened in this slot.
   agenda: List<List<(Validator, Reward)>> = [],  // The duties in each slot of this round.
-  backup_times: List<Slot> = [],  // When each of the cluster's backups was taken.
+  backup_times: List<Slot> = [0],  // When each of the cluster's backups was taken.
   permitted: Map<Turn, HostId> = Map(),  // The permits for turns that are still to come.
   latest_permits: List<Round>,  // The round of each validator's latest permit, or 0.
   key_holders: List<List<HostId>>,  // Every host that has had each validator, the latest last.
@@ -60,7 +59,8 @@ pub fn run(scenario: Scenario, observe: fn(Slot, Event)) -> List<Vote> {
 }
 
 fn Simulation.new(scenario: Scenario) -> Simulation {
-  cluster = Cluster(scenario.policy, scenario.validator_count)
+  var cluster = Cluster(scenario.policy, scenario.validator_count)
+  cluster.back_up()
   key_holders: List<List<HostId>> =
     cluster.coordinator.book.placements.map(placement => [placement.host])
 
@@ -77,9 +77,10 @@ fn Simulation.run_slot(edit self, now: Slot) {
   @now = now
   @events.clear()
   if now % slots_per_round == 0 { @begin_round(round_of(now)) }
-  if now % backup_interval == 0 { @back_up() }
 
   @switch_nodes_off_and_on()
+  if now > 0 and now % backup_interval == 0 { @back_up() }
+
   @deliver_messages()
   if @power.is_up(:coordinator) { @run_coordinator() }
   for host in 0..@cluster.hosts.size {
@@ -103,9 +104,12 @@ fn Simulation.begin_round(edit self, round: Round) {
 }
 
 fn Simulation.back_up(edit self) {
-  if @backup_times.size == backups_kept {
-    @cluster.delete_oldest_backup()
-    _ = @backup_times.remove(0)
+  @power.back_up(@now)
+  for index in reverse 0..@backup_times.size {
+    if @power.needs_backup(@backup_times[index]) { continue }
+
+    @cluster.delete_backup(index)
+    _ = @backup_times.remove(index)
   }
 
   @cluster.back_up()
@@ -113,7 +117,7 @@ fn Simulation.back_up(edit self) {
 }
 
 fn Simulation.switch_nodes_off_and_on(edit self) {
-  for event in @power.step(@now, @backup_times) {
+  for event in @power.step(@now) {
     @events.push(event)
     :restarted(node, backup_time) = event else continue
     backup = backup_time.map(time => @backup_times.find(time) else panic("it chose a kept backup"))

@@ -361,6 +361,10 @@ test "however long a node is down, it's restored to one of the last three backup
   }
 
   expect restores > 0
+
+  // Backups that no node can use aren't kept.
+  expect Set.of(simulation.backup_times)
+    == Set.of(nodes.flat_map(node => taken[node].last_items(3)))
 }
 
 fn Envelope.sender(self) -> Node {
@@ -450,7 +454,7 @@ test "a message to a host that's down is dropped, and isn't counted as lost" {
   incidents = [1, 2].map(host => Incident { node: :host(host), round: 2, loses_disk: false })
   var simulation = Simulation(Scenario { ..rolling(1), validator_count: 1, incidents })
   simulation.flood()
-  _ = simulation.power.step(first_slot(2), [])
+  _ = simulation.power.step(first_slot(2))
   simulation.deliver_messages()
   expect simulation.cluster.in_flight.is_empty() and simulation.events.is_empty()
 }
