@@ -51,13 +51,24 @@ pub fn plan_moves(
 ) {
   claim is_right_plan(policy, old placements, placements, unpromised, now)
 
+  // This runs in every slot, so a host that's empty already mustn't cost a pass of its own.
+  var is_occupied = List.filled(policy.host_count, false)
+  for at, placement in placements {
+    invariant every done in placements[..at] { is_occupied.get(done.host) == true }
+
+    is_occupied[placement.host] = true
+  }
+
   spec start = placements
   for at, job in policy.maintenance {
     invariant is_planned_for(policy, at, start, placements, unpromised, now)
 
     spec earlier = placements
     if job.begins <= now < job.ends {
-      empty_host(edit placements, unpromised, policy, job.host, now)
+      if is_occupied[job.host] {
+        empty_host(edit placements, unpromised, policy, job.host, now)
+      }
+
       proof one_more_job(policy, at, start, earlier, placements, unpromised, now)
     }
   }
@@ -75,13 +86,14 @@ fn empty_host(
   claim is_emptied_up_to(placements.size, policy, from, old placements, placements, unpromised, now)
 
   spec start = placements
-  if not placements.any(placement => placement.host == from) { return }
-
   deadline = policy.next_deadline(from, now) else return
   destinations = policy.hosts_in_service(now, max(deadline, now + 1))
-  var loads = List.filled(policy.host_count, 0), lanes = Lanes(now, deadline)
   proof these_can_take_over(policy, destinations, from, now, deadline)
 
+  // With nowhere to go, this is tried again in every slot, so it stops before the costly part.
+  if destinations.is_empty() { return }
+
+  var loads = List.filled(policy.host_count, 0), lanes = Lanes(now, deadline)
   for counted, placement in placements {
     invariant lanes.counts(placements[..counted], from, now, deadline)
 
@@ -96,7 +108,7 @@ fn empty_host(
     placement = placements[validator]
     if placement.host != from or placement.unfinished_move(now) is not none { continue }
 
-    to = destinations.min_by(host => loads[host]) else return
+    to = destinations.min_by(host => loads[host]) else panic("there's a destination")
     loads[to] += 1
     spec decided = placements
     best = policy.best_gap(validator, unpromised[validator], lanes)
@@ -124,9 +136,18 @@ fn Policy.next_deadline(self, host: HostId, now: Slot) -> Slot? {
 fn Policy.hosts_in_service(self, from: Slot, until: Slot) -> List<HostId> {
   claim every host: HostId { result.has(host) == is_in_service(self, host, from, until) }
 
-  List<HostId>.filled_by(@host_count, host => host).filter(host => {
-    not @maintenance.any(job => job.host == host and job.begins < until and from < job.ends)
-  })
+  var is_free = List.filled(@host_count, true)
+  for at, job in @maintenance {
+    invariant every host in 0..@host_count {
+      is_free[host] == not any done in @maintenance[..at] {
+        done.host == host and done.begins < until and from < done.ends
+      }
+    }
+
+    if job.begins < until and from < job.ends { is_free[job.host] = false }
+  }
+
+  List<HostId>.filled_by(@host_count, host => host).filter(host => is_free[host])
 }
 
 // A permit can't be taken back, so the gap has to start after the last duty that has one.
