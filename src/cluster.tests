@@ -150,3 +150,7 @@ test "nodes that act in any order cast votes, and none that conflict" {
 
   expect vote_count > 1000
 }
+
+test "a host holds nothing for validators that it has never had" {
+  expect Cluster(policy, 100).hosts == Cluster(policy, 1).hosts
+}
