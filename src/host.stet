@@ -18,6 +18,9 @@ pub type Host { pub readonly id: HostId, pub readonly disk: Disk, pub readonly s
 pub type Answer = voted | refused(Refusal) | paused | no_permit
 
 pub fn Host.start(id: HostId, take disk: Disk, turns: Turns) -> Host {
+  // A host needs no memory beyond its disk, however many validators the others have.
+  claim never allocates
+
   Host { id, disk, started: turns }
 }
 
