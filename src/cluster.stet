@@ -48,17 +48,12 @@ pub type Cluster {
   // Each turn is answered once at most, since its host remembers that or has restarted since.
   claim every validator, round in @turns.rounds { @ledger.last_answer(validator) <= round }
   claim every vote in @cast { vote.end <= @ledger.last_answer(vote.validator) }
-  claim every id, host in @hosts {
-    host.id == id and host.started.rounds.size == @turns.rounds.size
-  }
-  claim every host in @hosts {
-    every validator, round in @turns.rounds { host.started.rounds[validator] <= round }
-  }
+  claim every id, host in @hosts { host.id == id and host.started <= @turns.now }
   claim every host in @hosts {
     every permit in @ledger.granted {
       if permit.host == host.id
           and permit.turn.round == @ledger.last_answer(permit.turn.validator) {
-        host.is_past(permit.turn)
+        host.is_past(permit.turn, @turns)
       }
     }
   }

@@ -2,7 +2,7 @@
 import ./calendar { Slot }
 import ./history { History, Refusal }
 import ./messages { Envelope, HostId, Message, Move, Permit }
-import ./turns { Turn, Turns }
+import ./turns { Tick, Turn, Turns }
 import ./votes { Validator, Vote }
 
 // What outlasts a crash, and what a backup holds.
@@ -13,7 +13,7 @@ pub data Disk {
   confirmed: Set<Move> = Set(),   // The others, which the coordinator's orders may still repeat.
 }
 
-pub type Host { pub readonly id: HostId, pub readonly disk: Disk, pub readonly started: Turns }
+pub type Host { pub readonly id: HostId, pub readonly disk: Disk, pub readonly started: Tick }
 
 pub type Answer = voted | refused(Refusal) | paused | no_permit
 
@@ -21,7 +21,7 @@ pub fn Host.start(id: HostId, take disk: Disk, turns: Turns) -> Host {
   // A host needs no memory beyond its disk, however many validators the others have.
   claim never allocates
 
-  Host { id, disk, started: turns }
+  Host { id, disk, started: turns.now }
 }
 
 pub fn Disk.history(self, validator: Validator) -> History {
@@ -29,9 +29,15 @@ pub fn Disk.history(self, validator: Validator) -> History {
 }
 
 // Whether this host can no longer vote in the turn.
-pub spec fn Host.is_past(self, turn: Turn) -> Bool {
+pub spec fn Host.is_past(self, turn: Turn, turns: Turns) -> Bool {
   turn.round <= @disk.history(turn.validator).last
-    or turn.round <= (@started.rounds.get(turn.validator) else 0)
+    or turn.round < (turns.rounds.get(turn.validator) else 0)
+    or not @predates_turn(turn.validator, turns)
+}
+
+// Whether the host has been running since before the validator's latest turn came.
+pub spec fn Host.predates_turn(self, validator: Validator, turns: Turns) -> Bool {
+  turns.opened_at.get(validator) is some(tick) and @started < tick
 }
 
 // Whether the turn is open and is this host's.
@@ -43,9 +49,7 @@ pub spec fn Host.is_permitted(self, turn: Turn, turns: Turns) -> Bool {
 
 // Whether the turn is open and is this host's, and the host hasn't restarted during it.
 pub spec fn Host.holds(self, turn: Turn, turns: Turns) -> Bool {
-  @is_permitted(turn, turns)
-    and @started.rounds.get(turn.validator) is some(round)
-    and round < turn.round
+  @is_permitted(turn, turns) and @predates_turn(turn.validator, turns)
 }
 
 // Whether it holds the vote's turn, isn't sitting out a gap, and has a full history for the vote.
@@ -73,7 +77,7 @@ pub fn Host.answer(edit self, vote: Vote, turns: Turns) -> Answer {
 
   // A host that can't account for every round of the span abstains.
   claim if result is :voted { before.first <= vote.start and before.last == vote.end - 1 }
-  claim if result is :voted { @started.rounds[vote.validator] < vote.end }
+  claim if result is :voted { @predates_turn(vote.validator, turns) }
 
   // It votes just when it's ready, and the vote starts no earlier than its history's did.
   claim (result is :voted)
@@ -97,7 +101,7 @@ pub fn Host.answer(edit self, vote: Vote, turns: Turns) -> Answer {
   if permit.host != @id or not turns.is_open(turn) { return :no_permit }
 
   // It may have voted in this turn before it restarted, whatever the disk says.
-  has_restarted = not @started.is_ahead(turn)
+  has_restarted = @started >= turns.opened_at[vote.validator]
   history = @disk.history(vote.validator)
   answer: Answer = match history.refusal(vote) {
     _ if permit.is_paused => :paused

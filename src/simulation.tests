@@ -323,7 +323,8 @@ test "a node restarts with the disk that it had at the reported backup, or else 
       == (if node == :coordinator { saved } else { before }).coordinator.book
     for id, host in after.hosts {
       expect host.disk == (if node == :host(id) { saved } else { before }).hosts[id].disk
-      expect host.started == if node == :host(id) { after.turns } else { before.hosts[id].started }
+      expect host.started
+        == if node == :host(id) { after.turns.now } else { before.hosts[id].started }
     }
   }
 
