@@ -88,6 +88,13 @@ pub fn Cluster.ask(edit self, host: HostId, vote: Vote) -> Answer {
     result is :voted
   }
 
+  // A vote is said to surround an earlier one only if it does.
+  claim if result is :refused(:would_surround) {
+    any earlier in @cast {
+      earlier.validator == vote.validator and vote.start < earlier.start and earlier.end < vote.end
+    }
+  }
+
   answer = @hosts[host].answer(vote, @turns)
   if answer is :voted { @cast.push(vote) }
 
@@ -107,6 +114,10 @@ pub fn Cluster.plan(edit self, now: Slot) {
     @coordinator.unpromised,
     now,
   )
+
+  // It can't make a gap unavailable by changing the settings, or what counts as promised.
+  claim identical(@coordinator.policy, old @coordinator.policy)
+  claim @coordinator.unpromised == old @coordinator.unpromised
 
   @coordinator.plan(now)
 }

@@ -178,6 +178,11 @@ pub fn Host.handovers(self, now: Slot) -> List<Envelope> {
     if move.gap.start <= now { result.has(@handover(move)) }
   }
 
+  // A history that's sent sooner could be confirmed without the validator's last votes here.
+  claim every envelope in result {
+    envelope.message is :handover(move, _) and move.gap.start <= now
+  }
+
   @disk.departures
     .filter(move => move.gap.start <= now)
     .map(move => Envelope { to: move.to, message: :handover(move, @disk.history(move.validator)) })
