@@ -39,6 +39,17 @@ test "a stall holds the start back for 1 to 6 rounds" {
   expect lengths.keys().sorted() == [1, 2, 3, 4, 5, 6]
 }
 
+test "a stall begins in its share of the rounds that no earlier stall covers" {
+  var chain = Chain(Faults { stalls: 20 }, random.new(1)), round = 0, stalls = 0
+  for _ in 0..2000 {
+    round = max(round + 1, chain.stalled_until)
+    chain.begin_round(round)
+    if chain.stalled_until > round { stalls += 1 }
+  }
+
+  expect 340 <= stalls <= 460
+}
+
 test "forks come in their share of the turns, and half of them ask twice" {
   var chain = Chain(Faults { forks: 20 }, random.new(1)), lagging = 0, rivals = 0
   for round in 10..2010 {

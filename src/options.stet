@@ -78,9 +78,9 @@ pub data Options {
   loss: Percent = 10,         // percent of messages that are lost
   delays: Lingering = 20,     // percent of messages that wait another slot
   duplicates: Lingering = 5,  // percent of messages that arrive again
-  crashes: Percent = 2,       // percent of rounds in which each node crashes
+  crashes: Percent = 2,       // percent chance each round that a running node crashes
   restores: Percent = 50,     // percent of crashes that end with an old backup
-  stalls: Percent = 5,        // percent of rounds in which the chain stalls
+  stalls: Percent = 5,        // percent chance each round that a new stall begins
   forks: Percent = 2,         // percent of turns in which a host sees a fork
   calm: Bool,                 // set every percentage to 0
   trace: Bool,                // print every event before the report

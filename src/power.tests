@@ -35,6 +35,21 @@ test "a node comes back from a backup only if it lost its disk" {
   expect used == Set.of(expected)
 }
 
+test "a share of the crashes end with an old backup" {
+  faults = Faults { crashes: 100, restores: 30 }
+  var power = Power(Policy { ..policy, maintenance: [] }, [], faults, random.new(1))
+  var backups = List<Slot?>(), now = 0
+  while backups.size < 2000 {
+    for event in power.step(now) {
+      if event is :restarted(_, backup) { backups.push(backup) }
+    }
+
+    now += 1
+  }
+
+  expect 535 <= backups.count(backup => backup is not none) <= 665
+}
+
 test "each node crashes in its share of the rounds, for 1 to 16 slots" {
   unplanned = Policy { ..policy, maintenance: [] }
   var power = Power(unplanned, [], Faults { crashes: 10 }, random.new(1))
