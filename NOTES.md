@@ -3,16 +3,30 @@
 ## Open questions about the spec
 
 - **Does a host know that it was restored from a backup?** We assume that it doesn't, so every
-  restart is treated as one that may be. A plain crash that spans a turn costs votes too.
+  restart is treated as one that may be. A plain crash that spans a turn costs votes too, and
+  `--calm --crash coordinator@20` costs every validator three or more.
 - **When does an uncertain history stop being uncertain?** We say: for a vote whose whole span comes
   after the last round that the host can't account for. Otherwise one lost disk would silence a
-  validator forever.
+  validator forever. That's more careful than it has to be: a vote that spans two rounds, as most
+  do, can't surround another, so it could be cast with no history.
 - **Who decides where a validator runs?** A host with an old backup can't, so we added a coordinator
   node. It crashes, is restored and loses messages like the hosts.
+- **Should a restored coordinator ask the hosts where validators are?** It trusts its backup. So it
+  can send a validator back to a host that's being emptied, without its history, as
+  `--calm --restore coordinator@7` does. It can also use too many lanes, and stop a validator outside
+  the gap that's reported. Asking would avoid that, but needs a new message, and a wait for answers.
 - **Which gaps are "available"?** Those that start after the current slot and the turns already
   promised to the old host, end by the maintenance deadline, and have a transfer lane free throughout.
 - **What if no gap is available?** The deadline wins. The validator moves without its history, and
-  abstains as any uncertain validator does.
+  abstains as any uncertain validator does. It moves even if its host will be back before it can
+  leave, when staying would cost less.
+- **Should a cheap gap give way, so that every validator gets one?** It doesn't. So the lanes can be
+  left in pieces too short to use: `--calm --validators 32 --seed 8` has an unplanned move, though
+  all eight would fit. Planning the moves together would give some a gap that isn't their cheapest.
+- **May a validator go to a host whose own drain begins before the deadline?** We say no. So
+  `--calm --hosts 2 --drain 0@4 --drain 1@11` doesn't empty host 0, though host 1 runs all the while
+  that it's off. The report shows that only as duties missed for "host down". Allowing it would mean
+  two moves.
 
 ## Rules that must always hold
 
@@ -20,8 +34,8 @@
 2. None of my validators ever casts a vote that strictly surrounds, or lies inside, an earlier one.
 3. A host that isn't sure what my validator did in the rounds of a vote doesn't cast it.
 4. A planned move takes the available gap that costs me the least reward.
-5. When nothing goes wrong and another host is in service, the machine is empty by its deadline, and
-   a planned move costs me only the duties in its gap.
+5. When nothing goes wrong, and another host has no maintenance from the drain's start to its
+   deadline, the machine is empty by then, and a planned move costs me only the duties in its gap.
 6. The report accounts for every duty, and the same options always give the same report.
 
 ## Other rules
@@ -30,15 +44,15 @@
   ten is worth 20 times that.
 - A vote usually starts two rounds before it ends. A stall holds the start back for 1 to 6 rounds.
 - A fork asks a host for a vote that starts too early, or for a second vote for a rival block.
-- A host's first answer in a turn is final, even if it's a refusal.
+- A host's first answer in a turn is final, even if it's a refusal. A rival block is then refused as
+  a second vote, though the first wasn't cast.
 - Validators are planned in order of number, so a later one gets the best gap that's left.
 - A validator goes to the host with the fewest, among those with no maintenance from now to the
   deadline. If there's none, it waits, and misses its duties while its host is off.
 - If a host's maintenances overlap, its moves keep to the earliest deadline of those not yet over.
 - Validators don't move back after maintenance, and don't leave a host because it crashed.
-- A coordinator restored from a backup uses that backup's placements, which can cause unplanned moves.
-- Each turn that passes while the coordinator is down costs that validator a later turn, after which
-  its history is uncertain.
+- Each turn that passes while the coordinator is down, or in the slot before, costs that validator a
+  later turn, after which its history is uncertain. If it's down from the start, rounds 1 and 2 are lost.
 - A move is reported once the coordinator permits the new host, even if that host never hears of it.
   It counts as planned only if the old host had no turn from the start of its gap on.
 - A duty that's missed by a refusal counts both as a missed duty and as a refused vote. A host with no

@@ -36,6 +36,7 @@ refused votes.
 
 An *unplanned* move is one with no gap and no history. If you see many, raise `--lanes` or
 `--notice`. The exit code is 0, or 2 for a wrong option, or 1 if the audit were to find a conflict.
+It's 101 if the output can't be written. A million validators need over 2 GB of memory.
 
 ## How it works
 
@@ -66,9 +67,11 @@ backups, and lost, late or repeated messages.
 
 - A host with a permit and a full history casts any vote that contradicts no earlier one, unless the
   turn is in a move's gap or the host has restarted during it. Its history then covers that round.
+- A host that has no permit, or is sitting out a gap, never answers with a refusal. A vote is refused
+  for surrounding an earlier one only if it does.
 - The coordinator withholds a permit only if it may have promised the next two turns already. A
   permit that it has granted is in its orders, and is enough if those arrive just before the turn.
-- Once a gap starts, an old host that knows of the move sends its history until that's
+- Once a gap starts, and no sooner, an old host that knows of the move sends its history until that's
   confirmed. If that history arrives, and with the turns that the new host sat out it covers the
   vote's span, the new host votes just as above.
 
@@ -84,9 +87,10 @@ These are about a few steps each. That a run takes those steps, and in time, is 
 - A permit for a duty before the gap names the old host, and any later one the new host. Just the
   duties in the gap are sat out.
 
-Lanes are counted from the coordinator's own book, with lower-numbered validators served first. So
-the total over all moves may not be the least, and a restored coordinator overlooks the moves that
-its backup lacks.
+Lower-numbered validators are served first. So the total over all moves may not be the least, and a
+validator may get no gap when another order would have fitted them all in. These rules also go by
+the coordinator's own record. After a restore, that can lack moves that were made, and the lanes,
+permits and gaps may then not match the moves in the report.
 
 The proofs assume that nodes follow these rules, that disks and messages can be old or lost but not
 corrupted, that there's one coordinator, and that all nodes agree on which turn it is. They're about
@@ -100,8 +104,10 @@ steps that finish, and don't rule out a panic or running out of memory.
 - That a validator goes to the host with the fewest, and that the coordinator plans in every slot.
   Whole runs are compared with a plain planner (src/plain_planner.tests).
 - That the simulation inflicts the faults that it reports, at the rates that were asked for. A
-  restored node gets that backup's disk, a node that's down does nothing, messages are lost, held
-  back and repeated, and every running host that has had a validator is asked to vote.
+  restored node gets the disk of a backup from before it went down, a node that's down does nothing,
+  messages are lost, held back and repeated, and every running host that has had a validator is
+  asked to vote.
+- That a run stays quick with a long notice or thousands of drains, even with no host to spare.
 - That the options reach the run, that the report counts each duty once and tells planned moves from
   unplanned ones, and that a seed repeats its run.
 
