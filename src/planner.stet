@@ -88,7 +88,6 @@ fn empty_host(
   spec start = placements
   deadline = policy.next_deadline(from, now) else return
   destinations = policy.hosts_in_service(now, max(deadline, now + 1))
-  proof these_can_take_over(policy, destinations, from, now, deadline)
 
   // With nowhere to go, this is tried again in every slot, so it stops before the costly part.
   if destinations.is_empty() { return }

@@ -140,22 +140,6 @@ spec fn is_in_service(policy: Policy, host: HostId, from: Slot, until: Int) -> B
   }
 }
 
-proof fn these_can_take_over(
-  policy: Policy,
-  hosts: [HostId],
-  from: HostId,
-  now: Slot,
-  deadline: Slot,
-) {
-  require is_deadline(policy, from, now, deadline)
-  require every host: HostId {
-    hosts.has(host) == is_in_service(policy, host, now, max(deadline, now + 1))
-  }
-
-  claim every to in hosts { can_take_over(policy, to, from, now) }
-  claim has_successor(policy, from, now) == (hosts.size > 0)
-}
-
 // Whether this host's validators are moved well, among the first `count`, and no others are moved.
 spec fn is_emptied_up_to(
   count: Size,

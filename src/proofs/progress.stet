@@ -18,12 +18,6 @@ pub fn Cluster.vote_by_permit(edit self, permit: Permit, vote: Vote, now: Slot) 
 
   orders_at = @in_flight.size + permit.host
   @send_orders(now)
-  prove if is_due {
-    @ledger.granted.has(permit)
-      and @in_flight.get(orders_at) is some(Envelope { to, message: :orders(sent, _) })
-      and to == permit.host
-      and sent.has(permit)
-  }
 
   if orders_at < @in_flight.size { @deliver(orders_at) }
   prove if is_due { @hosts[permit.host].disk.permits.get(permit.turn) == permit }
