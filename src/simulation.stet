@@ -105,15 +105,15 @@ fn Simulation.begin_round(edit self, round: Round) {
 
 fn Simulation.back_up(edit self) {
   @power.back_up(@now)
+  @cluster.back_up()
+  @backup_times.push(@now)
+
   for index in reverse 0..@backup_times.size {
     if @power.needs_backup(@backup_times[index]) { continue }
 
     @cluster.delete_backup(index)
     _ = @backup_times.remove(index)
   }
-
-  @cluster.back_up()
-  @backup_times.push(@now)
 }
 
 fn Simulation.switch_nodes_off_and_on(edit self) {

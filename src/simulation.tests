@@ -368,6 +368,13 @@ test "however long a node is down, it's restored to one of the last three backup
     == Set.of(nodes.flat_map(node => taken[node].last_items(3)))
 }
 
+test "no backup is kept from a time when every node was down" {
+  nodes: List<Node> = [:host(0), :host(1), :host(2), :coordinator]
+  incidents = nodes.map(node => Incident { node, round: 4, loses_disk: false })
+  simulation = run_until(Scenario { ..rolling(1), incidents }, first_slot(5))
+  expect simulation.backup_times == [0] and simulation.cluster.backups.size == 1
+}
+
 fn Envelope.sender(self) -> Node {
   match @message {
     :orders(..) => :coordinator
