@@ -52,7 +52,8 @@
 - If a host's maintenances overlap, its moves keep to the earliest deadline of those not yet over.
 - Validators don't move back after maintenance, and don't leave a host because it crashed.
 - Each turn that passes while the coordinator is down, or in the slot before, costs that validator a
-  later turn, after which its history is uncertain. If it's down from the start, rounds 1 and 2 are lost.
+  later turn, after which its history is uncertain. If it's down from the start, rounds 1 and 2 get
+  no permits.
 - A move is reported once the coordinator permits the new host, even if that host never hears of it.
   It counts as planned only if the old host had no turn from the start of its gap on.
 - A duty that's missed by a refusal counts both as a missed duty and as a refused vote. A host with no
