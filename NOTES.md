@@ -2,31 +2,10 @@
 
 ## Open questions about the spec
 
-- **Does a host know that it was restored from a backup?** We assume that it doesn't, so every
-  restart is treated as one that may be. A plain crash that spans a turn costs votes too, and
-  `--calm --crash coordinator@20` costs every validator three or more.
-- **When does an uncertain history stop being uncertain?** We say: for a vote whose whole span comes
-  after the last round that the host can't account for. Otherwise one lost disk would silence a
-  validator forever. That's more careful than it has to be: a vote that spans two rounds, as most
-  do, can't surround another, so it could be cast with no history.
-- **Who decides where a validator runs?** A host with an old backup can't, so we added a coordinator
-  node. It crashes, is restored and loses messages like the hosts.
 - **Should a restored coordinator ask the hosts where validators are?** It trusts its backup. So it
   can send a validator back to a host that's being emptied, without its history, as
   `--calm --restore coordinator@7` does. It can also use too many lanes, and stop a validator outside
   the gap that's reported. Asking would avoid that, but needs a new message, and a wait for answers.
-- **Which gaps are "available"?** Those that start after the current slot and the turns already
-  promised to the old host, end by the maintenance deadline, and have a transfer lane free throughout.
-- **What if no gap is available?** The deadline wins. The validator moves without its history, and
-  abstains as any uncertain validator does. It moves even if its host will be back before it can
-  leave, when staying would cost less.
-- **Should a cheap gap give way, so that every validator gets one?** It doesn't. So the lanes can be
-  left in pieces too short to use: `--calm --validators 32 --seed 8` has an unplanned move, though
-  all eight would fit. Planning the moves together would give some a gap that isn't their cheapest.
-- **May a validator go to a host whose own drain begins before the deadline?** We say no. So
-  `--calm --hosts 2 --drain 0@4 --drain 1@11` doesn't empty host 0, though host 1 runs all the while
-  that it's off. The report shows that only as duties missed for "host down". Allowing it would mean
-  two moves.
 
 ## Rules that must always hold
 
@@ -40,6 +19,23 @@
 
 ## Other rules
 
+- No node knows whether it was restored from a backup, so every restart is treated as one that may
+  be. A plain crash that spans a turn costs votes too, and `--calm --crash coordinator@20` costs
+  every validator three or more.
+- An uncertain history is certain again for a vote whose whole span comes after the last round that
+  the host can't account for. Until then the host abstains, even from a vote that spans two rounds
+  and so can't surround another.
+- A coordinator node decides where each validator runs. It crashes, is restored and loses messages
+  like the hosts.
+- A gap is available if it starts after the current slot and the turns already promised to the old
+  host, ends by the maintenance deadline, and has a transfer lane free throughout.
+- If no gap is available, the deadline wins. The validator moves without its history, and abstains as
+  any uncertain validator does. It moves even if its host will be back before it can leave.
+- A cheap gap doesn't give way so that every validator gets one. `--calm --validators 32 --seed 8`
+  has an unplanned move, though all eight would fit.
+- A validator never goes to a host whose own drain begins before the deadline. So
+  `--calm --hosts 2 --drain 0@4 --drain 1@11` doesn't empty host 0, though host 1 runs all the while
+  that it's off.
 - Each validator has one duty a round from round 1, in a random slot. It's worth 1 to 9, and one in
   ten is worth 20 times that.
 - A vote usually starts two rounds before it ends. A stall holds the start back for 1 to 6 rounds.
