@@ -3,6 +3,10 @@ import server/scenarios { CommandResult, run_command }
 
 fn with_tool(scene: fn()) { scenarios.run(main, autostart: false, scene) }
 
+fn expect_report(arguments: Str, stdout: Str) {
+  with_tool(() => { expect run_command(arguments) == CommandResult { stdout } })
+}
+
 table Mistake   | arguments: Str                     | message: Str {
   one_host      | "--hosts 1"                        | "--hosts"
   no_rounds     | "--rounds 0"                       | "--rounds"
@@ -168,3 +172,125 @@ test "--trace has a line for each fault that the report counts" with scenarios {
     expect lines.has("9:0 the coordinator crashes")
   })
 }
+
+test "each host that's switched off with validators on it is listed once, by deadline"
+    with scenarios {
+  arguments =
+    "--calm --hosts 2 --validators 6 --rounds 28 --drain 1@11 --drain 0@4" + " --drain 0@4"
+  expect_report(arguments, stranded_report)
+}
+
+const stranded_report = """
+  Moves: 0 planned, 3 unplanned
+    validator  from  to  first round        gap  gap's reward  history arrived
+    1             1   0           20  unplanned             -                -
+    3             1   0           20  unplanned             -                -
+    5             1   0           20  unplanned             -                -
+
+  Missed deadlines: 2
+    host  deadline  validators left
+    0         12:0                3
+    1         19:0                3
+
+  Missed duties: 33 of 168, worth 402 of 2039
+    cause              duties  reward
+    host down              21     336
+    uncertain history      12      66
+
+  Refused votes: 12
+    reason             votes
+    uncertain history     12
+
+  Faults: 0 crashes, 0 old backups restored, 0 messages lost
+
+  Audit: no conflicts among 135 votes
+
+  """
+
+test "a deadline is missed even with no downtime, and in the last round" with scenarios {
+  arguments =
+    "--calm --hosts 2 --validators 5 --rounds 12 --downtime 0 --drain 1@4" + " --drain 0@4"
+  expect_report(arguments, no_downtime_report)
+}
+
+const no_downtime_report = """
+  Moves: 0 planned, 0 unplanned
+
+  Missed deadlines: 2
+    host  deadline  validators left
+    0         12:0                3
+    1         12:0                2
+
+  Missed duties: 0 of 60, worth 0 of 1149
+
+  Refused votes: 0
+
+  Faults: 0 crashes, 0 old backups restored, 0 messages lost
+
+  Audit: no conflicts among 60 votes
+
+  """
+
+test "an unplanned move is in time if its first round is the deadline's, and no later"
+    with scenarios {
+  arguments = "--calm --validators 12 --rounds 12 --notice 2 --seed 3 --crash coordinator@5"
+  expect_report(arguments, late_move_report)
+}
+
+const late_move_report = """
+  Moves: 1 planned, 2 unplanned
+    validator  from  to  first round        gap  gap's reward  history arrived
+    0             0   1            5    4:1-5:2             5              4:2
+    4             0   2            6  unplanned             -                -
+    8             0   3            8  unplanned             -                -
+
+  Missed deadlines: 1
+    host  deadline  validators left
+    0          6:0                1
+
+  Missed duties: 39 of 144, worth 195 of 1826
+    cause               duties  reward
+    uncertain history       25     116
+    no permit               13      74
+    stopped for a move       1       5
+
+  Refused votes: 25
+    reason             votes
+    uncertain history     25
+
+  Faults: 1 crash, 0 old backups restored, 0 messages lost
+
+  Audit: no conflicts among 105 votes
+
+  """
+
+test "a planned move is in time by its gap, though its first round is after the deadline"
+    with scenarios {
+  arguments = "--calm --validators 12 --rounds 12 --notice 3 --move-slots 4 --lanes 1"
+    + " --seed 2 --crash coordinator@5"
+  expect_report(arguments, late_permit_report)
+}
+
+const late_permit_report = """
+  Moves: 3 planned, 0 unplanned
+    validator  from  to  first round      gap  gap's reward  history arrived
+    0             0   1            6  5:4-5:7             0              5:5
+    8             0   3            6  6:0-6:3             0              6:1
+    4             0   2            8  6:4-6:7             0              6:5
+
+  Missed deadlines: 0
+
+  Missed duties: 39 of 144, worth 788 of 2499
+    cause              duties  reward
+    uncertain history      24     371
+    no permit              15     417
+
+  Refused votes: 24
+    reason             votes
+    uncertain history     24
+
+  Faults: 1 crash, 0 old backups restored, 0 messages lost
+
+  Audit: no conflicts among 105 votes
+
+  """
