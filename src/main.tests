@@ -1,4 +1,5 @@
 // These tests run the real main on a simulated machine.
+import random
 import server/scenarios { CommandResult, run_command }
 
 fn with_tool(scene: fn()) { scenarios.run(main, autostart: false, scene) }
@@ -294,3 +295,65 @@ const late_permit_report = """
   Audit: no conflicts among 105 votes
 
   """
+
+// A time such as 5:3, as a number of slots.
+fn slot_of(time: Str) -> Int {
+  (round, some(slot)) = time.cut(':') else panic("a time has a colon")
+  8 * number_in(round) + number_in(slot)
+}
+
+fn number_in(text: Str) -> Int { text.to_int() else panic("it's a number") }
+
+// The words of each row in one of the report's tables.
+fn rows_of(output: Str, title: Str) -> List<List<Text>> {
+  part = output.split_text("\n\n").first_where(text => text.starts_with(title))
+    else panic("the report has no such section")
+  lines = part.lines()
+  lines[min(2, lines.size)..].map(line => line.words().map(word => Text(word)))
+}
+
+// Where the printed Moves table puts a validator in this slot.
+fn plain_host_at(moves: [List<Text>], validator: Int, hosts: Int, slot: Int) -> Int {
+  var host = validator % hosts
+  for row in moves.filter(any_row => number_in(any_row[0]) == validator) {
+    starts = if row[4] == "unplanned" { 8 * number_in(row[3]) } else { slot_of(row[4].cut('-').0) }
+    if starts <= slot { host = number_in(row[2]) }
+  }
+
+  host
+}
+
+test "with any drains and faults, the missed deadlines are those that the moves leave" (seed: u64)
+    with scenarios {
+  var rng = random.new(seed)
+  hosts = rng.between(2, 4)
+  notice = rng.between(2, 6)
+  drains = List.filled_by(rng.between(1, 6), _ => (rng.below(hosts), rng.below(21 - notice)))
+  is_calm = rng.chance(0.3)
+  arguments = "--seed {seed} --hosts {hosts} --validators 7 --rounds 20 --notice {notice}"
+    + " --downtime {rng.below(4)} --move-slots {rng.between(1, 12)} --lanes {rng.between(1, 2)} "
+    + drains.map(((host, round)) => "--drain {host}@{round}").join(" ")
+    + if is_calm { " --calm" } else { " --crashes {rng.below(40)} --loss {rng.below(80)}" }
+
+  with_tool(() => {
+    result = run_command(arguments)
+    moves = rows_of(result.stdout, "Moves: ")
+    var expected = List<List<Text>>()
+    for round in 0..=20 {
+      for host in 0..hosts {
+        if not drains.has((host, round - notice)) { continue }
+
+        places = List.filled_by(7, validator => plain_host_at(moves, validator, hosts, 8 * round))
+        left = places.count(place => place == host)
+        if left > 0 { expected.push(["{host}", "{round}:0", "{left}"]) }
+      }
+    }
+
+    expect result.exit_code == 0
+    expect result.stdout.contains("\n\nMissed deadlines: {expected.size}\n")
+    expect rows_of(result.stdout, "Missed deadlines: ") == expected
+
+    // With no crashes, a host that's down can only cost duties if it wasn't emptied.
+    if is_calm and result.stdout.contains("host down") { expect not expected.is_empty() }
+  })
+}
