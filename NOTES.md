@@ -16,6 +16,7 @@
 5. When nothing goes wrong, and another host has no maintenance from the drain's start to its
    deadline, the machine is empty by then, and a planned move costs me only the duties in its gap.
 6. The report accounts for every duty, and the same options always give the same report.
+7. Every host that still had a validator at its deadline is listed, and no other.
 
 ## Other rules
 

@@ -3,8 +3,8 @@
 Simulates an operator's hosts moving blockchain validators off a machine before its maintenance.
 Each validator is stopped in the cheapest gap of its duty calendar, and its compact voting history
 goes to its new host. Meanwhile nodes crash and come back from old backups, messages get lost, and
-the chain asks for votes that would be penalized. The command reports the moves, missed duties and
-refused votes.
+the chain asks for votes that would be penalized. The command reports the moves, missed deadlines,
+missed duties and refused votes.
 
     stet build                               # writes tmp/main
     tmp/main --calm                          # empty host 0, with no faults
@@ -24,6 +24,8 @@ refused votes.
       12            0   1           10   9:4-10:5             1              9:5
       16            0   2           11  10:1-11:2             0             10:2
 
+    Missed deadlines: 0
+
     Missed duties: 3 of 960, worth 7 of 13053
       cause               duties  reward
       stopped for a move       3       7
@@ -35,8 +37,15 @@ refused votes.
     Audit: no conflicts among 957 votes
 
 An *unplanned* move is one with no gap and no history. If you see many, raise `--lanes` or
-`--notice`. The exit code is 0, or 2 for a wrong option, or 1 if the audit were to find a conflict.
-It's 101 if the output can't be written. A million validators need over 2 GB of memory.
+`--notice`.
+
+A *missed deadline* is a host that still had validators in the slot when a `--drain` switched it off,
+even with `--downtime 0`. Where a validator is follows from the Moves table, taken in its order. A
+planned move counts from the start of its gap, and an unplanned one from the start of its first round.
+
+The exit code is 0, even with missed deadlines, or 2 for a wrong option, or 1 if the audit were to
+find a conflict. It's 101 if the output can't be written. A million validators need over 2 GB of
+memory.
 
 ## How it works
 
@@ -108,6 +117,7 @@ steps that finish, and don't rule out a panic or running out of memory.
   messages are lost, held back and repeated, and every running host that has had a validator is
   asked to vote.
 - That a run stays quick with a long notice or thousands of drains, even with no host to spare.
+- That the missed deadlines are just those that the Moves table leaves.
 - That the options reach the run, that the report counts each duty once and tells planned moves from
   unplanned ones, and that a seed repeats its run.
 

@@ -25,10 +25,10 @@ pub type Coordinator {
   pub readonly unpromised: List<Round>,
 }
 
-// The very first start, with the validators dealt evenly to the hosts.
+// The very first start.
 pub fn Coordinator.new(policy: Policy, validator_count: Size) -> Coordinator {
   placements =
-    List.filled_by(validator_count, index => Placement { host: index % policy.host_count })
+    List.filled_by(validator_count, validator => Placement { host: policy.first_host(validator) })
   Coordinator { policy, book: Book { placements }, unpromised: List.filled(validator_count, 1) }
 }
 

@@ -11,8 +11,9 @@ import ./timeline
 
 fn main() -> u8 {
   chosen = cli.read<Options>("handover") catch e { return cli.report(e) }
-  var summary = Report()
-  cast = simulation.run(chosen.scenario(), (now, event) => {
+  scenario = chosen.scenario()
+  var summary = Report(scenario.policy, scenario.validator_count)
+  cast = simulation.run(scenario, (now, event) => {
     if chosen.trace { Console.print(timeline.line(now, event)) }
     summary.add(now, event)
   })

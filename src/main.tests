@@ -47,6 +47,8 @@ const calm_report = """
     12            0   1           10   9:4-10:5             1              9:5
     16            0   2           11  10:1-11:2             0             10:2
 
+  Missed deadlines: 0
+
   Missed duties: 3 of 960, worth 7 of 13053
     cause               duties  reward
     stopped for a move       3       7
@@ -77,6 +79,8 @@ const rough_report = """
     1             1   2           16  15:2-16:3             0             15:3
     5             1   3           19  18:6-19:7             2             19:3
     0             1   3           20  19:2-20:3             0             19:3
+
+  Missed deadlines: 0
 
   Missed duties: 61 of 240, worth 608 of 3501
     cause                           duties  reward

@@ -25,6 +25,9 @@ pub data Policy {
   lanes: Size,       // How many moves may be leaving one host at once.
 } where host_count >= 1 and move_slots >= 1
 
+// The validators start out dealt evenly to the hosts.
+pub fn Policy.first_host(self, validator: Validator) -> HostId { validator % @host_count }
+
 // `host` is where the validator is or will be, and `move` is the planned move that takes it there.
 pub data Placement { host: HostId, move: Move? = none }
 

@@ -1,13 +1,17 @@
 // Adds up a run's events, and writes the report.
 import unicode
 import ./calendar { Slot, round_of, slots_per_round }
+import ./deadlines { missed_deadlines }
 import ./events { Event, Miss, Reassignment }
 import ./history { Refusal }
 import ./messages { Move }
+import ./planner { Policy }
 
 data Tally { duties: Int = 0, reward: Int = 0 }
 
 pub type Report {
+  policy: Policy,
+  validator_count: Size,
   moves: List<Reassignment> = [],
   arrivals: Map<Move, Slot> = Map(),
   done: Tally = Tally {},
@@ -18,7 +22,9 @@ pub type Report {
   lost_messages: Int = 0,
 }
 
-pub fn Report.new() -> Report { Report {} }
+pub fn Report.new(policy: Policy, validator_count: Size) -> Report {
+  Report { policy, validator_count }
+}
 
 fn Tally.add(edit self, reward: Int) {
   @duties += 1
@@ -40,7 +46,13 @@ pub fn Report.add(edit self, now: Slot, event: Event) {
 }
 
 pub fn Report.text(self) -> Text {
-  [@moves_section(), @missed_section(), @refused_section(), @faults_line()].join("\n")
+  [
+    @moves_section(),
+    @deadlines_section(),
+    @missed_section(),
+    @refused_section(),
+    @faults_line(),
+  ].join("\n")
 }
 
 // A slot as ROUND:SLOT.
@@ -57,14 +69,16 @@ fn section(title: Str, header: List<Text>, rows: List<List<Text>>) -> Text {
   text
 }
 
+fn Report.moves_in_order(self) -> List<Reassignment> {
+  @moves.sorted_by(change => (change.first_round, change.validator))
+}
+
 fn Report.moves_section(self) -> Text {
   planned = @moves.count(change => change.plan is not none)
   section(
     "Moves: {planned} planned, {@moves.size - planned} unplanned",
     ["validator", "from", "to", "first round", "gap", "gap's reward", "history arrived"],
-    @moves
-      .sorted_by(change => (change.first_round, change.validator))
-      .map(change => @move_row(change)),
+    @moves_in_order().map(change => @move_row(change)),
   )
 }
 
@@ -74,6 +88,15 @@ fn Report.move_row(self, change: Reassignment) -> List<Text> {
   gap = "{time_text(move.gap.start)}-{time_text(move.gap.end - 1)}"
   arrival = @arrivals.get(move).map(slot => time_text(slot)) else "never"
   row + [gap, "{move.gap.missed_reward}", arrival]
+}
+
+fn Report.deadlines_section(self) -> Text {
+  rows = missed_deadlines(@policy, @validator_count, @moves_in_order())
+  section(
+    "Missed deadlines: {rows.size}",
+    ["host", "deadline", "validators left"],
+    rows.map(row => ["{row.host}", time_text(row.deadline), "{row.validators_left}"]),
+  )
 }
 
 fn Report.missed_section(self) -> Text {

@@ -1,4 +1,6 @@
+import ./calendar { Calendar }
 import ./messages { Gap }
+import ./planner { Maintenance }
 import ./turns { Turn }
 import ./votes { Vote }
 
@@ -25,7 +27,16 @@ test "a report has each move, its history's first arrival, and the totals" {
     :message_lost(1),
   ]
 
-  var report = Report()
+  job = Maintenance { host: 0, begins: 0, deadline: 32, ends: 40 }
+  policy = Policy {
+    calendar: Calendar { seed: 1 },
+    host_count: 2,
+    maintenance: [job],
+    move_slots: 8,
+    lanes: 2,
+  }
+
+  var report = Report(policy, 7)
   for index, event in events { report.add(20 + index, event) }
   expect report.text() == """
     Moves: 2 planned, 1 unplanned
@@ -33,6 +44,10 @@ test "a report has each move, its history's first arrival, and the totals" {
       4             0   1            3    2:4-3:3             7              2:7
       5             0   1            3    2:4-3:3             7            never
       6             0   1            3  unplanned             -                -
+
+    Missed deadlines: 1
+      host  deadline  validators left
+      0          4:0                2
 
     Missed duties: 3 of 4, worth 12 of 112
       cause               duties  reward

@@ -1,0 +1,38 @@
+import ./calendar { Calendar }
+import ./messages { Gap, Move }
+import ./planner { Maintenance }
+
+// All three hosts are switched off in slot 80, so the result says where validator 0 is then.
+const policy = Policy {
+  calendar: Calendar { seed: 1 },
+  host_count: 3,
+  maintenance: List.filled_by(3, host => Maintenance { host, begins: 0, deadline: 80, ends: 80 }),
+  move_slots: 4,
+  lanes: 1,
+}
+
+fn listed_hosts(moves: [Reassignment]) -> List<HostId> {
+  missed_deadlines(policy, 1, moves).map(missed => missed.host)
+}
+
+fn planned(from: HostId, to: HostId, start: Slot) -> Reassignment {
+  gap = Gap { start, end: start + 4, missed_reward: 0 }
+  Reassignment {
+    validator: 0,
+    from,
+    to,
+    first_round: 13,
+    plan: Move { validator: 0, from, to, gap },
+  }
+}
+
+test "a planned move is in time if its gap starts at the deadline, and no later" {
+  expect listed_hosts([planned(0, 1, 80)]) == [1]
+  expect listed_hosts([planned(0, 1, 81)]) == [0]
+}
+
+test "the last row that counts decides, even if an earlier row counts from later" {
+  first_round = each(10, 11)
+  unplanned = Reassignment { validator: 0, from: 0, to: 1, first_round, plan: none }
+  expect listed_hosts([unplanned, planned(1, 2, 70)]) == [2]
+}
