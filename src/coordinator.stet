@@ -4,6 +4,7 @@ import ./calendar { Slot }
 import ./messages { Envelope, Move, Permit }
 import ./plan_rules { follows_plan, is_right_plan }
 import ./planner { Placement, Policy, plan_moves }
+import ./roster { Roster }
 import ./turns { Turn, Turns }
 import ./votes { Round, Validator }
 
@@ -13,8 +14,9 @@ pub const lead_rounds = 2
 
 // What outlasts a crash, and what a backup holds.
 pub data Book {
-  placements: List<Placement>,  // One for each validator.
-  permits: List<Permit> = [],   // Those that are still being sent.
+  placements: Frozen<List<Placement>>,  // One for each validator.
+  as_of: Slot = 0,  // The placements are what had been decided before this slot.
+  permits: List<Permit> = [],  // Those that are still being sent.
 }
 
 pub type Coordinator {
@@ -29,7 +31,11 @@ pub type Coordinator {
 pub fn Coordinator.new(policy: Policy, validator_count: Size) -> Coordinator {
   placements =
     List.filled_by(validator_count, validator => Placement { host: policy.first_host(validator) })
-  Coordinator { policy, book: Book { placements }, unpromised: List.filled(validator_count, 1) }
+  Coordinator {
+    policy,
+    book: Book { placements: Frozen.of(placements) },
+    unpromised: List.filled(validator_count, 1),
+  }
 }
 
 // The book may be old, so this skips every turn that could have been promised since.
@@ -41,7 +47,12 @@ pub fn Coordinator.restart(edit self, take book: Book, turns: Turns) {
 pub fn Coordinator.plan(edit self, now: Slot) {
   claim is_right_plan(@policy, old @book.placements, @book.placements, @unpromised, now)
 
-  plan_moves(edit @book.placements, @unpromised, @policy, now)
+  var placements = copy @book.placements.value
+  plan_moves(edit placements, @unpromised, @policy, now)
+
+  // A new list in every slot would leave a different one with each host that's down.
+  if placements != @book.placements.value { @book.placements = Frozen.of(placements) }
+  @book.as_of = now + 1
 }
 
 // Grants a permit for the validator's next turn that has none, unless that's too far ahead.
@@ -93,18 +104,18 @@ pub fn Coordinator.forget_old_permits(edit self, turns: Turns) {
 pub fn Coordinator.orders(self, now: Slot) -> List<Envelope> {
   // It sends no permit that it hasn't granted.
   claim every envelope in result {
-    envelope.message is :orders(sent, _) and every permit in sent { @book.permits.has(permit) }
+    envelope.message is :orders(sent, _, _) and every permit in sent { @book.permits.has(permit) }
   }
 
   // Each permit goes to its host, and each move that isn't over goes to the host that it leaves.
   claim result.size == @policy.host_count and every to, envelope in result { envelope.to == to }
   claim every permit in @book.permits {
-    result.get(permit.host)?.message is some(:orders(sent, _)) and sent.has(permit)
+    result.get(permit.host)?.message is some(:orders(sent, _, _)) and sent.has(permit)
   }
 
   claim every placement in @book.placements {
     if placement.move is some(move) and now < move.gap.end {
-      result.get(move.from)?.message is some(:orders(_, moves)) and moves.has(move)
+      result.get(move.from)?.message is some(:orders(_, moves, _)) and moves.has(move)
     }
   }
 
@@ -132,8 +143,9 @@ pub fn Coordinator.orders(self, now: Slot) -> List<Envelope> {
     if placement.unfinished_move(now) is some(move) { departures[move.from].push(move) }
   }
 
+  roster = Roster { as_of: @book.as_of, placements: @book.placements }
   List.filled_by(@policy.host_count, to => Envelope {
     to,
-    message: :orders(permits[to], departures[to]),
+    message: :orders(permits[to], departures[to], roster),
   })
 }

@@ -39,7 +39,7 @@ test "a host's orders hold its own permits for the turns that are ahead" {
   coordinator.forget_old_permits(turns)
 
   expected = Permit { turn: Turn { validator: 1, round: 2 }, host: 1 }
-  expect coordinator.orders(0)[1].message == :orders([expected], [])
+  expect coordinator.orders(0)[1].message is :orders(permits, [], _) and permits == [expected]
 }
 
 test "permits follow a move: the old host's, then paused ones, then the new host's" {
@@ -49,8 +49,8 @@ test "permits follow a move: the old host's, then paused ones, then the new host
 
   coordinator.plan(0)
   move = coordinator.book.placements[0].move else panic("there's time for a move")
-  expect coordinator.orders(move.gap.end - 1)[0].message is :orders(_, moves) and moves == [move]
-  expect coordinator.orders(move.gap.end)[0].message is :orders(_, [])
+  expect coordinator.orders(move.gap.end - 1)[0].message is :orders(_, moves, _) and moves == [move]
+  expect coordinator.orders(move.gap.end)[0].message is :orders(_, [], _)
 
   for _ in 0..10 {
     turns.advance(0)
@@ -61,5 +61,18 @@ test "permits follow a move: the old host's, then paused ones, then the new host
     slot = policy.calendar.duty(0, permit.turn.round).slot
     expect (permit.host == 1) == (slot >= move.gap.start)
     expect permit.is_paused == (move.gap.start <= slot < move.gap.end)
+  }
+}
+
+test "every host is sent the whole plan, dated by the latest slot in which it was made" {
+  job = Maintenance { host: 0, begins: 5, deadline: 80, ends: 80 }
+  var coordinator = Coordinator(Policy { ..policy, host_count: 3, maintenance: [job] }, 1)
+  for now in 0..8 {
+    coordinator.plan(now)
+    for envelope in coordinator.orders(now) {
+      expect envelope.message is :orders(_, _, roster)
+        and roster.as_of == now + 1
+        and (roster.placements[0].host == 1) == (now >= 5)
+    }
   }
 }

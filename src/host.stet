@@ -2,6 +2,7 @@
 import ./calendar { Slot }
 import ./history { History, Refusal }
 import ./messages { Envelope, HostId, Message, Move, Permit }
+import ./roster { Roster }
 import ./turns { Tick, Turn, Turns }
 import ./votes { Validator, Vote }
 
@@ -11,6 +12,7 @@ pub data Disk {
   permits: Map<Turn, Permit> = Map(),
   departures: Set<Move> = Set(),  // Moves whose history the new host hasn't yet confirmed.
   confirmed: Set<Move> = Set(),   // The others, which the coordinator's orders may still repeat.
+  roster: Roster? = none,         // The newest that has arrived.
 }
 
 pub type Host { pub readonly id: HostId, pub readonly disk: Disk, pub readonly started: Tick }
@@ -125,7 +127,7 @@ pub fn Host.answer(edit self, vote: Vote, turns: Turns) -> Answer {
 // Returns the reply, if there is one.
 pub fn Host.receive(edit self, message: Message, turns: Turns) -> Envelope? {
   // It keeps each permit that's still of use, and each move until that's confirmed.
-  claim if message is :orders(permits, departures) {
+  claim if message is :orders(permits, departures, _) {
     (every permit in permits { turns.is_over(permit.turn) or @disk.permits.has(permit.turn) })
       and every move in departures { @disk.confirmed.has(move) or @disk.departures.has(move) }
   }
@@ -153,10 +155,11 @@ pub fn Host.receive(edit self, message: Message, turns: Turns) -> Envelope? {
   }
 
   match message {
-    :orders(permits, departures) => {
+    :orders(permits, departures, roster) => {
       for permit in permits { @disk.permits[permit.turn] = permit }
       @disk.permits.retain((turn, _) => not turns.is_over(turn))
       @disk.departures.extend(departures.filter(move => not @disk.confirmed.has(move)))
+      if roster.is_newer_than(@disk.roster) { @disk.roster = roster }
       none
     }
     :handover(move, history) => {

@@ -18,9 +18,11 @@ fn permit(host: HostId, round: Round) -> Permit {
   Permit { turn: Turn { validator: 0, round }, host }
 }
 
+fn roster_at(as_of: Slot) -> Roster { Roster { as_of, placements: Frozen.of([]) } }
+
 fn host_with(id: HostId, permits: [Permit]) -> Host {
   var host = Host.start(id, Disk {}, at(0))
-  _ = host.receive(:orders(permits, []), at(0))
+  _ = host.receive(:orders(permits, [], roster_at(1)), at(0))
   host
 }
 
@@ -70,7 +72,7 @@ test "a host restored to just before its vote doesn't vote again, nor around tha
 
 test "a history is sent from the start of the gap until there's a receipt" {
   var old_host = after_three_votes(), new_host = host_with(1, [])
-  _ = old_host.receive(:orders([], [move]), at(3))
+  _ = old_host.receive(:orders([], [move], roster_at(1)), at(3))
   expect old_host.handovers(27).is_empty()
 
   [handover] = old_host.handovers(each(28, 99)) else panic("one validator is leaving")
@@ -81,7 +83,7 @@ test "a history is sent from the start of the gap until there's a receipt" {
   expect receipt.to == 0 and old_host.receive(receipt.message, at(3)) is none
   expect old_host.handovers(100).is_empty()
 
-  _ = old_host.receive(:orders([], [move]), at(3))
+  _ = old_host.receive(:orders([], [move], roster_at(1)), at(3))
   expect old_host.handovers(100).is_empty()
 }
 
@@ -98,4 +100,10 @@ test "a new host sits out the gap, and abstains until the history comes" {
   _ = host.receive(:handover(move, History { last: 3, highest_start: 2 }), at(5))
   expect host.ask(1, 6) == :refused(:would_surround)
   expect host.ask(2, 7) == :voted
+}
+
+test "a host keeps the newest roster, in whatever order they arrive" (dates: List<u8>) {
+  var host = Host.start(0, Disk {}, at(0))
+  for as_of in dates { _ = host.receive(:orders([], [], roster_at(as_of)), at(0)) }
+  expect host.disk.roster == dates.max().map(as_of => roster_at(as_of))
 }

@@ -41,7 +41,7 @@ pub spec fn Ledger.backs_book(self, book: Book) -> Bool {
 
 pub spec fn Ledger.backs_message(self, cast: [Vote], message: Message) -> Bool {
   match message {
-    :orders(permits, _) => every permit in permits { @granted.has(permit) }
+    :orders(permits, _, _) => every permit in permits { @granted.has(permit) }
     :handover(move, history) => @backs_history(cast, move.validator, history)
     :receipt(_) => true
   }

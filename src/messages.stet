@@ -2,6 +2,7 @@
 // late, twice or out of order.
 import ./calendar { Slot }
 import ./history { History }
+import ./roster { Roster }
 import ./turns { Turn }
 import ./votes { Validator }
 
@@ -17,8 +18,8 @@ pub data Gap { start: Slot, end: Slot, missed_reward: Int }
 pub data Move { validator: Validator, from: HostId, to: HostId, gap: Gap }
 
 pub type Message =
-  | orders(permits: List<Permit>, departures: List<Move>)  // from the coordinator
-  | handover(move: Move, history: History)                 // from a validator's old host
-  | receipt(move: Move)                                    // from its new host
+  | orders(permits: List<Permit>, departures: List<Move>, roster: Roster)  // from the coordinator
+  | handover(move: Move, history: History)  // from a validator's old host
+  | receipt(move: Move)  // from its new host
 
 pub data Envelope { to: HostId, message: Message }

@@ -227,7 +227,7 @@ fn check_plans(scenario: Scenario) {
     simulation.run_slot(now)
 
     book = simulation.cluster.coordinator.book
-    expect book.placements == expected
+    expect book.placements.value == expected
     for permit in book.permits {
       Turn { validator, round } = permit.turn
       unpromised[validator] = max(unpromised[validator], round + 1)
