@@ -292,6 +292,39 @@ test "with a host to spare, a drained host is empty in time, and only gaps cost 
   }
 }
 
+fn is_switched_off(policy: Policy, host: HostId, round: Round) -> Bool {
+  policy.maintenance.any(job => job.host == host and job.deadline <= first_slot(round) < job.ends)
+}
+
+// All that happens, and when, if the coordinator is down for this round. Its restart is left out.
+fn course_of(scenario: Scenario, round: Round, loses_disk: Bool) -> List<(Slot, Event)> {
+  var course = List<(Slot, Event)>()
+  incident = Incident { node: :coordinator, round, loses_disk }
+  _ = run(Scenario { ..scenario, incidents: [incident] }, (now, event) => {
+    if event is not :restarted(:coordinator, _) { course.push((now, event)) }
+  })
+
+  course
+}
+
+test "with no other fault, a coordinator's restore goes just as its plain crash does" (seed: u64) {
+  scenario = Scenario { ..any_maintenance(seed, drained: 3), seed }
+  var rng = random.new(seed)
+  for _ in 0..4 {
+    round = rng.below(scenario.rounds)
+    placements = run_until(scenario, first_slot(round)).cluster.coordinator.book.placements
+    if placements.any(placement => {
+      is_switched_off(scenario.policy, placement.host, round)
+        or is_switched_off(scenario.policy, placement.host, round + 1)
+    }) {
+      continue
+    }
+
+    expect course_of(scenario, round, loses_disk: true)
+      == course_of(scenario, round, loses_disk: false)
+  }
+}
+
 // The tests below look at the nodes themselves, since a fault could be reported and not inflicted.
 
 fn run_until(scenario: Scenario, end: Slot) -> Simulation {
