@@ -138,6 +138,8 @@ pub fn Cluster.send_orders(edit self, now: Slot) {
   @in_flight.append(@coordinator.orders(now))
 }
 
+pub fn Cluster.send_inquiries(edit self) { @in_flight.append(@coordinator.inquire()) }
+
 pub fn Cluster.send_handovers(edit self, host: HostId, now: Slot) {
   @in_flight.append(@hosts[host].handovers(now))
 }
@@ -145,7 +147,8 @@ pub fn Cluster.send_handovers(edit self, host: HostId, now: Slot) {
 // The message stays in flight, so it can arrive again. A reply joins the end of the list.
 pub fn Cluster.deliver(edit self, index: Size) {
   // A history that arrives is merged with the host's own, and costs it no permit.
-  claim if (old @in_flight)[index] is Envelope { to, message: :handover(move, history) } {
+  claim if (old @in_flight)[index]
+      is Envelope { to: :host(to), message: :handover(move, history) } {
     before = (old @hosts)[to]
     @hosts[to].disk.history(move.validator) == before.disk.history(move.validator).merged(history)
       and identical(@hosts[to].disk.permits, before.disk.permits)
@@ -153,8 +156,13 @@ pub fn Cluster.deliver(edit self, index: Size) {
   }
 
   envelope = @in_flight[index]
-  reply = @hosts[envelope.to].receive(envelope.message, @turns)
-  if reply is some(sent) { @in_flight.push(sent) }
+  match envelope.to {
+    :host(host) => {
+      reply = @hosts[host].receive(envelope.message, @turns)
+      if reply is some(sent) { @in_flight.push(sent) }
+    }
+    :coordinator => @coordinator.receive(envelope.message)
+  }
 }
 
 // The last message in flight takes this one's place.

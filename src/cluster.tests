@@ -29,6 +29,7 @@ fn Cluster.settle(edit self) {
   @plan(@now())
   while @grant(0) is not none {}
   @send_orders(@now())
+  @send_inquiries()
   for host in 0..host_count { @send_handovers(host, @now()) }
   while not @in_flight.is_empty() {
     @deliver(0)
@@ -123,7 +124,7 @@ fn Cluster.ask_all(edit self, edit rng: Rng) {
 }
 
 fn Cluster.take_any_step(edit self, edit rng: Rng) {
-  match rng.below(100) {
+  match rng.below(110) {
     0..=9 => @open_next_turn(0)
     10..=49 => @ask_all(edit rng)
     50..=54 => _ = @grant(0)
@@ -134,6 +135,7 @@ fn Cluster.take_any_step(edit self, edit rng: Rng) {
     85..=89 => if not @in_flight.is_empty() { @discard(rng.below(@in_flight.size)) }
     90..=94 => @back_up()
     95..=98 => @restart_host(rng.below(host_count), @pick_backup(edit rng))
+    99..=108 => @send_inquiries()
     else => @restart_coordinator(@pick_backup(edit rng))
   }
 }
@@ -142,7 +144,7 @@ test "nodes that act in any order cast votes, and none that conflict" {
   var vote_count = 0
   for seed in 0..200 {
     var cluster = Cluster(policy, 1), rng = random.new(seed)
-    for _ in 0..400 { cluster.take_any_step(edit rng) }
+    for _ in 0..440 { cluster.take_any_step(edit rng) }
 
     expect not cluster.cast.any(a => cluster.cast.any(b => conflict(a, b)))
     vote_count += cluster.cast.size

@@ -1,7 +1,7 @@
 // The rules that the coordinator follows. It says which host may vote in each turn, and never
 // names two for one turn, even after it's restored from an old backup.
 import ./calendar { Slot }
-import ./messages { Envelope, Move, Permit }
+import ./messages { Envelope, Message, Move, Permit }
 import ./plan_rules { follows_plan, is_right_plan }
 import ./planner { Placement, Policy, plan_moves }
 import ./roster { Roster }
@@ -11,6 +11,11 @@ import ./votes { Round, Validator }
 // How many turns ahead a permit may be granted. More would ride out a longer loss of messages, but
 // would delay each move.
 pub const lead_rounds = 2
+
+// How long a coordinator that has restarted waits to hear from the hosts. Its next permits aren't
+// due for more than a round, but with a longer wait they'd be sent or arrive in a later round than
+// the restart's, when a node that was running may have gone down.
+pub const inquiry_slots = 6
 
 // What outlasts a crash, and what a backup holds.
 pub data Book {
@@ -25,6 +30,7 @@ pub type Coordinator {
   // Each validator's first round that certainly has no permit. A backup of this would be wrong, so
   // it isn't in the book.
   pub readonly unpromised: List<Round>,
+  pub readonly inquiries_left: Size = 0,  // It decides nothing until it has sent these.
 }
 
 // The very first start.
@@ -38,14 +44,38 @@ pub fn Coordinator.new(policy: Policy, validator_count: Size) -> Coordinator {
   }
 }
 
-// The book may be old, so this skips every turn that could have been promised since.
+// The book may be old, so this skips every turn that could have been promised since, and has to ask
+// the hosts about the moves.
 pub fn Coordinator.restart(edit self, take book: Book, turns: Turns) {
   @book = book
   @unpromised = turns.rounds.map(round => round + lead_rounds + 1)
+  @inquiries_left = inquiry_slots
+}
+
+pub fn Coordinator.is_waiting(self) -> Bool { @inquiries_left > 0 }
+
+// One slot of the wait. That's as long whoever answers, so no host can hold it up, and a quick
+// answer from a host that was itself restored can't cut it short.
+pub fn Coordinator.inquire(edit self) -> List<Envelope> {
+  if not @is_waiting() { return [] }
+
+  @inquiries_left -= 1
+  List.filled_by(@policy.host_count, host => Envelope { to: :host(host), message: :inquiry })
+}
+
+// Each plan is dated, so once the coordinator has planned again, no answer can change anything.
+pub fn Coordinator.receive(edit self, message: Message) {
+  :recollection(roster) = message else return
+  if roster.as_of <= @book.as_of { return }
+
+  @book.placements = roster.placements
+  @book.as_of = roster.as_of
 }
 
 pub fn Coordinator.plan(edit self, now: Slot) {
   claim is_right_plan(@policy, old @book.placements, @book.placements, @unpromised, now)
+
+  if @is_waiting() { return }
 
   var placements = copy @book.placements.value
   plan_moves(edit placements, @unpromised, @policy, now)
@@ -79,6 +109,8 @@ pub fn Coordinator.grant(edit self, validator: Validator, turns: Turns) -> Permi
       (old @unpromised).with_item_at(validator, due + 1)
     }
 
+  if @is_waiting() { return none }
+
   current = turns.rounds[validator]
   round = max(@unpromised[validator], current + 1)
   if round > current + lead_rounds { return none }
@@ -108,7 +140,8 @@ pub fn Coordinator.orders(self, now: Slot) -> List<Envelope> {
   }
 
   // Each permit goes to its host, and each move that isn't over goes to the host that it leaves.
-  claim result.size == @policy.host_count and every to, envelope in result { envelope.to == to }
+  claim result.size == @policy.host_count
+    and every to, envelope in result { envelope.to == :host(to) }
   claim every permit in @book.permits {
     result.get(permit.host)?.message is some(:orders(sent, _, _)) and sent.has(permit)
   }
@@ -145,7 +178,7 @@ pub fn Coordinator.orders(self, now: Slot) -> List<Envelope> {
 
   roster = Roster { as_of: @book.as_of, placements: @book.placements }
   List.filled_by(@policy.host_count, to => Envelope {
-    to,
+    to: :host(to),
     message: :orders(permits[to], departures[to], roster),
   })
 }

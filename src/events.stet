@@ -1,11 +1,9 @@
 // What an observer of the simulation sees.
 import ./calendar { Reward, Slot }
 import ./history { Refusal }
-import ./messages { HostId, Move }
+import ./messages { HostId, Move, Node }
 import ./turns { Turn }
 import ./votes { Round, Validator, Vote }
-
-pub type Node = host(HostId) | coordinator
 
 pub type Miss = moving | refused(Refusal) | host_down | no_permit
 
@@ -28,7 +26,7 @@ pub type Event =
   | maintenance_began(HostId)
   | crashed(Node)
   | restarted(node: Node, backup: Slot?)
-  | message_lost(to: HostId)
+  | message_lost(to: Node)
 
 pub fn Miss.label(self) -> Str {
   match self {

@@ -1,6 +1,6 @@
 // What goes wrong in a run. The default is nothing.
 import random { Rng }
-import ./events { Node }
+import ./messages { Node }
 import ./votes { Round }
 
 pub type Percent = Int where 0 <= it <= 100

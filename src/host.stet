@@ -149,9 +149,16 @@ pub fn Host.receive(edit self, message: Message, turns: Turns) -> Envelope? {
   claim if message is :handover(move, history) {
     @disk.history(move.validator) == (old @disk).history(move.validator).merged(history)
       and identical(@disk.permits, old @disk.permits)
-      and result == Envelope { to: move.from, message: :receipt(move) }
+      and result == Envelope { to: :host(move.from), message: :receipt(move) }
   } else {
-    result is none and identical(@disk.histories, old @disk.histories)
+    identical(@disk.histories, old @disk.histories)
+  }
+
+  // It tells a coordinator that asks all that it has heard, and answers nothing else.
+  claim if message is :inquiry and @disk.roster is some(roster) {
+    result == Envelope { to: :coordinator, message: :recollection(roster) }
+  } else {
+    message is :handover(..) or result is none
   }
 
   match message {
@@ -164,13 +171,15 @@ pub fn Host.receive(edit self, message: Message, turns: Turns) -> Envelope? {
     }
     :handover(move, history) => {
       @disk.histories[move.validator] = @disk.history(move.validator).merged(history)
-      Envelope { to: move.from, message: :receipt(move) }
+      Envelope { to: :host(move.from), message: :receipt(move) }
     }
     :receipt(move) => {
       _ = @disk.departures.swap_remove(move)
       _ = @disk.confirmed.add(move)
       none
     }
+    :inquiry => Envelope { to: :coordinator, message: :recollection(try @disk.roster) }
+    :recollection(_) => none
   }
 }
 
@@ -186,11 +195,12 @@ pub fn Host.handovers(self, now: Slot) -> List<Envelope> {
     envelope.message is :handover(move, _) and move.gap.start <= now
   }
 
-  @disk.departures
-    .filter(move => move.gap.start <= now)
-    .map(move => Envelope { to: move.to, message: :handover(move, @disk.history(move.validator)) })
+  @disk.departures.filter(move => move.gap.start <= now).map(move => Envelope {
+    to: :host(move.to),
+    message: :handover(move, @disk.history(move.validator)),
+  })
 }
 
 pub spec fn Host.handover(self, move: Move) -> Envelope {
-  Envelope { to: move.to, message: :handover(move, @disk.history(move.validator)) }
+  Envelope { to: :host(move.to), message: :handover(move, @disk.history(move.validator)) }
 }

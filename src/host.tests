@@ -77,10 +77,10 @@ test "a history is sent from the start of the gap until there's a receipt" {
 
   [handover] = old_host.handovers(each(28, 99)) else panic("one validator is leaving")
   expect handover
-    == Envelope { to: 1, message: :handover(move, History { last: 3, highest_start: 2 }) }
+    == Envelope { to: :host(1), message: :handover(move, History { last: 3, highest_start: 2 }) }
 
   receipt = new_host.receive(handover.message, at(3)) else panic("a handover is confirmed")
-  expect receipt.to == 0 and old_host.receive(receipt.message, at(3)) is none
+  expect receipt.to == :host(0) and old_host.receive(receipt.message, at(3)) is none
   expect old_host.handovers(100).is_empty()
 
   _ = old_host.receive(:orders([], [move], roster_at(1)), at(3))
@@ -102,8 +102,9 @@ test "a new host sits out the gap, and abstains until the history comes" {
   expect host.ask(2, 7) == :voted
 }
 
-test "a host keeps the newest roster, in whatever order they arrive" (dates: List<u8>) {
+test "a host recalls the newest roster, in whatever order they arrived" (dates: List<u8>) {
   var host = Host.start(0, Disk {}, at(0))
   for as_of in dates { _ = host.receive(:orders([], [], roster_at(as_of)), at(0)) }
-  expect host.disk.roster == dates.max().map(as_of => roster_at(as_of))
+  expect host.receive(:inquiry, at(0)) == dates.max()
+    .map(as_of => Envelope { to: :coordinator, message: :recollection(roster_at(as_of)) })
 }

@@ -137,13 +137,15 @@ test "the order of two drains of one host doesn't let a move run past a deadline
 }
 
 test "a move that an old backup repeats isn't reported as planned again" with scenarios {
+  // Both hosts are down when the coordinator comes back, so it has to go by that backup.
   with_tool(() => {
     lines = run_command(
-      "--calm --hosts 2 --validators 1 --rounds 30 --seed 302 --notice 2 --downtime 1"
+      "--calm --hosts 2 --validators 1 --rounds 30 --seed 16 --notice 2 --downtime 1"
         + " --move-slots 2 --drain 1@11 --drain 1@0 --drain 0@7 --restore coordinator@17"
+        + " --crash 0@18 --crash 1@18"
     ).stdout.lines()
     expect lines[0] == "Moves: 2 planned, 1 unplanned"
-    expect lines[2].words().list() == ["0", "0", "1", "8", "7:4-7:5", "0", "7:5"]
+    expect lines[2].words().list() == ["0", "0", "1", "9", "8:1-8:2", "0", "8:2"]
     expect lines[4].words().list() == ["0", "0", "1", "20", "unplanned", "-", "-"]
   })
 }
@@ -170,7 +172,7 @@ test "--trace has a line for each fault that the report counts" with scenarios {
       run_command("--validators 4 --crashes 10 --restore coordinator@9 --trace").stdout.lines()
     crashes = lines.count(line => line.ends_with(" crashes"))
     restores = lines.count(line => line.contains(" restarts from the backup of "))
-    lost = lines.count(line => line.contains(" a message to host ") and line.ends_with(" is lost"))
+    lost = lines.count(line => line.contains(" a message to ") and line.ends_with(" is lost"))
     expect lines.has(
       "Faults: {crashes} crashes, {restores} old backups restored, {lost} messages lost"
     )

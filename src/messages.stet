@@ -7,6 +7,7 @@ import ./turns { Turn }
 import ./votes { Validator }
 
 pub type HostId = Size
+pub type Node = host(HostId) | coordinator
 
 // Says that no host but this one may vote in this turn. It's never taken back. A paused turn falls
 // in the gap of a move, so even this host sits it out.
@@ -21,5 +22,7 @@ pub type Message =
   | orders(permits: List<Permit>, departures: List<Move>, roster: Roster)  // from the coordinator
   | handover(move: Move, history: History)  // from a validator's old host
   | receipt(move: Move)  // from its new host
+  | inquiry  // from a coordinator that has restarted
+  | recollection(roster: Roster)  // a host's answer to that
 
-pub data Envelope { to: HostId, message: Message }
+pub data Envelope { to: Node, message: Message }

@@ -2,8 +2,8 @@
 import cli
 import ./calendar { Calendar, first_slot }
 import ./coordinator { lead_rounds }
-import ./events { Node }
 import ./faults { Faults, Incident, Lingering, Percent }
+import ./messages { Node }
 import ./planner { Maintenance, Policy }
 import ./simulation { Scenario }
 

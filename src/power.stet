@@ -1,8 +1,9 @@
 // Decides which nodes are running, and what disk each comes back with.
 import random { Rng }
 import ./calendar { Slot, first_slot, slots_per_round }
-import ./events { Event, Node }
+import ./events { Event }
 import ./faults { Faults, Incident, happens }
+import ./messages { Node }
 import ./planner { Maintenance, Policy }
 
 const longest_crash = 2 * slots_per_round

@@ -24,7 +24,7 @@ test "a report has each move, its history's first arrival, and the totals" {
     :restarted(:coordinator, 0),
     :crashed(:host(1)),
     :restarted(:host(1), none),
-    :message_lost(1),
+    :message_lost(:host(1)),
   ]
 
   job = Maintenance { host: 0, begins: 0, deadline: 32, ends: 40 }

@@ -137,7 +137,7 @@ fn Simulation.deliver_messages(edit self) {
     envelope = @cluster.in_flight[index]
     if happens(edit @network_rng, faults.loss) {
       @events.push(:message_lost(envelope.to))
-    } else if @power.is_up(:host(envelope.to)) {
+    } else if @power.is_up(envelope.to) {
       if envelope.message is :handover(move, _) { @events.push(:history_arrived(move)) }
       @cluster.deliver(index)
       if happens(edit @network_rng, faults.duplicates) { continue }
@@ -154,6 +154,7 @@ fn Simulation.run_coordinator(edit self) {
   }
 
   @cluster.send_orders(@now)
+  @cluster.send_inquiries()
 }
 
 fn Simulation.note_permit(edit self, permit: Permit) {

@@ -1,6 +1,5 @@
 import ./calendar { Calendar }
-import ./events { Node }
-import ./messages { Envelope }
+import ./messages { Envelope, Node }
 import ./plain_planner { plain_plan }
 import ./planner { Maintenance }
 import ./votes { conflict }
@@ -144,6 +143,10 @@ test "rough runs reach every cause of a miss, and still do most duties" {
     causes.extend(found.map(miss => miss.1))
     missed += found.size
   }
+
+  // A gap of one round can nearly always miss every duty, and one of two rounds never can.
+  long_moves = Scenario { ..rolling(1, move_slots: 16), faults: rough }
+  causes.extend(misses(events_of(long_moves)).map(miss => miss.1))
 
   expect causes == Set<Miss>.of([
     :moving,
@@ -408,11 +411,13 @@ test "no backup is kept from a time when every node was down" {
   expect simulation.backup_times == [0] and simulation.cluster.backups.size == 1
 }
 
-fn Envelope.sender(self) -> Node {
+// A recollection doesn't say which host it's from.
+fn Envelope.sender(self) -> Node? {
   match @message {
-    :orders(..) => :coordinator
+    :orders(..) | :inquiry => :coordinator
     :handover(move, _) => :host(move.from)
     :receipt(move) => :host(move.to)
+    :recollection(_) => none
   }
 }
 
@@ -435,13 +440,17 @@ test "a node that's down changes nothing, sends nothing and answers nothing" {
       }
 
       after = simulation.cluster
-      expect not after.in_flight.any(envelope => down.has(envelope.sender()))
+      expect not after.in_flight.any(envelope => envelope.sender() is some(node) and down.has(node))
+      expect after.in_flight.count(envelope => envelope.message is :recollection(_))
+        <= before.in_flight.count(
+          envelope => envelope.message is :inquiry and not down.has(envelope.to)
+        )
       if down.has(:coordinator) { expect after.coordinator == before.coordinator }
       for id, host in after.hosts {
         if not down.has(:host(id)) { continue }
 
         expect host == before.hosts[id]
-        unheard += before.in_flight.count(envelope => envelope.to == id)
+        unheard += before.in_flight.count(envelope => envelope.to == :host(id))
         unsent += host.handovers(now).size
       }
     }

@@ -1,6 +1,7 @@
 // Words each event for --trace.
 import ./calendar { Slot }
-import ./events { Event, Node }
+import ./events { Event }
+import ./messages { Node }
 import ./report { time_text }
 import ./votes { Vote }
 
@@ -21,7 +22,7 @@ fn describe(event: Event) -> Text {
     :restarted(node, none) => "{node_text(node)} restarts"
     :restarted(node, some(backup)) =>
       "{node_text(node)} restarts from the backup of {time_text(backup)}"
-    :message_lost(to) => "a message to host {to} is lost"
+    :message_lost(to) => "a message to {node_text(to)} is lost"
   }
 }
 

@@ -47,7 +47,7 @@ pub fn Cluster.vote_after_handover(edit self, move: Move, vote: Vote, now: Slot)
   }
 
   handover = Envelope {
-    to: move.to,
+    to: :host(move.to),
     message: :handover(move, @hosts[move.from].disk.history(move.validator)),
   }
 
