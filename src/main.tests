@@ -470,3 +470,15 @@ const old_host_off_report = """
   Audit: no conflicts among 200 votes
 
   """
+
+test "a host that comes back along with a restored coordinator still gets its permits"
+    with scenarios {
+  // Host 0 is off in rounds 12 to 17 with its validators on it, and host 1 is running.
+  arguments = "--calm --hosts 2 --drain 0@4 --drain 1@11"
+  with_tool(() => {
+    crashed = run_command("{arguments} --crash coordinator@17").stdout
+    expect rows_of(crashed, "Missed deadlines: ")[0] == ["0", "12:0", "12"]
+    expect run_command("{arguments} --restore coordinator@17").stdout
+      == crashed.replace("0 old backups", "1 old backup")
+  })
+}
