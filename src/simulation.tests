@@ -310,21 +310,34 @@ fn course_of(scenario: Scenario, round: Round, loses_disk: Bool) -> List<(Slot, 
   course
 }
 
-test "with no other fault, a coordinator's restore goes just as its plain crash does" (seed: u64) {
-  scenario = Scenario { ..any_maintenance(seed, drained: 3), seed }
-  var rng = random.new(seed)
-  for _ in 0..4 {
-    round = rng.below(scenario.rounds)
-    placements = run_until(scenario, first_slot(round)).cluster.coordinator.book.placements
-    if placements.any(placement => {
-      is_switched_off(scenario.policy, placement.host, round)
-        or is_switched_off(scenario.policy, placement.host, round + 1)
-    }) {
-      continue
-    }
+// The course without the refusals, or the causes of missed duties.
+fn outcomes(course: [(Slot, Event)]) -> List<(Slot, Event)> {
+  course.filter(((_, event)) => event is not :refused(..) | :missed(..))
+}
 
-    expect course_of(scenario, round, loses_disk: true)
-      == course_of(scenario, round, loses_disk: false)
+test "with no other fault, a coordinator's restore goes just as its plain crash does" (seed: u64) {
+  // With two hosts, validators often have nowhere to go.
+  host_count = each(2, 3)
+  drawn = any_maintenance(seed, drained: host_count)
+  policy = Policy { ..drawn.policy, host_count }
+  scenario = Scenario { ..drawn, policy, seed }
+  hosts = List<HostId>.filled_by(host_count, host => host)
+
+  // The coordinator comes back at any time, or just as a host does.
+  var rng = random.new(seed)
+  rounds = List.filled_by(2, _ => rng.below(scenario.rounds))
+    + policy.maintenance.map(job => round_of(job.ends) - 1)
+  for round in rounds {
+    running = hosts.filter(host => not is_switched_off(policy, host, round + 1))
+    placements = run_until(scenario, first_slot(round)).cluster.coordinator.book.placements
+    restored = course_of(scenario, round, loses_disk: true)
+    crashed = course_of(scenario, round, loses_disk: false)
+    if running.any(host => not is_switched_off(policy, host, round)) {
+      expect restored == crashed
+    } else if placements.all(placement => running.has(placement.host)) {
+      // Only the lost disk had the last permits, but their turns are missed either way.
+      expect outcomes(restored) == outcomes(crashed)
+    }
   }
 }
 
