@@ -138,7 +138,9 @@ pub fn Cluster.send_orders(edit self, now: Slot) {
   @in_flight.append(@coordinator.orders(now))
 }
 
-pub fn Cluster.send_inquiries(edit self) { @in_flight.append(@coordinator.inquire()) }
+pub fn Cluster.send_reminder(edit self, host: HostId, now: Slot) {
+  if @hosts[host].reminder(now) is some(envelope) { @in_flight.push(envelope) }
+}
 
 pub fn Cluster.send_handovers(edit self, host: HostId, now: Slot) {
   @in_flight.append(@hosts[host].handovers(now))
@@ -180,7 +182,7 @@ pub fn Cluster.restart_host(edit self, host: HostId, backup: Size?) {
   @hosts[host] = Host.start(host, disk, @turns)
 }
 
-pub fn Cluster.restart_coordinator(edit self, backup: Size?) {
+pub fn Cluster.restart_coordinator(edit self, backup: Size?, now: Slot) {
   book = if backup is some(index) { @backups[index].book } else { @coordinator.book }
-  @coordinator.restart(book, @turns)
+  @coordinator.restart(book, @turns, now)
 }

@@ -29,7 +29,6 @@ fn Cluster.settle(edit self) {
   @plan(@now())
   while @grant(0) is not none {}
   @send_orders(@now())
-  @send_inquiries()
   for host in 0..host_count { @send_handovers(host, @now()) }
   while not @in_flight.is_empty() {
     @deliver(0)
@@ -135,8 +134,8 @@ fn Cluster.take_any_step(edit self, edit rng: Rng) {
     85..=89 => if not @in_flight.is_empty() { @discard(rng.below(@in_flight.size)) }
     90..=94 => @back_up()
     95..=98 => @restart_host(rng.below(host_count), @pick_backup(edit rng))
-    99..=108 => @send_inquiries()
-    else => @restart_coordinator(@pick_backup(edit rng))
+    99..=108 => @send_reminder(rng.below(host_count), rng.below(400))
+    else => @restart_coordinator(@pick_backup(edit rng), @now())
   }
 }
 

@@ -15,7 +15,7 @@ pub const lead_rounds = 2
 // How long a coordinator that has restarted waits to hear from the hosts. Its next permits aren't
 // due for more than a round, but with a longer wait they'd be sent or arrive in a later round than
 // the restart's, when a node that was running may have gone down.
-pub const inquiry_slots = 6
+pub const wait_slots = 6
 
 // What outlasts a crash, and what a backup holds.
 pub data Book {
@@ -30,7 +30,8 @@ pub type Coordinator {
   // Each validator's first round that certainly has no permit. A backup of this would be wrong, so
   // it isn't in the book.
   pub readonly unpromised: List<Round>,
-  pub readonly inquiries_left: Size = 0,  // It decides nothing until it has sent these.
+  // It decides nothing until it plans in this slot or later.
+  pub readonly waits_until: Slot? = none,
 }
 
 // The very first start.
@@ -44,28 +45,20 @@ pub fn Coordinator.new(policy: Policy, validator_count: Size) -> Coordinator {
   }
 }
 
-// The book may be old, so this skips every turn that could have been promised since, and has to ask
-// the hosts about the moves.
-pub fn Coordinator.restart(edit self, take book: Book, turns: Turns) {
+// The book may be old, so this skips every turn that could have been promised since, and waits to
+// hear from the hosts. The wait is as long whoever is heard, so a host that's down can't draw it
+// out, and one that was itself restored can't cut it short.
+pub fn Coordinator.restart(edit self, take book: Book, turns: Turns, now: Slot) {
   @book = book
   @unpromised = turns.rounds.map(round => round + lead_rounds + 1)
-  @inquiries_left = inquiry_slots
+  @waits_until = now + wait_slots
 }
 
-pub fn Coordinator.is_waiting(self) -> Bool { @inquiries_left > 0 }
+pub fn Coordinator.is_waiting(self, now: Slot) -> Bool { @waits_until is some(end) and now < end }
 
-// One slot of the wait. That's as long whoever answers, so no host can hold it up, and a quick
-// answer from a host that was itself restored can't cut it short.
-pub fn Coordinator.inquire(edit self) -> List<Envelope> {
-  if not @is_waiting() { return [] }
-
-  @inquiries_left -= 1
-  List.filled_by(@policy.host_count, host => Envelope { to: :host(host), message: :inquiry })
-}
-
-// Each plan is dated, so once the coordinator has planned again, no answer can change anything.
+// Each plan is dated, so once the coordinator has planned again, no reminder can change anything.
 pub fn Coordinator.receive(edit self, message: Message) {
-  :recollection(roster) = message else return
+  :reminder(roster) = message else return
   if roster.as_of <= @book.as_of { return }
 
   @book.placements = roster.placements
@@ -75,7 +68,8 @@ pub fn Coordinator.receive(edit self, message: Message) {
 pub fn Coordinator.plan(edit self, now: Slot) {
   claim is_right_plan(@policy, old @book.placements, @book.placements, @unpromised, now)
 
-  if @is_waiting() { return }
+  if @is_waiting(now) { return }
+  @waits_until = none
 
   var placements = copy @book.placements.value
   plan_moves(edit placements, @unpromised, @policy, now)
@@ -109,7 +103,7 @@ pub fn Coordinator.grant(edit self, validator: Validator, turns: Turns) -> Permi
       (old @unpromised).with_item_at(validator, due + 1)
     }
 
-  if @is_waiting() { return none }
+  if @waits_until is not none { return none }
 
   current = turns.rounds[validator]
   round = max(@unpromised[validator], current + 1)

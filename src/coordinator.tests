@@ -25,8 +25,8 @@ test "a restored coordinator skips the turns that it may have promised" {
   turns.advance(0)
   expect coordinator.grant_all(turns) == [2, 3]
 
-  coordinator.restart(backup, turns)
-  for _ in 0..inquiry_slots { _ = coordinator.inquire() }
+  coordinator.restart(backup, turns, 16)
+  coordinator.plan(16 + wait_slots)
   expect coordinator.grant_all(turns) == []
 
   turns.advance(0)
@@ -78,40 +78,36 @@ test "every host is sent the whole plan, dated by the latest slot in which it wa
   }
 }
 
-test "a coordinator that has restarted asks every host for six slots, and then decides" {
+test "a coordinator that has restarted waits for six slots, and then decides" {
   job = Maintenance { host: 0, begins: 0, deadline: 80, ends: 80 }
   var coordinator = Coordinator(Policy { ..policy, maintenance: [job] }, 1), turns = Turns(1)
   backup = copy coordinator.book
-  coordinator.restart(backup, turns)
+  coordinator.restart(backup, turns, 8)
   turns.advance(0)
   for now in 8..14 {
     coordinator.plan(now)
     expect coordinator.grant_all(turns) == [] and coordinator.book == backup
-    expect coordinator.inquire() == [
-      Envelope { to: :host(0), message: :inquiry },
-      Envelope { to: :host(1), message: :inquiry },
-    ]
   }
 
   coordinator.plan(14)
   expect coordinator.book.placements[0].host == 1
-  expect coordinator.grant_all(turns) == [3] and coordinator.inquire().is_empty()
+  expect coordinator.grant_all(turns) == [3]
 }
 
-test "a coordinator goes by the newest of its own plan and the answers, in any order" (
+test "a coordinator goes by the newest of its own plan and the reminders, in any order" (
   own: u8,
-  answers: List<u8>,
+  dates: List<u8>,
 ) {
   var coordinator = Coordinator(policy, 1)
   coordinator.plan(own)
-  coordinator.restart(copy coordinator.book, Turns(1))
+  coordinator.restart(copy coordinator.book, Turns(1), Int(own) + 9)
 
-  // Each answer names its own date as the host.
-  for as_of in answers {
+  // Each reminder names its own date as the host.
+  for as_of in dates {
     placements: List<Placement> = [Placement { host: as_of }]
-    coordinator.receive(:recollection(Roster { as_of, placements: Frozen.of(placements) }))
+    coordinator.receive(:reminder(Roster { as_of, placements: Frozen.of(placements) }))
   }
 
   expect coordinator.book.placements[0].host
-    == (answers.filter(as_of => as_of > Int(own) + 1).max() else 0)
+    == (dates.filter(as_of => as_of > Int(own) + 1).max() else 0)
 }

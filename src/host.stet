@@ -151,14 +151,7 @@ pub fn Host.receive(edit self, message: Message, turns: Turns) -> Envelope? {
       and identical(@disk.permits, old @disk.permits)
       and result == Envelope { to: :host(move.from), message: :receipt(move) }
   } else {
-    identical(@disk.histories, old @disk.histories)
-  }
-
-  // It tells a coordinator that asks all that it has heard, and answers nothing else.
-  claim if message is :inquiry and @disk.roster is some(roster) {
-    result == Envelope { to: :coordinator, message: :recollection(roster) }
-  } else {
-    message is :handover(..) or result is none
+    result is none and identical(@disk.histories, old @disk.histories)
   }
 
   match message {
@@ -178,8 +171,7 @@ pub fn Host.receive(edit self, message: Message, turns: Turns) -> Envelope? {
       _ = @disk.confirmed.add(move)
       none
     }
-    :inquiry => Envelope { to: :coordinator, message: :recollection(try @disk.roster) }
-    :recollection(_) => none
+    :reminder(_) => none
   }
 }
 
@@ -203,4 +195,12 @@ pub fn Host.handovers(self, now: Slot) -> List<Envelope> {
 
 pub spec fn Host.handover(self, move: Move) -> Envelope {
   Envelope { to: :host(move.to), message: :handover(move, @disk.history(move.validator)) }
+}
+
+// A coordinator that's running dates a new roster in every slot. If that hasn't come, it may be
+// down, or waiting with an old backup. The host doesn't wait to be asked, so that its copy is there
+// in the very slot that the coordinator comes back.
+pub fn Host.reminder(self, now: Slot) -> Envelope? {
+  roster = try @disk.roster
+  if roster.as_of < now { Envelope { to: :coordinator, message: :reminder(roster) } } else { none }
 }

@@ -105,6 +105,11 @@ test "a new host sits out the gap, and abstains until the history comes" {
 test "a host recalls the newest roster, in whatever order they arrived" (dates: List<u8>) {
   var host = Host.start(0, Disk {}, at(0))
   for as_of in dates { _ = host.receive(:orders([], [], roster_at(as_of)), at(0)) }
-  expect host.receive(:inquiry, at(0)) == dates.max()
-    .map(as_of => Envelope { to: :coordinator, message: :recollection(roster_at(as_of)) })
+  expect host.reminder(256)
+    == dates.max().map(as_of => Envelope { to: :coordinator, message: :reminder(roster_at(as_of)) })
+}
+
+test "a host reminds the coordinator only if the last slot's roster hasn't come" {
+  host = host_with(0, [])
+  expect host.reminder(1) is none and host.reminder(2) is not none
 }

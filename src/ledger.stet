@@ -43,6 +43,6 @@ pub spec fn Ledger.backs_message(self, cast: [Vote], message: Message) -> Bool {
   match message {
     :orders(permits, _, _) => every permit in permits { @granted.has(permit) }
     :handover(move, history) => @backs_history(cast, move.validator, history)
-    :receipt(_) | :inquiry | :recollection(_) => true
+    :receipt(_) | :reminder(_) => true
   }
 }

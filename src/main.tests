@@ -77,27 +77,26 @@ const rough_report = """
     4             0   2            5    4:3-5:4             0              4:5
     0             0   1            7    6:1-7:2             0              6:3
     1             1   2           16  15:2-16:3             0             15:3
-    5             1   3           19  18:6-19:7             2             19:3
+    5             1   3           19  18:6-19:7             2             19:1
     0             1   3           20  19:2-20:3             0             19:3
 
   Missed deadlines: 0
 
-  Missed duties: 61 of 240, worth 608 of 3501
+  Missed duties: 60 of 240, worth 601 of 3501
     cause                           duties  reward
-    uncertain history                   32     388
+    uncertain history                   34     401
     host down                           22     180
     would surround an earlier vote       4      20
-    no permit                            3      20
 
-  Refused votes: 45
+  Refused votes: 47
     reason                          votes
-    uncertain history                  32
+    uncertain history                  34
     second vote for one round           9
     would surround an earlier vote      4
 
-  Faults: 8 crashes, 5 old backups restored, 341 messages lost
+  Faults: 8 crashes, 5 old backups restored, 512 messages lost
 
-  Audit: no conflicts among 179 votes
+  Audit: no conflicts among 180 votes
 
   """
 
@@ -137,15 +136,15 @@ test "the order of two drains of one host doesn't let a move run past a deadline
 }
 
 test "a move that an old backup repeats isn't reported as planned again" with scenarios {
-  // Both hosts are down when the coordinator comes back, so it has to go by that backup.
+  // Both hosts are down with the coordinator, and for longer, so it has to go by that backup.
   with_tool(() => {
     lines = run_command(
-      "--calm --hosts 2 --validators 1 --rounds 30 --seed 16 --notice 2 --downtime 1"
+      "--calm --hosts 2 --validators 1 --rounds 30 --seed 7 --notice 2 --downtime 1"
         + " --move-slots 2 --drain 1@11 --drain 1@0 --drain 0@7 --restore coordinator@17"
-        + " --crash 0@18 --crash 1@18"
+        + " --crash 0@17 --crash 1@17 --crash 0@18 --crash 1@18"
     ).stdout.lines()
     expect lines[0] == "Moves: 2 planned, 1 unplanned"
-    expect lines[2].words().list() == ["0", "0", "1", "9", "8:1-8:2", "0", "8:2"]
+    expect lines[2].words().list() == ["0", "0", "1", "9", "8:2-8:3", "0", "8:3"]
     expect lines[4].words().list() == ["0", "0", "1", "20", "unplanned", "-", "-"]
   })
 }

@@ -22,7 +22,6 @@ pub type Message =
   | orders(permits: List<Permit>, departures: List<Move>, roster: Roster)  // from the coordinator
   | handover(move: Move, history: History)  // from a validator's old host
   | receipt(move: Move)  // from its new host
-  | inquiry  // from a coordinator that has restarted
-  | recollection(roster: Roster)  // a host's answer to that
+  | reminder(roster: Roster)  // to the coordinator, from a host that has missed its latest plan
 
 pub data Envelope { to: Node, message: Message }

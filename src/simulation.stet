@@ -84,7 +84,10 @@ fn Simulation.run_slot(edit self, now: Slot) {
   @deliver_messages()
   if @power.is_up(:coordinator) { @run_coordinator() }
   for host in 0..@cluster.hosts.size {
-    if @power.is_up(:host(host)) { @cluster.send_handovers(host, now) }
+    if not @power.is_up(:host(host)) { continue }
+
+    @cluster.send_handovers(host, now)
+    @cluster.send_reminder(host, now)
   }
 
   for (validator, reward) in copy @agenda[now % slots_per_round] { @run_duty(validator, reward) }
@@ -123,7 +126,7 @@ fn Simulation.switch_nodes_off_and_on(edit self) {
     backup = backup_time.map(time => @backup_times.find(time) else panic("it chose a kept backup"))
     match node {
       :host(host) => @cluster.restart_host(host, backup)
-      :coordinator => @cluster.restart_coordinator(backup)
+      :coordinator => @cluster.restart_coordinator(backup, @now)
     }
   }
 }
@@ -154,7 +157,6 @@ fn Simulation.run_coordinator(edit self) {
   }
 
   @cluster.send_orders(@now)
-  @cluster.send_inquiries()
 }
 
 fn Simulation.note_permit(edit self, permit: Permit) {

@@ -328,13 +328,12 @@ test "with no other fault, a coordinator's restore goes just as its plain crash 
   rounds = List.filled_by(2, _ => rng.below(scenario.rounds))
     + policy.maintenance.map(job => round_of(job.ends) - 1)
   for round in rounds {
-    running = hosts.filter(host => not is_switched_off(policy, host, round + 1))
     placements = run_until(scenario, first_slot(round)).cluster.coordinator.book.placements
     restored = course_of(scenario, round, loses_disk: true)
     crashed = course_of(scenario, round, loses_disk: false)
-    if running.any(host => not is_switched_off(policy, host, round)) {
+    if hosts.any(host => not is_switched_off(policy, host, round)) {
       expect restored == crashed
-    } else if placements.all(placement => running.has(placement.host)) {
+    } else if placements.all(placement => not is_switched_off(policy, placement.host, round + 1)) {
       // Only the lost disk had the last permits, but their turns are missed either way.
       expect outcomes(restored) == outcomes(crashed)
     }
@@ -424,13 +423,13 @@ test "no backup is kept from a time when every node was down" {
   expect simulation.backup_times == [0] and simulation.cluster.backups.size == 1
 }
 
-// A recollection doesn't say which host it's from.
+// A reminder doesn't say which host it's from.
 fn Envelope.sender(self) -> Node? {
   match @message {
-    :orders(..) | :inquiry => :coordinator
+    :orders(..) => :coordinator
     :handover(move, _) => :host(move.from)
     :receipt(move) => :host(move.to)
-    :recollection(_) => none
+    :reminder(_) => none
   }
 }
 
@@ -454,10 +453,9 @@ test "a node that's down changes nothing, sends nothing and answers nothing" {
 
       after = simulation.cluster
       expect not after.in_flight.any(envelope => envelope.sender() is some(node) and down.has(node))
-      expect after.in_flight.count(envelope => envelope.message is :recollection(_))
-        <= before.in_flight.count(
-          envelope => envelope.message is :inquiry and not down.has(envelope.to)
-        )
+      running = after.hosts.filter(host => not down.has(:host(host.id)))
+      expect after.in_flight.filter(envelope => envelope.message is :reminder(_))
+        == running.filter_map(host => host.reminder(now))
       if down.has(:coordinator) { expect after.coordinator == before.coordinator }
       for id, host in after.hosts {
         if not down.has(:host(id)) { continue }
