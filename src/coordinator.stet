@@ -63,6 +63,7 @@ pub fn Coordinator.receive(edit self, message: Message) {
 
   @book.placements = roster.placements
   @book.as_of = roster.as_of
+  @book.permits.extend(roster.undelivered)
 }
 
 pub fn Coordinator.plan(edit self, now: Slot) {
@@ -170,7 +171,15 @@ pub fn Coordinator.orders(self, now: Slot) -> List<Envelope> {
     if placement.unfinished_move(now) is some(move) { departures[move.from].push(move) }
   }
 
-  roster = Roster { as_of: @book.as_of, placements: @book.placements }
+  // A host that's off when these arrive may be back in time for its permits, so the others hold
+  // them.
+  undelivered = @policy.hosts_switched_off(now + 1).keys().flat_map(host => permits[host])
+  roster = Roster {
+    as_of: @book.as_of,
+    placements: @book.placements,
+    undelivered: Frozen.of(undelivered),
+  }
+
   List.filled_by(@policy.host_count, to => Envelope {
     to: :host(to),
     message: :orders(permits[to], departures[to], roster),

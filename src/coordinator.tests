@@ -105,7 +105,11 @@ test "a coordinator goes by the newest of its own plan and the reminders, in any
   // Each reminder names its own date as the host.
   for as_of in dates {
     placements: List<Placement> = [Placement { host: as_of }]
-    coordinator.receive(:reminder(Roster { as_of, placements: Frozen.of(placements) }))
+    coordinator.receive(:reminder(Roster {
+      as_of,
+      placements: Frozen.of(placements),
+      undelivered: Frozen.of([]),
+    }))
   }
 
   expect coordinator.book.placements[0].host

@@ -18,7 +18,9 @@ fn permit(host: HostId, round: Round) -> Permit {
   Permit { turn: Turn { validator: 0, round }, host }
 }
 
-fn roster_at(as_of: Slot) -> Roster { Roster { as_of, placements: Frozen.of([]) } }
+fn roster_at(as_of: Slot) -> Roster {
+  Roster { as_of, placements: Frozen.of([]), undelivered: Frozen.of([]) }
+}
 
 fn host_with(id: HostId, permits: [Permit]) -> Host {
   var host = Host.start(id, Disk {}, at(0))

@@ -28,6 +28,10 @@ pub data Policy {
 // The validators start out dealt evenly to the hosts.
 pub fn Policy.first_host(self, validator: Validator) -> HostId { validator % @host_count }
 
+pub fn Policy.hosts_switched_off(self, slot: Slot) -> Set<HostId> {
+  Set.of(@maintenance.filter(job => job.deadline <= slot < job.ends).map(job => job.host))
+}
+
 // `host` is where the validator is or will be, and `move` is the planned move that takes it there.
 pub data Placement { host: HostId, move: Move? = none }
 
