@@ -94,6 +94,14 @@ test "a coordinator that has restarted waits for six slots, and then decides" {
   expect coordinator.grant_all(turns) == [3]
 }
 
+fn reminder(as_of: Slot, host: Size) -> Message {
+  :reminder(Roster {
+    as_of,
+    placements: Frozen.of([Placement { host }]),
+    undelivered: Frozen.of([]),
+  })
+}
+
 test "a coordinator goes by the newest of its own plan and the reminders, in any order" (
   own: u8,
   dates: List<u8>,
@@ -103,15 +111,20 @@ test "a coordinator goes by the newest of its own plan and the reminders, in any
   coordinator.restart(copy coordinator.book, Turns(1), Int(own) + 9)
 
   // Each reminder names its own date as the host.
-  for as_of in dates {
-    placements: List<Placement> = [Placement { host: as_of }]
-    coordinator.receive(:reminder(Roster {
-      as_of,
-      placements: Frozen.of(placements),
-      undelivered: Frozen.of([]),
-    }))
-  }
+  for as_of in dates { coordinator.receive(reminder(as_of, host: as_of)) }
 
   expect coordinator.book.placements[0].host
     == (dates.filter(as_of => as_of > Int(own) + 1).max() else 0)
+}
+
+test "a reminder counts up to the sixth slot after a restart, and a later one changes nothing" {
+  var coordinator = Coordinator(policy, 1)
+  coordinator.restart(copy coordinator.book, Turns(1), 40)
+  arrival = each(40..=50)
+  for now in 40..=50 {
+    if now == arrival { coordinator.receive(reminder(as_of: 32, host: 1)) }
+    coordinator.plan(now)
+  }
+
+  expect (coordinator.book.placements[0].host == 1) == (arrival <= 46)
 }

@@ -176,6 +176,7 @@ test "--trace has a line for each fault that the report counts" with scenarios {
       "Faults: {crashes} crashes, {restores} old backups restored, {lost} messages lost"
     )
     expect lines.has("9:0 the coordinator crashes")
+    expect lines.any(line => line.ends_with(" a message to the coordinator is lost"))
   })
 }
 

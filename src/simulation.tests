@@ -163,22 +163,22 @@ test "when every message is lost, nobody votes" {
   expect misses(events).size == 6 * 40
 }
 
-fn missed_by_first_validator(incident: Incident) -> List<(Round, Miss)> {
+fn missed_by_first_validator(incidents: List<Incident>) -> List<(Round, Miss)> {
   policy = Policy { ..rolling(1).policy, maintenance: [] }
-  misses(events_of(Scenario { ..rolling(1), policy, incidents: [incident] }))
+  misses(events_of(Scenario { ..rolling(1), policy, incidents }))
     .filter(((turn, _, _)) => turn.validator == 0)
     .map(((turn, cause, _)) => (turn.round, cause))
 }
 
 test "a host that was down over a turn abstains until spans are clear of it" {
   incident = Incident { node: :host(0), round: 10, loses_disk: each(false, true) }
-  expect missed_by_first_validator(incident)
+  expect missed_by_first_validator([incident])
     == [(10, :host_down), (11, :refused(:uncertain)), (12, :refused(:uncertain))]
 }
 
 test "hosts vote on while the coordinator is down, and then sit out what it may have promised" {
   incident = Incident { node: :coordinator, round: 10, loses_disk: each(false, true) }
-  expect missed_by_first_validator(incident)
+  expect missed_by_first_validator([incident])
     == [(12, :no_permit), (13, :refused(:uncertain)), (14, :refused(:uncertain))]
 }
 
@@ -338,6 +338,63 @@ test "with no other fault, a coordinator's restore goes just as its plain crash 
       expect outcomes(restored) == outcomes(crashed)
     }
   }
+}
+
+test "one host with a current disk is enough to keep the moves, whatever befalls the others" {
+  // The coordinator is down in round 7. The others are down for longer, or are back with old disks.
+  witness = each(0..3)
+  rounds = each([7, 8], [7], [6])
+  policy = Policy { ..rolling(1).policy, maintenance: [drain(0, 4, 9)] }
+  others = [0, 1, 2].filter(host => host != witness).flat_map(host => {
+    rounds.map(round => Incident { node: :host(host), round, loses_disk: true })
+  })
+
+  runs = [false, true].map(loses_disk => {
+    incidents = others + [Incident { node: :coordinator, round: 7, loses_disk }]
+    reassignments(events_of(Scenario { ..rolling(1), policy, incidents }))
+  })
+
+  expect runs[0].size == 2 and runs[1] == runs[0]
+}
+
+test "a host that's down when the coordinator restarts holds up no other host's permits" {
+  restore = Incident { node: :coordinator, round: 10, loses_disk: true }
+  outage = [10, 11, 12, 13].map(round => Incident { node: :host(1), round, loses_disk: false })
+  expect missed_by_first_validator([restore] + outage) == missed_by_first_validator([restore])
+}
+
+test "whatever fails, the coordinator only goes back to an older plan by being restored" (
+  seed: u64,
+  faults: Faults,
+) {
+  var simulation = Simulation(Scenario { ..rolling(seed), faults, seed })
+  var plans = Map.of_pairs([(0, simulation.cluster.coordinator.book.placements)])
+  for now in 0..first_slot(41) {
+    before = simulation.cluster.coordinator.book.as_of
+    simulation.run_slot(now)
+    book = simulation.cluster.coordinator.book
+    is_restored = simulation.events.any(event => event is :restarted(:coordinator, some(_)))
+    expect is_restored or book.as_of >= before
+
+    // Any plan that it didn't make just now is one that it really had at that date.
+    if book.as_of == now + 1 { plans[book.as_of] = book.placements }
+    expect plans.get(book.as_of) == book.placements
+  }
+}
+
+test "moves outlast a restore though messages are lost, late and repeated" {
+  policy = Policy { ..rolling(1).policy, maintenance: [drain(0, 4, 9)] }
+  faults = Faults { loss: 30, delays: 50, duplicates: 30 }
+  var lost_reminders = 0
+  for round in 5..20 {
+    incidents: List<Incident> = [Incident { node: :coordinator, round, loses_disk: true }]
+    events = events_of(Scenario { ..rolling(1), policy, faults, incidents, seed: u64(round) })
+    expect reassignments(events).map(change => change.plan)
+      == reassignments(events_of(Scenario { ..rolling(1), policy })).map(change => change.plan)
+    lost_reminders += events.count(event => event is :message_lost(:coordinator))
+  }
+
+  expect lost_reminders > 100
 }
 
 // The tests below look at the nodes themselves, since a fault could be reported and not inflicted.
