@@ -106,14 +106,21 @@ pub fn Cluster.ask(edit self, host: HostId, vote: Vote) -> Answer {
 }
 
 pub fn Cluster.plan(edit self, now: Slot) {
-  // Each validator that has to move takes the cheapest gap that's available, and no other moves.
-  claim is_right_plan(
-    @coordinator.policy,
-    old @coordinator.book.placements,
-    @coordinator.book.placements,
-    @coordinator.unpromised,
-    now,
-  )
+  // It decides nothing while it waits for the hosts. After that, each validator that has to move
+  // takes the cheapest gap that's available, and no other moves.
+  claim if (old @coordinator).is_waiting(now) {
+    identical(@coordinator, old @coordinator)
+  } else {
+    is_right_plan(
+      @coordinator.policy,
+      old @coordinator.book.placements,
+      @coordinator.book.placements,
+      @coordinator.unpromised,
+      now,
+    )
+      and @coordinator.book.as_of == now + 1
+      and @coordinator.waits_until is none
+  }
 
   // It can't make a gap unavailable by changing the settings, or what counts as promised.
   claim identical(@coordinator.policy, old @coordinator.policy)
@@ -123,9 +130,11 @@ pub fn Cluster.plan(edit self, now: Slot) {
 }
 
 pub fn Cluster.grant(edit self, validator: Validator) -> Permit? {
-  // A permit is withheld only if the validator's next two turns have been promised.
+  // A permit is withheld only in the wait after a restart, or if the validator's next two turns
+  // have been promised.
   claim (result is none)
-    == ((old @coordinator).unpromised[validator] > @turns.rounds[validator] + lead_rounds)
+    == ((old @coordinator).waits_until is not none
+      or (old @coordinator).unpromised[validator] > @turns.rounds[validator] + lead_rounds)
   claim if result is some(granted) { @coordinator.book.permits.has(granted) }
 
   permit = try @coordinator.grant(validator, @turns)
@@ -157,6 +166,18 @@ pub fn Cluster.deliver(edit self, index: Size) {
       and @hosts[to].started == before.started
   }
 
+  // The coordinator takes up a plan just if it's newer than its own. No message changes what counts
+  // as promised, or how long it waits.
+  claim if (old @in_flight)[index] is Envelope { to: :coordinator, message: :reminder(roster) }
+      and roster.as_of > old @coordinator.book.as_of {
+    @coordinator.book.has_plan_of(roster)
+  } else {
+    identical(@coordinator.book, old @coordinator.book)
+  }
+
+  claim identical(@coordinator.unpromised, old @coordinator.unpromised)
+  claim @coordinator.waits_until == old @coordinator.waits_until
+
   envelope = @in_flight[index]
   match envelope.to {
     :host(host) => {
@@ -183,6 +204,9 @@ pub fn Cluster.restart_host(edit self, host: HostId, backup: Size?) {
 }
 
 pub fn Cluster.restart_coordinator(edit self, backup: Size?, now: Slot) {
+  // The wait is the same after any restart, and depends on no host.
+  claim @coordinator.waits_until == now + 6
+
   book = if backup is some(index) { @backups[index].book } else { @coordinator.book }
   @coordinator.restart(book, @turns, now)
 }

@@ -69,7 +69,7 @@ test "a host restored to before a move doesn't vote beside the new host" {
   expect cluster.ask_now(1, 0) == :refused(:would_surround)  // Only the handover tells it so.
 }
 
-// These two show that real runs meet the conditions of the proofs in proofs/progress.stet.
+// These three show that real runs meet the conditions of the proofs in proofs/progress.stet.
 test "a new cluster votes once a permit is granted" {
   var cluster = Cluster(policy, 1)
   permit = cluster.grant(0) else panic("the first turn is due")
@@ -107,6 +107,17 @@ test "a new host votes on the handed history, however many turns it sat out" {
       return
     }
   }
+}
+
+test "a coordinator restored to before a move has it back from any host" {
+  var cluster = Cluster(policy, 1)
+  cluster.back_up()
+  cluster.plan(first_slot(1))
+  planned = copy cluster.coordinator.book.placements
+  expect planned[0].move is not none
+
+  cluster.recover_from_host(each(0..host_count), 0, first_slot(1), first_slot(2))
+  expect cluster.coordinator.book.placements == planned
 }
 
 fn Cluster.pick_backup(self, edit rng: Rng) -> Size? {

@@ -24,6 +24,10 @@ pub data Book {
   permits: List<Permit> = [],  // Those that are still being sent.
 }
 
+pub spec fn Book.has_plan_of(self, roster: Roster) -> Bool {
+  @as_of == roster.as_of and @placements == roster.placements
+}
+
 pub type Coordinator {
   pub readonly policy: Policy,
   pub readonly book: Book,
@@ -67,7 +71,13 @@ pub fn Coordinator.receive(edit self, message: Message) {
 }
 
 pub fn Coordinator.plan(edit self, now: Slot) {
-  claim is_right_plan(@policy, old @book.placements, @book.placements, @unpromised, now)
+  claim if (old self).is_waiting(now) {
+    identical(self, old self)
+  } else {
+    is_right_plan(@policy, old @book.placements, @book.placements, @unpromised, now)
+      and @book.as_of == now + 1
+      and @waits_until is none
+  }
 
   if @is_waiting(now) { return }
   @waits_until = none
@@ -82,9 +92,11 @@ pub fn Coordinator.plan(edit self, now: Slot) {
 
 // Grants a permit for the validator's next turn that has none, unless that's too far ahead.
 pub fn Coordinator.grant(edit self, validator: Validator, turns: Turns) -> Permit? {
-  // It holds back no turn within its lead, and skips none that's still ahead.
+  // Once its wait is over, it holds back no turn within its lead, and skips none that's still
+  // ahead.
   spec due = max((old @unpromised)[validator], turns.rounds[validator] + 1)
-  claim (result is not none) == (due <= turns.rounds[validator] + lead_rounds)
+  claim (result is not none)
+    == (@waits_until is none and due <= turns.rounds[validator] + lead_rounds)
   claim if result is some(permit) {
     permit.turn.validator == validator
       and permit.turn.round == due
@@ -131,7 +143,14 @@ pub fn Coordinator.forget_old_permits(edit self, turns: Turns) {
 pub fn Coordinator.orders(self, now: Slot) -> List<Envelope> {
   // It sends no permit that it hasn't granted.
   claim every envelope in result {
-    envelope.message is :orders(sent, _, _) and every permit in sent { @book.permits.has(permit) }
+    envelope.message is :orders(sent, _, roster)
+      and (every permit in sent { @book.permits.has(permit) })
+      and every permit in roster.undelivered { @book.permits.has(permit) }
+  }
+
+  // Every host is sent the whole plan.
+  claim every envelope in result {
+    envelope.message is :orders(_, _, roster) and @book.has_plan_of(roster)
   }
 
   // Each permit goes to its host, and each move that isn't over goes to the host that it leaves.

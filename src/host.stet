@@ -145,6 +145,20 @@ pub fn Host.receive(edit self, message: Message, turns: Turns) -> Envelope? {
     message == :receipt(move) or (old @disk).confirmed.has(move)
   }
 
+  // It makes up no permit.
+  claim every turn, permit in @disk.permits {
+    (old @disk).permits.get(turn) == permit
+      or (permit.turn == turn and message is :orders(permits, _, _) and permits.has(permit))
+  }
+
+  // It keeps the newest roster.
+  claim @disk.roster
+    == if message is :orders(_, _, roster) and roster.is_newer_than(old @disk.roster) {
+      roster
+    } else {
+      old @disk.roster
+    }
+
   // It confirms a move only when it has merged that move's history with its own.
   claim if message is :handover(move, history) {
     @disk.history(move.validator) == (old @disk).history(move.validator).merged(history)

@@ -6,6 +6,7 @@ import ./coordinator { Book }
 import ./history { History, describes }
 import ./host { Disk }
 import ./messages { Message, Permit }
+import ./roster { Roster }
 import ./votes { Round, Validator, Vote, latest_start }
 
 pub spec data Ledger {
@@ -33,6 +34,12 @@ pub spec fn Ledger.backs_history(
 pub spec fn Ledger.backs_disk(self, cast: [Vote], disk: Disk) -> Bool {
   (every validator, history in disk.histories { @backs_history(cast, validator, history) })
     and every turn, permit in disk.permits { permit.turn == turn and @granted.has(permit) }
+    and if disk.roster is some(roster) { @backs_roster(roster) } else { true }
+}
+
+// Its placements need no backing, since no placement can cause a conflicting vote.
+pub spec fn Ledger.backs_roster(self, roster: Roster) -> Bool {
+  every permit in roster.undelivered { @granted.has(permit) }
 }
 
 pub spec fn Ledger.backs_book(self, book: Book) -> Bool {
@@ -41,8 +48,10 @@ pub spec fn Ledger.backs_book(self, book: Book) -> Bool {
 
 pub spec fn Ledger.backs_message(self, cast: [Vote], message: Message) -> Bool {
   match message {
-    :orders(permits, _, _) => every permit in permits { @granted.has(permit) }
+    :orders(permits, _, roster) => @backs_roster(roster)
+      and every permit in permits { @granted.has(permit) }
     :handover(move, history) => @backs_history(cast, move.validator, history)
-    :receipt(_) | :reminder(_) => true
+    :receipt(_) => true
+    :reminder(roster) => @backs_roster(roster)
   }
 }

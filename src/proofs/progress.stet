@@ -1,5 +1,6 @@
-// Proofs that the cluster does vote when its messages get through. Each function takes a few steps
-// from any state that a cluster can be in, and claims how they end. Only proofs and tests use them.
+// Proofs that the cluster does vote, and keeps its moves, when its messages get through. Each
+// function takes a few steps from any state that a cluster can be in, and claims how they end. Only
+// proofs and tests use them.
 part of cluster
 
 // The coordinator's orders reach a host, the validator's next turn comes, and that host is asked.
@@ -54,6 +55,28 @@ pub fn Cluster.vote_after_handover(edit self, move: Move, vote: Vote, now: Slot)
   @send_handovers(move.from, now)
   if @in_flight.find(handover) is some(index) { @deliver(index) }
   @ask(move.to, vote)
+}
+
+// The coordinator's orders reach a host, the coordinator restarts at `later`, and that host's
+// reminder reaches it.
+pub fn Cluster.recover_from_host(edit self, host: HostId, backup: Size?, now: Slot, later: Slot) {
+  spec before = old @coordinator.book
+
+  // However old the backup is, every move is back as it was, with its destination and its gap.
+  claim if before.as_of < later
+      and ((old @hosts)[host].disk.roster?.as_of else 0) < before.as_of
+      and (backup.map(index => (old @backups)[index].book.as_of) else 0) < before.as_of {
+    @coordinator.book.placements == before.placements
+  }
+
+  orders_at = @in_flight.size + host
+  @send_orders(now)
+  @deliver(orders_at)
+  @restart_coordinator(backup, later)
+
+  reminder_at = @in_flight.size
+  @send_reminder(host, later)
+  if reminder_at < @in_flight.size { @deliver(reminder_at) }
 }
 
 // Whether the old host's history reaches back to the vote's start, and either leads up to the vote,
