@@ -6,24 +6,103 @@ import ./planner { Policy }
 
 pub data MissedDeadline { host: HostId, deadline: Slot, validators_left: Int }
 
+// Where the table puts a validator in this slot: the last of its rows that counts by then decides.
+spec fn host_at(policy: Policy, moves: [Reassignment], validator: Int, slot: Slot) -> HostId {
+  moves.last_where(change => change.validator == validator and counts_from(change) <= slot)?.to
+    else validator.floor_mod(policy.host_count)
+}
+
+spec fn validators_on(
+  policy: Policy,
+  validator_count: Size,
+  moves: [Reassignment],
+  host: HostId,
+  slot: Slot,
+) -> Int {
+  range_list(0, validator_count)
+    .map(validator => host_at(policy, moves, validator, slot))
+    .count(place => place == host)
+}
+
 // `moves` is in the order of the report's table. The result is in order of deadline, then of host.
 pub fn missed_deadlines(
   policy: Policy,
   validator_count: Size,
   moves: [Reassignment],
 ) -> List<MissedDeadline> {
+  // Every host that still had a validator at its deadline is listed, and no other.
+  claim every job in policy.maintenance {
+    if validators_on(policy, validator_count, moves, job.host, job.deadline) > 0 {
+      any row in result { row.host == job.host and row.deadline == job.deadline }
+    }
+  }
+
+  claim every row in result {
+    row.validators_left > 0
+      and row.validators_left
+        == validators_on(policy, validator_count, moves, row.host, row.deadline)
+      and any job in policy.maintenance { row.host == job.host and row.deadline == job.deadline }
+  }
+
   var deadlines = policy.maintenance.map(job => (job.deadline, job.host)).sorted()
   deadlines.dedup()
 
   // There can be thousands of deadlines, so this passes through the moves just once, by time.
   by_time = List<Size>.filled_by(moves.size, row => row).sorted_by(row => counts_from(moves[row]))
   var census = Census(policy, validator_count), done = 0, missed = List<MissedDeadline>()
-  for (deadline, host) in deadlines {
+  prove every row in 0..moves.size { by_time.has(row) }
+  prove every row in by_time { row < moves.size }
+  prove every i in 0..by_time.size {
+    every j in i..by_time.size {
+      counts_from(moves[by_time[i]]) <= counts_from(moves[by_time[j]])
+    }
+  }
+
+  prove every i in 0..deadlines.size {
+    every j in i..deadlines.size { deadlines[i].0 <= deadlines[j].0 }
+  }
+
+  for at, (deadline, host) in deadlines {
+    invariant 0 <= done <= by_time.size and census.hosts.size == validator_count
+    invariant census.follows(policy, moves, by_time[..done])
+    invariant every row in by_time[..done] {
+      at > 0 and counts_from(moves[row]) <= deadlines[at - 1].0
+    }
+
+    invariant every due in deadlines[..at] {
+      if validators_on(policy, validator_count, moves, due.1, due.0) > 0 {
+        any row in missed { row.host == due.1 and row.deadline == due.0 }
+      }
+    }
+
+    invariant every row in missed {
+      row.validators_left > 0
+        and row.validators_left
+          == validators_on(policy, validator_count, moves, row.host, row.deadline)
+        and deadlines.has((row.deadline, row.host))
+    }
+
     while by_time.get(done) is some(row) and counts_from(moves[row]) <= deadline {
+      invariant 0 <= done <= by_time.size and census.hosts.size == validator_count
+      invariant census.follows(policy, moves, by_time[..done])
+      invariant every applied in by_time[..done] { counts_from(moves[applied]) <= deadline }
+
       census.apply(row, moves[row])
       done += 1
     }
 
+    prove every row in 0..moves.size {
+      by_time[..done].has(row) == (counts_from(moves[row]) <= deadline)
+    }
+
+    prove every validator, place in census.hosts {
+      place == host_at(policy, moves, validator, deadline)
+    }
+
+    prove identical(
+      census.hosts,
+      range_list(0, validator_count).map(validator => host_at(policy, moves, validator, deadline)),
+    )
     validators_left = census.loads[host]
     if validators_left > 0 {
       missed.push(MissedDeadline { host, deadline, validators_left })
@@ -39,11 +118,17 @@ fn counts_from(change: Reassignment) -> Slot {
 
 // Where each validator is, which row of the table put it there, and how many each host has.
 type Census { hosts: List<HostId>, rows: List<Size?>, loads: List<Int> }
+  claim every host, load in @loads { load == @hosts.count(place => place == host) }
 
 fn Census.new(policy: Policy, validator_count: Size) -> Census {
   hosts = List.filled_by(validator_count, validator => policy.first_host(validator))
   var loads = List.filled(policy.host_count, 0)
-  for host in hosts { loads[host] += 1 }
+  for at, host in hosts {
+    invariant every other, load in loads { load == hosts[..at].count(place => place == other) }
+
+    loads[host] += 1
+  }
+
   Census { hosts, rows: List.filled(validator_count, none), loads }
 }
 
@@ -55,4 +140,25 @@ fn Census.apply(edit self, row: Size, change: Reassignment) {
   @loads[change.to] += 1
   @hosts[change.validator] = change.to
   @rows[change.validator] = row
+}
+
+// Whether each validator is where the last of its applied rows put it.
+spec fn Census.follows(self, policy: Policy, moves: [Reassignment], applied: [Size]) -> Bool {
+  @rows.size == @hosts.size
+    and (every validator, latest in @rows {
+      if latest is some(row) {
+        row < moves.size
+          and applied.has(row)
+          and moves[row].validator == validator
+          and @hosts[validator] == moves[row].to
+      } else {
+        @hosts[validator] == policy.first_host(validator)
+      }
+    })
+    and every row in applied {
+      row < moves.size
+        and moves[row].validator < @rows.size
+        and @rows[moves[row].validator] is some(latest)
+        and latest >= row
+    }
 }
