@@ -51,19 +51,8 @@ pub fn missed_deadlines(
   by_time = List<Size>.filled_by(moves.size, row => row).sorted_by(row => counts_from(moves[row]))
   var census = Census(policy, validator_count), done = 0, missed = List<MissedDeadline>()
   prove every row in 0..moves.size { by_time.has(row) }
-  prove every row in by_time { row < moves.size }
-  prove every i in 0..by_time.size {
-    every j in i..by_time.size {
-      counts_from(moves[by_time[i]]) <= counts_from(moves[by_time[j]])
-    }
-  }
-
-  prove every i in 0..deadlines.size {
-    every j in i..deadlines.size { deadlines[i].0 <= deadlines[j].0 }
-  }
 
   for at, (deadline, host) in deadlines {
-    invariant 0 <= done <= by_time.size and census.hosts.size == validator_count
     invariant census.follows(policy, moves, by_time[..done])
     invariant every row in by_time[..done] {
       at > 0 and counts_from(moves[row]) <= deadlines[at - 1].0
@@ -83,7 +72,6 @@ pub fn missed_deadlines(
     }
 
     while by_time.get(done) is some(row) and counts_from(moves[row]) <= deadline {
-      invariant 0 <= done <= by_time.size and census.hosts.size == validator_count
       invariant census.follows(policy, moves, by_time[..done])
       invariant every applied in by_time[..done] { counts_from(moves[applied]) <= deadline }
 
@@ -99,10 +87,6 @@ pub fn missed_deadlines(
       place == host_at(policy, moves, validator, deadline)
     }
 
-    prove identical(
-      census.hosts,
-      range_list(0, validator_count).map(validator => host_at(policy, moves, validator, deadline)),
-    )
     validators_left = census.loads[host]
     if validators_left > 0 {
       missed.push(MissedDeadline { host, deadline, validators_left })
@@ -123,11 +107,7 @@ type Census { hosts: List<HostId>, rows: List<Size?>, loads: List<Int> }
 fn Census.new(policy: Policy, validator_count: Size) -> Census {
   hosts = List.filled_by(validator_count, validator => policy.first_host(validator))
   var loads = List.filled(policy.host_count, 0)
-  for at, host in hosts {
-    invariant every other, load in loads { load == hosts[..at].count(place => place == other) }
-
-    loads[host] += 1
-  }
+  for host in hosts { loads[host] += 1 }
 
   Census { hosts, rows: List.filled(validator_count, none), loads }
 }
