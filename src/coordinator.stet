@@ -50,7 +50,7 @@ pub fn Coordinator.new(policy: Policy, validator_count: Size) -> Coordinator {
 }
 
 // The book may be old, so this skips every turn that could have been promised since, and waits to
-// hear from the hosts. The wait is as long whoever is heard, so a host that's down can't draw it
+// hear from the hosts. The wait has a fixed length, so a host that's down can't draw it
 // out, and one that was itself restored can't cut it short.
 pub fn Coordinator.restart(edit self, take book: Book, turns: Turns, now: Slot) {
   @book = book

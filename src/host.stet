@@ -153,7 +153,7 @@ pub fn Host.receive(edit self, message: Message, turns: Turns) -> Envelope? {
 
   // It keeps the newest roster.
   claim @disk.roster
-    == if message is :orders(_, _, roster) and roster.is_newer_than(old @disk.roster) {
+    == if message is :orders(_, _, roster) and roster.as_of > ((old @disk).roster?.as_of else -1) {
       roster
     } else {
       old @disk.roster
