@@ -2,10 +2,12 @@
 
 ## Open questions about the spec
 
-- **Should a restored coordinator ask the hosts where validators are?** It trusts its backup. So it
-  can send a validator back to a host that's being emptied, without its history, as
-  `--calm --restore coordinator@7` does. It can also use too many lanes, and stop a validator outside
-  the gap that's reported. Asking would avoid that, but needs a new message, and a wait for answers.
+- **Is a host "running when the coordinator restarts" if it comes back in that very slot?** We say
+  yes, and rule 8 holds then too, unless every host was off for the whole of the coordinator's crash,
+  as in `--calm --hosts 2 --drain 0@4 --drain 1@4 --restore coordinator@17`. Only the lost disk then
+  had the last permits, and to grant those turns again could break rule 1. The moves, the votes and
+  the missed duties are the same as after a plain crash, but some of those duties are put down to
+  "no permit", where the crash has a vote refused for "uncertain history".
 
 ## Rules that must always hold
 
@@ -17,6 +19,12 @@
    deadline, the machine is empty by then, and a planned move costs me only the duties in its gap.
 6. The report accounts for every duty, and the same options always give the same report.
 7. Every host that still had a validator at its deadline is listed, and no other.
+8. With `--calm` and no other crash or restore, restoring the coordinator gives the same report as
+   its plain crash, apart from the Faults line, if each validator's latest host is running when it
+   restarts. The open question above has the one exception.
+9. Nothing that the coordinator hears, however old, leads to a conflicting vote, or makes it give up
+   a newer move for an older one.
+10. A host that's down never holds up the other hosts' permits.
 
 ## Other rules
 
@@ -34,7 +42,8 @@
   any uncertain validator does. It moves even if its host will be back before it can leave.
 - A cheap gap doesn't give way so that every validator gets one. `--calm --validators 32 --seed 8`
   has an unplanned move, though all eight would fit.
-- A validator never goes to a host whose own drain begins before the deadline. So
+- A validator goes to the host with the fewest, among those with no maintenance from now to the
+  deadline. If there's none, it waits, and misses its duties while its host is off. So
   `--calm --hosts 2 --drain 0@4 --drain 1@11` doesn't empty host 0, though host 1 runs all the while
   that it's off.
 - Each validator has one duty a round from round 1, in a random slot. It's worth 1 to 9, and one in
@@ -44,19 +53,18 @@
 - A host's first answer in a turn is final, even if it's a refusal. A rival block is then refused as
   a second vote, though the first wasn't cast.
 - Validators are planned in order of number, so a later one gets the best gap that's left.
-- A validator goes to the host with the fewest, among those with no maintenance from now to the
-  deadline. If there's none, it waits, and misses its duties while its host is off.
 - If a host's maintenances overlap, its moves keep to the earliest deadline of those not yet over.
 - Validators don't move back after maintenance, and don't leave a host because it crashed.
 - Each turn that passes while the coordinator is down, or in the slot before, costs that validator a
   later turn, after which its history is uncertain. If it's down from the start, rounds 1 and 2 get
   no permits.
+- A coordinator that crashes again within its wait for the hosts starts that wait afresh.
 - A move is reported once the coordinator permits the new host, even if that host never hears of it.
   It counts as planned only if the old host had no turn from the start of its gap on.
 - A duty that's missed by a refusal counts both as a missed duty and as a refused vote. A host with no
   permit, or one that's sitting out a gap, isn't counted as refusing.
 - A random crash lasts 1 to 16 slots. Each node is backed up at the start, and then every four rounds
   if it's running. A restore uses any of that node's last three backups.
-- Messages to a host that's down are dropped, but only those that the network loses count as lost.
+- Messages to a node that's down are dropped, but only those that the network loses count as lost.
 - Every `--drain`'s deadline has to fall within the run, including the default one's, in round 12.
 - Counts stop at a billion, to rule out overflow. Delays and duplicates stop at 90 percent.

@@ -54,11 +54,27 @@ All that a node saves or sends stays true for good, so an old backup or a late m
 - **The coordinator** (src/coordinator.stet, src/planner.stet) gives one host a *permit* for each
   turn of each validator, at most two turns ahead. After a restart it skips the turns that it may
   have promised.
+- **A roster** (src/roster.stet) is the coordinator's whole plan, with a date. It goes to every host
+  in every slot. A host keeps the newest, and sends it back in each slot that brings no fresh one.
 - **A history** (src/history.stet) is three numbers: the first and last rounds that it covers, and
   the highest starting round of any vote in them.
 - **A host** (src/host.stet) votes only with a permit, once in a turn, and only if its history
   allows it. A move's old host sends the history until the new one confirms it.
 - src/cluster.stet joins the nodes, and src/simulation.stet drives them through time and faults.
+
+### After the coordinator restarts
+
+It can't tell a restore from a plain crash, so it always waits **six slots** before it plans or
+grants anything, whichever hosts are up. It then goes by the newest plan among its own and those that
+the hosts have sent. One host with the latest roster is enough for every move to keep its
+destination, its gap and its lane. The wait ends before its next permits are needed, so in a calm
+run it costs nothing. When messages are being lost, it leaves those permits fewer tries.
+
+A host is heard *in time* if its roster arrives by the sixth slot after the restart's: from 8:0 to
+8:6, for a restart at 8:0. **If no host that knows of a move is heard from in time, that move is
+forgotten.** The coordinator goes by its backup, or by the newest roster that did come, and a later
+message changes nothing. It can then send a validator back to its old host without its history, use
+too many lanes, or stop a validator outside the reported gap. It still causes no conflicting vote.
 
 ## What's proved
 
@@ -78,18 +94,27 @@ backups, and lost, late or repeated messages.
   turn is in a move's gap or the host has restarted during it. Its history then covers that round.
 - A host that has no permit, or is sitting out a gap, never answers with a refusal. A vote is refused
   for surrounding an earlier one only if it does.
-- The coordinator withholds a permit only if it may have promised the next two turns already. A
-  permit that it has granted is in its orders, and is enough if those arrive just before the turn.
+- The coordinator withholds a permit only in its wait after a restart, or if it may have promised the
+  next two turns already. A permit that it has granted is in its orders, and is enough if those
+  arrive just before the turn.
 - Once a gap starts, and no sooner, an old host that knows of the move sends its history until that's
   confirmed. If that history arrives, and with the turns that the new host sat out it covers the
   vote's span, the new host votes just as above.
 
-These are about a few steps each. That a run takes those steps, and in time, is only tested.
+**Moves outlast a restore** (src/cluster.stet, src/proofs/progress.stet).
+
+- If the coordinator's latest plan reaches any one host, and that host's copy reaches it after a
+  restart, it has that whole plan again, however old its backup was.
+- No message makes the coordinator or a host give up a plan for one with an earlier date.
+- The coordinator decides nothing for six slots after a restart, and no message changes that wait.
+
+These two groups are about a few steps each. That a run takes those steps, and in time, is only tested.
 
 **Moves take the cheapest gap** (src/plan_rules.stet).
 
-- Each time that the coordinator plans, a validator on a host that's being emptied goes to a host
-  that's in service up to the deadline, if there is one, and its last move is over. The rest stay.
+- Each time that the coordinator plans, outside that wait, a validator on a host that's being emptied
+  goes to a host that's in service up to the deadline, if there is one, and its last move is over.
+  The rest stay.
 - It gets the available gap whose duties are worth the least in the calendar, the earliest on a tie,
   and goes without a gap only if none is available. A gap is available if it starts after this slot
   and after every duty that may have a permit, ends by the host's deadline, and has a lane free.
@@ -98,8 +123,11 @@ These are about a few steps each. That a run takes those steps, and in time, is 
 
 Lower-numbered validators are served first. So the total over all moves may not be the least, and a
 validator may get no gap when another order would have fitted them all in. These rules also go by
-the coordinator's own record. After a restore, that can lack moves that were made, and the lanes,
-permits and gaps may then not match the moves in the report.
+the coordinator's own record, which lacks any move that was forgotten as above.
+
+**Missed deadlines are all listed** (src/deadlines.stet). Given the Moves table, a host and a deadline
+are listed just if the table leaves a validator there, and with the right number. The slot that each
+move counts from, the order of the rows and their printing are only tested.
 
 The proofs assume that nodes follow these rules, that disks and messages can be old or lost but not
 corrupted, that there's one coordinator, and that all nodes agree on which turn it is. They're about
@@ -110,6 +138,9 @@ steps that finish, and don't rule out a panic or running out of memory.
 - That whole runs go well. With no faults and a host that stays in service, a drained host is empty
   by its deadline, and a planned move costs just the duties in its gap. Voting resumes after a crash
   or a restore.
+- That in a calm run, restoring the coordinator goes event for event as its plain crash does, if any
+  host runs during the crash. NOTES.md says what differs if none does. Also that a plan's date is
+  right, and that a host that's down holds up no other's permits.
 - That a validator goes to the host with the fewest, and that the coordinator plans in every slot.
   Whole runs are compared with a plain planner (src/plain_planner.tests).
 - That the simulation inflicts the faults that it reports, at the rates that were asked for. A
@@ -117,7 +148,7 @@ steps that finish, and don't rule out a panic or running out of memory.
   messages are lost, held back and repeated, and every running host that has had a validator is
   asked to vote.
 - That a run stays quick with a long notice or thousands of drains, even with no host to spare.
-- That the missed deadlines are just those that the Moves table leaves.
+- That the printed deadlines are those that the printed Moves table leaves, each once and in order.
 - That the options reach the run, that the report counts each duty once and tells planned moves from
   unplanned ones, and that a seed repeats its run.
 
