@@ -126,8 +126,8 @@ validator may get no gap when another order would have fitted them all in. These
 the coordinator's own record, which lacks any move that was forgotten as above.
 
 **Missed deadlines are all listed** (src/deadlines.stet). Given the Moves table, a host and a deadline
-are listed just if the table leaves a validator there, and with the right number. The slot that each
-move counts from, the order of the rows and their printing are only tested.
+are listed just if the table leaves a validator there, and with the right number. The order of the
+rows and their printing are only tested.
 
 The proofs assume that nodes follow these rules, that disks and messages can be old or lost but not
 corrupted, that there's one coordinator, and that all nodes agree on which turn it is. They're about

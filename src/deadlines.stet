@@ -1,5 +1,5 @@
 // Works out from a run's moves which hosts weren't empty when they were switched off.
-import ./calendar { Slot, first_slot }
+import ./calendar { Slot, first_slot, round_of }
 import ./events { Reassignment }
 import ./messages { HostId }
 import ./planner { Policy }
@@ -7,9 +7,20 @@ import ./planner { Policy }
 pub data MissedDeadline { host: HostId, deadline: Slot, validators_left: Int }
 
 // Where the table puts a validator in this slot: the last of its rows that counts by then decides.
-spec fn host_at(policy: Policy, moves: [Reassignment], validator: Int, slot: Slot) -> HostId {
-  moves.last_where(change => change.validator == validator and counts_from(change) <= slot)?.to
-    else validator.floor_mod(policy.host_count)
+spec fn host_at(policy: Policy, moves: [Reassignment], validator: Int, slot: Slot) -> Int {
+  last = moves.last() else return validator % policy.host_count
+  if applies(last, validator, slot) { return last.to }
+  host_at(policy, moves[..moves.size - 1], validator, slot)
+}
+
+spec fn applies(change: Reassignment, validator: Int, slot: Slot) -> Bool {
+  has_begun = if change.plan is some(move) {
+    move.gap.start <= slot
+  } else {
+    change.first_round <= round_of(slot)
+  }
+
+  change.validator == validator and has_begun
 }
 
 spec fn validators_on(
@@ -85,6 +96,8 @@ pub fn missed_deadlines(
 
     prove every validator, place in census.hosts {
       place == host_at(policy, moves, validator, deadline)
+    } by {
+      last_row_decides(policy, moves, validator, deadline, census.rows[validator])
     }
 
     validators_left = census.loads[host]
@@ -141,4 +154,24 @@ spec fn Census.follows(self, policy: Policy, moves: [Reassignment], applied: [Si
         and @rows[moves[row].validator] is some(latest)
         and latest >= row
     }
+}
+
+proof fn last_row_decides(
+  policy: Policy,
+  moves: [Reassignment],
+  validator: Size,
+  slot: Slot,
+  latest: Size?,
+) {
+  require if latest is some(row) { row < moves.size and applies(moves[row], validator, slot) }
+  require every row, change in moves {
+    if applies(change, validator, slot) { row <= (latest else -1) }
+  }
+
+  claim host_at(policy, moves, validator, slot)
+    == if latest is some(row) { moves[row].to } else { validator % policy.host_count }
+
+  if moves.size > 0 and latest != moves.size - 1 {
+    last_row_decides(policy, moves[..moves.size - 1], validator, slot, latest)
+  }
 }

@@ -21,6 +21,14 @@ pub fn Cluster.vote_by_permit(edit self, permit: Permit, vote: Vote, now: Slot) 
   @send_orders(now)
 
   if orders_at < @in_flight.size { @deliver(orders_at) }
+
+  // The host has some permit for the turn, and only one was ever granted.
+  prove if is_due {
+    @hosts[permit.host].disk.permits.get(permit.turn) is some(held)
+      and @ledger.granted.has(held)
+      and held.turn == permit.turn
+  }
+
   prove if is_due { @hosts[permit.host].disk.permits.get(permit.turn) == permit }
   @open_next_turn(vote.validator)
   @ask(permit.host, vote)
