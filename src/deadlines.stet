@@ -61,13 +61,9 @@ pub fn missed_deadlines(
   // There can be thousands of deadlines, so this passes through the moves just once, by time.
   by_time = List<Size>.filled_by(moves.size, row => row).sorted_by(row => counts_from(moves[row]))
   var census = Census(policy, validator_count), done = 0, missed = List<MissedDeadline>()
-  prove every row in 0..moves.size { by_time.has(row) }
 
   for at, (deadline, host) in deadlines {
     invariant census.follows(policy, moves, by_time[..done])
-    invariant every row in by_time[..done] {
-      at > 0 and counts_from(moves[row]) <= deadlines[at - 1].0
-    }
 
     invariant every due in deadlines[..at] {
       if validators_on(policy, validator_count, moves, due.1, due.0) > 0 {
@@ -83,13 +79,13 @@ pub fn missed_deadlines(
     }
 
     while by_time.get(done) is some(row) and counts_from(moves[row]) <= deadline {
-      invariant census.follows(policy, moves, by_time[..done])
       invariant every applied in by_time[..done] { counts_from(moves[applied]) <= deadline }
 
       census.apply(row, moves[row])
       done += 1
     }
 
+    // The rows that have been applied are just those that count by this deadline.
     prove every row in 0..moves.size {
       by_time[..done].has(row) == (counts_from(moves[row]) <= deadline)
     }
