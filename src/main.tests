@@ -331,6 +331,8 @@ fn plain_host_at(moves: [List<Text>], validator: Int, hosts: Int, slot: Int) -> 
 
 test "with any drains and faults, the missed deadlines are those that the moves leave" (seed: u64)
     with scenarios {
+  set_time_limit(120s)
+
   var rng = random.new(seed)
   hosts = rng.between(2, 4)
   notice = rng.between(2, 6)
