@@ -2,29 +2,37 @@
 
 ## Open questions about the spec
 
-- **Is a host "running when the coordinator restarts" if it comes back in that very slot?** We say
-  yes, and rule 8 holds then too, unless every host was off for the whole of the coordinator's crash,
-  as in `--calm --hosts 2 --drain 0@4 --drain 1@4 --restore coordinator@17`. Only the lost disk then
-  had the last permits, and to grant those turns again could break rule 1. The moves, the votes and
-  the missed duties are the same as after a plain crash, but some of those duties are put down to
-  "no permit", where the crash has a vote refused for "uncertain history".
+- **When two hosts are emptied at once and room is short, who gets it?** The ticket says that order
+  in the file decides who's planned first, as numbers do. But numbers only decide within one host:
+  hosts are taken in the order of the `--drain` options. We kept that, or rule 12 would break. So the
+  host that's named first gets the room, even if the other's deadline is sooner.
 
 ## Rules that must always hold
 
 1. None of my validators ever casts two different votes for one ending round.
 2. None of my validators ever casts a vote that strictly surrounds, or lies inside, an earlier one.
 3. A host that isn't sure what my validator did in the rounds of a vote doesn't cast it.
-4. A planned move takes the available gap that costs me the least reward.
-5. When nothing goes wrong, and another host has no maintenance from the drain's start to its
-   deadline, the machine is empty by then, and a planned move costs me only the duties in its gap.
+4. A planned move takes the available gap that costs me the least reward, by my own calendar where
+   I've given one.
+5. When nothing goes wrong, and hosts with no maintenance from the drain's start to its deadline have
+   room for its validators, the machine is empty by then, and a planned move costs me only the duties
+   in its gap.
 6. The report accounts for every duty, and the same options always give the same report.
 7. Every host that still had a validator at its deadline is listed, and no other.
 8. With `--calm` and no other crash or restore, restoring the coordinator gives the same report as
    its plain crash, apart from the Faults line, if each validator's latest host is running when it
-   restarts. The open question above has the one exception.
+   restarts, or comes back in that very slot. The one exception is when every host was off for the
+   whole crash, as in `--calm --hosts 2 --drain 0@4 --drain 1@4 --restore coordinator@17`. Only the
+   lost disk then had the last permits, and they aren't granted again. The moves, the votes and the
+   missed duties are the same, but some of those duties are put down to "no permit", where the crash
+   has a vote refused for "uncertain history".
 9. Nothing that the coordinator hears, however old, leads to a conflicting vote, or makes it give up
    a newer move for an older one.
 10. A host that's down never holds up the other hosts' permits.
+11. The coordinator's plan never gives a host more validators than its capacity, whatever crashes, is
+    restored or is lost.
+12. A fleet that spells out the numbered hosts and validators, with no capacities or duties, gives the
+    same report and trace as they do, apart from the Fleet section.
 
 ## Other rules
 
@@ -42,17 +50,20 @@
   any uncertain validator does. It moves even if its host will be back before it can leave.
 - A cheap gap doesn't give way so that every validator gets one. `--calm --validators 32 --seed 8`
   has an unplanned move, though all eight would fit.
-- A validator goes to the host with the fewest, among those with no maintenance from now to the
-  deadline. If there's none, it waits, and misses its duties while its host is off. So
-  `--calm --hosts 2 --drain 0@4 --drain 1@11` doesn't empty host 0, though host 1 runs all the while
-  that it's off.
+- A validator goes to the host with the fewest, among those that have room and no maintenance from
+  now to the deadline. If there's none, it waits, takes no lane, and misses its duties while its host
+  is off. So `--calm --hosts 2 --drain 0@4 --drain 1@11` doesn't empty host 0, though host 1 runs all
+  the while that it's off.
+- A capacity limits the plan. The Moves table follows the permits, which lag behind it, so "at end"
+  can be above a capacity if the run ends, or a restore forgets moves, before the two agree.
 - Each validator has one duty a round from round 1, in a random slot. It's worth 1 to 9, and one in
-  ten is worth 20 times that.
+  ten is worth 20 times that. A duty in the fleet file replaces just that one.
 - A vote usually starts two rounds before it ends. A stall holds the start back for 1 to 6 rounds.
 - A fork asks a host for a vote that starts too early, or for a second vote for a rival block.
 - A host's first answer in a turn is final, even if it's a refusal. A rival block is then refused as
   a second vote, though the first wasn't cast.
-- Validators are planned in order of number, so a later one gets the best gap that's left.
+- A host's validators are planned in order of number, or of the fleet file, so a later one gets the
+  best gap and the room that are left.
 - If a host's maintenances overlap, its moves keep to the earliest deadline of those not yet over.
 - Validators don't move back after maintenance, and don't leave a host because it crashed.
 - Each turn that passes while the coordinator is down, or in the slot before, costs that validator a
@@ -68,3 +79,8 @@
 - Messages to a node that's down are dropped, but only those that the network loses count as lost.
 - Every `--drain`'s deadline has to fall within the run, including the default one's, in round 12.
 - Counts stop at a billion, to rule out overflow. Delays and duplicates stop at 90 percent.
+- In a fleet file, hosts and validators have separate names, so one of each may share a name. Names
+  are compared exactly: `a` isn't `A`, and `07` isn't `7`.
+- A number in a fleet file is just digits, and may have leading zeros. A comment may hold any bytes,
+  but can't follow other words. A byte-order mark, or a CR with no LF after it, makes a bad line.
+- A duty after the last round is still checked, so a second one for that round is refused.
