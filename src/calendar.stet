@@ -13,7 +13,14 @@ pub type Slot = Size
 pub type Reward = Size
 
 pub data Duty { slot: Slot, reward: Reward }
-pub data Calendar { seed: u64 }
+
+pub type SlotInRound = Int where 0 <= it < slots_per_round
+pub type GivenReward = Int where 1 <= it <= 1_000_000_000
+pub data GivenDuty { slot: SlotInRound, reward: GivenReward }
+pub type GivenDuties = Map<(Validator, Round), GivenDuty>
+
+// The seed decides each duty that the operator hasn't given.
+pub data Calendar { seed: u64, given: GivenDuties = Map() }
 
 pub fn first_slot(round: Round) -> Slot { round * slots_per_round }
 
@@ -24,6 +31,15 @@ pub fn Calendar.duty(self, validator: Validator, round: Round) -> Duty {
 
   // A duty lies in its own round, and is never free to miss.
   claim round_of(result.slot) == round and result.reward >= 1
+
+  // A duty that was given is kept as it was given.
+  claim if @given.get((validator, round)) is some(given) {
+    result.slot == round * slots_per_round + given.slot and result.reward == given.reward
+  }
+
+  if @given.get((validator, round)) is some(given) {
+    return Duty { slot: first_slot(round) + given.slot, reward: given.reward }
+  }
 
   var seeds = random.stream(@seed, validator)
   var rng = random.stream(seeds.next(), round)

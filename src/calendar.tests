@@ -30,3 +30,20 @@ test "duties fall in every slot, are worth 1 to 9, and one in ten is worth 20 ti
     == Set<Reward>.of(plain + plain.map(reward => Reward(20 * reward)))
   expect 160 <= duties.count(duty => duty.reward > 9) <= 240
 }
+
+test "a given duty replaces the seed's for that validator and round, and no other" (
+  seed: u64,
+  duty: GivenDuty,
+) {
+  calendar = Calendar { seed, given: GivenDuties.of_pairs([((1, 2), duty)]) }
+  for validator in 0..4 {
+    for round in 1..4 {
+      expect calendar.duty(validator, round)
+        == if validator == 1 and round == 2 {
+          Duty { slot: 16 + duty.slot, reward: duty.reward }
+        } else {
+          Calendar { seed }.duty(validator, round)
+        }
+    }
+  }
+}

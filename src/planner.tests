@@ -1,5 +1,5 @@
 import random
-import ./calendar { round_of }
+import ./calendar { GivenDuties, GivenDuty, round_of }
 import ./plain_planner { plain_plan }
 
 const job = Maintenance { host: 0, begins: 16, deadline: 80, ends: 100 }
@@ -94,6 +94,21 @@ test "each move gets the cheapest gap that's left" (
     expect placement.move?.gap == plain_best_gap(settings, validator, earlier)
     if placement.move is some(move) { earlier.push(move.gap) }
   }
+}
+
+test "a move sits out the one given duty that's cheap, however dear the others are" {
+  cheap = each(4..=8)
+  var given = GivenDuties()
+  for round in 1..=10 {
+    given[(0, round)] = GivenDuty {
+      slot: 3,
+      reward: if round == cheap { 5 } else { 1_000_000_000 },
+    }
+  }
+
+  settings = Policy { ..policy, calendar: Calendar { seed: 1, given } }
+  expect planned([0], settings, 16)[0].move?.gap
+    == Gap { start: 8 * cheap - 4, end: 8 * cheap + 4, missed_reward: 5 }
 }
 
 test "a move that's leaving another host takes none of this one's lanes" {
