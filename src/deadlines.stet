@@ -8,9 +8,13 @@ pub data MissedDeadline { host: HostId, deadline: Slot, validators_left: Int }
 
 // Where the table puts a validator in this slot: the last of its rows that counts by then decides.
 spec fn host_at(policy: Policy, moves: [Reassignment], validator: Int, slot: Slot) -> Int {
-  last = moves.last() else return validator % policy.host_count
+  last = moves.last() else return starts_on(policy, validator)
   if applies(last, validator, slot) { return last.to }
   host_at(policy, moves[..moves.size - 1], validator, slot)
+}
+
+spec fn starts_on(policy: Policy, validator: Int) -> Int {
+  policy.first_hosts.get(validator) else (validator % policy.host_count)
 }
 
 spec fn applies(change: Reassignment, validator: Int, slot: Slot) -> Bool {
@@ -165,7 +169,7 @@ proof fn last_row_decides(
   }
 
   claim host_at(policy, moves, validator, slot)
-    == if latest is some(row) { moves[row].to } else { validator % policy.host_count }
+    == if latest is some(row) { moves[row].to } else { starts_on(policy, validator) }
 
   if moves.size > 0 and latest != moves.size - 1 {
     last_row_decides(policy, moves[..moves.size - 1], validator, slot, latest)

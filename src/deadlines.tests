@@ -36,3 +36,9 @@ test "the last row that counts decides, even if an earlier row counts from later
   unplanned = Reassignment { validator: 0, from: 0, to: 1, first_round, plan: none }
   expect listed_hosts([unplanned, planned(1, 2, 70)]) == [2]
 }
+
+test "a validator that never moves is where the operator placed it" {
+  placed = Policy { ..policy, first_hosts: [2, 2, 1] }
+  expect missed_deadlines(placed, 3, []).map(missed => (missed.host, missed.validators_left))
+    == [(1, 1), (2, 2)]
+}

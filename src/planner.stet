@@ -20,13 +20,16 @@ pub data Maintenance { host: HostId, begins: Slot, deadline: Slot, ends: Slot }
 pub data Policy {
   calendar: Calendar,
   host_count: Size,
+  first_hosts: List<HostId> = [],  // Where each validator starts, if the operator has said.
   maintenance: List<Maintenance> = [],
   move_slots: Size,  // How long a move keeps its validator stopped.
   lanes: Size,       // How many moves may be leaving one host at once.
 } where host_count >= 1 and move_slots >= 1
 
-// The validators start out dealt evenly to the hosts.
-pub fn Policy.first_host(self, validator: Validator) -> HostId { validator % @host_count }
+// Unless the operator has placed them, the validators start out dealt evenly to the hosts.
+pub fn Policy.first_host(self, validator: Validator) -> HostId {
+  @first_hosts.get(validator) else (validator % @host_count)
+}
 
 pub fn Policy.hosts_switched_off(self, slot: Slot) -> Set<HostId> {
   Set.of(@maintenance.filter(job => job.deadline <= slot < job.ends).map(job => job.host))

@@ -42,6 +42,15 @@ test "with no maintenance, every duty is done" {
   expect events.size == 6 * 40 and events.all(event => event is :voted(..))
 }
 
+test "each validator votes on the host where the operator placed it" {
+  policy = Policy { ..rolling(1).policy, first_hosts: [2, 2, 0, 2, 2, 0], maintenance: [] }
+  events = events_of(Scenario { ..rolling(1), policy })
+  expect events.size == 6 * 40
+  expect events.all(
+    event => event is :voted(host, vote, _) and host == policy.first_hosts[vote.validator]
+  )
+}
+
 test "with no faults, moves cost just what was planned" (seed: u64, move_slots: Few) {
   events = events_of(rolling(seed, move_slots))
   plans = reassignments(events).map(change => change.plan else panic("there's room for each move"))
