@@ -45,6 +45,13 @@ fn emptiest_host(placements: [Placement], policy: Policy, now: Slot, deadline: S
     }
   }
 
+  for host, limit in policy.capacities {
+    if limit is some(capacity)
+        and placements.count(placement => placement.host == host) >= capacity {
+      hosts.retain(other => other != host)
+    }
+  }
+
   hosts.sorted_by(host => (placements.count(placement => placement.host == host), host)).first()
 }
 

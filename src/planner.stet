@@ -21,6 +21,7 @@ pub data Policy {
   calendar: Calendar,
   host_count: Size,
   first_hosts: List<HostId> = [],  // Where each validator starts, if the operator has said.
+  capacities: List<Size?> = [],    // The most that each host may have, where there's a limit.
   maintenance: List<Maintenance> = [],
   move_slots: Size,  // How long a move keeps its validator stopped.
   lanes: Size,       // How many moves may be leaving one host at once.
@@ -29,6 +30,11 @@ pub data Policy {
 // Unless the operator has placed them, the validators start out dealt evenly to the hosts.
 pub fn Policy.first_host(self, validator: Validator) -> HostId {
   @first_hosts.get(validator) else (validator % @host_count)
+}
+
+// Whether a host that has `load` validators may be given another.
+fn Policy.has_room(self, host: HostId, load: Int) -> Bool {
+  not (@capacities.get(host) is some(some(capacity)) and load >= capacity)
 }
 
 pub fn Policy.hosts_switched_off(self, slot: Slot) -> Set<HostId> {
@@ -51,8 +57,15 @@ pub fn Placement.unfinished_move(self, now: Slot) -> Move? {
   if now < move.gap.end { move } else { none }
 }
 
-// Finds a new place for each validator on a host that's being emptied. `unpromised` has each
-// validator's first round without a permit.
+// How many validators each host has. One that's moving counts against its new host alone.
+fn count_loads(placements: [Placement], host_count: Size) -> List<Int> {
+  var loads = List.filled(host_count, 0)
+  for placement in placements { loads[placement.host] += 1 }
+  loads
+}
+
+// Finds a new place for each validator on a host that's being emptied, as far as there's room.
+// `unpromised` has each validator's first round without a permit.
 pub fn plan_moves(
   edit placements: List<Placement>,
   unpromised: [Round],
@@ -61,13 +74,9 @@ pub fn plan_moves(
 ) {
   claim is_right_plan(policy, old placements, placements, unpromised, now)
 
-  // This runs in every slot, so a host that's empty already mustn't cost a pass of its own.
-  var is_occupied = List.filled(policy.host_count, false)
-  for at, placement in placements {
-    invariant every done in placements[..at] { is_occupied.get(done.host) == true }
-
-    is_occupied[placement.host] = true
-  }
+  // This runs in every slot, so a host that's empty already, or whose validators are waiting for
+  // room, mustn't cost a pass of its own.
+  var loads = count_loads(placements, policy.host_count)
 
   spec start = placements
   for at, job in policy.maintenance {
@@ -75,8 +84,8 @@ pub fn plan_moves(
 
     spec earlier = placements
     if job.begins <= now < job.ends {
-      if is_occupied[job.host] {
-        empty_host(edit placements, unpromised, policy, job.host, now)
+      if loads[job.host] > 0 {
+        empty_host(edit placements, edit loads, unpromised, policy, job.host, now)
       }
 
       proof one_more_job(policy, at, start, earlier, placements, unpromised, now)
@@ -86,6 +95,7 @@ pub fn plan_moves(
 
 fn empty_host(
   edit placements: List<Placement>,
+  edit loads: List<Int>,
   unpromised: [Round],
   policy: Policy,
   from: HostId,
@@ -97,16 +107,16 @@ fn empty_host(
 
   spec start = placements
   deadline = policy.next_deadline(from, now) else return
-  destinations = policy.hosts_in_service(now, max(deadline, now + 1))
+  var destinations = policy.hosts_in_service(now, max(deadline, now + 1))
+  destinations.retain(host => policy.has_room(host, loads[host]))
 
   // With nowhere to go, this is tried again in every slot, so it stops before the costly part.
   if destinations.is_empty() { return }
 
-  var loads = List.filled(policy.host_count, 0), lanes = Lanes(now, deadline)
+  var lanes = Lanes(now, deadline)
   for counted, placement in placements {
     invariant lanes.counts(placements[..counted], from, now, deadline)
 
-    loads[placement.host] += 1
     if placement.move is some(move) and move.from == from { lanes.reserve(move.gap) }
   }
 
@@ -117,8 +127,11 @@ fn empty_host(
     placement = placements[validator]
     if placement.host != from or placement.unfinished_move(now) is not none { continue }
 
-    to = destinations.min_by(host => loads[host]) else panic("there's a destination")
+    to = destinations.min_by(host => loads[host]) else continue
+    loads[from] -= 1
     loads[to] += 1
+    if not policy.has_room(to, loads[to]) { destinations.retain(host => host != to) }
+
     spec decided = placements
     best = policy.best_gap(validator, unpromised[validator], lanes)
     proof best_fit_is_best_gap(policy, placements, validator, from, unpromised, lanes, best)

@@ -27,6 +27,29 @@ test "each validator goes to the host that has the fewest" {
   expect planned([0, 0, 0, 1, 1], policy, 16).map(placement => placement.host) == [2, 2, 1, 1, 1]
 }
 
+test "a host that's full is passed over, though it has the fewest" {
+  limited = Policy { ..policy, capacities: [none, 1, none] }
+  expect planned([0, 0, 2, 2], limited, 16).map(placement => placement.host) == [1, 2, 2, 2]
+}
+
+test "with no room, a validator waits and takes no lane, and it moves once there's room" {
+  // Host 2 is back in service in slot 24.
+  service = Maintenance { host: 2, begins: 0, deadline: 16, ends: 24 }
+  limited = Policy { ..policy, capacities: [none, 0, 1], maintenance: [job, service], lanes: 1 }
+  var placements = planned([0, 0], limited, 23)
+  expect placements == [Placement { host: 0 }, Placement { host: 0 }]
+
+  plan_moves(edit placements, [4, 4], limited, 24)
+  expect placements[0].host == 2 and placements[0].move?.gap == plain_best_gap(limited, 0, [])
+  expect placements[1] == Placement { host: 0 }
+}
+
+test "two hosts that are emptied at once share the room, and the first drain is served first" {
+  other = Maintenance { ..job, host: 1 }
+  limited = Policy { ..policy, capacities: [none, none, 1], maintenance: [other, job] }
+  expect planned([0, 1], limited, 16).map(placement => placement.host) == [0, 2]
+}
+
 test "a host whose own maintenance begins before the deadline gets nothing" {
   soon = Policy {
     ..policy,
@@ -157,10 +180,18 @@ fn any_policy(edit rng: random.Rng) -> Policy {
 }
 
 test "with any maintenance, and at any moment, the plan is the plain planner's" (seed: u64) {
+  has_limits = each(false, true)
   var rng = random.new(seed)
   for _ in 0..5 {
-    settings = any_policy(edit rng)
+    var settings = any_policy(edit rng)
     var placements = List.filled_by(12, _ => Placement { host: rng.below(settings.host_count) })
+    if has_limits {
+      settings.capacities = List<Size?>.filled_by(settings.host_count, host => {
+        load = placements.count(placement => placement.host == host)
+        if rng.chance(0.8) { load + rng.below(4) } else { none }
+      })
+    }
+
     var now = 0
     while now < 140 {
       unpromised = List<Round>.filled_by(12, _ => max(round_of(now) + rng.below(4), 1))

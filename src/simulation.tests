@@ -1,4 +1,4 @@
-import ./calendar { Calendar }
+import ./calendar { Calendar, GivenDuties, GivenDuty }
 import ./messages { Envelope, Node }
 import ./plain_planner { plain_plan }
 import ./planner { Maintenance }
@@ -273,6 +273,50 @@ test "all through a run, the coordinator plans as the plain planner does" (seed:
   check_plans(any_maintenance(seed, drained: 3))
 }
 
+// The validators start anywhere, most hosts have little room to spare, and half the duties are
+// given.
+fn any_fleet(seed: u64) -> Scenario {
+  var scenario = any_maintenance(seed, drained: 3), rng = random.stream(seed, 1)
+  first_hosts = List<HostId>.filled_by(6, _ => rng.below(3))
+  scenario.policy.capacities = List<Size?>.filled_by(3, host => {
+    if rng.chance(0.8) { first_hosts.count(first => first == host) + rng.below(4) } else { none }
+  })
+
+  for validator in 0..6 {
+    for round in 1..=scenario.rounds {
+      duty = GivenDuty { slot: rng.below(8), reward: 10.pow(rng.below(10)) }
+      if rng.chance(0.5) { scenario.policy.calendar.given[(validator, round)] = duty }
+    }
+  }
+
+  scenario.policy.first_hosts = first_hosts
+  scenario.seed = seed
+  scenario
+}
+
+test "with any fleet, the coordinator plans as the plain planner does" (seed: u64) {
+  check_plans(any_fleet(seed))
+}
+
+test "whatever fails, no plan overfills a host, and no fleet's votes conflict" (
+  seed: u64,
+  faults: Faults,
+) {
+  scenario = Scenario { ..any_fleet(seed), faults }
+  var simulation = Simulation(scenario)
+  for now in 0..first_slot(scenario.rounds + 1) {
+    simulation.run_slot(now)
+    placements = simulation.cluster.coordinator.book.placements.value
+    for host, limit in scenario.policy.capacities {
+      capacity = limit else continue
+      expect placements.count(placement => placement.host == host) <= capacity
+    }
+  }
+
+  cast = simulation.cluster.cast
+  expect not cast.any(a => cast.any(b => conflict(a, b)))
+}
+
 test "with a host to spare, a drained host is empty in time, and only gaps cost duties" (
   seed: u64,
 ) {
@@ -326,8 +370,12 @@ fn outcomes(course: [(Slot, Event)]) -> List<(Slot, Event)> {
 
 test "with no other fault, a coordinator's restore goes just as its plain crash does" (seed: u64) {
   // With two hosts, validators often have nowhere to go.
-  host_count = each(2, 3)
-  drawn = any_maintenance(seed, drained: host_count)
+  (host_count, drawn) = each(
+    (2, any_maintenance(seed, drained: 2)),
+    (3, any_maintenance(seed, drained: 3)),
+    (3, any_fleet(seed)),
+  )
+
   policy = Policy { ..drawn.policy, host_count }
   scenario = Scenario { ..drawn, policy, seed }
   hosts = List<HostId>.filled_by(host_count, host => host)
