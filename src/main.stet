@@ -3,7 +3,9 @@
 // Runs one simulation, and prints its report.
 import cli
 import io
+import system
 import ./audit
+import ./names { Names }
 import ./options { Options }
 import ./report { Report }
 import ./simulation
@@ -12,9 +14,10 @@ import ./timeline
 fn main() -> u8 {
   chosen = cli.read<Options>("handover") catch e { return cli.report(e) }
   scenario = chosen.scenario()
-  var summary = Report(scenario.policy, scenario.validator_count)
+  names = Names.numbers
+  var summary = Report(scenario.policy, scenario.validator_count, names)
   cast = simulation.run(scenario, (now, event) => {
-    if chosen.trace { Console.print(timeline.line(now, event)) }
+    if chosen.trace { Console.print(timeline.line(now, event, names)) }
     summary.add(now, event)
   })
 
@@ -22,9 +25,10 @@ fn main() -> u8 {
 
   vote_count = cast.size
   if audit.find_conflict(cast) is some((a, b)) {
+    validator = system.unquoted_line(names.validator(a.validator))
     return io.report(
       1,
-      "handover: validator {a.validator} cast conflicting votes, for rounds {a.end} and {b.end}",
+      "handover: validator {validator} cast conflicting votes, for rounds {a.end} and {b.end}",
     )
   }
 

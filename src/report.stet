@@ -5,6 +5,7 @@ import ./deadlines { missed_deadlines }
 import ./events { Event, Miss, Reassignment }
 import ./history { Refusal }
 import ./messages { Move }
+import ./names { Names }
 import ./planner { Policy }
 
 data Tally { duties: Int = 0, reward: Int = 0 }
@@ -12,6 +13,7 @@ data Tally { duties: Int = 0, reward: Int = 0 }
 pub type Report {
   policy: Policy,
   validator_count: Size,
+  names: Names,
   moves: List<Reassignment> = [],
   arrivals: Map<Move, Slot> = Map(),
   done: Tally = Tally {},
@@ -22,8 +24,8 @@ pub type Report {
   lost_messages: Int = 0,
 }
 
-pub fn Report.new(policy: Policy, validator_count: Size) -> Report {
-  Report { policy, validator_count }
+pub fn Report.new(policy: Policy, validator_count: Size, names: Names) -> Report {
+  Report { policy, validator_count, names }
 }
 
 fn Tally.add(edit self, reward: Int) {
@@ -83,7 +85,13 @@ fn Report.moves_section(self) -> Text {
 }
 
 fn Report.move_row(self, change: Reassignment) -> List<Text> {
-  row: List<Text> = ["{change.validator}", "{change.from}", "{change.to}", "{change.first_round}"]
+  row: List<Text> = [
+    @names.validator(change.validator),
+    @names.host(change.from),
+    @names.host(change.to),
+    "{change.first_round}",
+  ]
+
   move = change.plan else return row + ["unplanned", "-", "-"]
   gap = "{time_text(move.gap.start)}-{time_text(move.gap.end - 1)}"
   arrival = @arrivals.get(move).map(slot => time_text(slot)) else "never"
@@ -95,7 +103,7 @@ fn Report.deadlines_section(self) -> Text {
   section(
     "Missed deadlines: {rows.size}",
     ["host", "deadline", "validators left"],
-    rows.map(row => ["{row.host}", time_text(row.deadline), "{row.validators_left}"]),
+    rows.map(row => [@names.host(row.host), time_text(row.deadline), "{row.validators_left}"]),
   )
 }
 

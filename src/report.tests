@@ -36,7 +36,7 @@ test "a report has each move, its history's first arrival, and the totals" {
     lanes: 2,
   }
 
-  var report = Report(policy, 7)
+  var report = Report(policy, 7, :numbers)
   for index, event in events { report.add(20 + index, event) }
   expect report.text() == """
     Moves: 2 planned, 1 unplanned
@@ -61,4 +61,39 @@ test "a report has each move, its history's first arrival, and the totals" {
     Faults: 2 crashes, 1 old backup restored, 1 message lost
 
     """
+}
+
+// Host west is switched off in round 4. By then zoe has left it, and ann hasn't.
+fn named_report() -> Report {
+  policy = Policy {
+    calendar: Calendar { seed: 1 },
+    host_count: 3,
+    first_hosts: [0, 0],
+    capacities: [none, 40, 0],
+    maintenance: [Maintenance { host: 0, begins: 0, deadline: 32, ends: 40 }],
+    move_slots: 8,
+    lanes: 2,
+  }
+
+  var report = Report(policy, 2, :given(["west", "east", "shut"], ["zoe", "ann"]))
+  change = Reassignment { validator: 0, from: 0, to: 1, first_round: 5, plan: none }
+  report.add(0, :reassigned(Reassignment { ..change, first_round: 3 }))
+  report.add(0, :reassigned(Reassignment { ..change, validator: 1 }))
+  report.add(0, :reassigned(Reassignment { ..change, from: 1, to: 0 }))
+  report
+}
+
+test "rows have the operator's names, in the operator's order" {
+  expect named_report().text().contains("""
+    Moves: 0 planned, 3 unplanned
+      validator  from    to  first round        gap  gap's reward  history arrived
+      zoe        west  east            3  unplanned             -                -
+      zoe        east  west            5  unplanned             -                -
+      ann        west  east            5  unplanned             -                -
+
+    Missed deadlines: 1
+      host  deadline  validators left
+      west       4:0                1
+
+    """)
 }
