@@ -2,6 +2,7 @@
 // validator is numbered by its order in the file.
 import ./calendar { GivenDuties, GivenDuty, GivenReward, SlotInRound }
 import ./messages { HostId }
+import ./names { Names }
 import ./votes { Validator }
 
 const blanks = ascii_set(" \t")
@@ -65,6 +66,8 @@ pub fn Fleet.parse(file: [u8]) -> Fleet {
   if fleet.validators.is_empty() { fail FleetError.no_validator }
   fleet
 }
+
+pub fn Fleet.names(self) -> Names { :given(@hosts.keys(), @validators.keys()) }
 
 fn Fleet.add_line(edit self, words: [[u8]]) {
   keyword = words.first() else return

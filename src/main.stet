@@ -5,16 +5,23 @@ import cli
 import io
 import system
 import ./audit
+import ./fleet { Fleet }
 import ./names { Names }
 import ./options { Options }
 import ./report { Report }
 import ./simulation
 import ./timeline
 
+fn read_fleet(file: cli.File?) -> Fleet? { Fleet.parse(io.read((try file).path())) }
+
 fn main() -> u8 {
   chosen = cli.read<Options>("handover") catch e { return cli.report(e) }
-  scenario = chosen.scenario()
-  names = Names.numbers
+  own = read_fleet(chosen.fleet) catch e { return io.report(2, "handover: --fleet: {e}") }
+  scenario = chosen.scenario(own) catch mistake {
+    return cli.report(cli.invalid("handover", mistake.message))
+  }
+
+  names = own?.names() else Names.numbers
   var summary = Report(scenario.policy, scenario.validator_count, names)
   cast = simulation.run(scenario, (now, event) => {
     if chosen.trace { Console.print(timeline.line(now, event, names)) }

@@ -1,6 +1,6 @@
 // These tests run the real main on a simulated machine.
 import random
-import server/scenarios { CommandResult, run_command }
+import server/scenarios { CommandResult, run_command, write_file }
 
 fn with_tool(scene: fn()) { scenarios.run(main, autostart: false, scene) }
 
@@ -8,19 +8,22 @@ fn expect_report(arguments: Str, stdout: Str) {
   with_tool(() => { expect run_command(arguments) == CommandResult { stdout } })
 }
 
-table Mistake   | arguments: Str                     | message: Str {
-  one_host      | "--hosts 1"                        | "--hosts"
-  no_rounds     | "--rounds 0"                       | "--rounds"
-  huge          | "--validators 9223372036854775807" | "--validators"
-  short_notice  | "--notice 1"                       | "--notice"
-  no_lanes      | "--lanes 0"                        | "--lanes"
-  no_round      | "--drain 1"                        | "HOST@ROUND"
-  negative      | "--drain 1@-2"                     | "HOST@ROUND"
-  unknown_host  | "--drain 4@1"                      | "a host that doesn't exist"
-  too_late      | "--drain 0@33"                     | "more than --rounds"
-  not_a_node    | "--crash boss@3"                   | "coordinator@ROUND"
-  unknown_node  | "--crash 4@3"                      | "a host or a round that doesn't exist"
-  after_the_end | "--restore coordinator@41"         | "a host or a round that doesn't exist"
+table Mistake    | arguments: Str                     | message: Str {
+  one_host       | "--hosts 1"                        | "--hosts"
+  no_rounds      | "--rounds 0"                       | "--rounds"
+  huge           | "--validators 9223372036854775807" | "--validators"
+  short_notice   | "--notice 1"                       | "--notice"
+  no_lanes       | "--lanes 0"                        | "--lanes"
+  no_round       | "--drain 1"                        | "HOST@ROUND"
+  negative       | "--drain 1@-2"                     | "HOST@ROUND"
+  unknown_host   | "--drain 4@1"                      | "a host that doesn't exist"
+  too_late       | "--drain 0@33"                     | "more than --rounds"
+  not_a_node     | "--crash boss@3"                   | "coordinator@ROUND"
+  not_a_number   | "--drain old@3"                    | "--drain must be HOST@ROUND, as in 0@4"
+  not_restorable | "--restore old@3"                  | "--restore must be HOST@ROUND or coordinator@ROUND"
+  late_default   | "--rounds 11"                      | "more than --rounds"
+  unknown_node   | "--crash 4@3"                      | "a host or a round that doesn't exist"
+  after_the_end  | "--restore coordinator@41"         | "a host or a round that doesn't exist"
 }
 
 test "a wrong option exits with 2, and says what's wrong" with scenarios {
@@ -482,5 +485,76 @@ test "a host that comes back along with a restored coordinator still gets its pe
     expect rows_of(crashed, "Missed deadlines: ")[0] == ["0", "12:0", "12"]
     expect run_command("{arguments} --restore coordinator@17").stdout
       == crashed.replace("0 old backups", "1 old backup")
+  })
+}
+
+// The tests below are of --fleet.
+
+fn run_fleet(file: Str, arguments: Str) -> CommandResult {
+  write_file("fleet.txt", file)
+  run_command("--fleet fleet.txt {arguments}")
+}
+
+fn expect_refusal(result: CommandResult, message: Str) {
+  expect result.exit_code == 2 and result.stdout == "" and result.stderr.contains(message)
+}
+
+const small_fleet = "host a\nhost b\nvalidator ann a\n"
+
+table FleetMistake | arguments: Str                | message: Str {
+  hosts            | "--hosts 4"                   | "--hosts can't be given with --fleet"
+  validators       | "--validators 24"             | "--validators can't be given with --fleet"
+  numbered_host    | "--calm --drain 0@4"          | "--drain names a host that doesn't exist"
+  coordinator      | "--drain coordinator@4"       | "--drain names a host that doesn't exist"
+  crash            | "--restore a@3 --crash 1@3"   | "--crash names a host that isn't in the fleet"
+  restore          | "--crash a@3 --restore ann@3" | "--restore names a host that isn't in the fleet"
+  after_the_end    | "--crash a@41"                | "a round that doesn't exist"
+  late_default     | "--rounds 11"                 | "more than --rounds"
+}
+
+test "an option that doesn't fit the fleet is refused by name" with scenarios {
+  mistake = each(FleetMistake.all)
+  with_tool(() => expect_refusal(run_fleet(small_fleet, mistake.arguments), mistake.message))
+}
+
+test "a bad fleet file is refused, with its first bad line and the reason" with scenarios {
+  (file, message) = each(
+    (
+      "host a\nhost b\n\n# keys\nvalidator ann a\nvalidator bob a\nvalidator ann b\nduty bob 0:1 5\n",
+      "line 7: the validator is declared already",
+    ),
+    (
+      "host a 1\nhost b\nvalidator ann a\nduty ann 2:0 4\nvalidator bob a\nduty ann 2:5 4\n",
+      "line 5: the validator's host is full",
+    ),
+    ("host a\nvalidator ann a\n", "at least two hosts"),
+    ("host a\nhost b\n", "at least one validator"),
+  )
+
+  with_tool(() => expect_refusal(run_fleet(file, "--calm"), message))
+}
+
+test "a fleet file that can't be read is refused" with scenarios {
+  with_tool(() => expect_refusal(run_command("--fleet missing.txt"), "no such file"))
+}
+
+test "a fleet that spells out the numbers gives the same trace and report" (seed: u64)
+    with scenarios {
+  set_time_limit(120s)
+
+  var rng = random.new(seed)
+  hosts = rng.between(2, 4)
+  validators = rng.between(1, 7)
+  file = List.filled_by(hosts, host => "host {host}\n").join("")
+    + List
+      .filled_by(validators, validator => "validator {validator} {validator % hosts}\n")
+      .join("")
+  drains = List.filled_by(rng.below(4), _ => " --drain {rng.below(hosts)}@{rng.below(8)}")
+  arguments = "--trace --seed {seed} --rounds 14 --notice {rng.between(2, 6)} --downtime 2"
+    + " --crashes {rng.below(20)} --restore {rng.below(hosts)}@{rng.below(14)}{drains.join("")}"
+
+  with_tool(() => {
+    numbered = run_command("--hosts {hosts} --validators {validators} {arguments}")
+    expect numbered.exit_code == 0 and run_fleet(file, arguments) == numbered
   })
 }

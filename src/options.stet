@@ -3,12 +3,17 @@ import cli
 import ./calendar { Calendar, first_slot }
 import ./coordinator { lead_rounds }
 import ./faults { Faults, Incident, Lingering, Percent }
-import ./messages { Node }
+import ./fleet { Fleet }
+import ./messages { HostId, Node }
 import ./planner { Maintenance, Policy }
 import ./simulation { Scenario }
 
 // This is far more than memory allows. It only keeps sums of slots and rewards from overflowing.
 const largest = 1_000_000_000
+
+const default_hosts = 4
+const default_validators = 24
+const default_drain_round = 4
 
 type Whole = Int where 0 <= it <= largest
 type Positive = Int where 1 <= it <= largest
@@ -17,7 +22,8 @@ type HostCount = Int where 2 <= it <= largest
 // With less, a host could hold permits for turns after its deadline.
 type Notice = Int where lead_rounds <= it <= largest
 
-data Drain { host: Whole, round: Whole }
+// A host stays as it was typed, since only --fleet says whether that's a name or a number.
+data Drain { host: Text, round: Whole }
 
 Drain is Shown {
   fn text(self) -> Text { "{@host}@{@round}" }
@@ -28,47 +34,41 @@ Drain is FromText {
 
   fn read(text: Str) -> Drain? {
     (host, round) = text.cut('@')
-    Drain { host: try parse_whole(host), round: try parse_whole(try round) }
+    Drain { host, round: try parse_whole(try round) }
   }
 }
 
-data Crash { node: Node, round: Whole }
+data Crash { node: Text, round: Whole }
 
 Crash is Shown {
-  fn text(self) -> Text {
-    if @node is :host(host) { "{host}@{@round}" } else { "coordinator@{@round}" }
-  }
+  fn text(self) -> Text { "{@node}@{@round}" }
 }
 
 Crash is FromText {
   misfit = "must be HOST@ROUND or coordinator@ROUND"
 
   fn read(text: Str) -> Crash? {
-    (name, round) = text.cut('@')
-    node: Node = if name == "coordinator" { :coordinator } else { :host(try parse_whole(name)) }
+    (node, round) = text.cut('@')
     Crash { node, round: try parse_whole(try round) }
   }
 }
 
-fn Crash.is_within(self, hosts: Int, rounds: Int) -> Bool {
-  @round <= rounds and not (@node is :host(host) and host >= hosts)
-}
+fn Crash.is_coordinator(self) -> Bool { @node == "coordinator" }
 
-fn Crash.incident(self, loses_disk: Bool) -> Incident {
-  Incident { node: @node, round: @round, loses_disk }
-}
+fn Crash.is_numbered(self) -> Bool { @is_coordinator() or parse_whole(@node) is not none }
 
 fn parse_whole(text: Str) -> Whole? { Whole.of(try text.parse_digits(10)) }
 
 // Simulates moving validators between hosts, and reports the moves, missed duties and refused
-// votes. Hosts and validators are numbered from 0, and a round has 8 slots.
+// votes. Without --fleet, hosts and validators are numbered from 0. A round has 8 slots.
 pub data Options {
-  hosts: HostCount = 4,
-  validators: Positive = 24,
+  fleet: cli.File?,       // your own hosts, validators and duties, by name
+  hosts: HostCount?,      // 4 by default
+  validators: Positive?,  // 24 by default
   rounds: Positive = 40,
   seed: u64 = 1,  // chooses the calendar and the faults
-  // start to empty a host then (0@4 by default)
-  drains: List<Drain> = [Drain { host: 0, round: 4 }],
+  // start to empty a host then (by default the first, at round 4)
+  drains: List<Drain>,
   notice: Notice = 8,         // rounds from then until it's switched off
   downtime: Whole = 6,        // rounds that it stays off
   move_slots: Positive = 10,  // slots that a move stops its validator for
@@ -85,11 +85,22 @@ pub data Options {
   calm: Bool,                 // set every percentage to 0
   trace: Bool,                // print every event before the report
 }
-  where drains.all(drain => drain.host < hosts), "--drain names a host that doesn't exist",
-    drains.all(drain => drain.round + notice <= rounds),
-    "a --drain's round plus --notice is more than --rounds",
-    (crash + restore).all(chosen => chosen.is_within(hosts, rounds)),
-    "--crash or --restore names a host or a round that doesn't exist"
+  where fleet is none or hosts is none, "--hosts can't be given with --fleet",
+    fleet is none or validators is none, "--validators can't be given with --fleet",
+    fleet is not none or drains.all(drain => parse_whole(drain.host) is not none),
+    "--drain must be HOST@ROUND, as in 0@4",
+    fleet is not none or crash.all(chosen => chosen.is_numbered()),
+    "--crash must be HOST@ROUND or coordinator@ROUND",
+    fleet is not none or restore.all(chosen => chosen.is_numbered()),
+    "--restore must be HOST@ROUND or coordinator@ROUND"
+
+pub table Mistake | message: LogLine {
+  drain_host      | "--drain names a host that doesn't exist"
+  late_drain      | "a --drain's round plus --notice is more than --rounds"
+  crash_host      | "--crash names a host that isn't in the fleet"
+  restore_host    | "--restore names a host that isn't in the fleet"
+  no_such_crash   | "--crash or --restore names a host or a round that doesn't exist"
+}
 
 pub Options is cli.Cli {
   drains as "--drain HOST@ROUND"
@@ -97,32 +108,71 @@ pub Options is cli.Cli {
   restore as "--restore NODE@ROUND"
 }
 
-pub fn Options.scenario(self) -> Scenario {
-  maintenance = @drains.map(drain => Maintenance {
-    host: drain.host,
-    begins: first_slot(drain.round),
-    deadline: first_slot(drain.round + @notice),
-    ends: first_slot(drain.round + @notice + @downtime),
-  })
-
-  policy = Policy {
+// `fleet` is what the --fleet file holds, if there is one.
+pub fn Options.scenario(self, fleet: Fleet?) -> Scenario {
+  var policy = Policy {
     calendar: Calendar { seed: @seed },
-    host_count: @hosts,
-    maintenance,
+    host_count: fleet?.hosts.size else @hosts else default_hosts,
+    maintenance: @maintenance(fleet),
     move_slots: @move_slots,
     lanes: @lanes,
   }
 
-  incidents = @crash.map(crash => crash.incident(loses_disk: false))
-    + @restore.map(crash => crash.incident(loses_disk: true))
+  if fleet is some(own) {
+    policy.first_hosts = own.first_hosts
+    policy.capacities = own.capacities
+    policy.calendar.given = own.duties
+    policy.calendar.given.retain(((_, round), _) => round <= @rounds)
+  }
+
+  incidents = @crash.map(crash => @incident(crash, fleet, loses_disk: false))
+    + @restore.map(crash => @incident(crash, fleet, loses_disk: true))
   Scenario {
     policy,
-    validator_count: @validators,
+    validator_count: fleet?.validators.size else @validators else default_validators,
     rounds: @rounds,
     faults: @faults(),
     incidents,
     seed: @seed,
   }
+}
+
+// A fleet's hosts go by name alone, even if their names are digits.
+fn Options.find_host(self, name: Str, fleet: Fleet?) -> HostId? {
+  if fleet is some(own) { return own.hosts.get(name) }
+
+  host = try parse_whole(name)
+  if host < (@hosts else default_hosts) { host } else { none }
+}
+
+fn Options.maintenance(self, fleet: Fleet?) -> List<Maintenance> {
+  var drains = List<(HostId, Whole)>()
+  for drain in @drains {
+    host = @find_host(drain.host, fleet) else fail Mistake.drain_host
+    drains.push((host, drain.round))
+  }
+
+  if drains.is_empty() { drains.push((0, default_drain_round)) }
+  if drains.any(((_, round)) => round + @notice > @rounds) { fail Mistake.late_drain }
+
+  drains.map(((host, round)) => Maintenance {
+    host,
+    begins: first_slot(round),
+    deadline: first_slot(round + @notice),
+    ends: first_slot(round + @notice + @downtime),
+  })
+}
+
+fn Options.incident(self, crash: Crash, fleet: Fleet?, loses_disk: Bool) -> Incident {
+  node: Node = match @find_host(crash.node, fleet) {
+    some(host) => :host(host)
+    none if crash.is_coordinator() => :coordinator
+    none if fleet is none => fail Mistake.no_such_crash
+    none => fail if loses_disk { Mistake.restore_host } else { Mistake.crash_host }
+  }
+
+  if crash.round > @rounds { fail Mistake.no_such_crash }
+  Incident { node, round: crash.round, loses_disk }
 }
 
 fn Options.faults(self) -> Faults {

@@ -1,16 +1,19 @@
+import ./calendar { GivenDuties, GivenDuty }
+
 // No two numbers are the same, so that one can't stand in for another.
 const chosen = Options {
+  fleet: none,
   hosts: 5,
   validators: 27,
   rounds: 50,
   seed: 99,
-  drains: [Drain { host: 2, round: 4 }],
+  drains: [Drain { host: "2", round: 4 }],
   notice: 10,
   downtime: 7,
   move_slots: 17,
   lanes: 3,
-  crash: [Crash { node: :host(1), round: 20 }],
-  restore: [Crash { node: :coordinator, round: 21 }],
+  crash: [Crash { node: "1", round: 20 }],
+  restore: [Crash { node: "coordinator", round: 21 }],
   loss: 31,
   delays: 32,
   duplicates: 33,
@@ -23,7 +26,7 @@ const chosen = Options {
 }
 
 test "each option reaches its place in the scenario" {
-  expect chosen.scenario() == Scenario {
+  expect chosen.scenario(none) == Scenario {
     policy: Policy {
       calendar: Calendar { seed: 99 },
       host_count: 5,
@@ -51,6 +54,39 @@ test "each option reaches its place in the scenario" {
 }
 
 test "--calm turns off the random faults, and nothing else" {
-  expect Options { ..chosen, calm: true }.scenario()
-    == Scenario { ..chosen.scenario(), faults: Faults {} }
+  expect Options { ..chosen, calm: true }.scenario(none)
+    == Scenario { ..chosen.scenario(none), faults: Faults {} }
+}
+
+test "a fleet reaches its place in the scenario, without the duties after the last round" {
+  fleet = Fleet.parse("""
+    host 2 3
+    host 0
+    host 1 9
+    validator ann 1
+    validator bob 2
+    duty bob 51:1 6
+    duty bob 50:4 8
+    """)
+
+  numbered = chosen.scenario(none)
+  expect Options { ..chosen, hosts: none, validators: none }.scenario(fleet) == Scenario {
+    ..numbered,
+    policy: Policy {
+      ..numbered.policy,
+      calendar: Calendar {
+        seed: 99,
+        given: GivenDuties.of_pairs([((1, 50), GivenDuty { slot: 4, reward: 8 })]),
+      },
+      host_count: 3,
+      first_hosts: [2, 0],
+      capacities: [3, none, 9],
+      maintenance: [Maintenance { host: 0, begins: 32, deadline: 112, ends: 168 }],
+    },
+    validator_count: 2,
+    incidents: [
+      Incident { node: :host(2), round: 20, loses_disk: false },
+      Incident { node: :coordinator, round: 21, loses_disk: true },
+    ],
+  }
 }
