@@ -4,7 +4,7 @@ import ./calendar { Slot, round_of, slots_per_round }
 import ./deadlines { missed_deadlines }
 import ./events { Event, Miss, Reassignment }
 import ./history { Refusal }
-import ./messages { Move }
+import ./messages { HostId, Move }
 import ./names { Names }
 import ./planner { Policy }
 
@@ -48,13 +48,15 @@ pub fn Report.add(edit self, now: Slot, event: Event) {
 }
 
 pub fn Report.text(self) -> Text {
-  [
+  sections = [
     @moves_section(),
     @deadlines_section(),
     @missed_section(),
     @refused_section(),
     @faults_line(),
   ].join("\n")
+
+  if @names is :numbers { sections } else { "{@fleet_section()}\n{sections}" }
 }
 
 // A slot as ROUND:SLOT.
@@ -73,6 +75,31 @@ fn section(title: Str, header: List<Text>, rows: List<List<Text>>) -> Text {
 
 fn Report.moves_in_order(self) -> List<Reassignment> {
   @moves.sorted_by(change => (change.first_round, change.validator))
+}
+
+fn Report.fleet_section(self) -> Text {
+  var places = List.filled_by(@validator_count, validator => @policy.first_host(validator))
+  at_start = @count_by_host(places)
+  for change in @moves_in_order() { places[change.validator] = change.to }
+  at_end = @count_by_host(places)
+
+  duties = @done.duties + @missed.values().sum(tally => tally.duties)
+  section(
+    "Fleet: {@policy.calendar.given.size} of {duties} duties given",
+    ["host", "capacity", "at start", "at end"],
+    List<List<Text>>.filled_by(@policy.host_count, host => [
+      @names.host(host),
+      @policy.capacities[host].map(capacity => "{capacity}") else "-",
+      "{at_start[host]}",
+      "{at_end[host]}",
+    ]),
+  )
+}
+
+fn Report.count_by_host(self, places: [HostId]) -> List<Int> {
+  var counts = List.filled(@policy.host_count, 0)
+  for host in places { counts[host] += 1 }
+  counts
 }
 
 fn Report.moves_section(self) -> Text {

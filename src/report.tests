@@ -97,3 +97,15 @@ test "rows have the operator's names, in the operator's order" {
 
     """)
 }
+
+test "a fleet's report begins with every host, and where the last rows leave its validators" {
+  expect named_report().text().starts_with("""
+    Fleet: 0 of 0 duties given
+      host  capacity  at start  at end
+      west         -         2       1
+      east        40         0       1
+      shut         0         0       0
+
+    Moves:
+    """)
+}
