@@ -5,7 +5,8 @@ import ./messages { Gap, HostId, Permit }
 import ./planner { Maintenance, Placement, Policy }
 import ./votes { Round, Validator }
 
-// Whether each validator that has to move is moved well, and all the others are left alone.
+// Whether each validator that has to move is moved well, unless there's no room left for it, and
+// all the others are left alone.
 pub spec fn is_right_plan(
   policy: Policy,
   before: [Placement],
@@ -13,16 +14,61 @@ pub spec fn is_right_plan(
   unpromised: [Round],
   now: Slot,
 ) -> Bool {
-  after.size == before.size and every validator, placement in before {
-    if has_to_move(policy, policy.maintenance, placement, now) {
-      is_moved_well(policy, before, after, unpromised, now, validator)
-    } else {
-      after[validator] == placement
+  after.size == before.size
+    and waits_only_for_room(policy, policy.maintenance, after, now)
+    and every validator, placement in before {
+      if has_to_move(policy, policy.maintenance, placement, now)
+          and after[validator].host != placement.host {
+        is_moved_well(policy, before, after, unpromised, now, validator)
+      } else {
+        after[validator] == placement
+      }
+    }
+}
+
+// Whether every validator that still has to move has nowhere to go that isn't full.
+pub spec fn waits_only_for_room(
+  policy: Policy,
+  jobs: [Maintenance],
+  placements: [Placement],
+  now: Slot,
+) -> Bool {
+  every placement in placements {
+    if has_to_move(policy, jobs, placement, now) {
+      is_out_of_room(policy, placements, placement.host, now)
     }
   }
 }
 
-// Whether one of these jobs is emptying the validator's host, and the validator can leave.
+pub spec fn is_out_of_room(
+  policy: Policy,
+  placements: [Placement],
+  from: HostId,
+  now: Slot,
+) -> Bool {
+  every to in 0..policy.host_count {
+    if can_take_over(policy, to, from, now) { is_full(policy, placements, to) }
+  }
+}
+
+pub spec fn is_full(policy: Policy, placements: [Placement], host: HostId) -> Bool {
+  policy.capacities.get(host) is some(some(capacity)) and load_of(placements, host) >= capacity
+}
+
+// Whether no host has more validators than its capacity.
+pub spec fn is_within_capacity(capacities: [Size?], placements: [Placement]) -> Bool {
+  every host, limit in capacities {
+    if limit is some(capacity) { load_of(placements, host) <= capacity }
+  }
+}
+
+// A validator that's moving counts against its new host alone.
+pub spec fn load_of(placements: [Placement], host: Int) -> Int {
+  placements.count(placement => placement.host == host)
+}
+
+// Whether one of these jobs is emptying the validator's host, and the validator could leave, given
+// room.
 pub spec fn has_to_move(
   policy: Policy,
   jobs: [Maintenance],

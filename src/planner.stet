@@ -6,7 +6,7 @@ import ./messages { Gap, HostId, Move }
 import ./plan_rules {
   beats, can_take_over, has_best_gap, has_successor, has_to_move, is_after_permits, is_available,
   is_draining, is_moved_well, is_priced_right, is_right_plan, is_settled, lanes_in_use,
-  meets_deadline,
+  meets_deadline, is_full, is_out_of_room, is_within_capacity, load_of, waits_only_for_room,
 }
 import ./votes { Round, Validator }
 
@@ -59,8 +59,15 @@ pub fn Placement.unfinished_move(self, now: Slot) -> Move? {
 
 // How many validators each host has. One that's moving counts against its new host alone.
 fn count_loads(placements: [Placement], host_count: Size) -> List<Int> {
+  claim result.size == host_count and are_loads(result, placements)
+
   var loads = List.filled(host_count, 0)
-  for placement in placements { loads[placement.host] += 1 }
+  for at, placement in placements {
+    invariant are_loads(loads, placements[..at])
+
+    loads[placement.host] += 1
+  }
+
   loads
 }
 
@@ -73,6 +80,9 @@ pub fn plan_moves(
   now: Slot,
 ) {
   claim is_right_plan(policy, old placements, placements, unpromised, now)
+  claim if is_within_capacity(policy.capacities, old placements) {
+    is_within_capacity(policy.capacities, placements)
+  }
 
   // This runs in every slot, so a host that's empty already, or whose validators are waiting for
   // room, mustn't cost a pass of its own.
@@ -81,6 +91,8 @@ pub fn plan_moves(
   spec start = placements
   for at, job in policy.maintenance {
     invariant is_planned_for(policy, at, start, placements, unpromised, now)
+    invariant waits_only_for_room(policy, policy.maintenance[..at], placements, now)
+    invariant are_loads(loads, placements) and grows_within_capacity(policy, start, placements)
 
     spec earlier = placements
     if job.begins <= now < job.ends {
@@ -89,6 +101,7 @@ pub fn plan_moves(
       }
 
       proof one_more_job(policy, at, start, earlier, placements, unpromised, now)
+      proof still_no_room(policy, at, earlier, placements, unpromised, now)
     }
   }
 }
@@ -101,9 +114,17 @@ fn empty_host(
   from: HostId,
   now: Slot,
 ) {
-  proved require is_draining(policy.maintenance, from, now)
+  proved require is_draining(policy.maintenance, from, now), are_loads(loads, placements)
 
   claim is_emptied_up_to(placements.size, policy, from, old placements, placements, unpromised, now)
+  claim are_loads(loads, placements) and grows_within_capacity(policy, old placements, placements)
+  claim only_loses_from(from, old placements, placements)
+  claim if not is_left_on(from, old placements, now)
+      or is_out_of_room(policy, old placements, from, now) {
+    identical(placements, old placements)
+  }
+
+  claim if is_left_on(from, placements, now) { is_out_of_room(policy, placements, from, now) }
 
   spec start = placements
   deadline = policy.next_deadline(from, now) else return
@@ -123,6 +144,14 @@ fn empty_host(
   for validator in 0..placements.size {
     invariant lanes.counts(placements, from, now, deadline)
     invariant is_emptied_up_to(validator, policy, from, start, placements, unpromised, now)
+    invariant are_loads(loads, placements) and grows_within_capacity(policy, start, placements)
+    invariant only_loses_from(from, start, placements)
+    invariant every host: HostId {
+      destinations.has(host)
+        == (can_take_over(policy, host, from, now) and not is_full(policy, placements, host))
+    }
+
+    invariant if is_left_on(from, placements[..validator], now) { destinations.is_empty() }
 
     placement = placements[validator]
     if placement.host != from or placement.unfinished_move(now) is not none { continue }

@@ -140,7 +140,30 @@ spec fn is_in_service(policy: Policy, host: HostId, from: Slot, until: Int) -> B
   }
 }
 
-// Whether this host's validators are moved well, among the first `count`, and no others are moved.
+spec fn are_loads(loads: [Int], placements: [Placement]) -> Bool {
+  every host, load in loads { load == load_of(placements, host) }
+}
+
+// Whether each host that has gained validators is within its capacity.
+spec fn grows_within_capacity(policy: Policy, before: [Placement], after: [Placement]) -> Bool {
+  every host, limit in policy.capacities {
+    if limit is some(capacity) { load_of(after, host) <= max(load_of(before, host), capacity) }
+  }
+}
+
+spec fn only_loses_from(from: HostId, before: [Placement], after: [Placement]) -> Bool {
+  every host: HostId {
+    host == from or load_of(after, host) >= load_of(before, host)
+  }
+}
+
+// Whether the host has a validator that's free to leave.
+spec fn is_left_on(host: HostId, placements: [Placement], now: Slot) -> Bool {
+  any placement in placements { placement.host == host and is_settled(placement, now) }
+}
+
+// Whether those of this host's first `count` validators that leave are moved well, and no others
+// are moved.
 spec fn is_emptied_up_to(
   count: Size,
   policy: Policy,
@@ -154,7 +177,8 @@ spec fn is_emptied_up_to(
     if validator < count
         and placement.host == from
         and is_settled(placement, now)
-        and has_successor(policy, from, now) {
+        and has_successor(policy, from, now)
+        and after[validator].host != from {
       is_moved_well(policy, before, after, unpromised, now, validator)
     } else {
       after[validator] == placement
@@ -177,7 +201,7 @@ proof fn one_more_validator(
   require validator < before.size, validator < unpromised.size, after.size == before.size
   require every other in 0..before.size { other == validator or after[other] == decided[other] }
   require before[validator].host == from, is_settled(before[validator], now)
-  require can_take_over(policy, after[validator].host, from, now)
+  require can_take_over(policy, after[validator].host, from, now), after[validator].host != from
   require if after[validator].move is some(move) {
     move.validator == validator and move.from == from and move.to == after[validator].host
   }
@@ -215,7 +239,8 @@ spec fn is_planned_for(
   count <= policy.maintenance.size
     and after.size == before.size
     and every validator, placement in before {
-      if has_to_move(policy, policy.maintenance[..count], placement, now) {
+      if has_to_move(policy, policy.maintenance[..count], placement, now)
+          and after[validator].host != placement.host {
         is_moved_well(policy, before, after, unpromised, now, validator)
       } else {
         after[validator] == placement
@@ -236,6 +261,10 @@ proof fn one_more_job(
   require at < policy.maintenance.size
   require policy.maintenance[at].begins <= now < policy.maintenance[at].ends
   require is_planned_for(policy, at, before, earlier, unpromised, now)
+  require if is_draining(policy.maintenance[..at], policy.maintenance[at].host, now) {
+    identical(after, earlier)
+  }
+
   require is_emptied_up_to(
     after.size,
     policy,
@@ -253,7 +282,7 @@ proof fn one_more_job(
 
   // No validator moves twice, since none is sent to a host that's being emptied.
   prove every validator, placement in before {
-    if has_to_move(policy, done, placement, now) {
+    if has_to_move(policy, done, placement, now) and earlier[validator].host != placement.host {
       earlier[validator].host != host and after[validator] == earlier[validator]
     }
   }
@@ -262,7 +291,7 @@ proof fn one_more_job(
     prove every validator in 0..before.size { after[validator] == earlier[validator] }
   } else {
     prove every validator, placement in before {
-      if has_to_move(policy, done, placement, now) {
+      if has_to_move(policy, done, placement, now) and earlier[validator].host != placement.host {
         is_moved_well(policy, before, after, unpromised, now, validator)
       }
     } by {
@@ -272,13 +301,43 @@ proof fn one_more_job(
     prove every validator, placement in before {
       if placement.host == host
           and is_settled(placement, now)
-          and has_successor(policy, host, now) {
+          and has_successor(policy, host, now)
+          and after[validator].host != host {
         is_moved_well(policy, before, after, unpromised, now, validator)
       }
     } by {
       other_hosts_dont_matter(policy, earlier, after, before, after, unpromised, now, validator)
     }
   }
+}
+
+// Emptying one host makes no room for another's validators, since they can't go to it.
+proof fn still_no_room(
+  policy: Policy,
+  at: Size,
+  earlier: [Placement],
+  after: [Placement],
+  unpromised: [Round],
+  now: Slot,
+) {
+  require at < policy.maintenance.size
+  require policy.maintenance[at].begins <= now < policy.maintenance[at].ends
+  require waits_only_for_room(policy, policy.maintenance[..at], earlier, now)
+  require is_emptied_up_to(
+    after.size,
+    policy,
+    policy.maintenance[at].host,
+    earlier,
+    after,
+    unpromised,
+    now,
+  )
+  require only_loses_from(policy.maintenance[at].host, earlier, after)
+  require if is_left_on(policy.maintenance[at].host, after, now) {
+    is_out_of_room(policy, after, policy.maintenance[at].host, now)
+  }
+
+  claim waits_only_for_room(policy, policy.maintenance[..at + 1], after, now)
 }
 
 // Whether the two take up the same of this host's lanes from now on.
