@@ -5,8 +5,8 @@ import ./coordinator { Book, Coordinator, lead_rounds }
 import ./history { History }
 import ./host { Answer, Disk, Host }
 import ./ledger { Ledger }
-import ./messages { Envelope, HostId, Move, Permit }
-import ./plan_rules { is_right_plan }
+import ./messages { Envelope, HostId, Message, Move, Permit }
+import ./plan_rules { is_right_plan, is_within_capacity, starts_within_capacity }
 import ./planner { Policy }
 import ./turns { Turn, Turns }
 import ./votes { Validator, Vote, conflict, is_harmless }
@@ -58,6 +58,18 @@ pub type Cluster {
     }
   }
 
+  // The plan never overfills a host. Nor does any plan that could take its place, from a backup or
+  // from a host's roster.
+  claim is_within_capacity(@coordinator.policy.capacities, @coordinator.book.placements)
+  claim every host in @hosts { disk_fits(@coordinator.policy.capacities, host.disk) }
+  claim every envelope in @in_flight {
+    message_fits(@coordinator.policy.capacities, envelope.message)
+  }
+  claim every backup in @backups {
+    is_within_capacity(@coordinator.policy.capacities, backup.book.placements)
+      and every disk in backup.disks { disk_fits(@coordinator.policy.capacities, disk) }
+  }
+
   // The coordinator has orders for every host.
   claim @hosts.size == @coordinator.policy.host_count
 
@@ -70,7 +82,20 @@ pub type Cluster {
       and every disk in backup.disks { @ledger.backs_disk(@cast, disk) }
   }
 
+spec fn disk_fits(capacities: [Size?], disk: Disk) -> Bool {
+  if disk.roster is some(roster) { is_within_capacity(capacities, roster.placements) } else { true }
+}
+
+spec fn message_fits(capacities: [Size?], message: Message) -> Bool {
+  match message {
+    :orders(_, _, roster) | :reminder(roster) => is_within_capacity(capacities, roster.placements)
+    :handover(..) | :receipt(_) => true
+  }
+}
+
 pub fn Cluster.new(policy: Policy, validator_count: Size) -> Cluster {
+  proved require starts_within_capacity(policy, validator_count)
+
   turns = Turns(validator_count)
   hosts = List.filled_by(policy.host_count, id => Host.start(id, Disk {}, turns))
   Cluster { turns, coordinator: Coordinator(policy, validator_count), hosts }

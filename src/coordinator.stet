@@ -2,7 +2,7 @@
 // names two for one turn, even after it's restored from an old backup.
 import ./calendar { Slot }
 import ./messages { Envelope, Message, Move, Permit }
-import ./plan_rules { follows_plan, is_right_plan }
+import ./plan_rules { follows_plan, is_right_plan, is_within_capacity, starts_within_capacity }
 import ./planner { Placement, Policy, plan_moves }
 import ./roster { Roster }
 import ./turns { Turn, Turns }
@@ -40,6 +40,10 @@ pub type Coordinator {
 
 // The very first start.
 pub fn Coordinator.new(policy: Policy, validator_count: Size) -> Coordinator {
+  claim if starts_within_capacity(policy, validator_count) {
+    is_within_capacity(policy.capacities, result.book.placements)
+  }
+
   placements =
     List.filled_by(validator_count, validator => Placement { host: policy.first_host(validator) })
   Coordinator {
@@ -77,6 +81,10 @@ pub fn Coordinator.plan(edit self, now: Slot) {
     is_right_plan(@policy, old @book.placements, @book.placements, @unpromised, now)
       and @book.as_of == now + 1
       and @waits_until is none
+  }
+
+  claim if is_within_capacity(@policy.capacities, old @book.placements) {
+    is_within_capacity(@policy.capacities, @book.placements)
   }
 
   if @is_waiting(now) { return }

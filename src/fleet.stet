@@ -50,6 +50,14 @@ pub type Fleet {
   pub readonly first_hosts: List<HostId> = [],  // One for each validator.
   pub readonly duties: GivenDuties = Map(),
 }
+  claim @loads.size == @capacities.size and @validators.size == @first_hosts.size
+  claim every first in @first_hosts { first < @loads.size }
+  claim every host, load in @loads { load == @first_hosts.count(first => first == host) }
+
+  // No host starts with more validators than its capacity.
+  claim every host, limit in @capacities {
+    if limit is some(capacity) { @first_hosts.count(first => first == host) <= capacity }
+  }
 
 // Takes bytes, since a comment needn't be UTF-8.
 pub fn Fleet.parse(file: [u8]) -> Fleet {

@@ -5,6 +5,7 @@ import ./coordinator { lead_rounds }
 import ./faults { Faults, Incident, Lingering, Percent }
 import ./fleet { Fleet }
 import ./messages { HostId, Node }
+import ./plan_rules { starts_within_capacity }
 import ./planner { Maintenance, Policy }
 import ./simulation { Scenario }
 
@@ -110,6 +111,12 @@ pub Options is cli.Cli {
 
 // `fleet` is what the --fleet file holds, if there is one.
 pub fn Options.scenario(self, fleet: Fleet?) -> Scenario {
+  claim if succeeds {
+    starts_within_capacity(result.policy, result.validator_count)
+  }
+
+  claim if succeeds and fleet is some(own) { result.policy.capacities == own.capacities }
+
   var policy = Policy {
     calendar: Calendar { seed: @seed },
     host_count: fleet?.hosts.size else @hosts else default_hosts,

@@ -62,6 +62,17 @@ pub spec fn is_within_capacity(capacities: [Size?], placements: [Placement]) -> 
   }
 }
 
+// The same, of where the validators start. Hosts only have capacities in a fleet, which places
+// every validator.
+pub spec fn starts_within_capacity(policy: Policy, validator_count: Size) -> Bool {
+  every host, limit in policy.capacities {
+    if limit is some(capacity) {
+      policy.first_hosts.size == validator_count
+        and policy.first_hosts.count(first => first == host) <= capacity
+    }
+  }
+}
+
 // A validator that's moving counts against its new host alone.
 pub spec fn load_of(placements: [Placement], host: Int) -> Int {
   placements.count(placement => placement.host == host)

@@ -7,6 +7,7 @@ import ./events { Event, Miss, Reassignment }
 import ./faults { Faults, Incident, happens }
 import ./host { Answer }
 import ./messages { HostId, Move, Permit }
+import ./plan_rules { starts_within_capacity }
 import ./planner { Policy }
 import ./power { Power }
 import ./turns { Turn }
@@ -40,6 +41,8 @@ type Simulation {
 
 // Returns every vote that was cast.
 pub fn run(scenario: Scenario, observe: fn(Slot, Event)) -> List<Vote> {
+  proved require starts_within_capacity(scenario.policy, scenario.validator_count)
+
   // The spec's two rules, written out so that they don't rest on `conflict` being right.
   claim every a in result {
     every b in result {
@@ -59,6 +62,8 @@ pub fn run(scenario: Scenario, observe: fn(Slot, Event)) -> List<Vote> {
 }
 
 fn Simulation.new(scenario: Scenario) -> Simulation {
+  proved require starts_within_capacity(scenario.policy, scenario.validator_count)
+
   var cluster = Cluster(scenario.policy, scenario.validator_count)
   cluster.back_up()
   key_holders: List<List<HostId>> =
