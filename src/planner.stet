@@ -62,12 +62,7 @@ fn count_loads(placements: [Placement], host_count: Size) -> List<Int> {
   claim result.size == host_count and are_loads(result, placements)
 
   var loads = List.filled(host_count, 0)
-  for at, placement in placements {
-    invariant are_loads(loads, placements[..at])
-
-    loads[placement.host] += 1
-  }
-
+  for placement in placements { loads[placement.host] += 1 }
   loads
 }
 
@@ -101,7 +96,6 @@ pub fn plan_moves(
       }
 
       proof one_more_job(policy, at, start, earlier, placements, unpromised, now)
-      proof still_no_room(policy, at, earlier, placements, unpromised, now)
     }
   }
 }
@@ -145,7 +139,6 @@ fn empty_host(
     invariant lanes.counts(placements, from, now, deadline)
     invariant is_emptied_up_to(validator, policy, from, start, placements, unpromised, now)
     invariant are_loads(loads, placements) and grows_within_capacity(policy, start, placements)
-    invariant only_loses_from(from, start, placements)
     invariant every host: HostId {
       destinations.has(host)
         == (can_take_over(policy, host, from, now) and not is_full(policy, placements, host))

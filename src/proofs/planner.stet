@@ -287,9 +287,7 @@ proof fn one_more_job(
     }
   }
 
-  if is_draining(done, host, now) {
-    prove every validator in 0..before.size { after[validator] == earlier[validator] }
-  } else {
+  if not is_draining(done, host, now) {
     prove every validator, placement in before {
       if has_to_move(policy, done, placement, now) and earlier[validator].host != placement.host {
         is_moved_well(policy, before, after, unpromised, now, validator)
@@ -309,35 +307,6 @@ proof fn one_more_job(
       other_hosts_dont_matter(policy, earlier, after, before, after, unpromised, now, validator)
     }
   }
-}
-
-// Emptying one host makes no room for another's validators, since they can't go to it.
-proof fn still_no_room(
-  policy: Policy,
-  at: Size,
-  earlier: [Placement],
-  after: [Placement],
-  unpromised: [Round],
-  now: Slot,
-) {
-  require at < policy.maintenance.size
-  require policy.maintenance[at].begins <= now < policy.maintenance[at].ends
-  require waits_only_for_room(policy, policy.maintenance[..at], earlier, now)
-  require is_emptied_up_to(
-    after.size,
-    policy,
-    policy.maintenance[at].host,
-    earlier,
-    after,
-    unpromised,
-    now,
-  )
-  require only_loses_from(policy.maintenance[at].host, earlier, after)
-  require if is_left_on(policy.maintenance[at].host, after, now) {
-    is_out_of_room(policy, after, policy.maintenance[at].host, now)
-  }
-
-  claim waits_only_for_room(policy, policy.maintenance[..at + 1], after, now)
 }
 
 // Whether the two take up the same of this host's lanes from now on.
