@@ -37,7 +37,8 @@ pub fn Calendar.duty(self, validator: Validator, round: Round) -> Duty {
     result.slot == round * slots_per_round + given.slot and result.reward == given.reward
   }
 
-  if @given.get((validator, round)) is some(given) {
+  // Without a fleet, this saves hashing the key.
+  if not @given.is_empty() and @given.get((validator, round)) is some(given) {
     return Duty { slot: first_slot(round) + given.slot, reward: given.reward }
   }
 

@@ -7,31 +7,31 @@ import ./report { time_text }
 import ./votes { Vote }
 
 pub fn line(now: Slot, event: Event, names: Names) -> Text {
-  "{time_text(now)} {describe(event, names)}"
-}
-
-fn describe(event: Event, names: Names) -> Text {
+  time = time_text(now)
   match event {
-    :voted(host, vote, _) => "host {names.host(host)} casts {vote_text(vote, names)}"
+    :voted(host, vote, _) => "{time} host {names.host(host)} casts {vote_text(vote, names)}"
     :refused(host, vote, reason) =>
-      "host {names.host(host)} refuses {vote_text(vote, names)}: {reason.label}"
-    :missed(turn, cause, reward) =>
-      "validator {names.validator(turn.validator)} misses a duty worth {reward}: {cause.label()}"
+      "{time} host {names.host(host)} refuses {vote_text(vote, names)}: {reason.label}"
+    :missed(turn, cause, reward) => {
+      validator = names.validator(turn.validator)
+      "{time} validator {validator} misses a duty worth {reward}: {cause.label()}"
+    }
     :reassigned(change) => {
       validator = names.validator(change.validator)
-      "validator {validator} belongs to host {names.host(change.to)} from round {change.first_round}"
+      to = names.host(change.to)
+      "{time} validator {validator} belongs to host {to} from round {change.first_round}"
     }
     :history_arrived(move) => {
       validator = names.validator(move.validator)
       from = names.host(move.from)
-      "host {names.host(move.to)} gets validator {validator}'s history from host {from}"
+      "{time} host {names.host(move.to)} gets validator {validator}'s history from host {from}"
     }
-    :maintenance_began(host) => "host {names.host(host)} is switched off for maintenance"
-    :crashed(node) => "{node_text(node, names)} crashes"
-    :restarted(node, none) => "{node_text(node, names)} restarts"
+    :maintenance_began(host) => "{time} host {names.host(host)} is switched off for maintenance"
+    :crashed(node) => "{time} {node_text(node, names)} crashes"
+    :restarted(node, none) => "{time} {node_text(node, names)} restarts"
     :restarted(node, some(backup)) =>
-      "{node_text(node, names)} restarts from the backup of {time_text(backup)}"
-    :message_lost(to) => "a message to {node_text(to, names)} is lost"
+      "{time} {node_text(node, names)} restarts from the backup of {time_text(backup)}"
+    :message_lost(to) => "{time} a message to {node_text(to, names)} is lost"
   }
 }
 
