@@ -11,6 +11,7 @@ missed duties and refused votes.
     tmp/main --seed 7 --loss 40 --crashes 5  # the same, with random faults
     tmp/main --drain 0@2 --drain 1@18        # one host after another
     tmp/main --calm --restore 1@9 --trace    # one chosen fault, event by event
+    tmp/main --fleet my.txt --drain old@4    # your own hosts, validators and duties
     tmp/main --help
 
 `--calm` prints this. A time such as `5:3` is slot 3 of round 5, and a round has slots 0 to 7.
@@ -43,9 +44,49 @@ A *missed deadline* is a host that still had validators in the slot when a `--dr
 even with `--downtime 0`. Where a validator is follows from the Moves table, taken in its order. A
 planned move counts from the start of its gap, and an unplanned one from the start of its first round.
 
-The exit code is 0, even with missed deadlines, or 2 for a wrong option, or 1 if the audit were to
-find a conflict. It's 101 if the output can't be written. A million validators need over 2 GB of
-memory.
+The exit code is 0, even with missed deadlines, or 2 for a wrong option or fleet file, or 1 if the
+audit were to find a conflict. It's 101 if the output can't be written. A million validators need over
+2 GB of memory.
+
+## Your own fleet
+
+`--fleet FILE` takes the place of `--hosts` and `--validators`. It's the only file that's read, and
+none is written.
+
+    # Rack 1
+    host old
+    host east 40
+    validator ann old
+    duty ann 4:5 120
+
+| Line | What it gives |
+|-|-|
+| `host NAME [CAPACITY]` | A host for 0 to 1000000000 validators, or with no limit. |
+| `validator NAME HOST` | A validator, and where it starts. |
+| `duty VALIDATOR ROUND:SLOT REWARD` | A duty in place of the seed's for that validator and round. The round and the reward are 1 to 1000000000, and the slot is 0 to 7. |
+
+Spaces or tabs separate words, and lines may end in CRLF. Blank lines are skipped, and so are those
+whose first word begins with `#`. A name is ASCII letters, digits, `.`, `_` and `-`, and doesn't begin
+with `-`. It's declared once, above any line that uses it, and no host is named `coordinator`. Duties
+come in any order, and those after the last round change nothing. A fleet needs two hosts and a
+validator. A bad file is refused with its first bad line and the reason.
+
+Order in the file takes the place of numbers, so the default drain is the first host's, at round 4.
+`--drain`, `--crash` and `--restore` take host names, even where those are digits, and all the output
+uses names.
+
+A validator goes to the host with the fewest, among those in service that have room. **From the moment
+that its move is decided, it counts against its new host and no longer its old one.** If no such host
+has room, it waits, takes no lane, and moves once there's room. Hosts that are emptied at once get the
+room in the order of their `--drain` options.
+
+The report begins with one more section. Its title counts the duties within the run, and "at end" is
+after every row of the Moves table.
+
+    Fleet: 1 of 40 duties given
+      host  capacity  at start  at end
+      old          -         1       0
+      east        40         0       1
 
 ## How it works
 
@@ -74,12 +115,13 @@ A host is heard *in time* if its roster arrives by the sixth slot after the rest
 8:6, for a restart at 8:0. **If no host that knows of a move is heard from in time, that move is
 forgotten.** The coordinator goes by its backup, or by the newest roster that did come, and a later
 message changes nothing. It can then send a validator back to its old host without its history, use
-too many lanes, or stop a validator outside the reported gap. It still causes no conflicting vote.
+too many lanes, stop a validator outside the reported gap, or give away the room that the move took,
+so that "at end" shows a host above its capacity. It still causes no conflicting vote.
 
 ## What's proved
 
-These hold for any number of hosts and validators, after any order of requests, restarts, restored
-backups, and lost, late or repeated messages.
+These hold for any number of hosts and validators, and any fleet that's accepted, after any order of
+requests, restarts, restored backups, and lost, late or repeated messages.
 
 **Votes are safe** (src/cluster.stet, src/host.stet).
 
@@ -113,17 +155,23 @@ These two groups are about a few steps each. That a run takes those steps, and i
 **Moves take the cheapest gap** (src/plan_rules.stet).
 
 - Each time that the coordinator plans, outside that wait, a validator on a host that's being emptied
-  goes to a host that's in service up to the deadline, if there is one, and its last move is over.
-  The rest stay.
+  goes to a host that's in service up to the deadline, if its last move is over. It waits only if
+  there's no such host, or the new plan leaves them all full. The rest stay.
 - It gets the available gap whose duties are worth the least in the calendar, the earliest on a tie,
   and goes without a gap only if none is available. A gap is available if it starts after this slot
   and after every duty that may have a permit, ends by the host's deadline, and has a lane free.
+- A duty that the calendar is given keeps its slot and its reward (src/calendar.stet).
 - A permit for a duty before the gap names the old host, and any later one the new host. Just the
   duties in the gap are sat out.
 
-Lower-numbered validators are served first. So the total over all moves may not be the least, and a
+Earlier validators are served first. So the total over all moves may not be the least, and a
 validator may get no gap when another order would have fitted them all in. These rules also go by
 the coordinator's own record, which lacks any move that was forgotten as above.
+
+**No plan overfills a host** (src/cluster.stet, src/fleet.stet). No accepted fleet starts a host above
+its capacity, and the coordinator's plan never puts it there. Nor does any plan in a backup, on a host
+or in a message. This is about the plan, and not the Moves table, which lags behind it and keeps moves
+that were forgotten.
 
 **Missed deadlines are all listed** (src/deadlines.stet). Given the Moves table, a host and a deadline
 are listed just if the table leaves a validator there, and with the right number. The order of the
@@ -135,19 +183,23 @@ steps that finish, and don't rule out a panic or running out of memory.
 
 ## What's only tested
 
-- That whole runs go well. With no faults and a host that stays in service, a drained host is empty
-  by its deadline, and a planned move costs just the duties in its gap. Voting resumes after a crash
-  or a restore.
+- That whole runs go well. With no faults and a host that stays in service and has room, a drained
+  host is empty by its deadline, and a planned move costs just the duties in its gap. Voting resumes
+  after a crash or a restore.
+- That a fleet file is read as it's written, that a bad one is refused at its first bad line, and that
+  its names, starting hosts and duties reach the run and the output. Also the Fleet section's counts,
+  and that a fleet which spells out the numbers changes nothing else.
 - That in a calm run, restoring the coordinator goes event for event as its plain crash does, if any
   host runs during the crash. NOTES.md says what differs if none does. Also that a plan's date is
   right, and that a host that's down holds up no other's permits.
-- That a validator goes to the host with the fewest, and that the coordinator plans in every slot.
-  Whole runs are compared with a plain planner (src/plain_planner.tests).
+- That a validator goes to the host with the fewest, who gets the last room, and that the coordinator
+  plans in every slot. Whole runs are compared with a plain planner (src/plain_planner.tests).
 - That the simulation inflicts the faults that it reports, at the rates that were asked for. A
   restored node gets the disk of a backup from before it went down, a node that's down does nothing,
   messages are lost, held back and repeated, and every running host that has had a validator is
   asked to vote.
-- That a run stays quick with a long notice or thousands of drains, even with no host to spare.
+- That a run stays quick with a long notice or thousands of drains, even with no host or no room to
+  spare. 10,000 validators with 400,000 given duties take about a second.
 - That the printed deadlines are those that the printed Moves table leaves, each once and in order.
 - That the options reach the run, that the report counts each duty once and tells planned moves from
   unplanned ones, and that a seed repeats its run.

@@ -132,7 +132,7 @@ pub fn Cluster.ask(edit self, host: HostId, vote: Vote) -> Answer {
 
 pub fn Cluster.plan(edit self, now: Slot) {
   // It decides nothing while it waits for the hosts. After that, each validator that has to move
-  // takes the cheapest gap that's available, and no other moves.
+  // takes the cheapest gap that's available, unless there's no room for it, and no other moves.
   claim if (old @coordinator).is_waiting(now) {
     identical(@coordinator, old @coordinator)
   } else {
