@@ -104,6 +104,7 @@ pub table Mistake | message: LogLine {
 }
 
 pub Options is cli.Cli {
+  fleet as "--fleet FILE"
   drains as "--drain HOST@ROUND"
   crash as "--crash NODE@ROUND"
   restore as "--restore NODE@ROUND"
