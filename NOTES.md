@@ -2,10 +2,10 @@
 
 ## Open questions about the spec
 
-- **When two hosts are emptied at once and room is short, who gets it?** The ticket says that order
-  in the file decides who's planned first, as numbers do. But numbers only decide within one host:
-  hosts are taken in the order of the `--drain` options. We kept that, or rule 12 would break. So the
-  host that's named first gets the room, even if the other's deadline is sooner.
+- **When is a move "under way", so that `--cancel` lets it finish?** We say: once its gap has started,
+  or a duty from the gap's start on may have a permit, which is up to two rounds sooner. A permit
+  can't be taken back, so dropping the move then would cost that duty. A coordinator that has
+  restarted counts every turn that it may have promised, so it can finish a move that had no permit.
 
 ## Rules that must always hold
 
@@ -15,10 +15,11 @@
 4. A planned move takes the available gap that costs me the least reward, by my own calendar where
    I've given one.
 5. When nothing goes wrong, and hosts with no maintenance from the drain's start to its deadline have
-   room for its validators, the machine is empty by then, and a planned move costs me only the duties
-   in its gap.
+   room for its validators, the machine is empty by then, unless I call the drain off. A planned move
+   costs me only the duties in its gap.
 6. The report accounts for every duty, and the same options always give the same report.
-7. Every host that still had a validator at its deadline is listed, and no other.
+7. Every host that still had a validator at its deadline is listed, and no other. A drain that's
+   called off has no deadline.
 8. With `--calm` and no other crash or restore, restoring the coordinator gives the same report as
    its plain crash, apart from the Faults line, if each validator's latest host is running when it
    restarts, or comes back in that very slot. The one exception is when every host was off for the
@@ -33,6 +34,9 @@
     restored or is lost.
 12. A fleet that spells out the numbered hosts and validators, with no capacities or duties, gives the
     same report and trace as they do, apart from the Fleet section.
+13. Until a cancel's round, the run goes event for event as it would without that cancel.
+14. A drain that's called off never switches its host off.
+15. When nothing goes wrong, a dropped move costs its validator no duty.
 
 ## Other rules
 
@@ -64,7 +68,15 @@
   a second vote, though the first wasn't cast.
 - A host's validators are planned in order of number, or of the fleet file, so a later one gets the
   best gap and the room that are left.
+- When hosts are emptied at once and room is short, they get it in the order of their `--drain`
+  options, even if a later one's deadline is sooner.
 - If a host's maintenances overlap, its moves keep to the earliest deadline of those not yet over.
+- A cancel that fits only drains which an earlier one calls off is accepted, does nothing, and has no
+  line in the trace.
+- A cancel doesn't bring back a host that another drain has switched off, and validators go on leaving
+  for that one.
+- A dropped move's history isn't sent, unless its old host hasn't heard of the drop when the gap
+  starts. A later drain may plan the very same move again.
 - Validators don't move back after maintenance, and don't leave a host because it crashed.
 - Each turn that passes while the coordinator is down, or in the slot before, costs that validator a
   later turn, after which its history is uncertain. If it's down from the start, rounds 1 and 2 get
@@ -77,7 +89,8 @@
 - A random crash lasts 1 to 16 slots. Each node is backed up at the start, and then every four rounds
   if it's running. A restore uses any of that node's last three backups.
 - Messages to a node that's down are dropped, but only those that the network loses count as lost.
-- Every `--drain`'s deadline has to fall within the run, including the default one's, in round 12.
+- Every `--drain`'s deadline has to fall within the run, including the default one's, in round 12,
+  and one that's called off.
 - Counts stop at a billion, to rule out overflow. Delays and duplicates stop at 90 percent.
 - In a fleet file, hosts and validators have separate names, so one of each may share a name. Names
   are compared exactly: `a` isn't `A`, and `07` isn't `7`.
