@@ -45,9 +45,11 @@ pub fn missed_deadlines(
   validator_count: Size,
   moves: [Reassignment],
 ) -> List<MissedDeadline> {
-  // Every host that still had a validator at its deadline is listed, and no other.
+  // Every host that still had a validator at its deadline is listed, and no other. A maintenance
+  // that ended before its deadline was called off, and doesn't count.
   claim every job in policy.maintenance {
-    if validators_on(policy, validator_count, moves, job.host, job.deadline) > 0 {
+    if job.deadline <= job.ends
+        and validators_on(policy, validator_count, moves, job.host, job.deadline) > 0 {
       any row in result { row.host == job.host and row.deadline == job.deadline }
     }
   }
@@ -56,10 +58,13 @@ pub fn missed_deadlines(
     row.validators_left > 0
       and row.validators_left
         == validators_on(policy, validator_count, moves, row.host, row.deadline)
-      and any job in policy.maintenance { row.host == job.host and row.deadline == job.deadline }
+      and any job in policy.maintenance {
+        row.host == job.host and row.deadline == job.deadline and job.deadline <= job.ends
+      }
   }
 
-  var deadlines = policy.maintenance.map(job => (job.deadline, job.host)).sorted()
+  jobs = policy.maintenance.filter(job => not job.is_called_off())
+  var deadlines = jobs.map(job => (job.deadline, job.host)).sorted()
   deadlines.dedup()
 
   // There can be thousands of deadlines, so this passes through the moves just once, by time.

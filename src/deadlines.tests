@@ -42,3 +42,9 @@ test "a validator that never moves is where the operator placed it" {
   expect missed_deadlines(placed, 3, []).map(missed => (missed.host, missed.validators_left))
     == [(1, 1), (2, 2)]
 }
+
+test "a maintenance that's called off has no deadline to miss" {
+  var settings = policy
+  settings.maintenance[1].ends = 79
+  expect missed_deadlines(settings, 3, []).map(missed => missed.host) == [0, 2]
+}

@@ -24,6 +24,7 @@ pub type Event =
   | reassigned(Reassignment)
   | history_arrived(Move)
   | maintenance_began(HostId)
+  | maintenance_called_off(HostId)
   | crashed(Node)
   | restarted(node: Node, backup: Slot?)
   | message_lost(to: Node)

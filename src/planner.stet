@@ -13,8 +13,12 @@ import ./votes { Round, Validator }
 part proofs/planner
 
 // The host is emptied from the slot `begins`, and is switched off from `deadline` until `ends`.
+// A maintenance that's called off ends there and then, before its deadline. The planner only asks
+// whether one has ended by now, so it can't see that coming.
 pub data Maintenance { host: HostId, begins: Slot, deadline: Slot, ends: Slot }
-  where begins <= deadline <= ends
+  where begins <= deadline and begins <= ends
+
+pub fn Maintenance.is_called_off(self) -> Bool { @ends < @deadline }
 
 // The operator's settings, which no crash or backup changes.
 pub data Policy {
@@ -39,6 +43,12 @@ fn Policy.has_room(self, host: HostId, load: Int) -> Bool {
 
 pub fn Policy.hosts_switched_off(self, slot: Slot) -> Set<HostId> {
   Set.of(@maintenance.filter(job => job.deadline <= slot < job.ends).map(job => job.host))
+}
+
+// The hosts with a maintenance that's called off in a slot from `first` to `last`.
+pub fn Policy.hosts_called_off(self, first: Slot, last: Slot) -> Set<HostId> {
+  jobs = @maintenance.filter(job => job.is_called_off() and first <= job.ends <= last)
+  Set.of(jobs.map(job => job.host))
 }
 
 // `host` is where the validator is or will be, and `move` is the planned move that takes it there.

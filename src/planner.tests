@@ -60,6 +60,13 @@ test "a host whose own maintenance begins before the deadline gets nothing" {
   expect planned([0], Policy { ..soon, host_count: 2 }, 16) == [Placement { host: 0 }]
 }
 
+test "a host takes validators once its maintenance is called off, and no sooner" {
+  called_off = Maintenance { host: 1, begins: each(0, 24), deadline: 72, ends: 24 }
+  pair = Policy { ..policy, host_count: 2, maintenance: [job, called_off] }
+  expect planned([0, 1], pair, 23).map(placement => placement.host) == [0, 1]
+  expect planned([0, 1], pair, 24).map(placement => placement.host) == [1, 1]
+}
+
 test "when it's too late for a gap, the validator moves without one" {
   expect planned([0], policy, 71)[0].move?.gap.start == 72
   expect planned([0], policy, each(72, 80, 99)) == [Placement { host: 1 }]

@@ -47,6 +47,8 @@ pub fn Power.needs_backup(self, time: Slot) -> Bool { @backups.any((_, times) =>
 pub fn Power.step(edit self, now: Slot) -> List<Event> {
   var events = List<Event>()
   for job in @maintenance.filter(planned => planned.deadline == now) {
+    if job.is_called_off() { continue }
+
     @switch_off(:host(job.host), Outage { until: job.ends })
     events.push(:maintenance_began(job.host))
   }

@@ -89,3 +89,9 @@ test "outages that overlap end with the last of them, and a lost disk stays lost
 
   expect restarts is [(when, some(0))] and when == back
 }
+
+test "a maintenance that's called off never switches its host off" {
+  called_off = Maintenance { ..job, ends: each(0, 8, 39) }
+  var power = Power(Policy { ..policy, maintenance: [called_off] }, [], Faults {}, random.new(1))
+  for now in 0..100 { expect power.step(now) == [] and power.is_up(:host(0)) }
+}

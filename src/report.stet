@@ -43,7 +43,7 @@ pub fn Report.add(edit self, now: Slot, event: Event) {
     :crashed(_) => @crashes += 1
     :restarted(_, backup) => if backup is not none { @restores += 1 }
     :message_lost(_) => @lost_messages += 1
-    :maintenance_began(_) => {}
+    :maintenance_began(_) | :maintenance_called_off(_) => {}
   }
 }
 

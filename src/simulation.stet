@@ -99,6 +99,10 @@ fn Simulation.run_slot(edit self, now: Slot) {
 }
 
 fn Simulation.begin_round(edit self, round: Round) {
+  for host in @scenario.policy.hosts_called_off(@now, @now).keys().sorted() {
+    @events.push(:maintenance_called_off(host))
+  }
+
   @agenda = List.filled(slots_per_round, [])
 
   // This round has no duties, which gives the first permits time to arrive.

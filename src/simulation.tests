@@ -454,6 +454,26 @@ test "moves outlast a restore though messages are lost, late and repeated" {
   expect lost_reminders > 100
 }
 
+fn call_off(job: Maintenance, round: Round) -> Maintenance {
+  Maintenance { ..job, ends: first_slot(round) }
+}
+
+fn timed_events(scenario: Scenario) -> List<(Slot, Event)> {
+  var events = List<(Slot, Event)>()
+  _ = run(scenario, (now, event) => events.push((now, event)))
+  events
+}
+
+test "hosts whose maintenance is called off come first in their slot, once each and in order" {
+  maintenance =
+    [drain(2, 4, 9), drain(0, 5, 9), drain(2, 3, 9)].map(job => call_off(job, 5)) + [drain(1, 3, 2)]
+  events =
+    timed_events(Scenario { ..rolling(1), policy: Policy { ..rolling(1).policy, maintenance } })
+  expect events.count(((_, event)) => event is :maintenance_called_off(_)) == 2
+  expect events.filter(((now, _)) => now == first_slot(5)).map(((_, event)) => event)
+    is [:maintenance_called_off(0), :maintenance_called_off(2), :maintenance_began(1), ..]
+}
+
 // The tests below look at the nodes themselves, since a fault could be reported and not inflicted.
 
 fn run_until(scenario: Scenario, end: Slot) -> Simulation {

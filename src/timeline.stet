@@ -27,6 +27,7 @@ pub fn line(now: Slot, event: Event, names: Names) -> Text {
       "{time} host {names.host(move.to)} gets validator {validator}'s history from host {from}"
     }
     :maintenance_began(host) => "{time} host {names.host(host)} is switched off for maintenance"
+    :maintenance_called_off(host) => "{time} host {names.host(host)}'s maintenance is called off"
     :crashed(node) => "{time} {node_text(node, names)} crashes"
     :restarted(node, none) => "{time} {node_text(node, names)} restarts"
     :restarted(node, some(backup)) =>

@@ -12,6 +12,7 @@ test "every event calls its hosts and its validator by name" {
     :reassigned(Reassignment { validator: 0, from: 0, to: 1, first_round: 4, plan: none }),
     :history_arrived(move),
     :maintenance_began(0),
+    :maintenance_called_off(1),
     :crashed(:host(1)),
     :restarted(:host(1), none),
     :restarted(:host(0), 8),
@@ -26,6 +27,7 @@ test "every event calls its hosts and its validator by name" {
     "3:1 validator ann belongs to host east from round 4",
     "3:1 host east gets validator bob's history from host old",
     "3:1 host old is switched off for maintenance",
+    "3:1 host east's maintenance is called off",
     "3:1 host east crashes",
     "3:1 host east restarts",
     "3:1 host old restarts from the backup of 1:0",
