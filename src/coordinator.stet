@@ -3,7 +3,7 @@
 import ./calendar { Slot }
 import ./messages { Envelope, Message, Move, Permit }
 import ./plan_rules { follows_plan, is_right_plan, is_within_capacity, starts_within_capacity }
-import ./planner { Placement, Policy, plan_moves }
+import ./planner { Placement, Policy, drop_moves, plan_moves }
 import ./roster { Roster }
 import ./turns { Turn, Turns }
 import ./votes { Round, Validator }
@@ -90,7 +90,9 @@ pub fn Coordinator.plan(edit self, now: Slot) {
   if @is_waiting(now) { return }
   @waits_until = none
 
+  // The plan's date says which cancels it has dealt with, even if it's from a backup or a host.
   var placements = copy @book.placements.value
+  _ = drop_moves(edit placements, @unpromised, @policy, since: @book.as_of, now)
   plan_moves(edit placements, @unpromised, @policy, now)
 
   // A new list in every slot would leave a different one with each host that's down.

@@ -5,6 +5,34 @@ import ./messages { Gap, HostId, Move }
 import ./planner { Placement, Policy }
 import ./votes { Round, Validator }
 
+// What's left of the moves once it has dealt with the cancels from the slot `since` up to now.
+pub fn plain_drop(
+  before: [Placement],
+  unpromised: [Round],
+  policy: Policy,
+  since: Slot,
+  now: Slot,
+) -> List<Placement> {
+  var placements = copy before
+  for job in policy.maintenance {
+    if job.ends >= job.deadline or job.ends < since or job.ends > now { continue }
+
+    for validator, placement in before {
+      move = placement.move else continue
+      promised = List.filled_by(
+        unpromised[validator] - 1,
+        index => policy.calendar.duty(validator, index + 1),
+      )
+      is_under_way = move.gap.start <= now or promised.any(duty => duty.slot >= move.gap.start)
+      if move.from == job.host and not is_under_way {
+        placements[validator] = Placement { host: job.host }
+      }
+    }
+  }
+
+  placements
+}
+
 pub fn plain_plan(
   before: [Placement],
   unpromised: [Round],
@@ -40,8 +68,9 @@ pub fn plain_plan(
 fn emptiest_host(placements: [Placement], policy: Policy, now: Slot, deadline: Slot) -> HostId? {
   var hosts = List<HostId>.filled_by(policy.host_count, host => host)
   for slot in now..=max(deadline - 1, now) {
-    for job in policy.maintenance {
-      if job.begins <= slot < job.ends { hosts.retain(host => host != job.host) }
+    // A maintenance that has yet to be called off counts in full.
+    for job in policy.maintenance.filter(any_job => now < any_job.ends) {
+      if job.begins <= slot < max(job.deadline, job.ends) { hosts.retain(host => host != job.host) }
     }
   }
 

@@ -76,6 +76,37 @@ fn count_loads(placements: [Placement], host_count: Size) -> List<Int> {
   loads
 }
 
+// Drops the moves off each host whose maintenance has been called off, in the slot `since` or
+// later, apart from those that are under way. Returns the moves that it dropped.
+pub fn drop_moves(
+  edit placements: List<Placement>,
+  unpromised: [Round],
+  policy: Policy,
+  since: Slot,
+  now: Slot,
+) -> List<Move> {
+  var dropped = List<Move>()
+  hosts = policy.hosts_called_off(since, now)
+  if hosts.is_empty() { return dropped }
+
+  for validator in 0..placements.size {
+    move = placements[validator].move else continue
+    if hosts.has(move.from)
+        and move.gap.start >= policy.earliest_start(validator, unpromised[validator], now) {
+      placements[validator] = Placement { host: move.from }
+      dropped.push(move)
+    }
+  }
+
+  for host, load in count_loads(placements, policy.host_count) {
+    if hosts.has(host) and not policy.has_room(host, load - 1) {
+      panic("a host that's being emptied is sent nobody, so its own validators still fit")
+    }
+  }
+
+  dropped
+}
+
 // Finds a new place for each validator on a host that's being emptied, as far as there's room.
 // `unpromised` has each validator's first round without a permit.
 pub fn plan_moves(
@@ -204,13 +235,20 @@ fn Policy.hosts_in_service(self, from: Slot, until: Slot) -> List<HostId> {
   List<HostId>.filled_by(@host_count, host => host).filter(host => is_free[host])
 }
 
-// A permit can't be taken back, so the gap has to start after the last duty that has one.
+// A permit can't be taken back, so a gap can only be planned, or dropped, if it starts after the
+// last duty that may have one.
+fn Policy.earliest_start(self, validator: Validator, unpromised: Round, now: Slot) -> Slot {
+  claim is_earliest_start(@calendar, validator, unpromised, now, result)
+
+  last_promised = if unpromised > 1 { @calendar.duty(validator, unpromised - 1).slot } else { 0 }
+  prove if unpromised > 1 { @calendar.reward_at(validator, last_promised) > 0 }
+  max(last_promised, now) + 1
+}
+
 fn Policy.best_gap(self, validator: Validator, unpromised: Round, lanes: Lanes) -> Gap? {
   claim @is_best_fit(validator, unpromised, lanes, result)
 
-  last_promised = if unpromised > 1 { @calendar.duty(validator, unpromised - 1).slot } else { 0 }
-  earliest = max(last_promised, lanes.now) + 1
-  prove if unpromised > 1 { @calendar.reward_at(validator, last_promised) > 0 }
+  earliest = @earliest_start(validator, unpromised, lanes.now)
   if earliest >= lanes.deadline { return none }
 
   rewards = @calendar.rewards(validator, earliest, lanes.deadline)

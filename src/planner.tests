@@ -61,8 +61,8 @@ test "a host whose own maintenance begins before the deadline gets nothing" {
 }
 
 test "a host takes validators once its maintenance is called off, and no sooner" {
-  called_off = Maintenance { host: 1, begins: each(0, 24), deadline: 72, ends: 24 }
-  pair = Policy { ..policy, host_count: 2, maintenance: [job, called_off] }
+  other = Maintenance { host: 1, begins: each(0, 24), deadline: 72, ends: 24 }
+  pair = Policy { ..policy, host_count: 2, maintenance: [job, other] }
   expect planned([0, 1], pair, 23).map(placement => placement.host) == [0, 1]
   expect planned([0, 1], pair, 24).map(placement => placement.host) == [1, 1]
 }
@@ -166,6 +166,37 @@ test "a validator that's still arriving isn't moved on until its gap is over" {
   var placements: List<Placement> = [Placement { host: 0, move: arriving }]
   plan_moves(edit placements, [4], policy, now)
   expect placements[0].host == host
+}
+
+// Host 0's maintenance is called off in slot 32.
+const called_off = Policy { ..policy, maintenance: [Maintenance { ..job, ends: 32 }] }
+
+fn leaving(from: HostId, start: Slot) -> Placement {
+  gap = Gap { start, end: start + 8, missed_reward: 0 }
+  Placement { host: 2, move: Move { validator: 0, from, to: 2, gap } }
+}
+
+fn after_drop(placement: Placement, unpromised: Round, since: Slot, now: Slot) -> Placement {
+  var placements: List<Placement> = [placement]
+  dropped = drop_moves(edit placements, [unpromised], called_off, since, now)
+  expect dropped.first() == if placements[0] == placement { none } else { placement.move }
+  placements[0]
+}
+
+test "a move is dropped only if its gap starts after this slot, and after every promised duty" {
+  (unpromised, last_busy) = each((3, 32), (6, policy.calendar.duty(0, 5).slot))
+  expect after_drop(leaving(0, last_busy), unpromised, 32, 32) == leaving(0, last_busy)
+  expect after_drop(leaving(0, last_busy + 1), unpromised, 32, 32) == Placement { host: 0 }
+}
+
+test "a cancel is dealt with once, by the first plan from its slot on" {
+  (since, now, host) = each((31, 31, 2), (32, 32, 0), (0, 46, 0), (33, 46, 2))
+  expect after_drop(leaving(0, 70), 6, since, now).host == host
+}
+
+test "a cancel leaves alone an unplanned move, and a move off another host" {
+  placement = each(Placement { host: 2 }, leaving(1, 70))
+  expect after_drop(placement, 6, 32, 32) == placement
 }
 
 // Up to five maintenances, in no order, which may overlap on one host or take out every host.

@@ -1,6 +1,6 @@
 import ./calendar { Calendar, GivenDuties, GivenDuty }
 import ./messages { Envelope, Node }
-import ./plain_planner { plain_plan }
+import ./plain_planner { plain_drop, plain_plan }
 import ./planner { Maintenance }
 import ./votes { conflict }
 
@@ -234,8 +234,9 @@ fn check_plans(scenario: Scenario) {
   var simulation = Simulation(scenario)
   var unpromised = List<Round>.filled(scenario.validator_count, 1)
   for now in 0..first_slot(scenario.rounds + 1) {
-    expected =
-      plain_plan(simulation.cluster.coordinator.book.placements, unpromised, scenario.policy, now)
+    before = simulation.cluster.coordinator.book.placements
+    kept = plain_drop(before, unpromised, scenario.policy, since: now, now)
+    expected = plain_plan(kept, unpromised, scenario.policy, now)
     simulation.run_slot(now)
 
     book = simulation.cluster.coordinator.book
@@ -302,7 +303,10 @@ test "whatever fails, no plan overfills a host, and no fleet's votes conflict" (
   seed: u64,
   faults: Faults,
 ) {
-  scenario = Scenario { ..any_fleet(seed), faults }
+  check_capacities(Scenario { ..any_fleet(seed), faults })
+}
+
+fn check_capacities(scenario: Scenario) {
   var simulation = Simulation(scenario)
   for now in 0..first_slot(scenario.rounds + 1) {
     simulation.run_slot(now)
@@ -320,7 +324,10 @@ test "whatever fails, no plan overfills a host, and no fleet's votes conflict" (
 test "with a host to spare, a drained host is empty in time, and only gaps cost duties" (
   seed: u64,
 ) {
-  scenario = any_maintenance(seed, drained: 2)
+  check_costs(any_maintenance(seed, drained: 2))
+}
+
+fn check_costs(scenario: Scenario) {
   events = events_of(scenario)
   for validator in 0..6 {
     changes = reassignments(events).filter(change => change.validator == validator)
@@ -376,14 +383,17 @@ test "with no other fault, a coordinator's restore goes just as its plain crash 
     (3, any_fleet(seed)),
   )
 
-  policy = Policy { ..drawn.policy, host_count }
-  scenario = Scenario { ..drawn, policy, seed }
-  hosts = List<HostId>.filled_by(host_count, host => host)
+  check_restores(Scenario { ..drawn, policy: Policy { ..drawn.policy, host_count }, seed })
+}
 
-  // The coordinator comes back at any time, or just as a host does.
-  var rng = random.new(seed)
+fn check_restores(scenario: Scenario) {
+  policy = scenario.policy
+  hosts = List<HostId>.filled_by(policy.host_count, host => host)
+
+  // The coordinator comes back at any time, or just as a host does, or it's down for a cancel.
+  var rng = random.new(scenario.seed)
   rounds = List.filled_by(2, _ => rng.below(scenario.rounds))
-    + policy.maintenance.map(job => round_of(job.ends) - 1)
+    + policy.maintenance.map(job => round_of(job.ends) - Int(not job.is_called_off()))
   for round in rounds {
     placements = run_until(scenario, first_slot(round)).cluster.coordinator.book.placements
     restored = course_of(scenario, round, loses_disk: true)
@@ -472,6 +482,79 @@ test "hosts whose maintenance is called off come first in their slot, once each 
   expect events.count(((_, event)) => event is :maintenance_called_off(_)) == 2
   expect events.filter(((now, _)) => now == first_slot(5)).map(((_, event)) => event)
     is [:maintenance_called_off(0), :maintenance_called_off(2), :maintenance_began(1), ..]
+}
+
+// A host, and a round in which one of its drains can be called off.
+fn any_cancel(scenario: Scenario, edit rng: Rng) -> (HostId, Round) {
+  job = scenario.policy.maintenance[rng.below(scenario.policy.maintenance.size)]
+  (job.host, rng.between(round_of(job.begins), round_of(job.deadline) - 1))
+}
+
+fn with_cancel(take scenario: Scenario, host: HostId, round: Round) -> Scenario {
+  for edit job in scenario.policy.maintenance {
+    if job.host == host and job.begins <= first_slot(round) < min(job.deadline, job.ends) {
+      job = call_off(job, round)
+    }
+  }
+
+  scenario
+}
+
+fn with_any_cancels(take scenario: Scenario, seed: u64) -> Scenario {
+  var rng = random.stream(seed, 2)
+  for _ in 0..rng.between(1, 3) {
+    (host, round) = any_cancel(scenario, edit rng)
+    scenario = with_cancel(scenario, host, round)
+  }
+
+  Scenario { ..scenario, seed }
+}
+
+test "until a cancel's round, a run goes as it would without that cancel" (seed: u64) {
+  faults = each(Faults {}, rough)
+  without = with_any_cancels(Scenario { ..any_fleet(seed), faults }, seed)
+  var rng = random.stream(seed, 3)
+  (host, round) = any_cancel(without, edit rng)
+  runs = [without, with_cancel(without, host, round)].map(scenario => {
+    timed_events(scenario).filter(((now, _)) => now < first_slot(round))
+  })
+
+  expect runs[0] == runs[1]
+}
+
+test "with any cancels, the coordinator drops and plans as the plain planner does" (seed: u64) {
+  check_plans(with_any_cancels(each(any_maintenance(seed, drained: 3), any_fleet(seed)), seed))
+}
+
+test "with any cancels, only the gaps of the moves that were made cost duties" (seed: u64) {
+  check_costs(with_any_cancels(any_maintenance(seed, drained: 2), seed))
+}
+
+test "whatever fails, no cancel overfills a host or leads to a conflict" (
+  seed: u64,
+  drawn: Faults,
+) {
+  faults = each(drawn, rough)
+  check_capacities(with_any_cancels(Scenario { ..any_fleet(seed), faults }, seed))
+}
+
+test "with any cancels, a coordinator's restore goes just as its plain crash does" (seed: u64) {
+  check_restores(with_any_cancels(each(any_maintenance(seed, drained: 3), any_fleet(seed)), seed))
+}
+
+// Host 0's drain is called off in round 6, when one of its six moves is under way.
+fn called_off(incidents: List<Incident> = []) -> Scenario {
+  policy = Policy { ..rolling(1, move_slots: 16).policy, maintenance: [drain(0, 4, 20)], lanes: 1 }
+  with_cancel(Scenario { policy, validator_count: 18, rounds: 30, incidents }, 0, 6)
+}
+
+test "a coordinator that's down at a cancel drops the moves when it next plans" {
+  scenario = called_off([Incident { node: :coordinator, round: 6, loses_disk: each(false, true) }])
+  staying = [first_slot(7) + 6, first_slot(7) + 7].map(end => {
+    run_until(scenario, end).cluster.coordinator.book.placements.count(placed => placed.host == 0)
+  })
+
+  expect staying == [0, 5]
 }
 
 // The tests below look at the nodes themselves, since a fault could be reported and not inflicted.
