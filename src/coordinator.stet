@@ -20,12 +20,22 @@ pub const wait_slots = 6
 // What outlasts a crash, and what a backup holds.
 pub data Book {
   placements: Frozen<List<Placement>>,  // One for each validator.
+  dropped: Frozen<Set<Move>> = Frozen.of(Set()),  // By a cancel, and not planned again since.
   as_of: Slot = 0,  // The placements are what had been decided before this slot.
   permits: List<Permit> = [],  // Those that are still being sent.
 }
 
 pub spec fn Book.has_plan_of(self, roster: Roster) -> Bool {
-  @as_of == roster.as_of and @placements == roster.placements
+  @as_of == roster.as_of and @placements == roster.placements and @dropped == roster.dropped
+}
+
+// A later drain can plan the very move that was dropped, and then its history has to be sent.
+fn Book.revise(edit self, take placements: List<Placement>, just_dropped: [Move]) {
+  var dropped = copy @dropped.value
+  dropped.extend(just_dropped)
+  dropped.retain(move => placements[move.validator].move != move)
+  @dropped = Frozen.of(dropped)
+  @placements = Frozen.of(placements)
 }
 
 pub type Coordinator {
@@ -70,6 +80,7 @@ pub fn Coordinator.receive(edit self, message: Message) {
   if roster.as_of <= @book.as_of { return }
 
   @book.placements = roster.placements
+  @book.dropped = roster.dropped
   @book.as_of = roster.as_of
   @book.permits.extend(roster.undelivered)
 }
@@ -92,11 +103,11 @@ pub fn Coordinator.plan(edit self, now: Slot) {
 
   // The plan's date says which cancels it has dealt with, even if it's from a backup or a host.
   var placements = copy @book.placements.value
-  _ = drop_moves(edit placements, @unpromised, @policy, since: @book.as_of, now)
+  dropped = drop_moves(edit placements, @unpromised, @policy, since: @book.as_of, now)
   plan_moves(edit placements, @unpromised, @policy, now)
 
   // A new list in every slot would leave a different one with each host that's down.
-  if placements != @book.placements.value { @book.placements = Frozen.of(placements) }
+  if placements != @book.placements.value { @book.revise(placements, dropped) }
   @book.as_of = now + 1
 }
 
@@ -206,6 +217,7 @@ pub fn Coordinator.orders(self, now: Slot) -> List<Envelope> {
   roster = Roster {
     as_of: @book.as_of,
     placements: @book.placements,
+    dropped: @book.dropped,
     undelivered: Frozen.of(undelivered),
   }
 

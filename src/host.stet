@@ -30,6 +30,10 @@ pub fn Disk.history(self, validator: Validator) -> History {
   @histories.get(validator) else History {}
 }
 
+pub spec fn Disk.is_dropped(self, move: Move) -> Bool {
+  @roster is some(roster) and roster.dropped.has(move)
+}
+
 // Whether this host can no longer vote in the turn.
 pub spec fn Host.is_past(self, turn: Turn, turns: Turns) -> Bool {
   turn.round <= @disk.history(turn.validator).last
@@ -126,10 +130,12 @@ pub fn Host.answer(edit self, vote: Vote, turns: Turns) -> Answer {
 
 // Returns the reply, if there is one.
 pub fn Host.receive(edit self, message: Message, turns: Turns) -> Envelope? {
-  // It keeps each permit that's still of use, and each move until that's confirmed.
+  // It keeps each permit that's still of use, and each move until that's confirmed or dropped.
   claim if message is :orders(permits, departures, _) {
     (every permit in permits { turns.is_over(permit.turn) or @disk.permits.has(permit.turn) })
-      and every move in departures { @disk.confirmed.has(move) or @disk.departures.has(move) }
+      and every move in departures {
+        @disk.confirmed.has(move) or @disk.is_dropped(move) or @disk.departures.has(move)
+      }
   }
 
   claim every turn, _ in old @disk.permits {
@@ -138,7 +144,12 @@ pub fn Host.receive(edit self, message: Message, turns: Turns) -> Envelope? {
   }
 
   claim every move in old @disk.departures {
-    message == :receipt(move) or @disk.departures.has(move)
+    message == :receipt(move) or @disk.is_dropped(move) or @disk.departures.has(move)
+  }
+
+  // It's left with no history to send for a move that it knows was dropped.
+  claim if message is :orders(..) {
+    every move in @disk.departures { not @disk.is_dropped(move) }
   }
 
   claim every move in @disk.confirmed {
@@ -174,6 +185,12 @@ pub fn Host.receive(edit self, message: Message, turns: Turns) -> Envelope? {
       @disk.permits.retain((turn, _) => not turns.is_over(turn))
       @disk.departures.extend(departures.filter(move => not @disk.confirmed.has(move)))
       if roster.is_newer_than(@disk.roster) { @disk.roster = roster }
+
+      // It goes by the newest roster, so orders that come late can't bring a dropped move back.
+      if @disk.roster is some(newest) {
+        @disk.departures.retain(move => not newest.dropped.has(move))
+      }
+
       none
     }
     :handover(move, history) => {

@@ -89,6 +89,20 @@ test "a history is sent from the start of the gap until there's a receipt" {
   expect old_host.handovers(100).is_empty()
 }
 
+test "the newest roster says whether a move is dropped, in whatever order they arrive" {
+  // The move is planned, dropped, and planned again.
+  orders: List<Message> = [
+    :orders([], [move], roster_at(1)),
+    :orders([], [], Roster { ..roster_at(2), dropped: Frozen.of(Set.of([move])) }),
+    :orders([], [move], roster_at(3)),
+  ]
+
+  arrivals = [each(0..3), each(0..3), each(0..3)]
+  var host = after_three_votes()
+  for index in arrivals { _ = host.receive(orders[index], at(3)) }
+  expect host.handovers(28).is_empty() == (arrivals.max() == 1)
+}
+
 test "a new host sits out the gap, and abstains until the history comes" {
   var host = host_with(1, [
     Permit { ..permit(1, 4), is_paused: true },

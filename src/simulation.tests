@@ -557,6 +557,36 @@ test "a coordinator that's down at a cancel drops the moves when it next plans" 
   expect staying == [0, 5]
 }
 
+fn histories(events: [Event]) -> Set<Move> {
+  Set.of(events.filter_map(event => if event is :history_arrived(move) { move } else { none }))
+}
+
+test "with any cancels, just the moves that were made send a history" (seed: u64) {
+  events = events_of(with_any_cancels(any_maintenance(seed, drained: 2), seed))
+  expect histories(events) == Set.of(reassignments(events).filter_map(change => change.plan))
+}
+
+test "a dropped move sends no history, though a node is down for the cancel or is restored later" {
+  incident = Incident {
+    node: each(Node.coordinator, Node.host(0)),
+    round: each(6..=16),
+    loses_disk: each(false, true),
+  }
+
+  expect histories(events_of(called_off([incident]))).map(move => move.validator) == [3]
+}
+
+test "a later drain can plan the very moves that were dropped, and their histories arrive" {
+  var scenario = called_off()
+  scenario.policy.maintenance.push(drain(0, 7, 17))
+  var uncanceled = called_off()
+  uncanceled.policy.maintenance = [drain(0, 4, 20)]
+
+  events = events_of(scenario)
+  expect histories(events).intersection(histories(events_of(uncanceled))).size >= 2
+  expect histories(events).size == 6 and misses(events).all(((_, cause, _)) => cause == :moving)
+}
+
 // The tests below look at the nodes themselves, since a fault could be reported and not inflicted.
 
 fn run_until(scenario: Scenario, end: Slot) -> Simulation {
