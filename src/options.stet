@@ -1,6 +1,6 @@
 // The command line, and the scenario that it describes.
 import cli
-import ./calendar { Calendar, first_slot }
+import ./calendar { Calendar, Slot, first_slot }
 import ./coordinator { lead_rounds }
 import ./faults { Faults, Incident, Lingering, Percent }
 import ./fleet { Fleet }
@@ -23,7 +23,8 @@ type HostCount = Int where 2 <= it <= largest
 // With less, a host could hold permits for turns after its deadline.
 type Notice = Int where lead_rounds <= it <= largest
 
-// A host stays as it was typed, since only --fleet says whether that's a name or a number.
+// What --drain and --cancel take. A host stays as it was typed, since only --fleet says whether
+// that's a name or a number.
 data Drain { host: Text, round: Whole }
 
 Drain is Shown {
@@ -70,6 +71,7 @@ pub data Options {
   seed: u64 = 1,  // chooses the calendar and the faults
   // start to empty a host then (by default the first, at round 4)
   drains: List<Drain>,
+  cancels: List<Drain>,       // call off that host's drains that have begun by then
   notice: Notice = 8,         // rounds from then until it's switched off
   downtime: Whole = 6,        // rounds that it stays off
   move_slots: Positive = 10,  // slots that a move stops its validator for
@@ -98,6 +100,8 @@ pub data Options {
 pub table Mistake | message: LogLine {
   drain_host      | "--drain names a host that doesn't exist"
   late_drain      | "a --drain's round plus --notice is more than --rounds"
+  cancel_host     | "--cancel names a host that doesn't exist"
+  cancel_round    | "a --cancel's round must be from the start of a drain of that host to before its deadline"
   crash_host      | "--crash names a host that isn't in the fleet"
   restore_host    | "--restore names a host that isn't in the fleet"
   no_such_crash   | "--crash or --restore names a host or a round that doesn't exist"
@@ -106,6 +110,7 @@ pub table Mistake | message: LogLine {
 pub Options is cli.Cli {
   fleet as "--fleet FILE"
   drains as "--drain HOST@ROUND"
+  cancels as "--cancel HOST@ROUND"
   crash as "--crash NODE@ROUND"
   restore as "--restore NODE@ROUND"
 }
@@ -163,12 +168,33 @@ fn Options.maintenance(self, fleet: Fleet?) -> List<Maintenance> {
   if drains.is_empty() { drains.push((0, default_drain_round)) }
   if drains.any(((_, round)) => round + @notice > @rounds) { fail Mistake.late_drain }
 
-  drains.map(((host, round)) => Maintenance {
+  var jobs = drains.map(((host, round)) => Maintenance {
     host,
     begins: first_slot(round),
     deadline: first_slot(round + @notice),
     ends: first_slot(round + @notice + @downtime),
   })
+
+  for cancel in @cancels {
+    host = @find_host(cancel.host, fleet) else fail Mistake.cancel_host
+    call_off(edit jobs, host, first_slot(cancel.round))
+  }
+
+  jobs
+}
+
+// Ends each of the host's maintenances that has begun by this slot and has its deadline later,
+// unless an earlier cancel ends it sooner.
+fn call_off(edit jobs: List<Maintenance>, host: HostId, slot: Slot) {
+  var fits_any = false
+  for edit job in jobs {
+    if job.host != host or not (job.begins <= slot < job.deadline) { continue }
+
+    job.ends = min(job.ends, slot)
+    fits_any = true
+  }
+
+  if not fits_any { fail Mistake.cancel_round }
 }
 
 fn Options.incident(self, crash: Crash, fleet: Fleet?, loses_disk: Bool) -> Incident {

@@ -8,6 +8,7 @@ const chosen = Options {
   rounds: 50,
   seed: 99,
   drains: [Drain { host: "2", round: 4 }],
+  cancels: [],
   notice: 10,
   downtime: 7,
   move_slots: 17,
@@ -89,4 +90,14 @@ test "a fleet reaches its place in the scenario, without the duties after the la
       Incident { node: :coordinator, round: 21, loses_disk: true },
     ],
   }
+}
+
+test "a cancel ends each drain of its host that it fits, and the earlier of two counts" {
+  // Each has its deadline 10 rounds after it begins, and would end 7 rounds after that.
+  drains = [("2", 2), ("2", 3), ("2", 12), ("1", 12), ("2", 13), ("2", 15)].map(
+    ((host, round)) => Drain { host, round }
+  )
+  cancels = each([12, 14], [14, 12]).map(round => Drain { host: "2", round })
+  expect Options { ..chosen, drains, cancels }.maintenance(none).map(job => job.ends)
+    == [19, 12, 12, 29, 14, 32].map(round => first_slot(round))
 }
