@@ -6,7 +6,7 @@ import ./history { History }
 import ./host { Answer, Disk, Host }
 import ./ledger { Ledger }
 import ./messages { Envelope, HostId, Message, Move, Permit }
-import ./plan_rules { is_right_plan, is_within_capacity, starts_within_capacity }
+import ./plan_rules { is_right_revision, is_within_capacity, starts_within_capacity }
 import ./planner { Policy }
 import ./turns { Turn, Turns }
 import ./votes { Validator, Vote, conflict, is_harmless }
@@ -131,16 +131,18 @@ pub fn Cluster.ask(edit self, host: HostId, vote: Vote) -> Answer {
 }
 
 pub fn Cluster.plan(edit self, now: Slot) {
-  // It decides nothing while it waits for the hosts. After that, each validator that has to move
-  // takes the cheapest gap that's available, unless there's no room for it, and no other moves.
+  // It decides nothing while it waits for the hosts. After that, it drops just the moves that a
+  // cancel calls off. Then each validator that has to move takes the cheapest gap that's available,
+  // unless there's no room for it, and no other moves.
   claim if (old @coordinator).is_waiting(now) {
     identical(@coordinator, old @coordinator)
   } else {
-    is_right_plan(
+    is_right_revision(
       @coordinator.policy,
       old @coordinator.book.placements,
       @coordinator.book.placements,
       @coordinator.unpromised,
+      old @coordinator.book.as_of,
       now,
     )
       and @coordinator.book.as_of == now + 1

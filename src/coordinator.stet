@@ -2,7 +2,10 @@
 // names two for one turn, even after it's restored from an old backup.
 import ./calendar { Slot }
 import ./messages { Envelope, Message, Move, Permit }
-import ./plan_rules { follows_plan, is_right_plan, is_within_capacity, starts_within_capacity }
+import ./plan_rules {
+  are_right_drops, is_right_revision, follows_plan, is_right_plan, is_within_capacity,
+  starts_within_capacity,
+}
 import ./planner { Placement, Policy, drop_moves, plan_moves }
 import ./roster { Roster }
 import ./turns { Turn, Turns }
@@ -31,6 +34,9 @@ pub spec fn Book.has_plan_of(self, roster: Roster) -> Bool {
 
 // A later drain can plan the very move that was dropped, and then its history has to be sent.
 fn Book.revise(edit self, take placements: List<Placement>, just_dropped: [Move]) {
+  // No host is told to forget a move that's in the plan.
+  claim every move in @dropped.value { @placements[move.validator].move != move }
+
   var dropped = copy @dropped.value
   dropped.extend(just_dropped)
   dropped.retain(move => placements[move.validator].move != move)
@@ -89,7 +95,14 @@ pub fn Coordinator.plan(edit self, now: Slot) {
   claim if (old self).is_waiting(now) {
     identical(self, old self)
   } else {
-    is_right_plan(@policy, old @book.placements, @book.placements, @unpromised, now)
+    is_right_revision(
+      @policy,
+      old @book.placements,
+      @book.placements,
+      @unpromised,
+      old @book.as_of,
+      now,
+    )
       and @book.as_of == now + 1
       and @waits_until is none
   }
@@ -104,10 +117,13 @@ pub fn Coordinator.plan(edit self, now: Slot) {
   // The plan's date says which cancels it has dealt with, even if it's from a backup or a host.
   var placements = copy @book.placements.value
   dropped = drop_moves(edit placements, @unpromised, @policy, since: @book.as_of, now)
+  spec kept = placements
   plan_moves(edit placements, @unpromised, @policy, now)
 
   // A new list in every slot would leave a different one with each host that's down.
   if placements != @book.placements.value { @book.revise(placements, dropped) }
+  prove are_right_drops(@policy, old @book.placements, kept, @unpromised, @book.as_of, now)
+    and is_right_plan(@policy, kept, @book.placements, @unpromised, now)
   @book.as_of = now + 1
 }
 

@@ -1,7 +1,7 @@
 // What a plan has to be, in terms of the calendar, the permits, the other moves and the
 // maintenance. The planner is proved against these. None of this runs.
 import ./calendar { Calendar, Slot, slots_per_round }
-import ./messages { Gap, HostId, Permit }
+import ./messages { Gap, HostId, Move, Permit }
 import ./planner { Maintenance, Placement, Policy }
 import ./votes { Round, Validator }
 
@@ -24,6 +24,65 @@ pub spec fn is_right_plan(
         after[validator] == placement
       }
     }
+}
+
+// Whether the cancels from the slot `since` up to now are dealt with first, and what they leave is
+// then planned right.
+pub spec fn is_right_revision(
+  policy: Policy,
+  before: [Placement],
+  after: [Placement],
+  unpromised: [Round],
+  since: Slot,
+  now: Slot,
+) -> Bool {
+  any kept: List<Placement> {
+    are_right_drops(policy, before, kept, unpromised, since, now)
+      and is_right_plan(policy, kept, after, unpromised, now)
+  }
+}
+
+// Whether each validator whose move has to be dropped is on its old host, with no move, and all the
+// others are left alone.
+pub spec fn are_right_drops(
+  policy: Policy,
+  before: [Placement],
+  after: [Placement],
+  unpromised: [Round],
+  since: Slot,
+  now: Slot,
+) -> Bool {
+  after.size == before.size and every validator, placement in before {
+    if placement.move is some(move)
+        and has_to_drop(policy, validator, move, unpromised, since, now) {
+      after[validator] == Placement { host: move.from }
+    } else {
+      after[validator] == placement
+    }
+  }
+}
+
+// Whether the move leaves a host that has been called off, and isn't under way. It's under way once
+// its gap has started, or a duty from then on may have a permit.
+pub spec fn has_to_drop(
+  policy: Policy,
+  validator: Validator,
+  move: Move,
+  unpromised: [Round],
+  since: Slot,
+  now: Slot,
+) -> Bool {
+  is_called_off(policy.maintenance, move.from, since, now)
+    and now < move.gap.start
+    and unpromised.get(validator) is some(round)
+    and is_after_permits(policy.calendar, validator, round, move.gap.start)
+}
+
+// Whether one of the host's jobs ends before its deadline, in a slot from `first` to `last`.
+pub spec fn is_called_off(jobs: [Maintenance], host: HostId, first: Slot, last: Slot) -> Bool {
+  any job in jobs {
+    job.host == host and job.ends < job.deadline and first <= job.ends <= last
+  }
 }
 
 // Whether every validator that still has to move has nowhere to go that isn't full.

@@ -4,9 +4,10 @@ import ./calendar { Calendar, Reward, Slot }
 import ./gaps { cheapest_gap }
 import ./messages { Gap, HostId, Move }
 import ./plan_rules {
-  beats, can_take_over, has_best_gap, has_successor, has_to_move, is_after_permits, is_available,
-  is_draining, is_moved_well, is_priced_right, is_right_plan, is_settled, lanes_in_use,
-  meets_deadline, is_full, is_out_of_room, is_within_capacity, load_of, waits_only_for_room,
+  are_right_drops, is_called_off, beats, can_take_over, has_best_gap, has_successor, has_to_move,
+  is_after_permits, is_available, is_draining, is_moved_well, is_priced_right, is_right_plan,
+  is_settled, lanes_in_use, meets_deadline, is_full, is_out_of_room, is_within_capacity, load_of,
+  waits_only_for_room,
 }
 import ./votes { Round, Validator }
 
@@ -47,6 +48,10 @@ pub fn Policy.hosts_switched_off(self, slot: Slot) -> Set<HostId> {
 
 // The hosts with a maintenance that's called off in a slot from `first` to `last`.
 pub fn Policy.hosts_called_off(self, first: Slot, last: Slot) -> Set<HostId> {
+  claim every host: HostId {
+    result.has(host) == is_called_off(@maintenance, host, first, last)
+  }
+
   jobs = @maintenance.filter(job => job.is_called_off() and first <= job.ends <= last)
   Set.of(jobs.map(job => job.host))
 }
@@ -85,11 +90,43 @@ pub fn drop_moves(
   since: Slot,
   now: Slot,
 ) -> List<Move> {
+  claim are_right_drops(policy, old placements, placements, unpromised, since, now)
+  claim every move: Move {
+    result.has(move) == any at, placement in old placements {
+      placement.move == move and placements[at].move is none
+    }
+  }
+
+  claim if is_within_capacity(policy.capacities, old placements) {
+    is_within_capacity(policy.capacities, placements)
+  }
+
+  spec start = placements
   var dropped = List<Move>()
   hosts = policy.hosts_called_off(since, now)
   if hosts.is_empty() { return dropped }
 
   for validator in 0..placements.size {
+    invariant placements.size == start.size
+    invariant are_right_drops(
+      policy,
+      start[..validator],
+      placements[..validator],
+      unpromised,
+      since,
+      now,
+    )
+    invariant every at in validator..start.size { placements[at] == start[at] }
+
+    invariant every move: Move {
+      dropped.has(move)
+        == any at, placement in start { placement.move == move and placements[at].move is none }
+    }
+
+    invariant every host: HostId {
+      hosts.has(host) or load_of(placements, host) <= load_of(start, host)
+    }
+
     move = placements[validator].move else continue
     if hosts.has(move.from)
         and move.gap.start >= policy.earliest_start(validator, unpromised[validator], now) {
@@ -98,10 +135,9 @@ pub fn drop_moves(
     }
   }
 
-  for host, load in count_loads(placements, policy.host_count) {
-    if hosts.has(host) and not policy.has_room(host, load - 1) {
-      panic("a host that's being emptied is sent nobody, so its own validators still fit")
-    }
+  loads = count_loads(placements, policy.host_count)
+  if hosts.any(host => not policy.has_room(host, loads[host] - 1)) {
+    panic("a host that's being emptied is sent nobody, so its own validators still fit")
   }
 
   dropped

@@ -3,7 +3,7 @@ import random { Rng }
 import ./calendar { Slot, first_slot, slots_per_round }
 import ./events { Event }
 import ./faults { Faults, Incident, happens }
-import ./messages { Node }
+import ./messages { HostId, Node }
 import ./planner { Maintenance, Policy }
 
 const longest_crash = 2 * slots_per_round
@@ -45,6 +45,17 @@ pub fn Power.needs_backup(self, time: Slot) -> Bool { @backups.any((_, times) =>
 
 // Returns what changes at the start of this slot.
 pub fn Power.step(edit self, now: Slot) -> List<Event> {
+  // A host only goes down by a crash, or at the deadline of a maintenance that hasn't ended before.
+  claim every host: HostId {
+    if (old self).is_up(:host(host)) and not @is_up(:host(host)) {
+      result.has(:crashed(:host(host))) or is_due(@maintenance, host, now)
+    }
+  }
+
+  claim every host: HostId {
+    if result.has(:maintenance_began(host)) { is_due(@maintenance, host, now) }
+  }
+
   var events = List<Event>()
   for job in @maintenance.filter(planned => planned.deadline == now) {
     if job.is_called_off() { continue }
@@ -78,6 +89,10 @@ pub fn Power.step(edit self, now: Slot) -> List<Event> {
   }
 
   events
+}
+
+spec fn is_due(jobs: [Maintenance], host: HostId, now: Slot) -> Bool {
+  any job in jobs { job.host == host and job.deadline == now and now <= job.ends }
 }
 
 // A node that's down already stays down until both outages are over.
