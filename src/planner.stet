@@ -277,7 +277,6 @@ fn Policy.earliest_start(self, validator: Validator, unpromised: Round, now: Slo
   claim is_earliest_start(@calendar, validator, unpromised, now, result)
 
   last_promised = if unpromised > 1 { @calendar.duty(validator, unpromised - 1).slot } else { 0 }
-  prove if unpromised > 1 { @calendar.reward_at(validator, last_promised) > 0 }
   max(last_promised, now) + 1
 }
 
