@@ -187,7 +187,7 @@ pub fn Host.receive(edit self, message: Message, turns: Turns) -> Envelope? {
       if roster.is_newer_than(@disk.roster) { @disk.roster = roster }
 
       // It goes by the newest roster, so orders that come late can't bring a dropped move back.
-      if @disk.roster is some(newest) {
+      if @disk.roster is some(newest) and not newest.dropped.is_empty() {
         @disk.departures.retain(move => not newest.dropped.has(move))
       }
 

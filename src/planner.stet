@@ -52,8 +52,16 @@ pub fn Policy.hosts_called_off(self, first: Slot, last: Slot) -> Set<HostId> {
     result.has(host) == is_called_off(@maintenance, host, first, last)
   }
 
-  jobs = @maintenance.filter(job => job.is_called_off() and first <= job.ends <= last)
-  Set.of(jobs.map(job => job.host))
+  var hosts = Set<HostId>()
+  for at, job in @maintenance {
+    invariant every host: HostId {
+      hosts.has(host) == is_called_off(@maintenance[..at], host, first, last)
+    }
+
+    if job.is_called_off() and first <= job.ends <= last { hosts.add(job.host) }
+  }
+
+  hosts
 }
 
 // `host` is where the validator is or will be, and `move` is the planned move that takes it there.
