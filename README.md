@@ -10,6 +10,7 @@ missed duties and refused votes.
     tmp/main --calm                          # empty host 0, with no faults
     tmp/main --seed 7 --loss 40 --crashes 5  # the same, with random faults
     tmp/main --drain 0@2 --drain 1@18        # one host after another
+    tmp/main --calm --cancel 0@8             # call the maintenance off halfway
     tmp/main --calm --restore 1@9 --trace    # one chosen fault, event by event
     tmp/main --fleet my.txt --drain old@4    # your own hosts, validators and duties
     tmp/main --help
@@ -48,6 +49,25 @@ The exit code is 0, even with missed deadlines, or 2 for a wrong option or fleet
 audit were to find a conflict. It's 101 if the output can't be written. A million validators need over
 2 GB of memory.
 
+## Calling off a maintenance
+
+`--cancel HOST@ROUND` calls off each drain of that host, even the default one, that begins in that
+round or earlier and has its deadline in a later round. It takes effect at the start of the round, and
+nothing differs until then. It can be repeated, and if two cancels fit one drain, the earlier counts.
+One that fits no drain is refused.
+
+The drain never switches its host off, has no deadline to miss, and no longer keeps the host from
+taking validators. Other drains still happen.
+
+- Validators that have left don't come back, and an unplanned move goes ahead.
+- A move that's *under way* finishes as planned. **It's under way once its gap has started, or a duty
+  from then on may have a permit.** Permits are granted two turns ahead, and can't be taken back.
+- Every other move off that host is dropped, before anything new is planned, and frees its lane and
+  its room. Its validator stays and has no row in Moves. So do those that were waiting to leave.
+- A coordinator that's down drops the moves when it next plans. More of them may be under way by then.
+
+`--trace` begins that slot with `8:0 host 0's maintenance is called off`, for each such host in order.
+
 ## Your own fleet
 
 `--fleet FILE` takes the place of `--hosts` and `--validators`. It's the only file that's read, and
@@ -72,8 +92,8 @@ come in any order, and those after the last round change nothing. A fleet needs 
 validator. A bad file is refused with its first bad line and the reason.
 
 Order in the file takes the place of numbers, so the default drain is the first host's, at round 4.
-`--drain`, `--crash` and `--restore` take host names, even where those are digits, and all the output
-uses names.
+`--drain`, `--cancel`, `--crash` and `--restore` take host names, even where those are digits, and all
+the output uses names.
 
 A validator goes to the host with the fewest, among those in service that have room. **From the moment
 that its move is decided, it counts against its new host and no longer its old one.** If no such host
@@ -97,6 +117,7 @@ All that a node saves or sends stays true for good, so an old backup or a late m
   have promised.
 - **A roster** (src/roster.stet) is the coordinator's whole plan, with a date. It goes to every host
   in every slot. A host keeps the newest, and sends it back in each slot that brings no fresh one.
+  It lists the moves that were dropped, so that their histories aren't sent.
 - **A history** (src/history.stet) is three numbers: the first and last rounds that it covers, and
   the highest starting round of any vote in them.
 - **A host** (src/host.stet) votes only with a permit, once in a turn, and only if its history
@@ -116,7 +137,8 @@ A host is heard *in time* if its roster arrives by the sixth slot after the rest
 forgotten.** The coordinator goes by its backup, or by the newest roster that did come, and a later
 message changes nothing. It can then send a validator back to its old host without its history, use
 too many lanes, stop a validator outside the reported gap, or give away the room that the move took,
-so that "at end" shows a host above its capacity. It still causes no conflicting vote.
+so that "at end" shows a host above its capacity. A drop can be forgotten in the same way, and the
+move then goes ahead if it looks to be under way by then. None of this causes a conflicting vote.
 
 ## What's proved
 
@@ -154,9 +176,10 @@ These two groups are about a few steps each. That a run takes those steps, and i
 
 **Moves take the cheapest gap** (src/plan_rules.stet).
 
-- Each time that the coordinator plans, outside that wait, a validator on a host that's being emptied
-  goes to a host that's in service up to the deadline, if its last move is over. It waits only if
-  there's no such host, or the new plan leaves them all full. The rest stay.
+- Each time that the coordinator plans, outside that wait, it first deals with cancels, as below. Then
+  a validator on a host that's being emptied goes to a host that's in service up to the deadline, if
+  its last move is over. It waits only if there's no such host, or the new plan leaves them all full.
+  The rest stay.
 - It gets the available gap whose duties are worth the least in the calendar, the earliest on a tie,
   and goes without a gap only if none is available. A gap is available if it starts after this slot
   and after every duty that may have a permit, ends by the host's deadline, and has a lane free.
@@ -168,14 +191,23 @@ Earlier validators are served first. So the total over all moves may not be the 
 validator may get no gap when another order would have fitted them all in. These rules also go by
 the coordinator's own record, which lacks any move that was forgotten as above.
 
+**A cancel drops just the right moves** (src/plan_rules.stet, src/power.stet, src/host.stet).
+
+- When the coordinator plans, it drops a move just if its old host has had a drain called off since the
+  last plan that it knows of, and the move isn't under way. So no duty that may have a permit changes
+  hands, or is sat out, for a move that's dropped. The validator is back on its old host in the plan.
+- A host goes down only by a crash, or at the deadline of a drain that wasn't called off.
+- Once a host has orders, it holds no move to hand over that its newest roster lists as dropped.
+
 **No plan overfills a host** (src/cluster.stet, src/fleet.stet). No accepted fleet starts a host above
 its capacity, and the coordinator's plan never puts it there. Nor does any plan in a backup, on a host
 or in a message. This is about the plan, and not the Moves table, which lags behind it and keeps moves
-that were forgotten.
+that were forgotten. That a host still has room for the validators whose moves are dropped is checked
+at each cancel, and the run would stop with a panic if it hadn't.
 
 **Missed deadlines are all listed** (src/deadlines.stet). Given the Moves table, a host and a deadline
-are listed just if the table leaves a validator there, and with the right number. The order of the
-rows and their printing are only tested.
+are listed just if the table leaves a validator there, and with the right number. A drain that's
+called off isn't listed. The order of the rows and their printing are only tested.
 
 The proofs assume that nodes follow these rules, that disks and messages can be old or lost but not
 corrupted, that there's one coordinator, and that all nodes agree on which turn it is. They're about
@@ -186,6 +218,9 @@ steps that finish, and don't rule out a panic or running out of memory.
 - That whole runs go well. With no faults and a host that stays in service and has room, a drained
   host is empty by its deadline, and a planned move costs just the duties in its gap. Voting resumes
   after a crash or a restore.
+- That `--cancel` calls off the drains that it fits, that a run is the same until its round, and the
+  trace's line for it. With no faults, a dropped move costs no duty, has no row and sends no history.
+  Whatever fails, its host has room to keep the validator.
 - That a fleet file is read as it's written, that a bad one is refused at its first bad line, and that
   its names, starting hosts and duties reach the run and the output. Also the Fleet section's counts,
   and that a fleet which spells out the numbers changes nothing else.
@@ -206,4 +241,5 @@ steps that finish, and don't rule out a panic or running out of memory.
 
 ## What's checked as it runs
 
-Each run's votes are audited for conflicts at its end. Two million duties take about 2 seconds.
+Each run's votes are audited for conflicts at its end. Two million duties take about 2 seconds. Each
+cancel checks its host's capacity, as above.
