@@ -181,7 +181,17 @@ pub fn Host.receive(edit self, message: Message, turns: Turns) -> Envelope? {
 
   match message {
     :orders(permits, departures, roster) => {
-      for permit in permits { @disk.permits[permit.turn] = permit }
+      for at, given in permits {
+        // The prover can find these, but only by a long search.
+        invariant every done in permits[..at] { @disk.permits.has(done.turn) }
+        invariant every turn, _ in old @disk.permits { @disk.permits.has(turn) }
+        invariant every turn, permit in @disk.permits {
+          (old @disk).permits.get(turn) == permit or (permit.turn == turn and permits.has(permit))
+        }
+
+        @disk.permits[given.turn] = given
+      }
+
       @disk.permits.retain((turn, _) => not turns.is_over(turn))
       @disk.departures.extend(departures.filter(move => not @disk.confirmed.has(move)))
       if roster.is_newer_than(@disk.roster) { @disk.roster = roster }
