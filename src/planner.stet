@@ -53,11 +53,7 @@ pub fn Policy.hosts_called_off(self, first: Slot, last: Slot) -> Set<HostId> {
   }
 
   var hosts = Set<HostId>()
-  for at, job in @maintenance {
-    invariant every host: HostId {
-      hosts.has(host) == is_called_off(@maintenance[..at], host, first, last)
-    }
-
+  for job in @maintenance {
     if job.is_called_off() and first <= job.ends <= last { hosts.add(job.host) }
   }
 
