@@ -161,25 +161,27 @@ requests, restarts, restored backups, and lost, late or repeated messages.
 - The coordinator withholds a permit only in its wait after a restart, or if it may have promised the
   next two turns already. A permit that it has granted is in its orders, and is enough if those
   arrive just before the turn.
-- Once a gap starts, and no sooner, an old host that knows of the move sends its history until that's
-  confirmed. If that history arrives, and with the turns that the new host sat out it covers the
-  vote's span, the new host votes just as above.
+- Once a gap starts, and no sooner, an old host that knows of the move sends its history, until that's
+  confirmed or the move is dropped.
+- The new host then votes just as above, if that history arrives and, with the turns that the new host
+  sat out, covers the vote's span.
 
-**Moves outlast a restore** (src/cluster.stet, src/proofs/progress.stet).
+**Moves outlast a restore, if a host is heard in time** (src/cluster.stet, src/proofs/progress.stet).
 
-- If the coordinator's latest plan reaches any one host, and that host's copy reaches it after a
-  restart, it has that whole plan again, however old its backup was.
+- However old its backup was, the coordinator gets its latest plan back from any one host that still
+  has it. The host's copy has to arrive before the coordinator plans again.
 - No message makes the coordinator or a host give up a plan for one with an earlier date.
 - The coordinator decides nothing for six slots after a restart, and no message changes that wait.
 
-These two groups are about a few steps each. That a run takes those steps, and in time, is only tested.
+These two groups say what each step does if its messages arrive. That a whole run takes those steps, and
+in time, is only tested. If no host is heard in time, a move or a drop can be forgotten, as described
+above. The next three groups are about the coordinator's own plan, which lacks whatever it forgot.
 
 **Moves take the cheapest gap** (src/plan_rules.stet).
 
-- Each time that the coordinator plans, outside that wait, it first deals with cancels, as below. Then
-  a validator on a host that's being emptied goes to a host that's in service up to the deadline, if
-  its last move is over. It waits only if there's no such host, or the new plan leaves them all full.
-  The rest stay.
+- When the coordinator plans, it first deals with cancels, as below. Then each validator on a host
+  that's being emptied goes to one that's in service up to the deadline. No other validator moves.
+- It waits only if its last move isn't over, there's no such host, or the new plan leaves them all full.
 - It gets the available gap whose duties are worth the least in the calendar, the earliest on a tie,
   and goes without a gap only if none is available. A gap is available if it starts after this slot
   and after every duty that may have a permit, ends by the host's deadline, and has a lane free.
@@ -188,26 +190,28 @@ These two groups are about a few steps each. That a run takes those steps, and i
   duties in the gap are sat out.
 
 Earlier validators are served first. So the total over all moves may not be the least, and a
-validator may get no gap when another order would have fitted them all in. These rules also go by
-the coordinator's own record, which lacks any move that was forgotten as above.
+validator may get no gap when another order would have fitted them all in.
 
 **A cancel drops just the right moves** (src/plan_rules.stet, src/power.stet, src/host.stet).
 
-- When the coordinator plans, it drops a move just if its old host has had a drain called off since the
-  last plan that it knows of, and the move isn't under way. So no duty that may have a permit changes
-  hands, or is sat out, for a move that's dropped. The validator is back on its old host in the plan.
+- When the coordinator first plans after a drain is called off, it drops each planned move off that
+  host that isn't under way, and no other. The validator is back on its old host in the plan.
+- A move isn't dropped if a duty in or after its gap may have a permit.
 - A host goes down only by a crash, or at the deadline of a drain that wasn't called off.
-- Once a host has orders, it holds no move to hand over that its newest roster lists as dropped.
+- A host that's told that a move was dropped stops sending its history. That it's told is only tested.
+
+These take it as given which drains are called off, and when. Working that out from the `--cancel`
+options is only tested.
 
 **No plan overfills a host** (src/cluster.stet, src/fleet.stet). No accepted fleet starts a host above
 its capacity, and the coordinator's plan never puts it there. Nor does any plan in a backup, on a host
-or in a message. This is about the plan, and not the Moves table, which lags behind it and keeps moves
-that were forgotten. That a host still has room for the validators whose moves are dropped is checked
-at each cancel, and the run would stop with a panic if it hadn't.
+or in a message. The Moves table isn't covered, since it lags behind the plan and keeps forgotten moves.
+One step is checked at each cancel, and not proved: that a host still has room for the validators whose
+moves are dropped. The run would stop with a panic if it hadn't.
 
-**Missed deadlines are all listed** (src/deadlines.stet). Given the Moves table, a host and a deadline
-are listed just if the table leaves a validator there, and with the right number. A drain that's
-called off isn't listed. The order of the rows and their printing are only tested.
+**Missed deadlines agree with the Moves table** (src/deadlines.stet). A host is listed if that table
+leaves any validator on it at a deadline, with the right number, and no other host is. A drain that's
+called off has no deadline. Making the Moves table, and ordering and printing the rows, are only tested.
 
 The proofs assume that nodes follow these rules, that disks and messages can be old or lost but not
 corrupted, that there's one coordinator, and that all nodes agree on which turn it is. They're about
