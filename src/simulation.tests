@@ -587,6 +587,120 @@ test "a later drain can plan the very moves that were dropped, and their histori
   expect histories(events).size == 6 and misses(events).all(((_, cause, _)) => cause == :moving)
 }
 
+// Drains that follow closely on each other, with the coordinator down for a few rounds among them.
+// So validators often move again before their new host has had a permit.
+fn close_drains(seed: u64) -> Scenario {
+  var rng = random.new(seed), maintenance = List<Maintenance>(), round = 0
+  host_count = rng.between(2, 3)
+  notice = rng.between(2, 4)
+  downtime = first_slot(rng.below(2))
+  for index in 0..6 {
+    round += rng.between(1, notice + 1)
+    job = drain(index % host_count, round, notice)
+    maintenance.push(Maintenance { ..job, ends: job.deadline + downtime })
+  }
+
+  policy = Policy {
+    calendar: Calendar { seed },
+    host_count,
+    maintenance,
+    move_slots: rng.between(1, 12),
+    lanes: rng.between(1, 3),
+  }
+
+  incidents = List.filled_by(rng.below(round), _ => {
+    Incident { node: :coordinator, round: rng.below(round), loses_disk: false }
+  })
+
+  scenario = Scenario { policy, validator_count: 6, rounds: round + notice, incidents, seed }
+  if rng.chance(0.5) { with_any_cancels(scenario, seed) } else { scenario }
+}
+
+// The rows that NOTES.md asks for, each with its slot, in a run with no restores. This goes by
+// every move that was ever in the plan, and every permit.
+fn plain_rows(scenario: Scenario) -> List<(Slot, Reassignment)> {
+  var simulation = Simulation(scenario), moves = List<Move>(), granted = Map<Permit, Slot>()
+  for now in 0..first_slot(scenario.rounds + 1) {
+    simulation.run_slot(now)
+    book = simulation.cluster.coordinator.book
+    for move in book.placements.filter_map(placement => placement.move) { moves.push_unique(move) }
+    moves.retain(move => not book.dropped.has(move))
+    for permit in book.permits { _ = granted.get_or_insert(permit, now) }
+  }
+
+  var rows = List<(Slot, Reassignment)>()
+  var hosts = List.filled_by(6, validator => scenario.policy.first_host(validator))
+  for permit, now in granted {
+    Turn { validator, round } = permit.turn
+    if round > scenario.rounds { continue }
+
+    slot = scenario.policy.calendar.duty(validator, round).slot
+    begun = moves.filter(move => move.validator == validator and move.gap.start <= slot)
+    moves.retain(move => not begun.has(move))
+
+    var stops = List<(HostId, Move?)>()
+    for move in begun { stops.append([(move.from, none), (move.to, move)]) }
+    stops.push((permit.host, none))
+    for (to, plan) in stops {
+      from = replace(edit hosts[validator], to)
+      if from == to { continue }
+
+      rows.push((now, Reassignment { validator, from, to, first_round: round, plan }))
+    }
+  }
+
+  rows
+}
+
+const rough_without_restores = Faults { ..rough, restores: 0 }
+
+test "each planned move that isn't dropped has its row, at the first permit from its gap on" (
+  seed: u64,
+) {
+  scenario = Scenario { ..close_drains(seed), faults: each(Faults {}, rough_without_restores) }
+  rows = timed_events(scenario).filter_map(((now, event)) => {
+    if event is :reassigned(change) { (now, change) } else { none }
+  })
+
+  expect rows == plain_rows(scenario)
+}
+
+test "with no restores, a duty is only stopped for a move in the gap of one of its rows" (
+  seed: u64,
+) {
+  scenario = Scenario { ..close_drains(seed), faults: each(Faults {}, rough_without_restores) }
+  events = events_of(scenario)
+  plans = reassignments(events).filter_map(change => change.plan)
+  for (turn, _, _) in misses(events).filter(((_, cause, _)) => cause == :moving) {
+    slot = scenario.policy.calendar.duty(turn.validator, turn.round).slot
+    expect plans.any(
+      move => move.validator == turn.validator and move.gap.start <= slot < move.gap.end
+    )
+  }
+}
+
+test "whatever fails, each row leaves the host that the rows before it lead to" (
+  seed: u64,
+  drawn: Faults,
+) {
+  scenario = Scenario { ..close_drains(seed), faults: each(drawn, rough) }
+  var hosts = List.filled_by(6, validator => scenario.policy.first_host(validator))
+  var plans = Set<Move>()
+  for event in events_of(scenario) {
+    :reassigned(change) = event else continue
+    expect change.from == replace(edit hosts[change.validator], change.to)
+    expect change.from != change.to
+
+    // No move has two rows, even if a restore brings it back.
+    move = change.plan else continue
+    expect (move.from, move.to) == (change.from, change.to) and plans.add(move)
+  }
+}
+
+test "with close drains, a coordinator's restore goes just as its plain crash does" (seed: u64) {
+  check_restores(close_drains(seed))
+}
+
 // The tests below look at the nodes themselves, since a fault could be reported and not inflicted.
 
 fn run_until(scenario: Scenario, end: Slot) -> Simulation {
