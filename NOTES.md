@@ -2,10 +2,9 @@
 
 ## Open questions about the spec
 
-- **When is a move "under way", so that `--cancel` lets it finish?** We say: once its gap has started,
-  or a duty from the gap's start on may have a permit, which is up to two rounds sooner. A permit
-  can't be taken back, so dropping the move then would cost that duty. A coordinator that has
-  restarted counts every turn that it may have promised, so it can finish a move that had no permit.
+- **Does a move that's planned afresh, after a restore forgot the first, have its own row?** We say
+  yes: it isn't the forgotten one, and it can stop a duty. If the forgotten one had a row, an unplanned
+  row then leads back to the old host, though no permit may have named it.
 
 ## Rules that must always hold
 
@@ -37,6 +36,9 @@
 13. Until a cancel's round, the run goes event for event as it would without that cancel.
 14. A drain that's called off never switches its host off.
 15. When nothing goes wrong, a dropped move costs its validator no duty.
+16. Unless a restore forgets moves, every duty that's "stopped for a move" falls in the gap of one of
+    that validator's rows.
+17. Each of a validator's rows leaves the host where it started, or where its row before ended.
 
 ## Other rules
 
@@ -71,6 +73,9 @@
 - When hosts are emptied at once and room is short, they get it in the order of their `--drain`
   options, even if a later one's deadline is sooner.
 - If a host's maintenances overlap, its moves keep to the earliest deadline of those not yet over.
+- A move is "under way", so that `--cancel` lets it finish, once its gap has started or a duty from
+  then on may have a permit. A coordinator that has restarted counts every turn that it may have
+  promised, so it can finish a move that had no permit.
 - A cancel that fits only drains which an earlier one calls off is accepted, does nothing, and has no
   line in the trace.
 - A cancel doesn't bring back a host that another drain has switched off, and validators go on leaving
@@ -82,8 +87,10 @@
   later turn, after which its history is uncertain. If it's down from the start, rounds 1 and 2 get
   no permits.
 - A coordinator that crashes again within its wait for the hosts starts that wait afresh.
-- A move is reported once the coordinator permits the new host, even if that host never hears of it.
-  It counts as planned only if the old host had no turn from the start of its gap on.
+- A move is reported once the coordinator grants its permit, even if no host ever hears of it. If a
+  restore forgets it before then, it has no row, and if afterward, it keeps its row.
+- A restore can bring back a move that was dropped or forgotten. It then counts as planned only if no
+  duty from the start of its gap on has had a permit.
 - A duty that's missed by a refusal counts both as a missed duty and as a refused vote. A host with no
   permit, or one that's sitting out a gap, isn't counted as refusing.
 - A random crash lasts 1 to 16 slots. Each node is backed up at the start, and then every four rounds

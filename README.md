@@ -41,6 +41,14 @@ missed duties and refused votes.
 An *unplanned* move is one with no gap and no history. If you see many, raise `--lanes` or
 `--notice`.
 
+Every planned move that isn't dropped has its own row, even if the validator moves on before the new
+host has had a permit. Its *first round* is that of the validator's first permit, within the run, for a
+duty from the gap's start on, whichever host that names. An unplanned row comes before it if the
+validator's rows don't lead to the host that it leaves, and one follows if they then don't lead to the
+permit's host. So unplanned moves with no permit between them show as one row, or as none if they end
+where they began. A validator's rows with one first round are in the order of its moves, and `--trace`
+has a "belongs to" line for each when that permit is granted.
+
 A *missed deadline* is a host that still had validators in the slot when a `--drain` switched it off,
 even with `--downtime 0`. Where a validator is follows from the Moves table, taken in its order. A
 planned move counts from the start of its gap, and an unplanned one from the start of its first round.
@@ -123,6 +131,7 @@ All that a node saves or sends stays true for good, so an old backup or a late m
 - **A host** (src/host.stet) votes only with a permit, once in a turn, and only if its history
   allows it. A move's old host sends the history until the new one confirms it.
 - src/cluster.stet joins the nodes, and src/simulation.stet drives them through time and faults.
+  src/move_log.stet works out the Moves table's rows from the plans and the permits.
 
 ### After the coordinator restarts
 
@@ -239,6 +248,9 @@ steps that finish, and don't rule out a panic or running out of memory.
   asked to vote.
 - That a run stays quick with a long notice or thousands of drains, even with no host or no room to
   spare. 10,000 validators with 400,000 given duties take about a second.
+- That the Moves table has the rows described above, with close drains, cancels and crashes, and that
+  a duty is only stopped for a move in the gap of one of them. Each row leaves the host that the one
+  before led to, whatever fails.
 - That the printed deadlines are those that the printed Moves table leaves, each once and in order.
 - That the options reach the run, that the report counts each duty once and tells planned moves from
   unplanned ones, and that a seed repeats its run.

@@ -1289,3 +1289,25 @@ test "an unplanned row leads to the host that a planned move leaves" with scenar
 
   expect_report(arguments, stdout)
 }
+
+// Both hosts are down with the coordinator, and for longer, so it goes by a backup with no moves.
+const forgetful = "--calm --hosts 2 --validators 1 --rounds 16 --drain 0@5 --restore coordinator@7"
+  + " --crash 0@7 --crash 1@7 --crash 0@8 --crash 1@8"
+
+test "a move that's forgotten before its first permit has no row" with scenarios {
+  with_tool(() => {
+    output = run_command(
+      "{forgetful} --seed 8 --notice 3 --downtime 0 --crash coordinator@6 --trace"
+    ).stdout
+    expect output.contains("6:5 host 1 gets validator 0's history from host 0\n")
+    expect output.contains("Moves: 0 planned, 0 unplanned\n")
+  })
+}
+
+test "a forgotten move keeps the row that it had, and one that's planned afresh has its own"
+    with scenarios {
+  with_tool(() => {
+    expect rows_of(run_command(forgetful).stdout, "Moves: ").map(row => row.join(" "))
+      == ["0 0 1 7 6:3-7:4 0 6:4", "0 1 0 10 unplanned - -", "0 0 1 10 9:3-10:4 0 9:4"]
+  })
+}

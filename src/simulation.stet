@@ -3,10 +3,11 @@ import random { Rng }
 import ./calendar { Reward, Slot, first_slot, round_of, slots_per_round }
 import ./chain { Chain }
 import ./cluster { Cluster }
-import ./events { Event, Miss, Reassignment }
+import ./events { Event, Miss }
 import ./faults { Faults, Incident, happens }
 import ./host { Answer }
-import ./messages { HostId, Move, Permit }
+import ./messages { HostId, Permit }
+import ./move_log { MoveLog }
 import ./plan_rules { starts_within_capacity }
 import ./planner { Policy }
 import ./power { Power }
@@ -31,11 +32,11 @@ type Simulation {
   power: Power,
   network_rng: Rng,
   now: Slot = 0,
-  events: List<Event> = [],  // What has happened in this slot.
+  events: List<Event> = [],                      // What has happened in this slot.
   agenda: List<List<(Validator, Reward)>> = [],  // The duties in each slot of this round.
-  backup_times: List<Slot> = [0],  // When each of the cluster's backups was taken.
-  permitted: Map<Turn, HostId> = Map(),  // The permits for turns that are still to come.
-  latest_permits: List<Round>,  // The round of each validator's latest permit, or 0.
+  backup_times: List<Slot> = [0],                // When each of the cluster's backups was taken.
+  permitted: Map<Turn, HostId> = Map(),          // The permits for turns that are still to come.
+  move_log: MoveLog,
   key_holders: List<List<HostId>>,  // Every host that has had each validator, the latest last.
 }
 
@@ -74,8 +75,8 @@ fn Simulation.new(scenario: Scenario) -> Simulation {
   power =
     Power(scenario.policy, scenario.incidents, scenario.faults, random.stream(scenario.seed, -2))
   network_rng = random.stream(scenario.seed, -3)
-  latest_permits = List<Round>.filled(scenario.validator_count, 0)
-  Simulation { scenario, cluster, chain, power, network_rng, latest_permits, key_holders }
+  move_log = MoveLog(scenario.validator_count)
+  Simulation { scenario, cluster, chain, power, network_rng, move_log, key_holders }
 }
 
 fn Simulation.run_slot(edit self, now: Slot) {
@@ -160,7 +161,7 @@ fn Simulation.deliver_messages(edit self) {
 }
 
 fn Simulation.run_coordinator(edit self) {
-  @cluster.plan(@now)
+  if not @cluster.coordinator.is_waiting(@now) { @plan() }
   for validator in 0..@scenario.validator_count {
     while @cluster.grant(validator) is some(permit) { @note_permit(permit) }
   }
@@ -168,35 +169,28 @@ fn Simulation.run_coordinator(edit self) {
   @cluster.send_orders(@now)
 }
 
+fn Simulation.plan(edit self) {
+  before = @cluster.coordinator.book.placements
+  as_of = @cluster.coordinator.book.as_of
+  @cluster.plan(@now)
+  @move_log.note_plan(before.value, as_of, @cluster.coordinator.book.placements.value, @now)
+}
+
 fn Simulation.note_permit(edit self, permit: Permit) {
   Turn { validator, round } = permit.turn
   @permitted[permit.turn] = permit.host
-  previous_round = replace(edit @latest_permits[validator], round)
+  if round > @scenario.rounds { return }
 
   edit holders = @key_holders[validator]
   from = holders.last() else panic("a validator starts on a host")
-  to = permit.host
-  if to == from or round > @scenario.rounds { return }
+  if permit.host != from {
+    holders.retain(host => host != permit.host)
+    holders.push(permit.host)
+  }
 
-  holders.retain(host => host != to)
-  holders.push(to)
-  plan = @followed_plan(validator, from, to, previous_round)
-  @events.push(:reassigned(Reassignment { validator, from, to, first_round: round, plan }))
-}
-
-// A coordinator that's restored can hold a plan whose gap the validator has since run past, on the
-// old host. That move has no gap any more, and its history is out of date.
-fn Simulation.followed_plan(
-  self,
-  validator: Validator,
-  from: HostId,
-  to: HostId,
-  last_round_there: Round,
-) -> Move? {
-  move = try @cluster.coordinator.book.placements[validator].move
-  has_run_past = last_round_there >= 1
-    and @scenario.policy.calendar.duty(validator, last_round_there).slot >= move.gap.start
-  if move.from == from and move.to == to and not has_run_past { move } else { none }
+  slot = @scenario.policy.calendar.duty(validator, round).slot
+  latest = @cluster.coordinator.book.placements[validator].move
+  for row in @move_log.note_permit(permit, slot, from, latest) { @events.push(:reassigned(row)) }
 }
 
 // Every host that has ever had the validator tries to vote. Only their own rules hold them back.

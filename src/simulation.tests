@@ -1,5 +1,6 @@
 import ./calendar { Calendar, GivenDuties, GivenDuty }
-import ./messages { Envelope, Node }
+import ./events { Reassignment }
+import ./messages { Envelope, Move, Node }
 import ./plain_planner { plain_drop, plain_plan }
 import ./planner { Maintenance }
 import ./votes { conflict }

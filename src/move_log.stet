@@ -1,0 +1,91 @@
+// Works out the rows of the Moves table from the coordinator's plans and permits. No node has this.
+//
+// A plan holds only each validator's latest move, and several can go by between two of its permits.
+// So the earlier ones are kept here until the next permit.
+import ./calendar { Slot }
+import ./events { Reassignment }
+import ./messages { HostId, Move, Permit }
+import ./planner { Placement }
+import ./votes { Validator }
+
+// A move that was over, and the slot in which the validator's next one took its place in the plan.
+data Replaced { move: Move, slot: Slot }
+
+pub type MoveLog {
+  latest_duties: List<Slot>,  // The slot of each validator's latest duty with a permit, or 0.
+  replaced: Map<Validator, List<Replaced>> = Map(),  // Since that permit, in order.
+}
+
+pub fn MoveLog.new(validator_count: Size) -> MoveLog {
+  MoveLog { latest_duties: List.filled(validator_count, 0) }
+}
+
+// The coordinator has just made the plan `after` from the plan `before`, whose date is `as_of`.
+pub fn MoveLog.note_plan(
+  edit self,
+  before: [Placement],
+  as_of: Slot,
+  after: [Placement],
+  now: Slot,
+) {
+  // A restore has forgotten whatever was decided since that date.
+  for _, edit earlier in @replaced { earlier.retain(entry => entry.slot < as_of) }
+
+  // A move that leaves the plan before it's over was dropped.
+  for validator, placement in before {
+    if placement.move is some(move) and move.gap.end <= now and after[validator].move != move {
+      @replaced.get_or_insert(validator, []).push(Replaced { move, slot: now })
+    }
+  }
+}
+
+// Returns the rows that begin with this permit, whose duty is in `slot`. The validator's rows so
+// far lead to the host `from`, and `latest` is its move in the plan.
+pub fn MoveLog.note_permit(
+  edit self,
+  permit: Permit,
+  slot: Slot,
+  from: HostId,
+  latest: Move?,
+) -> List<Reassignment> {
+  validator = permit.turn.validator
+  previous = replace(edit @latest_duties[validator], slot)
+  var moves = (@replaced.swap_remove(validator) else []).map(entry => entry.move)
+  if latest is some(move) { moves.push(move) }
+
+  // A move only has a row at the first permit from its gap's start on. If a restore brings it back
+  // after that, its gap has gone by and its history is out of date.
+  moves.retain(move => previous < move.gap.start <= slot)
+  rows_through(moves, from, permit)
+}
+
+// A row for each move, and an unplanned one wherever those leave a step out.
+fn rows_through(moves: [Move], from: HostId, permit: Permit) -> List<Reassignment> {
+  claim are_joined(from, result) and last_host(from, result) == permit.host
+  claim every move in moves {
+    any row in result {
+      row.plan == move and row.from == move.from and row.to == move.to
+    }
+  }
+
+  var rows = List<Reassignment>(), host = from
+  for move in moves {
+    if host != move.from { rows.push(row_of(permit, host, move.from, none)) }
+    rows.push(row_of(permit, move.from, move.to, move))
+    host = move.to
+  }
+
+  if host != permit.host { rows.push(row_of(permit, host, permit.host, none)) }
+  rows
+}
+
+fn row_of(permit: Permit, from: HostId, to: HostId, plan: Move?) -> Reassignment {
+  Reassignment { validator: permit.turn.validator, from, to, first_round: permit.turn.round, plan }
+}
+
+// Whether each row leaves the host that the ones before it lead to.
+spec fn are_joined(from: HostId, rows: [Reassignment]) -> Bool {
+  every at, row in rows { row.from == last_host(from, rows[..at]) }
+}
+
+spec fn last_host(from: HostId, rows: [Reassignment]) -> HostId { rows.last()?.to else from }
