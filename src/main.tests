@@ -1311,3 +1311,66 @@ test "a forgotten move keeps the row that it had, and one that's planned afresh 
       == ["0 0 1 7 6:3-7:4 0 6:4", "0 1 0 10 unplanned - -", "0 0 1 10 9:3-10:4 0 9:4"]
   })
 }
+
+// The tests below are of --calm with a rate.
+
+test "--calm keeps a rate that's given before it" with scenarios {
+  arguments = "--loss 10 --calm"
+  stdout = """
+    Moves: 6 planned, 0 unplanned
+      validator  from  to  first round        gap  gap's reward  history arrived
+      4             0   2            6    5:3-6:4             0              5:4
+      0             0   1            7    6:3-7:4             0              6:4
+      8             0   3            7    6:6-7:7             1              6:7
+      20            0   3            8    7:5-8:6             5              7:7
+      12            0   1           10   9:4-10:5             1              9:5
+      16            0   2           11  10:1-11:2             0             10:2
+
+    Missed deadlines: 0
+
+    Missed duties: 3 of 960, worth 7 of 13053
+      cause               duties  reward
+      stopped for a move       3       7
+
+    Refused votes: 0
+
+    Faults: 0 crashes, 0 old backups restored, 143 messages lost
+
+    Audit: no conflicts among 957 votes
+
+    """
+
+  expect_report(arguments, stdout)
+}
+
+test "--calm keeps the rates that are given after it, and sets the others to 0" with scenarios {
+  arguments = "--calm --crashes 10 --forks 5 --validators 8 --rounds 20"
+  stdout = """
+    Moves: 2 planned, 0 unplanned
+      validator  from  to  first round      gap  gap's reward  history arrived
+      0             0   1            7  6:3-7:4             0              6:4
+      4             0   2            9  8:4-9:5             0              8:5
+
+    Missed deadlines: 0
+
+    Missed duties: 65 of 160, worth 812 of 2121
+      cause                           duties  reward
+      uncertain history                   33     376
+      no permit                           18     188
+      host down                           12     234
+      would surround an earlier vote       2      14
+
+    Refused votes: 38
+      reason                          votes
+      uncertain history                  33
+      second vote for one round           3
+      would surround an earlier vote      2
+
+    Faults: 7 crashes, 0 old backups restored, 0 messages lost
+
+    Audit: no conflicts among 95 votes
+
+    """
+
+  expect_report(arguments, stdout)
+}
