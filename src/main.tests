@@ -1374,3 +1374,37 @@ test "--calm keeps the rates that are given after it, and sets the others to 0" 
 
   expect_report(arguments, stdout)
 }
+
+table Rate   | usual: Int {
+  loss       | 10
+  delays     | 20
+  duplicates | 5
+  crashes    | 2
+  restores   | 50
+  stalls     | 5
+  forks      | 2
+}
+
+test "a rate that's given always counts, and --calm only decides the others" (seed: u64)
+    with scenarios {
+  set_time_limit(120s)
+
+  is_calm = each(true, false)
+  var rng = random.new(seed), given = List<Text>(), spelled_out = List<Text>()
+  for rate in Rate.all {
+    // A rate may be given at its default, or at 0.
+    chosen = [rate.usual, 0, rng.between(1, 90)][rng.below(3)]
+    is_given = rng.chance(0.5)
+    if is_given { given.push("--{rate.name} {chosen}") }
+
+    percent = if is_given { chosen } else if is_calm { 0 } else { rate.usual }
+    spelled_out.push("--{rate.name} {percent}")
+  }
+
+  if is_calm { given.insert(rng.between(0, given.size), "--calm") }
+  with_tool(() => {
+    arguments = "--seed {seed} --validators 4 --rounds 20"
+    result = run_command("{arguments} {given.join(" ")}")
+    expect result.exit_code == 0 and result == run_command("{arguments} {spelled_out.join(" ")}")
+  })
+}
