@@ -19,7 +19,7 @@
 6. The report accounts for every duty, and the same options always give the same report.
 7. Every host that still had a validator at its deadline is listed, and no other. A drain that's
    called off has no deadline.
-8. With `--calm` and no other crash or restore, restoring the coordinator gives the same report as
+8. In a calm run with no other crash or restore, restoring the coordinator gives the same report as
    its plain crash, apart from the Faults line, if each validator's latest host is running when it
    restarts, or comes back in that very slot. The one exception is when every host was off for the
    whole crash, as in `--calm --hosts 2 --drain 0@4 --drain 1@4 --restore coordinator@17`. Only the
@@ -42,6 +42,8 @@
 
 ## Other rules
 
+- A calm run is one with every percentage at 0. `--calm` only sets those that aren't given, so with
+  `--calm --crashes 10` no random crash ends in a restore.
 - No node knows whether it was restored from a backup, so every restart is treated as one that may
   be. A plain crash that spans a turn costs votes too, and `--calm --crash coordinator@20` costs
   every validator three or more.

@@ -9,6 +9,7 @@ missed duties and refused votes.
     stet build                               # writes tmp/main
     tmp/main --calm                          # empty host 0, with no faults
     tmp/main --seed 7 --loss 40 --crashes 5  # the same, with random faults
+    tmp/main --calm --loss 40                # just the faults whose rates are given
     tmp/main --drain 0@2 --drain 1@18        # one host after another
     tmp/main --calm --cancel 0@8             # call the maintenance off halfway
     tmp/main --calm --restore 1@9 --trace    # one chosen fault, event by event

@@ -1408,3 +1408,20 @@ test "a rate that's given always counts, and --calm only decides the others" (se
     expect result.exit_code == 0 and result == run_command("{arguments} {spelled_out.join(" ")}")
   })
 }
+
+// What the help says of one option.
+fn help_for(name: Str) -> Text {
+  lines = run_command("--help").stdout.lines().map(line => Text(line.trim()))
+  lines.first_where(line => line.starts_with("--{name} ")) else panic("it has every option")
+}
+
+test "the help has each rate's default, and says that --calm keeps those that are given"
+    with scenarios {
+  with_tool(() => {
+    for rate in Rate.all {
+      expect help_for(rate.name).contains(" {rate.usual} by default")
+    }
+
+    expect help_for("calm").ends_with("set every percentage that isn't given to 0")
+  })
+}

@@ -16,6 +16,16 @@ const default_hosts = 4
 const default_validators = 24
 const default_drain_round = 4
 
+const default_faults = Faults {
+  loss: 10,
+  delays: 20,
+  duplicates: 5,
+  crashes: 2,
+  restores: 50,
+  stalls: 5,
+  forks: 2,
+}
+
 type Whole = Int where 0 <= it <= largest
 type Positive = Int where 1 <= it <= largest
 type HostCount = Int where 2 <= it <= largest
@@ -78,14 +88,14 @@ pub data Options {
   lanes: Positive = 2,        // moves that may leave a host at once
   crash: List<Crash>,         // take a host, or the coordinator, down for that round
   restore: List<Crash>,       // the same, and bring it back from an old backup
-  loss: Percent = 10,         // percent of messages that are lost
-  delays: Lingering = 20,     // percent of messages that wait another slot
-  duplicates: Lingering = 5,  // percent of messages that arrive again
-  crashes: Percent = 2,       // percent chance each round that a running node crashes
-  restores: Percent = 50,     // percent of crashes that end with an old backup
-  stalls: Percent = 5,        // percent chance each round that a new stall begins
-  forks: Percent = 2,         // percent of turns in which a host sees a fork
-  calm: Bool,                 // set every percentage to 0
+  loss: Percent?,             // percent of messages that are lost, 10 by default
+  delays: Lingering?,         // percent of messages that wait another slot, 20 by default
+  duplicates: Lingering?,     // percent of messages that arrive again, 5 by default
+  crashes: Percent?,          // percent chance each round that a running node crashes, 2 by default
+  restores: Percent?,         // percent of crashes that end with an old backup, 50 by default
+  stalls: Percent?,           // percent chance each round that a new stall begins, 5 by default
+  forks: Percent?,            // percent of turns in which a host sees a fork, 2 by default
+  calm: Bool,                 // set every percentage that isn't given to 0
   trace: Bool,                // print every event before the report
 }
   where fleet is none or hosts is none, "--hosts can't be given with --fleet",
@@ -210,15 +220,14 @@ fn Options.incident(self, crash: Crash, fleet: Fleet?, loses_disk: Bool) -> Inci
 }
 
 fn Options.faults(self) -> Faults {
-  if @calm { return Faults {} }
-
+  defaults = if @calm { Faults {} } else { default_faults }
   Faults {
-    loss: @loss,
-    delays: @delays,
-    duplicates: @duplicates,
-    crashes: @crashes,
-    restores: @restores,
-    stalls: @stalls,
-    forks: @forks,
+    loss: @loss else defaults.loss,
+    delays: @delays else defaults.delays,
+    duplicates: @duplicates else defaults.duplicates,
+    crashes: @crashes else defaults.crashes,
+    restores: @restores else defaults.restores,
+    stalls: @stalls else defaults.stalls,
+    forks: @forks else defaults.forks,
   }
 }

@@ -54,9 +54,20 @@ test "each option reaches its place in the scenario" {
   }
 }
 
-test "--calm turns off the random faults, and nothing else" {
-  expect Options { ..chosen, calm: true }.scenario(none)
-    == Scenario { ..chosen.scenario(none), faults: Faults {} }
+test "--calm turns off the random faults that aren't given, and nothing else" {
+  calm = Options { ..chosen, calm: true }
+  expect calm.scenario(none) == chosen.scenario(none)
+
+  expect Options {
+    ..calm,
+    loss: none,
+    delays: none,
+    duplicates: none,
+    crashes: none,
+    restores: none,
+    stalls: none,
+    forks: none,
+  }.scenario(none) == Scenario { ..chosen.scenario(none), faults: Faults {} }
 }
 
 test "a fleet reaches its place in the scenario, without the duties after the last round" {
