@@ -1425,3 +1425,11 @@ test "the help has each rate's default, and says that --calm keeps those that ar
     expect help_for("calm").ends_with("set every percentage that isn't given to 0")
   })
 }
+
+// power.tests and chain.tests measure these two rates.
+test "the help says what --crashes and --stalls count" with scenarios {
+  with_tool(() => {
+    expect help_for("crashes").contains("average crashes of a node per 100 rounds that it runs")
+    expect help_for("stalls").contains("in each round that no earlier stall covers")
+  })
+}
