@@ -72,6 +72,20 @@ test "each node crashes in its share of the rounds, for 1 to 16 slots" {
   expect lengths.keys().sorted() == List.filled_by(16, index => index + 1)
 }
 
+test "at any rate, the nodes crash that many times per 100 rounds that they run" {
+  crashes = each(2, 25, 50, 75, 100)
+  var power = Power(Policy { ..policy, maintenance: [] }, [], Faults { crashes }, random.new(1))
+  var crash_count = 0, running_slots = 0, now = 0
+  while crash_count < 4000 {
+    crash_count += power.step(now).count(event => event is :crashed(_))
+    running_slots += power.nodes.count(node => power.is_up(node))
+    now += 1
+  }
+
+  // Three standard deviations are under 5 percent.
+  expect 3800 <= crashes * running_slots / first_slot(100) <= 4200
+}
+
 test "outages that overlap end with the last of them, and a lost disk stays lost" {
   // Maintenance keeps host 0 off in rounds 5 to 9.
   (round, back) = each((4, 80), (5, 80), (7, 80), (10, 88))
