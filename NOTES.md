@@ -95,8 +95,9 @@
   duty from the start of its gap on has had a permit.
 - A duty that's missed by a refusal counts both as a missed duty and as a refused vote. A host with no
   permit, or one that's sitting out a gap, isn't counted as refusing.
-- A random crash lasts 1 to 16 slots. Each node is backed up at the start, and then every four rounds
-  if it's running. A restore uses any of that node's last three backups.
+- In each slot, a running node crashes with a chance of `--crashes` in 800, and stays down for 1 to 16
+  slots. Each node is backed up at the start, and then every four rounds if it's running. A restore
+  uses any of that node's last three backups.
 - Messages to a node that's down are dropped, but only those that the network loses count as lost.
 - Every `--drain`'s deadline has to fall within the run, including the default one's, in round 12,
   and one that's called off.

@@ -15,7 +15,7 @@ pub data Faults {
   loss: Percent = 0,          // of messages
   delays: Lingering = 0,      // of messages, again in each slot
   duplicates: Lingering = 0,  // of deliveries
-  crashes: Percent = 0,       // of the rounds that each node is running
+  crashes: Percent = 0,       // on average, per 100 rounds that a node is running
   restores: Percent = 0,      // of crashes
   stalls: Percent = 0,        // of the rounds that no earlier stall covers
   forks: Percent = 0,         // of turns

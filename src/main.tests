@@ -1422,7 +1422,7 @@ test "the help has each rate's default, and says that --calm keeps those that ar
       expect help_for(rate.name).contains(" {rate.usual} by default")
     }
 
-    expect help_for("calm").ends_with("set every percentage that isn't given to 0")
+    expect help_for("calm").contains("set every percentage that isn't given to 0")
   })
 }
 

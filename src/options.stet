@@ -91,12 +91,14 @@ pub data Options {
   loss: Percent?,             // percent of messages that are lost, 10 by default
   delays: Lingering?,         // percent of messages that wait another slot, 20 by default
   duplicates: Lingering?,     // percent of messages that arrive again, 5 by default
-  crashes: Percent?,          // percent chance each round that a running node crashes, 2 by default
-  restores: Percent?,         // percent of crashes that end with an old backup, 50 by default
-  stalls: Percent?,           // percent chance each round that a new stall begins, 5 by default
-  forks: Percent?,            // percent of turns in which a host sees a fork, 2 by default
-  calm: Bool,                 // set every percentage that isn't given to 0
-  trace: Bool,                // print every event before the report
+  // average crashes of a node per 100 rounds that it runs, 2 by default
+  crashes: Percent?,
+  restores: Percent?,  // percent of crashes that end with an old backup, 50 by default
+  // percent chance of a stall in each round that no earlier stall covers, 5 by default
+  stalls: Percent?,
+  forks: Percent?,  // percent of turns in which a host sees a fork, 2 by default
+  calm: Bool,       // set every percentage that isn't given to 0, and --crashes likewise
+  trace: Bool,      // print every event before the report
 }
   where fleet is none or hosts is none, "--hosts can't be given with --fleet",
     fleet is none or validators is none, "--validators can't be given with --fleet",
