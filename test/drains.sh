@@ -44,4 +44,13 @@ compare 'no room to spare' '--fleet full.txt --rounds 110 --notice 100' \
   "$(each 1000 '"--drain h" i "@4"')" '--drain h0@4'
 compare 'one drain after another' '--rounds 200000' "$(each 9000 '"--drain " i % 4 "@" 22 * i')"
 
+# The same harm, from other shapes of maintenance, and from the other options that can be repeated.
+compare 'drains that pile up with no room' '--fleet full.txt --rounds 110 --notice 50' \
+  "$(each 2000 '"--drain h" i "@" i % 60')" '--drain h0@4'
+compare 'drains that overlap, the last one first' '--hosts 5 --rounds 50000 --notice 20000' \
+  "$(each 6000 '"--drain " i % 4 "@" 30000 - 5 * i')"
+compare 'drains that are called off' '--rounds 50000' \
+  "$(each 4000 '"--drain " i % 4 "@" 12 * i, "--cancel " i % 4 "@" 12 * i + 1')"
+compare 'chosen crashes' '--rounds 50000' "$(each 9000 '"--crash " i % 4 "@" 5 * i')"
+
 exit "$failed"
