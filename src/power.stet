@@ -1,6 +1,6 @@
 // Decides which nodes are running, and what disk each comes back with.
 import random { Rng }
-import ./calendar { Slot, first_slot, slots_per_round }
+import ./calendar { Slot, between, first_slot, slots_per_round }
 import ./events { Event }
 import ./faults { Faults, Incident, happens }
 import ./messages { HostId, Node }
@@ -13,20 +13,28 @@ data Outage { until: Slot, loses_disk: Bool = false }
 
 pub type Power {
   nodes: List<Node>,
-  maintenance: List<Maintenance>,
-  incidents: List<Incident>,
+  maintenance: List<Maintenance>,  // In order of deadline.
+  incidents: List<Incident>,       // In order of round.
   faults: Faults,
   rng: Rng,
   backups: Map<Node, List<Slot>>,  // When each node's were taken, the oldest first.
   outages: Map<Node, Outage> = Map(),
 }
+  claim @maintenance.sorted((a, b) => a.deadline < b.deadline)
 
 // Every node starts with a backup from slot 0.
 pub fn Power.new(policy: Policy, incidents: [Incident], faults: Faults, take rng: Rng) -> Power {
   var nodes = List<Node>.filled_by(policy.host_count, host => :host(host))
   nodes.push(:coordinator)
   backups = Map<Node, List<Slot>>.of(nodes, node => (node, [0]))
-  Power { nodes, maintenance: policy.maintenance, incidents, faults, rng, backups }
+  Power {
+    nodes,
+    maintenance: policy.maintenance.sorted_by(job => job.deadline),
+    incidents: incidents.sorted_by(incident => incident.round),
+    faults,
+    rng,
+    backups,
+  }
 }
 
 pub fn Power.is_up(self, node: Node) -> Bool { not @outages.has(node) }
@@ -57,14 +65,14 @@ pub fn Power.step(edit self, now: Slot) -> List<Event> {
   }
 
   var events = List<Event>()
-  for job in @maintenance.filter(planned => planned.deadline == now) {
+  for job in copy between(@maintenance, now, now, planned => planned.deadline) {
     if job.is_called_off() { continue }
 
     @switch_off(:host(job.host), Outage { until: job.ends })
     events.push(:maintenance_began(job.host))
   }
 
-  for incident in @incidents.filter(scripted => first_slot(scripted.round) == now) {
+  for incident in copy between(@incidents, now, now, scripted => first_slot(scripted.round)) {
     @switch_off(incident.node, Outage {
       until: now + slots_per_round,
       loses_disk: incident.loses_disk,

@@ -109,3 +109,19 @@ test "a maintenance that's called off never switches its host off" {
   var power = Power(Policy { ..policy, maintenance: [called_off] }, [], Faults {}, random.new(1))
   for now in 0..100 { expect power.step(now) == [] and power.is_up(:host(0)) }
 }
+
+test "what's due in one slot happens in the order in which it was given" {
+  maintenance: List<Maintenance> = [
+    Maintenance { ..job, host: 1 },
+    Maintenance { ..job, deadline: 8, ends: 9 },
+    job,
+  ]
+  incidents = [(Node.host(1), 5), (Node.host(0), 2), (Node.coordinator, 5)].map(
+    ((node, round)) => Incident { node, round, loses_disk: false }
+  )
+
+  var power = Power(Policy { ..policy, maintenance }, incidents, Faults {}, random.new(1))
+  for now in 0..40 { _ = power.step(now) }
+  expect power.step(40)
+    == [:maintenance_began(1), :maintenance_began(0), :crashed(:host(1)), :crashed(:coordinator)]
+}
