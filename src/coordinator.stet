@@ -8,6 +8,7 @@ import ./plan_rules {
 }
 import ./planner { Placement, Policy, drop_moves, plan_moves }
 import ./roster { Roster }
+import ./timetable { Timetable }
 import ./turns { Turn, Turns }
 import ./votes { Round, Validator }
 
@@ -46,6 +47,7 @@ fn Book.revise(edit self, take placements: List<Placement>, just_dropped: [Move]
 
 pub type Coordinator {
   pub readonly policy: Policy,
+  pub readonly timetable: Timetable,
   pub readonly book: Book,
   // Each validator's first round that certainly has no permit. A backup of this would be wrong, so
   // it isn't in the book.
@@ -53,6 +55,7 @@ pub type Coordinator {
   // It decides nothing until it plans in this slot or later.
   pub readonly waits_until: Slot? = none,
 }
+  claim @timetable.jobs == @policy.maintenance
 
 // The very first start.
 pub fn Coordinator.new(policy: Policy, validator_count: Size) -> Coordinator {
@@ -64,6 +67,7 @@ pub fn Coordinator.new(policy: Policy, validator_count: Size) -> Coordinator {
     List.filled_by(validator_count, validator => Placement { host: policy.first_host(validator) })
   Coordinator {
     policy,
+    timetable: Timetable(policy.maintenance),
     book: Book { placements: Frozen.of(placements) },
     unpromised: List.filled(validator_count, 1),
   }
@@ -116,7 +120,7 @@ pub fn Coordinator.plan(edit self, now: Slot) {
 
   // The plan's date says which cancels it has dealt with, even if it's from a backup or a host.
   var placements = copy @book.placements.value
-  dropped = drop_moves(edit placements, @unpromised, @policy, since: @book.as_of, now)
+  dropped = drop_moves(edit placements, @unpromised, @policy, @timetable, since: @book.as_of, now)
   spec kept = placements
   plan_moves(edit placements, @unpromised, @policy, now)
 
@@ -229,7 +233,7 @@ pub fn Coordinator.orders(self, now: Slot) -> List<Envelope> {
 
   // A host that's off when these arrive may be back in time for its permits, so the others hold
   // them.
-  undelivered = @policy.hosts_switched_off(now + 1).keys().flat_map(host => permits[host])
+  undelivered = @timetable.hosts_switched_off(now + 1).flat_map(host => permits[host])
   roster = Roster {
     as_of: @book.as_of,
     placements: @book.placements,

@@ -9,6 +9,7 @@ import ./plan_rules {
   is_settled, lanes_in_use, meets_deadline, is_full, is_out_of_room, is_within_capacity, load_of,
   waits_only_for_room,
 }
+import ./timetable { Timetable }
 import ./votes { Round, Validator }
 
 part proofs/planner
@@ -42,24 +43,6 @@ fn Policy.has_room(self, host: HostId, load: Int) -> Bool {
   not (@capacities.get(host) is some(some(capacity)) and load >= capacity)
 }
 
-pub fn Policy.hosts_switched_off(self, slot: Slot) -> Set<HostId> {
-  Set.of(@maintenance.filter(job => job.deadline <= slot < job.ends).map(job => job.host))
-}
-
-// The hosts with a maintenance that's called off in a slot from `first` to `last`.
-pub fn Policy.hosts_called_off(self, first: Slot, last: Slot) -> Set<HostId> {
-  claim every host: HostId {
-    result.has(host) == is_called_off(@maintenance, host, first, last)
-  }
-
-  var hosts = Set<HostId>()
-  for job in @maintenance {
-    if job.is_called_off() and first <= job.ends <= last { hosts.add(job.host) }
-  }
-
-  hosts
-}
-
 // `host` is where the validator is or will be, and `move` is the planned move that takes it there.
 pub data Placement { host: HostId, move: Move? = none }
 
@@ -91,9 +74,12 @@ pub fn drop_moves(
   edit placements: List<Placement>,
   unpromised: [Round],
   policy: Policy,
+  timetable: Timetable,
   since: Slot,
   now: Slot,
 ) -> List<Move> {
+  proved require timetable.jobs == policy.maintenance
+
   claim are_right_drops(policy, old placements, placements, unpromised, since, now)
   claim every move: Move {
     result.has(move) == any at, placement in old placements {
@@ -107,7 +93,7 @@ pub fn drop_moves(
 
   spec start = placements
   var dropped = List<Move>()
-  hosts = policy.hosts_called_off(since, now)
+  hosts = timetable.hosts_called_off(since, now)
   if hosts.is_empty() { return dropped }
 
   for validator in 0..placements.size {

@@ -178,7 +178,14 @@ fn leaving(from: HostId, start: Slot) -> Placement {
 
 fn after_drop(placement: Placement, unpromised: Round, since: Slot, now: Slot) -> Placement {
   var placements: List<Placement> = [placement]
-  dropped = drop_moves(edit placements, [unpromised], called_off, since, now)
+  dropped = drop_moves(
+    edit placements,
+    [unpromised],
+    called_off,
+    Timetable(called_off.maintenance),
+    since,
+    now,
+  )
   expect dropped.first() == if placements[0] == placement { none } else { placement.move }
   placements[0]
 }
