@@ -122,7 +122,7 @@ pub fn Coordinator.plan(edit self, now: Slot) {
   var placements = copy @book.placements.value
   dropped = drop_moves(edit placements, @unpromised, @policy, @timetable, since: @book.as_of, now)
   spec kept = placements
-  plan_moves(edit placements, @unpromised, @policy, now)
+  plan_moves(edit placements, @unpromised, @policy, @timetable, now)
 
   // A new list in every slot would leave a different one with each host that's down.
   if placements != @book.placements.value { @book.revise(placements, dropped) }

@@ -9,7 +9,7 @@ import ./plan_rules {
   is_settled, lanes_in_use, meets_deadline, is_full, is_out_of_room, is_within_capacity, load_of,
   waits_only_for_room,
 }
-import ./timetable { Timetable }
+import ./timetable { Outlook, Timetable, is_outlook }
 import ./votes { Round, Validator }
 
 part proofs/planner
@@ -139,27 +139,54 @@ pub fn plan_moves(
   edit placements: List<Placement>,
   unpromised: [Round],
   policy: Policy,
+  timetable: Timetable,
   now: Slot,
 ) {
+  proved require timetable.jobs == policy.maintenance
+
   claim is_right_plan(policy, old placements, placements, unpromised, now)
   claim if is_within_capacity(policy.capacities, old placements) {
     is_within_capacity(policy.capacities, placements)
   }
 
-  // This runs in every slot, so a host that's empty already, or whose validators are waiting for
-  // room, mustn't cost a pass of its own.
+  // This runs in every slot, so it only goes through the jobs if some validator can move. Even
+  // then, a host that's empty already, or whose validators have to wait, mustn't cost a pass of its
+  // own.
+  outlooks = timetable.outlooks(policy.host_count, now)
+  if outlooks.all(outlook => now < outlook.begins) {
+    prove every job in policy.maintenance {
+      outlooks[job.host].begins > now and not (job.begins <= now < job.ends)
+    }
+
+    return
+  }
+
   var loads = count_loads(placements, policy.host_count)
+  var room_until = policy.room_until(outlooks, loads)
+  if every host, outlook in outlooks { not can_send(outlook, loads[host], room_until, now) } {
+    prove every placement in placements {
+      if is_draining(policy.maintenance, placement.host, now) {
+        is_out_of_room(policy, placements, placement.host, now)
+      }
+    } by {
+      has_to_wait(policy, outlooks, placements, room_until, placement.host, now)
+    }
+
+    return
+  }
 
   spec start = placements
   for at, job in policy.maintenance {
     invariant is_planned_for(policy, at, start, placements, unpromised, now)
     invariant waits_only_for_room(policy, policy.maintenance[..at], placements, now)
     invariant are_loads(loads, placements) and grows_within_capacity(policy, start, placements)
+    invariant has_no_room_after(room_until, policy, outlooks, placements)
 
     spec earlier = placements
     if job.begins <= now < job.ends {
-      if loads[job.host] > 0 {
-        empty_host(edit placements, edit loads, unpromised, policy, job.host, now)
+      if can_send(outlooks[job.host], loads[job.host], room_until, now) {
+        empty_host(edit placements, edit loads, unpromised, policy, outlooks, job.host, now)
+        room_until = policy.room_until(outlooks, loads)
       }
 
       proof one_more_job(policy, at, start, earlier, placements, unpromised, now)
@@ -167,15 +194,36 @@ pub fn plan_moves(
   }
 }
 
+// The latest slot up to which some host that has room stays in service.
+fn Policy.room_until(self, outlooks: [Outlook], loads: [Int]) -> Int {
+  claim every host, outlook in outlooks {
+    if @has_room(host, loads[host]) { outlook.begins <= result }
+  }
+
+  var latest = 0
+  for host, outlook in outlooks {
+    if @has_room(host, loads[host]) { latest = max(latest, outlook.begins) }
+  }
+
+  latest
+}
+
+// Whether a host is being emptied, still has validators, and has somewhere to send them.
+fn can_send(outlook: Outlook, load: Int, room_until: Int, now: Slot) -> Bool {
+  outlook.begins <= now and load > 0 and outlook.needs_cover_until(now) <= room_until
+}
+
 fn empty_host(
   edit placements: List<Placement>,
   edit loads: List<Int>,
   unpromised: [Round],
   policy: Policy,
+  outlooks: [Outlook],
   from: HostId,
   now: Slot,
 ) {
   proved require is_draining(policy.maintenance, from, now), are_loads(loads, placements)
+  proved require are_outlooks(policy, outlooks, now)
 
   claim is_emptied_up_to(placements.size, policy, from, old placements, placements, unpromised, now)
   claim are_loads(loads, placements) and grows_within_capacity(policy, old placements, placements)
@@ -188,12 +236,10 @@ fn empty_host(
   claim if is_left_on(from, placements, now) { is_out_of_room(policy, placements, from, now) }
 
   spec start = placements
-  deadline = policy.next_deadline(from, now) else return
-  var destinations = policy.hosts_in_service(now, max(deadline, now + 1))
-  destinations.retain(host => policy.has_room(host, loads[host]))
-
-  // With nowhere to go, this is tried again in every slot, so it stops before the costly part.
-  if destinations.is_empty() { return }
+  deadline: Slot = outlooks[from].deadline
+  until = outlooks[from].needs_cover_until(now)
+  var destinations = List<HostId>.filled_by(policy.host_count, host => host)
+  destinations.retain(host => until <= outlooks[host].begins and policy.has_room(host, loads[host]))
 
   var lanes = Lanes(now, deadline)
   for counted, placement in placements {
@@ -233,32 +279,6 @@ fn empty_host(
 
     proof one_more_validator(validator, policy, from, start, decided, placements, unpromised, now)
   }
-}
-
-// A host can have several maintenances at once, and it's switched off at the first one's deadline.
-fn Policy.next_deadline(self, host: HostId, now: Slot) -> Slot? {
-  claim (result is not none) == any job in @maintenance { job.host == host and now < job.ends }
-  claim if result is some(deadline) { is_deadline(self, host, now, deadline) }
-
-  @maintenance.filter(job => job.host == host and now < job.ends).map(job => job.deadline).min()
-}
-
-// The hosts that aren't being emptied or serviced at any time from `from` up to `until`.
-fn Policy.hosts_in_service(self, from: Slot, until: Slot) -> List<HostId> {
-  claim every host: HostId { result.has(host) == is_in_service(self, host, from, until) }
-
-  var is_free = List.filled(@host_count, true)
-  for at, job in @maintenance {
-    invariant every host in 0..@host_count {
-      is_free[host] == not any done in @maintenance[..at] {
-        done.host == host and done.begins < until and from < done.ends
-      }
-    }
-
-    if job.begins < until and from < job.ends { is_free[job.host] = false }
-  }
-
-  List<HostId>.filled_by(@host_count, host => host).filter(host => is_free[host])
 }
 
 // A permit can't be taken back, so a gap can only be planned, or dropped, if it starts after the

@@ -12,10 +12,14 @@ const policy = Policy {
   lanes: 2,
 }
 
+fn plan(edit placements: List<Placement>, unpromised: [Round], settings: Policy, now: Slot) {
+  plan_moves(edit placements, unpromised, settings, Timetable(settings.maintenance), now)
+}
+
 // Every validator has permits up to round 3.
 fn planned(hosts: [HostId], settings: Policy, now: Slot) -> List<Placement> {
   var placements = hosts.map(host => Placement { host })
-  plan_moves(edit placements, List<Round>.filled(hosts.size, 4), settings, now)
+  plan(edit placements, List<Round>.filled(hosts.size, 4), settings, now)
   placements
 }
 
@@ -39,7 +43,7 @@ test "with no room, a validator waits and takes no lane, and it moves once there
   var placements = planned([0, 0], limited, 23)
   expect placements == [Placement { host: 0 }, Placement { host: 0 }]
 
-  plan_moves(edit placements, [4, 4], limited, 24)
+  plan(edit placements, [4, 4], limited, 24)
   expect placements[0].host == 2 and placements[0].move?.gap == plain_best_gap(limited, 0, [])
   expect placements[1] == Placement { host: 0 }
 }
@@ -75,7 +79,7 @@ test "when it's too late for a gap, the validator moves without one" {
 test "a later plan leaves an earlier one alone, and keeps out of its lane" {
   first = Move { validator: 0, from: 0, to: 1, gap: Gap { start: 17, end: 72, missed_reward: 0 } }
   var placements: List<Placement> = [Placement { host: 1, move: first }, Placement { host: 0 }]
-  plan_moves(edit placements, [4, 4], Policy { ..policy, lanes: 1 }, 20)
+  plan(edit placements, [4, 4], Policy { ..policy, lanes: 1 }, 20)
   expect placements[0].move == first and placements[1].move?.gap.start == 72
 }
 
@@ -150,7 +154,7 @@ test "a move that's leaving another host takes none of this one's lanes" {
   }
 
   var placements: List<Placement> = [Placement { host: 1, move: elsewhere }, Placement { host: 0 }]
-  plan_moves(edit placements, [4, 4], Policy { ..policy, lanes: 1 }, 20)
+  plan(edit placements, [4, 4], Policy { ..policy, lanes: 1 }, 20)
   expect placements[1].move?.gap == plain_best_gap(policy, 1, [])
 }
 
@@ -164,7 +168,7 @@ test "a validator that's still arriving isn't moved on until its gap is over" {
 
   (now, host) = each((24, 0), (25, 1))
   var placements: List<Placement> = [Placement { host: 0, move: arriving }]
-  plan_moves(edit placements, [4], policy, now)
+  plan(edit placements, [4], policy, now)
   expect placements[0].host == host
 }
 
@@ -241,7 +245,7 @@ test "with any maintenance, and at any moment, the plan is the plain planner's" 
     while now < 140 {
       unpromised = List<Round>.filled_by(12, _ => max(round_of(now) + rng.below(4), 1))
       expected = plain_plan(placements, unpromised, settings, now)
-      plan_moves(edit placements, unpromised, settings, now)
+      plan(edit placements, unpromised, settings, now)
       expect placements == expected
 
       // The coordinator may be down for a while.

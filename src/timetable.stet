@@ -12,6 +12,9 @@ pub const no_slot = Int.max_value()
 // it's in service until `begins`, and is next switched off at `deadline`. Either may have passed.
 pub data Outlook { begins: Int = no_slot, deadline: Int = no_slot }
 
+// A host that takes over this one's validators has to be in service from now up to this slot.
+pub fn Outlook.needs_cover_until(self, now: Slot) -> Int { max(@deadline, now + 1) }
+
 pub spec fn is_outlook(jobs: [Maintenance], host: Int, now: Slot, outlook: Outlook) -> Bool {
   (every job in jobs {
     if job.host == host and now < job.ends {
@@ -96,7 +99,7 @@ pub fn Timetable.new(jobs: [Maintenance]) -> Timetable {
 
 // One for each host.
 pub fn Timetable.outlooks(self, host_count: Size, now: Slot) -> List<Outlook> {
-  claim result.size == host_count
+  claim result.size == host_count and every job in @jobs { job.host < host_count }
   claim every host, outlook in result { is_outlook(@jobs, host, now, outlook) }
 
   var outlooks = List.filled(host_count, Outlook {})

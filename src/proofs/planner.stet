@@ -134,9 +134,37 @@ spec fn is_deadline(policy: Policy, host: HostId, now: Slot, deadline: Slot) -> 
     and not meets_deadline(policy, host, now, deadline + 1)
 }
 
-spec fn is_in_service(policy: Policy, host: HostId, from: Slot, until: Int) -> Bool {
-  host < policy.host_count and not any job in policy.maintenance {
-    job.host == host and job.begins < until and from < job.ends
+spec fn are_outlooks(policy: Policy, outlooks: [Outlook], now: Slot) -> Bool {
+  outlooks.size == policy.host_count
+    and every host, outlook in outlooks { is_outlook(policy.maintenance, host, now, outlook) }
+}
+
+// Whether every host that stays in service past the slot `until` is full.
+spec fn has_no_room_after(
+  until: Int,
+  policy: Policy,
+  outlooks: [Outlook],
+  placements: [Placement],
+) -> Bool {
+  every host, outlook in outlooks { outlook.begins <= until or is_full(policy, placements, host) }
+}
+
+// A host that needs cover for longer than any host with room can give has nowhere to send anyone.
+proof fn has_to_wait(
+  policy: Policy,
+  outlooks: [Outlook],
+  placements: [Placement],
+  room_until: Int,
+  from: HostId,
+  now: Slot,
+) {
+  require are_outlooks(policy, outlooks, now),
+    has_no_room_after(room_until, policy, outlooks, placements)
+
+  claim if from < outlooks.size
+      and room_until < max(outlooks[from].deadline, now + 1)
+      and is_draining(policy.maintenance, from, now) {
+    is_out_of_room(policy, placements, from, now)
   }
 }
 
