@@ -2,6 +2,7 @@
 // names two for one turn, even after it's restored from an old backup.
 import ./calendar { Slot }
 import ./messages { Envelope, Message, Move, Permit }
+import ./move_set { MoveSet }
 import ./plan_rules {
   are_right_drops, is_right_revision, follows_plan, is_right_plan, is_within_capacity,
   starts_within_capacity,
@@ -24,7 +25,7 @@ pub const wait_slots = 6
 // What outlasts a crash, and what a backup holds.
 pub data Book {
   placements: Frozen<List<Placement>>,  // One for each validator.
-  dropped: Frozen<Set<Move>> = Frozen.of(Set()),  // By a cancel, and not planned again since.
+  dropped: Frozen<MoveSet> = Frozen.of(MoveSet()),  // By a cancel, and not planned again since.
   as_of: Slot = 0,  // The placements are what had been decided before this slot.
   permits: List<Permit> = [],  // Those that are still being sent.
 }
@@ -36,11 +37,16 @@ pub spec fn Book.has_plan_of(self, roster: Roster) -> Bool {
 // A later drain can plan the very move that was dropped, and then its history has to be sent.
 fn Book.revise(edit self, take placements: List<Placement>, just_dropped: [Move]) {
   // No host is told to forget a move that's in the plan.
-  claim every move in @dropped.value { @placements[move.validator].move != move }
+  claim every placement in @placements {
+    if placement.move is some(move) { not @dropped.has(move) }
+  }
 
   var dropped = copy @dropped.value
-  dropped.extend(just_dropped)
-  dropped.retain(move => placements[move.validator].move != move)
+  for move in just_dropped { dropped.add(move) }
+  for placement in placements {
+    if placement.move is some(move) { dropped.remove(move) }
+  }
+
   @dropped = Frozen.of(dropped)
   @placements = Frozen.of(placements)
 }

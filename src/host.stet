@@ -2,6 +2,7 @@
 import ./calendar { Slot }
 import ./history { History, Refusal }
 import ./messages { Envelope, HostId, Message, Move, Permit }
+import ./move_set { MoveSet }
 import ./roster { Roster }
 import ./turns { Tick, Turn, Turns }
 import ./votes { Validator, Vote }
@@ -10,9 +11,9 @@ import ./votes { Validator, Vote }
 pub data Disk {
   histories: Map<Validator, History> = Map(),
   permits: Map<Turn, Permit> = Map(),
-  departures: Set<Move> = Set(),  // Moves whose history the new host hasn't yet confirmed.
-  confirmed: Set<Move> = Set(),   // The others, which the coordinator's orders may still repeat.
-  roster: Roster? = none,         // The newest that has arrived.
+  departures: Set<Move> = Set(),   // Moves whose history the new host hasn't yet confirmed.
+  confirmed: MoveSet = MoveSet(),  // The others, which the coordinator's orders may still repeat.
+  roster: Roster? = none,          // The newest that has arrived.
 }
 
 pub type Host { pub readonly id: HostId, pub readonly disk: Disk, pub readonly started: Tick }
@@ -152,8 +153,8 @@ pub fn Host.receive(edit self, message: Message, turns: Turns) -> Envelope? {
     every move in @disk.departures { not @disk.is_dropped(move) }
   }
 
-  claim every move in @disk.confirmed {
-    message == :receipt(move) or (old @disk).confirmed.has(move)
+  claim every move: Move {
+    if @disk.confirmed.has(move) { message == :receipt(move) or (old @disk).confirmed.has(move) }
   }
 
   // It makes up no permit.
@@ -197,7 +198,7 @@ pub fn Host.receive(edit self, message: Message, turns: Turns) -> Envelope? {
       if roster.is_newer_than(@disk.roster) { @disk.roster = roster }
 
       // It goes by the newest roster, so orders that come late can't bring a dropped move back.
-      if @disk.roster is some(newest) and not newest.dropped.is_empty() {
+      if @disk.roster is some(newest) {
         @disk.departures.retain(move => not newest.dropped.has(move))
       }
 
@@ -209,7 +210,7 @@ pub fn Host.receive(edit self, message: Message, turns: Turns) -> Envelope? {
     }
     :receipt(move) => {
       _ = @disk.departures.swap_remove(move)
-      _ = @disk.confirmed.add(move)
+      @disk.confirmed.add(move)
       none
     }
     :reminder(_) => none

@@ -90,10 +90,13 @@ test "a history is sent from the start of the gap until there's a receipt" {
 }
 
 test "the newest roster says whether a move is dropped, in whatever order they arrive" {
+  var dropped = MoveSet()
+  dropped.add(move)
+
   // The move is planned, dropped, and planned again.
   orders: List<Message> = [
     :orders([], [move], roster_at(1)),
-    :orders([], [], Roster { ..roster_at(2), dropped: Frozen.of(Set.of([move])) }),
+    :orders([], [], Roster { ..roster_at(2), dropped: Frozen.of(dropped) }),
     :orders([], [move], roster_at(3)),
   ]
 

@@ -1,7 +1,8 @@
 // The coordinator's decisions, in the form in which it shares them. Every host keeps a copy, so
 // that a coordinator with an old backup can catch up from any of them.
 import ./calendar { Slot }
-import ./messages { Move, Permit }
+import ./messages { Permit }
+import ./move_set { MoveSet }
 import ./planner { Placement }
 
 // What had been decided before the slot `as_of`. That stays true, and it's the date that tells an
@@ -10,7 +11,7 @@ import ./planner { Placement }
 pub data Roster {
   as_of: Slot,
   placements: Frozen<List<Placement>>,
-  dropped: Frozen<Set<Move>> = Frozen.of(Set()),  // By a cancel, and not planned again since.
+  dropped: Frozen<MoveSet> = Frozen.of(MoveSet()),  // By a cancel, and not planned again since.
   undelivered: Frozen<List<Permit>>,  // Those for hosts that are switched off for maintenance.
 }
 
