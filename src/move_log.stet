@@ -2,22 +2,23 @@
 //
 // A plan holds only each validator's latest move, and several can go by between two of its permits.
 // So the earlier ones are kept here until the next permit.
-import ./calendar { Slot }
+import ./calendar { Calendar, Slot, round_of }
 import ./events { Reassignment }
 import ./messages { HostId, Move, Permit }
 import ./planner { Placement }
-import ./votes { Validator }
+import ./turns { Turn }
+import ./votes { Round, Validator }
 
 // A move that was over, and the slot in which the validator's next one took its place in the plan.
 data Replaced { move: Move, slot: Slot }
 
 pub type MoveLog {
-  latest_duties: List<Slot>,  // The slot of each validator's latest duty with a permit, or 0.
+  latest_permits: List<Round>,  // The round of each validator's latest permit, or 0.
   replaced: Map<Validator, List<Replaced>> = Map(),  // Since that permit, in order.
 }
 
 pub fn MoveLog.new(validator_count: Size) -> MoveLog {
-  MoveLog { latest_duties: List.filled(validator_count, 0) }
+  MoveLog { latest_permits: List.filled(validator_count, 0) }
 }
 
 // The coordinator has just made the plan `after` from the plan `before`, whose date is `as_of`.
@@ -39,24 +40,37 @@ pub fn MoveLog.note_plan(
   }
 }
 
-// Returns the rows that begin with this permit, whose duty is in `slot`. The validator's rows so
-// far lead to the host `from`, and `latest` is its move in the plan.
+// Returns the rows that begin with this permit. The validator's rows so far lead to the host
+// `from`, and `latest` is its move in the plan.
 pub fn MoveLog.note_permit(
   edit self,
   permit: Permit,
-  slot: Slot,
   from: HostId,
   latest: Move?,
+  calendar: Calendar,
 ) -> List<Reassignment> {
-  validator = permit.turn.validator
-  previous = replace(edit @latest_duties[validator], slot)
-  var moves = (@replaced.swap_remove(validator) else []).map(entry => entry.move)
-  if latest is some(move) { moves.push(move) }
+  Turn { validator, round } = permit.turn
+  previous = replace(edit @latest_permits[validator], round)
 
-  // A move only has a row at the first permit from its gap's start on. If a restore brings it back
-  // after that, its gap has gone by and its history is out of date.
-  moves.retain(move => previous < move.gap.start <= slot)
+  var moves = List<Move>()
+  for entry in @replaced.swap_remove(validator) else [] {
+    if begins_between(entry.move, previous, round, calendar) { moves.push(entry.move) }
+  }
+
+  if latest is some(move) and begins_between(move, previous, round, calendar) { moves.push(move) }
   rows_through(moves, from, permit)
+}
+
+// A move only has a row at the first permit from its gap's start on. If a restore brings it back
+// after that, its gap has gone by and its history is out of date.
+fn begins_between(move: Move, previous: Round, round: Round, calendar: Calendar) -> Bool {
+  not has_begun_by(move, previous, calendar) and has_begun_by(move, round, calendar)
+}
+
+// Whether the move's gap starts no later than its validator's duty in this round.
+fn has_begun_by(move: Move, round: Round, calendar: Calendar) -> Bool {
+  if round != round_of(move.gap.start) { return round > round_of(move.gap.start) }
+  round >= 1 and move.gap.start <= calendar.duty(move.validator, round).slot
 }
 
 // A row for each move, and an unplanned one wherever those leave a step out.

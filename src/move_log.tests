@@ -1,5 +1,4 @@
 import ./messages { Gap }
-import ./turns { Turn }
 
 fn planned(from: HostId, to: HostId, start: Slot) -> Placement {
   gap = Gap { start, end: start + 4, missed_reward: 0 }
@@ -18,7 +17,7 @@ fn after_three_moves() -> MoveLog {
 // The plans of the rows that a permit for this round begins.
 fn MoveLog.grant(edit self, round: Size, from: HostId, placement: Placement) -> List<Move?> {
   permit = Permit { turn: Turn { validator: 0, round }, host: placement.host }
-  @note_permit(permit, 8 * round, from, placement.move).map(row => row.plan)
+  @note_permit(permit, from, placement.move, Calendar { seed: 1 }).map(row => row.plan)
 }
 
 test "every move since the last permit has its row, and just once" {

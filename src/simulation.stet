@@ -188,9 +188,10 @@ fn Simulation.note_permit(edit self, permit: Permit) {
     holders.push(permit.host)
   }
 
-  slot = @scenario.policy.calendar.duty(validator, round).slot
   latest = @cluster.coordinator.book.placements[validator].move
-  for row in @move_log.note_permit(permit, slot, from, latest) { @events.push(:reassigned(row)) }
+  for row in @move_log.note_permit(permit, from, latest, @scenario.policy.calendar) {
+    @events.push(:reassigned(row))
+  }
 }
 
 // Every host that has ever had the validator tries to vote. Only their own rules hold them back.
