@@ -48,8 +48,12 @@ pub fn Power.back_up(edit self, now: Slot) {
   }
 }
 
-// Whether any node may yet be restored from the backup that was taken then.
-pub fn Power.needs_backup(self, time: Slot) -> Bool { @backups.any((_, times) => times.has(time)) }
+// When each backup was taken that some node may yet be restored from.
+pub fn Power.needed_backups(self) -> Set<Slot> {
+  var needed = Set<Slot>()
+  for _, times in @backups { needed.extend(times) }
+  needed
+}
 
 // Returns what changes at the start of this slot.
 pub fn Power.step(edit self, now: Slot) -> List<Event> {

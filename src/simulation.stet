@@ -121,8 +121,9 @@ fn Simulation.back_up(edit self) {
   @cluster.back_up()
   @backup_times.push(@now)
 
+  needed = @power.needed_backups()
   for index in reverse 0..@backup_times.size {
-    if @power.needs_backup(@backup_times[index]) { continue }
+    if needed.has(@backup_times[index]) { continue }
 
     @cluster.delete_backup(index)
     _ = @backup_times.remove(index)
