@@ -123,7 +123,7 @@ All that a node saves or sends stays true for good, so an old backup or a late m
 
 - **The coordinator** (src/coordinator.stet, src/planner.stet) gives one host a *permit* for each
   turn of each validator, at most two turns ahead. After a restart it skips the turns that it may
-  have promised.
+  have promised. It looks up the maintenance in a timetable (src/timetable.stet).
 - **A roster** (src/roster.stet) is the coordinator's whole plan, with a date. It goes to every host
   in every slot. A host keeps the newest, and sends it back in each slot that brings no fresh one.
   It lists the moves that were dropped, so that their histories aren't sent.
@@ -221,7 +221,11 @@ moves are dropped. The run would stop with a panic if it hadn't.
 
 **Missed deadlines agree with the Moves table** (src/deadlines.stet). A host is listed if that table
 leaves any validator on it at a deadline, with the right number, and no other host is. A drain that's
-called off has no deadline. Making the Moves table, and ordering and printing the rows, are only tested.
+called off has no deadline. Ordering and printing the rows are only tested.
+
+**The rows that begin at one permit join up** (src/move_log.stet). Each planned move that was found for
+that permit has a row, and the rows lead from the validator's last host to the permit's. Finding those
+moves and that last host is only tested.
 
 The proofs assume that nodes follow these rules, that disks and messages can be old or lost but not
 corrupted, that there's one coordinator, and that all nodes agree on which turn it is. They're about
@@ -247,14 +251,15 @@ steps that finish, and don't rule out a panic or running out of memory.
   restored node gets the disk of a backup from before it went down, a node that's down does nothing,
   messages are lost, held back and repeated, and every running host that has had a validator is
   asked to vote.
-- That a run stays quick with a long notice or thousands of drains, even with no host or no room to
-  spare. 10,000 validators with 400,000 given duties take about a second.
+- That a run stays quick with a long notice. With thousands of drains, cancels or chosen crashes, it
+  takes at most twice as long as one that simulates as much without them, even with no host or no room
+  to spare. 10,000 validators with 400,000 given duties take about a second.
 - That the Moves table has the rows described above, with close drains, cancels and crashes, and that
   a duty is only stopped for a move in the gap of one of them. Each row leaves the host that the one
   before led to, whatever fails.
 - That the printed deadlines are those that the printed Moves table leaves, each once and in order.
-- That the options reach the run, that the report counts each duty once and tells planned moves from
-  unplanned ones, and that a seed repeats its run.
+- That the options reach the run, that `--calm` keeps the rates that are given, that the report counts
+  each duty once and tells planned moves from unplanned ones, and that a seed repeats its run.
 
 ## What's checked as it runs
 
