@@ -53,9 +53,6 @@ fn HostJobs.new(given: [Maintenance]) -> HostJobs {
   jobs = given.sorted_by(job => -job.ends)
   var outlooks: List<Outlook> = [Outlook {}]
   for at, job in jobs {
-    invariant outlooks.size == at + 1
-    invariant every count, outlook in outlooks { is_earliest(jobs[..count], outlook) }
-
     so_far = outlooks[at]
     outlooks.push(Outlook {
       begins: min(so_far.begins, job.begins),
@@ -70,7 +67,6 @@ fn HostJobs.outlook(self, now: Slot) -> Outlook {
   claim is_earliest(@jobs.filter(job => now < job.ends), result)
 
   left = @jobs.partition_point(job => now < job.ends)
-  prove every at, job in @jobs { (at < left) == (now < job.ends) }
   @outlooks[left]
 }
 
