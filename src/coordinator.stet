@@ -36,6 +36,8 @@ pub spec fn Book.has_plan_of(self, roster: Roster) -> Bool {
 
 // A later drain can plan the very move that was dropped, and then its history has to be sent.
 fn Book.revise(edit self, take placements: List<Placement>, just_dropped: [Move]) {
+  claim identical(@placements.value, old placements)
+
   // No host is told to forget a move that's in the plan.
   claim every placement in @placements {
     if placement.move is some(move) { not @dropped.has(move) }
@@ -129,9 +131,15 @@ pub fn Coordinator.plan(edit self, now: Slot) {
   dropped = drop_moves(edit placements, @unpromised, @policy, @timetable, since: @book.as_of, now)
   spec kept = placements
   plan_moves(edit placements, @unpromised, @policy, @timetable, now)
+  spec planned = placements
 
   // A new list in every slot would leave a different one with each host that's down.
   if placements != @book.placements.value { @book.revise(placements, dropped) }
+
+  // Without these two steps, the last one needs a long search.
+  prove @book.placements.size == planned.size
+    and every at, placement in planned { @book.placements[at] == placement }
+  prove identical(@book.placements.value, planned)
   prove are_right_drops(@policy, old @book.placements, kept, @unpromised, @book.as_of, now)
     and is_right_plan(@policy, kept, @book.placements, @unpromised, now)
   @book.as_of = now + 1
