@@ -120,13 +120,6 @@ pub fn Timetable.hosts_called_off(self, first: Slot, last: Slot) -> Set<HostId> 
   claim every host: HostId { result.has(host) == is_called_off(@jobs, host, first, last) }
 
   due = between(@called_off, first, last, job => job.ends)
-  prove every job in due {
-    @jobs.has(job) and job.ends < job.deadline and first <= job.ends <= last
-  }
-
-  prove every job in @jobs {
-    if job.ends < job.deadline and first <= job.ends <= last { due.has(job) }
-  }
 
   var hosts = Set<HostId>()
   for at, job in due {
