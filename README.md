@@ -251,12 +251,12 @@ steps that finish, and don't rule out a panic or running out of memory.
   restored node gets the disk of a backup from before it went down, a node that's down does nothing,
   messages are lost, held back and repeated, and every running host that has had a validator is
   asked to vote.
-- That a run stays quick with a long notice. With thousands of drains, cancels or chosen crashes, it
-  takes at most twice as long as one that simulates as much without them, even with no host or no room
-  to spare. 10,000 validators with 400,000 given duties take about a second.
-- That the Moves table has the rows described above, with close drains, cancels and crashes, and that
-  a duty is only stopped for a move in the gap of one of them. Each row leaves the host that the one
-  before led to, whatever fails.
+- That a run stays quick with a long notice or thousands of drains, cancels or chosen crashes, even
+  with no host or no room to spare. test/drains.sh holds seven such runs to twice the time of a quick
+  twin. 10,000 validators with 400,000 given duties take about a second.
+- That with no restores, the Moves table has just the rows described above, and a duty is only stopped
+  for a move in the gap of one of them. Whatever fails, each row leaves the host that the one before
+  led to.
 - That the printed deadlines are those that the printed Moves table leaves, each once and in order.
 - That the options reach the run, that `--calm` keeps the rates that are given, that the report counts
   each duty once and tells planned moves from unplanned ones, and that a seed repeats its run.
