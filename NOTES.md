@@ -1,11 +1,5 @@
 # Notes
 
-## Open questions about the spec
-
-- **Does a move that's planned afresh, after a restore forgot the first, have its own row?** We say
-  yes: it isn't the forgotten one, and it can stop a duty. If the forgotten one had a row, an unplanned
-  row then leads back to the old host, though no permit may have named it.
-
 ## Rules that must always hold
 
 1. None of my validators ever casts two different votes for one ending round.
@@ -91,6 +85,8 @@
 - A coordinator that crashes again within its wait for the hosts starts that wait afresh.
 - A move is reported once the coordinator grants its permit, even if no host ever hears of it. If a
   restore forgets it before then, it has no row, and if afterward, it keeps its row.
+- A move that's planned afresh, after a restore forgot the first, has its own row. If the forgotten
+  one had a row, an unplanned row then leads back to the old host, though no permit may have named it.
 - A restore can bring back a move that was dropped or forgotten. It then counts as planned only if no
   duty from the start of its gap on has had a permit.
 - A duty that's missed by a refusal counts both as a missed duty and as a refused vote. A host with no
