@@ -4,8 +4,24 @@ import server/scenarios { CommandResult, run_command, write_file }
 
 fn with_tool(scene: fn()) { scenarios.run(main, autostart: false, scene) }
 
-fn expect_report(arguments: Str, stdout: Str) {
-  with_tool(() => { expect run_command(arguments) == CommandResult { stdout } })
+// `fleet` is the text of a file to pass to --fleet.
+fn run_tool(arguments: Str, fleet: Str? = none) -> CommandResult {
+  file = fleet else return run_command(arguments)
+  write_file("fleet.txt", file)
+  run_command("--fleet fleet.txt {arguments}")
+}
+
+fn expect_report(arguments: Str, stdout: Str, fleet: Str? = none) {
+  with_tool(() => {
+    expect run_tool(arguments, fleet) == CommandResult { stdout }
+  })
+}
+
+fn expect_refusal(arguments: Str, message: Str, fleet: Str? = none) {
+  with_tool(() => {
+    result = run_tool(arguments, fleet)
+    expect result.exit_code == 2 and result.stdout == "" and result.stderr.contains(message)
+  })
 }
 
 table Mistake    | arguments: Str                     | message: Str {
@@ -35,16 +51,11 @@ table Mistake    | arguments: Str                     | message: Str {
 
 test "a wrong option exits with 2, and says what's wrong" with scenarios {
   mistake = each(Mistake.all)
-  with_tool(() => {
-    result = run_command(mistake.arguments)
-    expect result.exit_code == 2 and result.stdout == "" and result.stderr.contains(mistake.message)
-  })
+  expect_refusal(mistake.arguments, mistake.message)
 }
 
 test "a calm run empties host 0, and misses only what it planned to" with scenarios {
-  with_tool(() => {
-    expect run_command("--calm") == CommandResult { stdout: calm_report }
-  })
+  expect_report("--calm", calm_report)
 }
 
 const calm_report = """
@@ -76,51 +87,49 @@ const calm_report = """
 test "a run with every kind of fault gives the report that it always has" with scenarios {
   arguments = "--seed 3 --validators 8 --rounds 30 --drain 0@2 --drain 1@14 --loss 30 --delays 40"
     + " --duplicates 20 --crashes 6 --restores 70 --stalls 10 --forks 8"
-  with_tool(() => {
-    expect run_command(arguments) == CommandResult { stdout: rough_report }
-  })
+  stdout = """
+    Moves: 5 planned, 0 unplanned
+      validator  from  to  first round        gap  gap's reward  history arrived
+      4             0   2            5    4:3-5:4             0              4:5
+      0             0   1            7    6:1-7:2             0              6:3
+      1             1   2           16  15:2-16:3             0             15:3
+      5             1   3           19  18:6-19:7             2             19:1
+      0             1   3           20  19:2-20:3             0             19:3
+
+    Missed deadlines: 0
+
+    Missed duties: 60 of 240, worth 601 of 3501
+      cause                           duties  reward
+      uncertain history                   34     401
+      host down                           22     180
+      would surround an earlier vote       4      20
+
+    Refused votes: 47
+      reason                          votes
+      uncertain history                  34
+      second vote for one round           9
+      would surround an earlier vote      4
+
+    Faults: 8 crashes, 5 old backups restored, 512 messages lost
+
+    Audit: no conflicts among 180 votes
+
+    """
+
+  expect_report(arguments, stdout)
 }
-
-const rough_report = """
-  Moves: 5 planned, 0 unplanned
-    validator  from  to  first round        gap  gap's reward  history arrived
-    4             0   2            5    4:3-5:4             0              4:5
-    0             0   1            7    6:1-7:2             0              6:3
-    1             1   2           16  15:2-16:3             0             15:3
-    5             1   3           19  18:6-19:7             2             19:1
-    0             1   3           20  19:2-20:3             0             19:3
-
-  Missed deadlines: 0
-
-  Missed duties: 60 of 240, worth 601 of 3501
-    cause                           duties  reward
-    uncertain history                   34     401
-    host down                           22     180
-    would surround an earlier vote       4      20
-
-  Refused votes: 47
-    reason                          votes
-    uncertain history                  34
-    second vote for one round           9
-    would surround an earlier vote      4
-
-  Faults: 8 crashes, 5 old backups restored, 512 messages lost
-
-  Audit: no conflicts among 180 votes
-
-  """
 
 test "a seed always gives the same run, and another seed gives another" with scenarios {
   with_tool(() => {
-    first = run_command("--seed 5")
-    expect first.exit_code == 0 and run_command("--seed 5") == first
-    expect run_command("--seed 6").stdout != first.stdout
+    first = run_tool("--seed 5")
+    expect first.exit_code == 0 and run_tool("--seed 5") == first
+    expect run_tool("--seed 6").stdout != first.stdout
   })
 }
 
 test "chosen faults happen even in a calm run" with scenarios {
   with_tool(() => {
-    result = run_command("--calm --crash 1@20 --restore coordinator@7 --restore 0@6")
+    result = run_tool("--calm --crash 1@20 --restore coordinator@7 --restore 0@6")
     expect result.stdout.contains("Faults: 3 crashes, 2 old backups restored, 0 messages lost")
   })
 }
@@ -128,7 +137,7 @@ test "chosen faults happen even in a calm run" with scenarios {
 test "--restore uses a backup from before the crash" with scenarios {
   // The coordinator is down in round 7, and a backup is due just as it comes back.
   with_tool(() => {
-    lines = run_command("--calm --restore coordinator@7 --trace").stdout.lines()
+    lines = run_tool("--calm --restore coordinator@7 --trace").stdout.lines()
     expect lines.any(line => line.starts_with("8:0 the coordinator restarts from the backup of "))
     expect not lines.has("8:0 the coordinator restarts from the backup of 8:0")
   })
@@ -139,16 +148,16 @@ test "the order of two drains of one host doesn't let a move run past a deadline
   arguments = "--calm --hosts 2 --validators 4 --rounds 24 --notice 10 --downtime 0"
     + " --move-slots 4 --drain 0@0"
   with_tool(() => {
-    result = run_command("{arguments} --drain 1@4 --drain 1@2")
+    result = run_tool("{arguments} --drain 1@4 --drain 1@2")
     expect result.stdout.starts_with("Moves: 0 planned, 2 unplanned")
-    expect result == run_command("{arguments} --drain 1@2 --drain 1@4")
+    expect result == run_tool("{arguments} --drain 1@2 --drain 1@4")
   })
 }
 
 test "a move that an old backup repeats isn't reported as planned again" with scenarios {
   // Both hosts are down with the coordinator, and for longer, so it has to go by that backup.
   with_tool(() => {
-    lines = run_command(
+    lines = run_tool(
       "--calm --hosts 2 --validators 1 --rounds 30 --seed 7 --notice 2 --downtime 1"
         + " --move-slots 2 --drain 1@11 --drain 1@0 --drain 0@7 --restore coordinator@17"
         + " --crash 0@17 --crash 1@17 --crash 0@18 --crash 1@18"
@@ -163,9 +172,9 @@ test "--trace prints the events, and then the same report" with scenarios {
   arguments = "--calm --validators 1 --hosts 2 --rounds 11 --drain 0@1 --notice 4"
     + " --downtime 2 --restore 1@7"
   with_tool(() => {
-    output = run_command("{arguments} --trace").stdout
+    output = run_tool("{arguments} --trace").stdout
     expect output.starts_with("1:6 host 0 casts validator 0's vote 0->1 for block 892\n")
-    expect output.ends_with(run_command(arguments).stdout)
+    expect output.ends_with(run_tool(arguments).stdout)
 
     lines = output.lines()
     expect lines.has("2:7 validator 0 belongs to host 1 from round 4")
@@ -177,8 +186,7 @@ test "--trace prints the events, and then the same report" with scenarios {
 
 test "--trace has a line for each fault that the report counts" with scenarios {
   with_tool(() => {
-    lines =
-      run_command("--validators 4 --crashes 10 --restore coordinator@9 --trace").stdout.lines()
+    lines = run_tool("--validators 4 --crashes 10 --restore coordinator@9 --trace").stdout.lines()
     crashes = lines.count(line => line.ends_with(" crashes"))
     restores = lines.count(line => line.contains(" restarts from the backup of "))
     lost = lines.count(line => line.contains(" a message to ") and line.ends_with(" is lost"))
@@ -192,125 +200,123 @@ test "--trace has a line for each fault that the report counts" with scenarios {
 
 test "each host that's switched off with validators on it is listed once, by deadline"
     with scenarios {
-  arguments =
-    "--calm --hosts 2 --validators 6 --rounds 28 --drain 1@11 --drain 0@4" + " --drain 0@4"
-  expect_report(arguments, stranded_report)
+  arguments = "--calm --hosts 2 --validators 6 --rounds 28 --drain 1@11 --drain 0@4 --drain 0@4"
+  stdout = """
+    Moves: 0 planned, 3 unplanned
+      validator  from  to  first round        gap  gap's reward  history arrived
+      1             1   0           20  unplanned             -                -
+      3             1   0           20  unplanned             -                -
+      5             1   0           20  unplanned             -                -
+
+    Missed deadlines: 2
+      host  deadline  validators left
+      0         12:0                3
+      1         19:0                3
+
+    Missed duties: 33 of 168, worth 402 of 2039
+      cause              duties  reward
+      host down              21     336
+      uncertain history      12      66
+
+    Refused votes: 12
+      reason             votes
+      uncertain history     12
+
+    Faults: 0 crashes, 0 old backups restored, 0 messages lost
+
+    Audit: no conflicts among 135 votes
+
+    """
+
+  expect_report(arguments, stdout)
 }
-
-const stranded_report = """
-  Moves: 0 planned, 3 unplanned
-    validator  from  to  first round        gap  gap's reward  history arrived
-    1             1   0           20  unplanned             -                -
-    3             1   0           20  unplanned             -                -
-    5             1   0           20  unplanned             -                -
-
-  Missed deadlines: 2
-    host  deadline  validators left
-    0         12:0                3
-    1         19:0                3
-
-  Missed duties: 33 of 168, worth 402 of 2039
-    cause              duties  reward
-    host down              21     336
-    uncertain history      12      66
-
-  Refused votes: 12
-    reason             votes
-    uncertain history     12
-
-  Faults: 0 crashes, 0 old backups restored, 0 messages lost
-
-  Audit: no conflicts among 135 votes
-
-  """
 
 test "a deadline is missed even with no downtime, and in the last round" with scenarios {
-  arguments =
-    "--calm --hosts 2 --validators 5 --rounds 12 --downtime 0 --drain 1@4" + " --drain 0@4"
-  expect_report(arguments, no_downtime_report)
+  arguments = "--calm --hosts 2 --validators 5 --rounds 12 --downtime 0 --drain 1@4 --drain 0@4"
+  stdout = """
+    Moves: 0 planned, 0 unplanned
+
+    Missed deadlines: 2
+      host  deadline  validators left
+      0         12:0                3
+      1         12:0                2
+
+    Missed duties: 0 of 60, worth 0 of 1149
+
+    Refused votes: 0
+
+    Faults: 0 crashes, 0 old backups restored, 0 messages lost
+
+    Audit: no conflicts among 60 votes
+
+    """
+
+  expect_report(arguments, stdout)
 }
-
-const no_downtime_report = """
-  Moves: 0 planned, 0 unplanned
-
-  Missed deadlines: 2
-    host  deadline  validators left
-    0         12:0                3
-    1         12:0                2
-
-  Missed duties: 0 of 60, worth 0 of 1149
-
-  Refused votes: 0
-
-  Faults: 0 crashes, 0 old backups restored, 0 messages lost
-
-  Audit: no conflicts among 60 votes
-
-  """
 
 test "an unplanned move is in time if its first round is the deadline's, and no later"
     with scenarios {
   arguments = "--calm --validators 12 --rounds 12 --notice 2 --seed 3 --crash coordinator@5"
-  expect_report(arguments, late_move_report)
+  stdout = """
+    Moves: 1 planned, 2 unplanned
+      validator  from  to  first round        gap  gap's reward  history arrived
+      0             0   1            5    4:1-5:2             5              4:2
+      4             0   2            6  unplanned             -                -
+      8             0   3            8  unplanned             -                -
+
+    Missed deadlines: 1
+      host  deadline  validators left
+      0          6:0                1
+
+    Missed duties: 39 of 144, worth 195 of 1826
+      cause               duties  reward
+      uncertain history       25     116
+      no permit               13      74
+      stopped for a move       1       5
+
+    Refused votes: 25
+      reason             votes
+      uncertain history     25
+
+    Faults: 1 crash, 0 old backups restored, 0 messages lost
+
+    Audit: no conflicts among 105 votes
+
+    """
+
+  expect_report(arguments, stdout)
 }
-
-const late_move_report = """
-  Moves: 1 planned, 2 unplanned
-    validator  from  to  first round        gap  gap's reward  history arrived
-    0             0   1            5    4:1-5:2             5              4:2
-    4             0   2            6  unplanned             -                -
-    8             0   3            8  unplanned             -                -
-
-  Missed deadlines: 1
-    host  deadline  validators left
-    0          6:0                1
-
-  Missed duties: 39 of 144, worth 195 of 1826
-    cause               duties  reward
-    uncertain history       25     116
-    no permit               13      74
-    stopped for a move       1       5
-
-  Refused votes: 25
-    reason             votes
-    uncertain history     25
-
-  Faults: 1 crash, 0 old backups restored, 0 messages lost
-
-  Audit: no conflicts among 105 votes
-
-  """
 
 test "a planned move is in time by its gap, though its first round is after the deadline"
     with scenarios {
   arguments = "--calm --validators 12 --rounds 12 --notice 3 --move-slots 4 --lanes 1"
     + " --seed 2 --crash coordinator@5"
-  expect_report(arguments, late_permit_report)
+  stdout = """
+    Moves: 3 planned, 0 unplanned
+      validator  from  to  first round      gap  gap's reward  history arrived
+      0             0   1            6  5:4-5:7             0              5:5
+      8             0   3            6  6:0-6:3             0              6:1
+      4             0   2            8  6:4-6:7             0              6:5
+
+    Missed deadlines: 0
+
+    Missed duties: 39 of 144, worth 788 of 2499
+      cause              duties  reward
+      uncertain history      24     371
+      no permit              15     417
+
+    Refused votes: 24
+      reason             votes
+      uncertain history     24
+
+    Faults: 1 crash, 0 old backups restored, 0 messages lost
+
+    Audit: no conflicts among 105 votes
+
+    """
+
+  expect_report(arguments, stdout)
 }
-
-const late_permit_report = """
-  Moves: 3 planned, 0 unplanned
-    validator  from  to  first round      gap  gap's reward  history arrived
-    0             0   1            6  5:4-5:7             0              5:5
-    8             0   3            6  6:0-6:3             0              6:1
-    4             0   2            8  6:4-6:7             0              6:5
-
-  Missed deadlines: 0
-
-  Missed duties: 39 of 144, worth 788 of 2499
-    cause              duties  reward
-    uncertain history      24     371
-    no permit              15     417
-
-  Refused votes: 24
-    reason             votes
-    uncertain history     24
-
-  Faults: 1 crash, 0 old backups restored, 0 messages lost
-
-  Audit: no conflicts among 105 votes
-
-  """
 
 // A time such as 5:3, as a number of slots.
 fn slot_of(time: Str) -> Int {
@@ -354,7 +360,7 @@ test "with any drains and faults, the missed deadlines are those that the moves 
     + if is_calm { " --calm" } else { " --crashes {rng.below(40)} --loss {rng.below(80)}" }
 
   with_tool(() => {
-    result = run_command(arguments)
+    result = run_tool(arguments)
     moves = rows_of(result.stdout, "Moves: ")
     var expected = List<List<Text>>()
     for round in 0..=20 {
@@ -420,91 +426,82 @@ const mid_drain_report = """
 test "a restored coordinator sends nobody back after the maintenance is over" with scenarios {
   arguments = "--calm --validators 12 --rounds 20 --notice 6 --downtime 1 --seed 3"
     + " --restore coordinator@13"
-  expect_report(arguments, after_drain_report)
+  stdout = """
+    Moves: 3 planned, 0 unplanned
+      validator  from  to  first round      gap  gap's reward  history arrived
+      4             0   2            6  5:6-6:7             3              5:7
+      0             0   1            7  6:1-7:2             0              6:2
+      8             0   3            9  8:2-9:3             0              8:3
+
+    Missed deadlines: 0
+
+    Missed duties: 37 of 240, worth 412 of 2916
+      cause               duties  reward
+      uncertain history       24     346
+      no permit               12      63
+      stopped for a move       1       3
+
+    Refused votes: 24
+      reason             votes
+      uncertain history     24
+
+    Faults: 1 crash, 1 old backup restored, 0 messages lost
+
+    Audit: no conflicts among 203 votes
+
+    """
+
+  expect_report(arguments, stdout)
 }
-
-const after_drain_report = """
-  Moves: 3 planned, 0 unplanned
-    validator  from  to  first round      gap  gap's reward  history arrived
-    4             0   2            6  5:6-6:7             3              5:7
-    0             0   1            7  6:1-7:2             0              6:2
-    8             0   3            9  8:2-9:3             0              8:3
-
-  Missed deadlines: 0
-
-  Missed duties: 37 of 240, worth 412 of 2916
-    cause               duties  reward
-    uncertain history       24     346
-    no permit               12      63
-    stopped for a move       1       3
-
-  Refused votes: 24
-    reason             votes
-    uncertain history     24
-
-  Faults: 1 crash, 1 old backup restored, 0 messages lost
-
-  Audit: no conflicts among 203 votes
-
-  """
 
 test "a restored coordinator keeps the moves while their old host is off" with scenarios {
   arguments = "--calm --validators 12 --rounds 20 --notice 7 --drain 0@4 --drain 1@13"
     + " --seed 3 --restore coordinator@12"
-  expect_report(arguments, old_host_off_report)
+  stdout = """
+    Moves: 7 planned, 0 unplanned
+      validator  from  to  first round        gap  gap's reward  history arrived
+      0             0   1            7    6:1-7:2             0              6:2
+      8             0   3            9    8:2-9:3             0              8:3
+      4             0   2           10   9:2-10:3             0              9:3
+      1             1   3           16  15:2-16:3             0             15:3
+      0             1   2           17  16:2-17:3             2             16:3
+      5             1   2           19  18:6-19:7             2             18:7
+      9             1   3           19  18:1-19:2             0             18:2
+
+    Missed deadlines: 0
+
+    Missed duties: 40 of 240, worth 419 of 2916
+      cause               duties  reward
+      uncertain history       24     345
+      no permit               14      70
+      stopped for a move       2       4
+
+    Refused votes: 24
+      reason             votes
+      uncertain history     24
+
+    Faults: 1 crash, 1 old backup restored, 0 messages lost
+
+    Audit: no conflicts among 200 votes
+
+    """
+
+  expect_report(arguments, stdout)
 }
-
-const old_host_off_report = """
-  Moves: 7 planned, 0 unplanned
-    validator  from  to  first round        gap  gap's reward  history arrived
-    0             0   1            7    6:1-7:2             0              6:2
-    8             0   3            9    8:2-9:3             0              8:3
-    4             0   2           10   9:2-10:3             0              9:3
-    1             1   3           16  15:2-16:3             0             15:3
-    0             1   2           17  16:2-17:3             2             16:3
-    5             1   2           19  18:6-19:7             2             18:7
-    9             1   3           19  18:1-19:2             0             18:2
-
-  Missed deadlines: 0
-
-  Missed duties: 40 of 240, worth 419 of 2916
-    cause               duties  reward
-    uncertain history       24     345
-    no permit               14      70
-    stopped for a move       2       4
-
-  Refused votes: 24
-    reason             votes
-    uncertain history     24
-
-  Faults: 1 crash, 1 old backup restored, 0 messages lost
-
-  Audit: no conflicts among 200 votes
-
-  """
 
 test "a host that comes back along with a restored coordinator still gets its permits"
     with scenarios {
   // Host 0 is off in rounds 12 to 17 with its validators on it, and host 1 is running.
   arguments = "--calm --hosts 2 --drain 0@4 --drain 1@11"
   with_tool(() => {
-    crashed = run_command("{arguments} --crash coordinator@17").stdout
+    crashed = run_tool("{arguments} --crash coordinator@17").stdout
     expect rows_of(crashed, "Missed deadlines: ")[0] == ["0", "12:0", "12"]
-    expect run_command("{arguments} --restore coordinator@17").stdout
+    expect run_tool("{arguments} --restore coordinator@17").stdout
       == crashed.replace("0 old backups", "1 old backup")
   })
 }
 
 // The tests below are of --fleet.
-
-fn run_fleet(file: Str, arguments: Str) -> CommandResult {
-  write_file("fleet.txt", file)
-  run_command("--fleet fleet.txt {arguments}")
-}
-
-fn expect_refusal(result: CommandResult, message: Str) {
-  expect result.exit_code == 2 and result.stdout == "" and result.stderr.contains(message)
-}
 
 const small_fleet = "host a\nhost b\nvalidator ann a\n"
 
@@ -522,11 +519,11 @@ table FleetMistake | arguments: Str                | message: Str {
 
 test "an option that doesn't fit the fleet is refused by name" with scenarios {
   mistake = each(FleetMistake.all)
-  with_tool(() => expect_refusal(run_fleet(small_fleet, mistake.arguments), mistake.message))
+  expect_refusal(mistake.arguments, mistake.message, fleet: small_fleet)
 }
 
 test "a bad fleet file is refused, with its first bad line and the reason" with scenarios {
-  (file, message) = each(
+  (fleet, message) = each(
     (
       "host a\nhost b\n\n# keys\nvalidator ann a\nvalidator bob a\nvalidator ann b\nduty bob 0:1 5\n",
       "line 7: the validator is declared already",
@@ -539,11 +536,11 @@ test "a bad fleet file is refused, with its first bad line and the reason" with 
     ("host a\nhost b\n", "at least one validator"),
   )
 
-  with_tool(() => expect_refusal(run_fleet(file, "--calm"), message))
+  expect_refusal("--calm", message, fleet)
 }
 
 test "a fleet file that can't be read is refused" with scenarios {
-  with_tool(() => expect_refusal(run_command("--fleet missing.txt"), "no such file"))
+  expect_refusal("--fleet missing.txt", "no such file")
 }
 
 test "a fleet that spells out the numbers gives the same trace and report" (seed: u64)
@@ -553,7 +550,7 @@ test "a fleet that spells out the numbers gives the same trace and report" (seed
   var rng = random.new(seed)
   hosts = rng.between(2, 4)
   validators = rng.between(1, 7)
-  file = List.filled_by(hosts, host => "host {host}\n").join("")
+  fleet = List.filled_by(hosts, host => "host {host}\n").join("")
     + List
       .filled_by(validators, validator => "validator {validator} {validator % hosts}\n")
       .join("")
@@ -562,8 +559,8 @@ test "a fleet that spells out the numbers gives the same trace and report" (seed
     + " --crashes {rng.below(20)} --restore {rng.below(hosts)}@{rng.below(14)}{drains.join("")}"
 
   with_tool(() => {
-    numbered = run_command("--hosts {hosts} --validators {validators} {arguments}")
-    named = run_fleet(file, arguments)
+    numbered = run_tool("--hosts {hosts} --validators {validators} {arguments}")
+    named = run_tool(arguments, fleet)
     (trace, some(report)) = named.stdout.cut_text("Fleet: ") else panic("it has that section")
     (_, some(rest)) = report.cut_text("\n\n") else panic("others follow it")
     expect numbered.exit_code == 0
@@ -572,7 +569,7 @@ test "a fleet that spells out the numbers gives the same trace and report" (seed
 }
 
 test "moves take the cheapest gaps of the given calendar" with scenarios {
-  file = """
+  fleet = """
     # Rack 1
     host old
     host east
@@ -634,13 +631,11 @@ test "moves take the cheapest gaps of the given calendar" with scenarios {
 
     """
 
-  with_tool(() => {
-    expect run_fleet(file, arguments) == CommandResult { stdout }
-  })
+  expect_report(arguments, stdout, fleet)
 }
 
 test "the default drain empties the first host into those with room" with scenarios {
-  file = """
+  fleet = """
     host zeta 5
     host small 1
     host shut 0
@@ -684,13 +679,11 @@ test "the default drain empties the first host into those with room" with scenar
 
     """
 
-  with_tool(() => {
-    expect run_fleet(file, arguments) == CommandResult { stdout }
-  })
+  expect_report(arguments, stdout, fleet)
 }
 
 test "validators wait for room, and move once there is some" with scenarios {
-  file = """
+  fleet = """
     host a
     host b 2
     host c 1
@@ -735,13 +728,11 @@ test "validators wait for room, and move once there is some" with scenarios {
 
     """
 
-  with_tool(() => {
-    expect run_fleet(file, arguments) == CommandResult { stdout }
-  })
+  expect_report(arguments, stdout, fleet)
 }
 
 test "options take host names, even those that are digits" with scenarios {
-  file = """
+  fleet = """
     host 20
     host 10
     host spare 3
@@ -788,13 +779,11 @@ test "options take host names, even those that are digits" with scenarios {
 
     """
 
-  with_tool(() => {
-    expect run_fleet(file, arguments) == CommandResult { stdout }
-  })
+  expect_report(arguments, stdout, fleet)
 }
 
 test "the trace of a fleet uses its names" with scenarios {
-  file = """
+  fleet = """
     host north
     host south
     validator ann north
@@ -865,9 +854,7 @@ test "the trace of a fleet uses its names" with scenarios {
 
     """
 
-  with_tool(() => {
-    expect run_fleet(file, arguments) == CommandResult { stdout }
-  })
+  expect_report(arguments, stdout, fleet)
 }
 
 // The tests below are of --cancel.
@@ -959,7 +946,7 @@ test "the earlier of two cancels counts, and a later drain still happens" with s
 }
 
 test "a cancel frees the room that its moves took, and its host takes validators" with scenarios {
-  file = """
+  fleet = """
     host north 3
     host south
     host spare 2
@@ -972,7 +959,7 @@ test "a cancel frees the room that its moves took, and its host takes validators
     """
 
   arguments =
-    "--calm --rounds 20 --notice 10 --drain north@2 --drain south@2" + " --cancel north@6 --seed 10"
+    "--calm --rounds 20 --notice 10 --drain north@2 --drain south@2 --cancel north@6 --seed 10"
   stdout = """
     Fleet: 0 of 100 duties given
       host   capacity  at start  at end
@@ -998,14 +985,12 @@ test "a cancel frees the room that its moves took, and its host takes validators
 
     """
 
-  with_tool(() => {
-    expect run_fleet(file, arguments) == CommandResult { stdout }
-  })
+  expect_report(arguments, stdout, fleet)
 }
 
 test "validators that were waiting stay, and fill their host, though the coordinator is down"
     with scenarios {
-  file = """
+  fleet = """
     host 7 2
     host 3
     host full 1
@@ -1047,14 +1032,12 @@ test "validators that were waiting stay, and fill their host, though the coordin
 
     """
 
-  with_tool(() => {
-    expect run_fleet(file, arguments) == CommandResult { stdout }
-  })
+  expect_report(arguments, stdout, fleet)
 }
 
 test "a drain can be called off in its first round, and the trace says so" with scenarios {
   arguments =
-    "--calm --hosts 2 --validators 1 --rounds 4 --notice 2 --drain 0@2" + " --cancel 0@2 --trace"
+    "--calm --hosts 2 --validators 1 --rounds 4 --notice 2 --drain 0@2 --cancel 0@2 --trace"
   stdout = """
     1:6 host 0 casts validator 0's vote 0->1 for block 892
     2:0 host 0's maintenance is called off
@@ -1081,7 +1064,7 @@ test "a drain can be called off in its first round, and the trace says so" with 
 test "a move that has a permit is under way, though its gap hasn't started" with scenarios {
   // Validator 12's gap starts at 9:4, and its permit for round 10 is granted in round 8.
   with_tool(() => {
-    moves = rows_of(run_command("--calm --cancel 0@9").stdout, "Moves: ")
+    moves = rows_of(run_tool("--calm --cancel 0@9").stdout, "Moves: ")
     expect moves == rows_of(calm_report, "Moves: ")[..5]
   })
 }
@@ -1296,9 +1279,8 @@ const forgetful = "--calm --hosts 2 --validators 1 --rounds 16 --drain 0@5 --res
 
 test "a move that's forgotten before its first permit has no row" with scenarios {
   with_tool(() => {
-    output = run_command(
-      "{forgetful} --seed 8 --notice 3 --downtime 0 --crash coordinator@6 --trace"
-    ).stdout
+    output =
+      run_tool("{forgetful} --seed 8 --notice 3 --downtime 0 --crash coordinator@6 --trace").stdout
     expect output.contains("6:5 host 1 gets validator 0's history from host 0\n")
     expect output.contains("Moves: 0 planned, 0 unplanned\n")
   })
@@ -1307,7 +1289,7 @@ test "a move that's forgotten before its first permit has no row" with scenarios
 test "a forgotten move keeps the row that it had, and one that's planned afresh has its own"
     with scenarios {
   with_tool(() => {
-    expect rows_of(run_command(forgetful).stdout, "Moves: ").map(row => row.join(" "))
+    expect rows_of(run_tool(forgetful).stdout, "Moves: ").map(row => row.join(" "))
       == ["0 0 1 7 6:3-7:4 0 6:4", "0 1 0 10 unplanned - -", "0 0 1 10 9:3-10:4 0 9:4"]
   })
 }
@@ -1404,14 +1386,14 @@ test "a rate that's given always counts, and --calm only decides the others" (se
   if is_calm { given.insert(rng.between(0, given.size), "--calm") }
   with_tool(() => {
     arguments = "--seed {seed} --validators 4 --rounds 20"
-    result = run_command("{arguments} {given.join(" ")}")
-    expect result.exit_code == 0 and result == run_command("{arguments} {spelled_out.join(" ")}")
+    result = run_tool("{arguments} {given.join(" ")}")
+    expect result.exit_code == 0 and result == run_tool("{arguments} {spelled_out.join(" ")}")
   })
 }
 
 // What the help says of one option.
 fn help_for(name: Str) -> Text {
-  lines = run_command("--help").stdout.lines().map(line => Text(line.trim()))
+  lines = run_tool("--help").stdout.lines().map(line => Text(line.trim()))
   lines.first_where(line => line.starts_with("--{name} ")) else panic("it has every option")
 }
 
