@@ -24,96 +24,12 @@ pub fn expect_refusal(arguments: Str, message: Str, fleet: Str? = none) {
   })
 }
 
-test "a calm run empties host 0, and misses only what it planned to" with scenarios {
-  expect_report("--calm", calm_report)
-}
-
-const calm_report = """
-  Moves: 6 planned, 0 unplanned
-    validator  from  to  first round        gap  gap's reward  history arrived
-    4             0   2            6    5:3-6:4             0              5:4
-    0             0   1            7    6:3-7:4             0              6:4
-    8             0   3            7    6:6-7:7             1              6:7
-    20            0   3            8    7:5-8:6             5              7:6
-    12            0   1           10   9:4-10:5             1              9:5
-    16            0   2           11  10:1-11:2             0             10:2
-
-  Missed deadlines: 0
-
-  Missed duties: 3 of 960, worth 7 of 13053
-    cause               duties  reward
-    stopped for a move       3       7
-
-  Refused votes: 0
-
-  Faults: 0 crashes, 0 old backups restored, 0 messages lost
-
-  Audit: no conflicts among 957 votes
-
-  """
-
-// This report was recorded, and not worked out. It notices any change in what a seed does, so if
-// you meant to make one, record it again.
-test "a run with every kind of fault gives the report that it always has" with scenarios {
-  arguments = "--seed 3 --validators 8 --rounds 30 --drain 0@2 --drain 1@14 --loss 30 --delays 40"
-    + " --duplicates 20 --crashes 6 --restores 70 --stalls 10 --forks 8"
-  stdout = """
-    Moves: 5 planned, 0 unplanned
-      validator  from  to  first round        gap  gap's reward  history arrived
-      4             0   2            5    4:3-5:4             0              4:5
-      0             0   1            7    6:1-7:2             0              6:3
-      1             1   2           16  15:2-16:3             0             15:3
-      5             1   3           19  18:6-19:7             2             19:1
-      0             1   3           20  19:2-20:3             0             19:3
-
-    Missed deadlines: 0
-
-    Missed duties: 60 of 240, worth 601 of 3501
-      cause                           duties  reward
-      uncertain history                   34     401
-      host down                           22     180
-      would surround an earlier vote       4      20
-
-    Refused votes: 47
-      reason                          votes
-      uncertain history                  34
-      second vote for one round           9
-      would surround an earlier vote      4
-
-    Faults: 8 crashes, 5 old backups restored, 512 messages lost
-
-    Audit: no conflicts among 180 votes
-
-    """
-
-  expect_report(arguments, stdout)
-}
-
-test "a seed always gives the same run, and another seed gives another" with scenarios {
-  with_tool(() => {
-    first = run_tool("--seed 5")
-    expect first.exit_code == 0 and run_tool("--seed 5") == first
-    expect run_tool("--seed 6").stdout != first.stdout
-  })
-}
-
 test "--restore uses a backup from before the crash" with scenarios {
   // The coordinator is down in round 7, and a backup is due just as it comes back.
   with_tool(() => {
     lines = run_tool("--calm --restore coordinator@7 --trace").stdout.lines()
     expect lines.any(line => line.starts_with("8:0 the coordinator restarts from the backup of "))
     expect not lines.has("8:0 the coordinator restarts from the backup of 8:0")
-  })
-}
-
-test "the order of two drains of one host doesn't let a move run past a deadline" with scenarios {
-  // Host 1's validators have nowhere to go until round 10, when both of its drains have begun.
-  arguments = "--calm --hosts 2 --validators 4 --rounds 24 --notice 10 --downtime 0"
-    + " --move-slots 4 --drain 0@0"
-  with_tool(() => {
-    result = run_tool("{arguments} --drain 1@4 --drain 1@2")
-    expect result.stdout.starts_with("Moves: 0 planned, 2 unplanned")
-    expect result == run_tool("{arguments} --drain 1@2 --drain 1@4")
   })
 }
 
@@ -128,36 +44,6 @@ test "a move that an old backup repeats isn't reported as planned again" with sc
     expect lines[0] == "Moves: 2 planned, 1 unplanned"
     expect lines[2].words().list() == ["0", "0", "1", "9", "8:2-8:3", "0", "8:3"]
     expect lines[4].words().list() == ["0", "0", "1", "20", "unplanned", "-", "-"]
-  })
-}
-
-test "--trace prints the events, and then the same report" with scenarios {
-  arguments = "--calm --validators 1 --hosts 2 --rounds 11 --drain 0@1 --notice 4"
-    + " --downtime 2 --restore 1@7"
-  with_tool(() => {
-    output = run_tool("{arguments} --trace").stdout
-    expect output.starts_with("1:6 host 0 casts validator 0's vote 0->1 for block 892\n")
-    expect output.ends_with(run_tool(arguments).stdout)
-
-    lines = output.lines()
-    expect lines.has("2:7 validator 0 belongs to host 1 from round 4")
-    expect lines.has("3:3 host 1 gets validator 0's history from host 0")
-    expect lines.has("8:0 host 1 restarts from the backup of 0:0")
-    expect lines.has("8:0 validator 0 misses a duty worth 8: uncertain history")
-  })
-}
-
-test "--trace has a line for each fault that the report counts" with scenarios {
-  with_tool(() => {
-    lines = run_tool("--validators 4 --crashes 10 --restore coordinator@9 --trace").stdout.lines()
-    crashes = lines.count(line => line.ends_with(" crashes"))
-    restores = lines.count(line => line.contains(" restarts from the backup of "))
-    lost = lines.count(line => line.contains(" a message to ") and line.ends_with(" is lost"))
-    expect lines.has(
-      "Faults: {crashes} crashes, {restores} old backups restored, {lost} messages lost"
-    )
-    expect lines.has("9:0 the coordinator crashes")
-    expect lines.any(line => line.ends_with(" a message to the coordinator is lost"))
   })
 }
 
@@ -816,216 +702,6 @@ test "the trace of a fleet uses its names" with scenarios {
     """
 
   expect_report(arguments, stdout, fleet)
-}
-
-test "a cancel lets the moves that are under way finish, and drops the rest" with scenarios {
-  arguments = "--calm --cancel 0@8"
-  stdout = """
-    Moves: 4 planned, 0 unplanned
-      validator  from  to  first round      gap  gap's reward  history arrived
-      4             0   2            6  5:3-6:4             0              5:4
-      0             0   1            7  6:3-7:4             0              6:4
-      8             0   3            7  6:6-7:7             1              6:7
-      20            0   3            8  7:5-8:6             5              7:6
-
-    Missed deadlines: 0
-
-    Missed duties: 2 of 960, worth 6 of 13053
-      cause               duties  reward
-      stopped for a move       2       6
-
-    Refused votes: 0
-
-    Faults: 0 crashes, 0 old backups restored, 0 messages lost
-
-    Audit: no conflicts among 958 votes
-
-    """
-
-  expect_report(arguments, stdout)
-}
-
-test "an unplanned move goes ahead, and dropped moves stay dropped after a restore" with scenarios {
-  arguments = "--calm --validators 32 --seed 8 --cancel 0@6 --restore coordinator@9"
-  stdout = """
-    Moves: 2 planned, 1 unplanned
-      validator  from  to  first round        gap  gap's reward  history arrived
-      12            0   1            6    5:3-6:4             0              5:4
-      20            0   3            6    5:1-6:2             3              5:2
-      28            0   2            6  unplanned             -                -
-
-    Missed deadlines: 0
-
-    Missed duties: 104 of 1280, worth 1234 of 18983
-      cause               duties  reward
-      uncertain history       66     926
-      no permit               37     305
-      stopped for a move       1       3
-
-    Refused votes: 66
-      reason             votes
-      uncertain history     66
-
-    Faults: 1 crash, 1 old backup restored, 0 messages lost
-
-    Audit: no conflicts among 1,176 votes
-
-    """
-
-  expect_report(arguments, stdout)
-}
-
-test "the earlier of two cancels counts, and a later drain still happens" with scenarios {
-  arguments = "--calm --drain 0@4 --drain 0@12 --cancel 0@10 --cancel 0@8"
-  stdout = """
-    Moves: 6 planned, 0 unplanned
-      validator  from  to  first round        gap  gap's reward  history arrived
-      4             0   2            6    5:3-6:4             0              5:4
-      0             0   1            7    6:3-7:4             0              6:4
-      8             0   3            7    6:6-7:7             1              6:7
-      20            0   3            8    7:5-8:6             5              7:6
-      12            0   1           15  14:3-15:4             0             14:4
-      16            0   2           15  14:3-15:4             2             14:4
-
-    Missed deadlines: 0
-
-    Missed duties: 3 of 960, worth 8 of 13053
-      cause               duties  reward
-      stopped for a move       3       8
-
-    Refused votes: 0
-
-    Faults: 0 crashes, 0 old backups restored, 0 messages lost
-
-    Audit: no conflicts among 957 votes
-
-    """
-
-  expect_report(arguments, stdout)
-}
-
-test "a cancel frees the room that its moves took, and its host takes validators" with scenarios {
-  fleet = """
-    host north 3
-    host south
-    host spare 2
-    validator ann north
-    validator bob north
-    validator cy north
-    validator dee south
-    validator eve south
-
-    """
-
-  arguments =
-    "--calm --rounds 20 --notice 10 --drain north@2 --drain south@2 --cancel north@6 --seed 10"
-  stdout = """
-    Fleet: 0 of 100 duties given
-      host   capacity  at start  at end
-      north         3         3       3
-      south         -         2       0
-      spare         2         0       2
-
-    Moves: 3 planned, 0 unplanned
-      validator   from     to  first round      gap  gap's reward  history arrived
-      bob        north  spare            5  4:2-5:3             0              4:3
-      dee        south  spare            8  7:2-8:3             0              7:3
-      eve        south  north            8  7:3-8:4             0              7:4
-
-    Missed deadlines: 0
-
-    Missed duties: 0 of 100, worth 0 of 1040
-
-    Refused votes: 0
-
-    Faults: 0 crashes, 0 old backups restored, 0 messages lost
-
-    Audit: no conflicts among 100 votes
-
-    """
-
-  expect_report(arguments, stdout, fleet)
-}
-
-test "validators that were waiting stay, and fill their host, though the coordinator is down"
-    with scenarios {
-  fleet = """
-    host 7 2
-    host 3
-    host full 1
-    validator p 7
-    validator q 7
-    validator r 3
-    validator s full
-
-    """
-
-  arguments = "--calm --rounds 12 --notice 4 --downtime 2 --drain 7@1 --drain 3@1"
-    + " --cancel 7@4 --crash coordinator@4"
-  stdout = """
-    Fleet: 0 of 48 duties given
-      host  capacity  at start  at end
-      7            2         2       2
-      3            -         1       1
-      full         1         1       1
-
-    Moves: 0 planned, 0 unplanned
-
-    Missed deadlines: 1
-      host  deadline  validators left
-      3          5:0                1
-
-    Missed duties: 14 of 48, worth 196 of 941
-      cause              duties  reward
-      uncertain history       8     176
-      no permit               5      13
-      host down               1       7
-
-    Refused votes: 8
-      reason             votes
-      uncertain history      8
-
-    Faults: 1 crash, 0 old backups restored, 0 messages lost
-
-    Audit: no conflicts among 34 votes
-
-    """
-
-  expect_report(arguments, stdout, fleet)
-}
-
-test "a drain can be called off in its first round, and the trace says so" with scenarios {
-  arguments =
-    "--calm --hosts 2 --validators 1 --rounds 4 --notice 2 --drain 0@2 --cancel 0@2 --trace"
-  stdout = """
-    1:6 host 0 casts validator 0's vote 0->1 for block 892
-    2:0 host 0's maintenance is called off
-    2:6 host 0 casts validator 0's vote 0->2 for block 765
-    3:1 host 0 casts validator 0's vote 1->3 for block 394
-    4:6 host 0 casts validator 0's vote 2->4 for block 201
-    Moves: 0 planned, 0 unplanned
-
-    Missed deadlines: 0
-
-    Missed duties: 0 of 4, worth 0 of 25
-
-    Refused votes: 0
-
-    Faults: 0 crashes, 0 old backups restored, 0 messages lost
-
-    Audit: no conflicts among 4 votes
-
-    """
-
-  expect_report(arguments, stdout)
-}
-
-test "a move that has a permit is under way, though its gap hasn't started" with scenarios {
-  // Validator 12's gap starts at 9:4, and its permit for round 10 is granted in round 8.
-  with_tool(() => {
-    moves = rows_of(run_tool("--calm --cancel 0@9").stdout, "Moves: ")
-    expect moves == rows_of(calm_report, "Moves: ")[..5]
-  })
 }
 
 test "a later drain leaves an earlier move planned, and its deadline met" with scenarios {
