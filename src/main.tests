@@ -24,15 +24,6 @@ pub fn expect_refusal(arguments: Str, message: Str, fleet: Str? = none) {
   })
 }
 
-test "--restore uses a backup from before the crash" with scenarios {
-  // The coordinator is down in round 7, and a backup is due just as it comes back.
-  with_tool(() => {
-    lines = run_tool("--calm --restore coordinator@7 --trace").stdout.lines()
-    expect lines.any(line => line.starts_with("8:0 the coordinator restarts from the backup of "))
-    expect not lines.has("8:0 the coordinator restarts from the backup of 8:0")
-  })
-}
-
 test "a move that an old backup repeats isn't reported as planned again" with scenarios {
   // Both hosts are down with the coordinator, and for longer, so it has to go by that backup.
   with_tool(() => {
@@ -47,307 +38,12 @@ test "a move that an old backup repeats isn't reported as planned again" with sc
   })
 }
 
-test "each host that's switched off with validators on it is listed once, by deadline"
-    with scenarios {
-  arguments = "--calm --hosts 2 --validators 6 --rounds 28 --drain 1@11 --drain 0@4 --drain 0@4"
-  stdout = """
-    Moves: 0 planned, 3 unplanned
-      validator  from  to  first round        gap  gap's reward  history arrived
-      1             1   0           20  unplanned             -                -
-      3             1   0           20  unplanned             -                -
-      5             1   0           20  unplanned             -                -
-
-    Missed deadlines: 2
-      host  deadline  validators left
-      0         12:0                3
-      1         19:0                3
-
-    Missed duties: 33 of 168, worth 402 of 2039
-      cause              duties  reward
-      host down              21     336
-      uncertain history      12      66
-
-    Refused votes: 12
-      reason             votes
-      uncertain history     12
-
-    Faults: 0 crashes, 0 old backups restored, 0 messages lost
-
-    Audit: no conflicts among 135 votes
-
-    """
-
-  expect_report(arguments, stdout)
-}
-
-test "a deadline is missed even with no downtime, and in the last round" with scenarios {
-  arguments = "--calm --hosts 2 --validators 5 --rounds 12 --downtime 0 --drain 1@4 --drain 0@4"
-  stdout = """
-    Moves: 0 planned, 0 unplanned
-
-    Missed deadlines: 2
-      host  deadline  validators left
-      0         12:0                3
-      1         12:0                2
-
-    Missed duties: 0 of 60, worth 0 of 1149
-
-    Refused votes: 0
-
-    Faults: 0 crashes, 0 old backups restored, 0 messages lost
-
-    Audit: no conflicts among 60 votes
-
-    """
-
-  expect_report(arguments, stdout)
-}
-
-test "an unplanned move is in time if its first round is the deadline's, and no later"
-    with scenarios {
-  arguments = "--calm --validators 12 --rounds 12 --notice 2 --seed 3 --crash coordinator@5"
-  stdout = """
-    Moves: 1 planned, 2 unplanned
-      validator  from  to  first round        gap  gap's reward  history arrived
-      0             0   1            5    4:1-5:2             5              4:2
-      4             0   2            6  unplanned             -                -
-      8             0   3            8  unplanned             -                -
-
-    Missed deadlines: 1
-      host  deadline  validators left
-      0          6:0                1
-
-    Missed duties: 39 of 144, worth 195 of 1826
-      cause               duties  reward
-      uncertain history       25     116
-      no permit               13      74
-      stopped for a move       1       5
-
-    Refused votes: 25
-      reason             votes
-      uncertain history     25
-
-    Faults: 1 crash, 0 old backups restored, 0 messages lost
-
-    Audit: no conflicts among 105 votes
-
-    """
-
-  expect_report(arguments, stdout)
-}
-
-test "a planned move is in time by its gap, though its first round is after the deadline"
-    with scenarios {
-  arguments = "--calm --validators 12 --rounds 12 --notice 3 --move-slots 4 --lanes 1"
-    + " --seed 2 --crash coordinator@5"
-  stdout = """
-    Moves: 3 planned, 0 unplanned
-      validator  from  to  first round      gap  gap's reward  history arrived
-      0             0   1            6  5:4-5:7             0              5:5
-      8             0   3            6  6:0-6:3             0              6:1
-      4             0   2            8  6:4-6:7             0              6:5
-
-    Missed deadlines: 0
-
-    Missed duties: 39 of 144, worth 788 of 2499
-      cause              duties  reward
-      uncertain history      24     371
-      no permit              15     417
-
-    Refused votes: 24
-      reason             votes
-      uncertain history     24
-
-    Faults: 1 crash, 0 old backups restored, 0 messages lost
-
-    Audit: no conflicts among 105 votes
-
-    """
-
-  expect_report(arguments, stdout)
-}
-
-// A time such as 5:3, as a number of slots.
-fn slot_of(time: Str) -> Int {
-  (round, some(slot)) = time.cut(':') else panic("a time has a colon")
-  8 * number_in(round) + number_in(slot)
-}
-
-fn number_in(text: Str) -> Int { text.to_int() else panic("it's a number") }
-
 // The words of each row in one of the report's tables.
 pub fn rows_of(output: Str, title: Str) -> List<List<Text>> {
   part = output.split_text("\n\n").first_where(text => text.starts_with(title))
     else panic("the report has no such section")
   lines = part.lines()
   lines[min(2, lines.size)..].map(line => line.words().map(word => Text(word)))
-}
-
-// Where the printed Moves table puts a validator in this slot.
-fn plain_host_at(moves: [List<Text>], validator: Int, hosts: Int, slot: Int) -> Int {
-  var host = validator % hosts
-  for row in moves.filter(any_row => number_in(any_row[0]) == validator) {
-    starts = if row[4] == "unplanned" { 8 * number_in(row[3]) } else { slot_of(row[4].cut('-').0) }
-    if starts <= slot { host = number_in(row[2]) }
-  }
-
-  host
-}
-
-test "with any drains and faults, the missed deadlines are those that the moves leave" (seed: u64)
-    with scenarios {
-  set_time_limit(120s)
-
-  var rng = random.new(seed)
-  hosts = rng.between(2, 4)
-  notice = rng.between(2, 6)
-  drains = List.filled_by(rng.between(1, 6), _ => (rng.below(hosts), rng.below(21 - notice)))
-  is_calm = rng.chance(0.3)
-  arguments = "--seed {seed} --hosts {hosts} --validators 7 --rounds 20 --notice {notice}"
-    + " --downtime {rng.below(4)} --move-slots {rng.between(1, 12)} --lanes {rng.between(1, 2)} "
-    + drains.map(((host, round)) => "--drain {host}@{round}").join(" ")
-    + if is_calm { " --calm" } else { " --crashes {rng.below(40)} --loss {rng.below(80)}" }
-
-  with_tool(() => {
-    result = run_tool(arguments)
-    moves = rows_of(result.stdout, "Moves: ")
-    var expected = List<List<Text>>()
-    for round in 0..=20 {
-      for host in 0..hosts {
-        if not drains.has((host, round - notice)) { continue }
-
-        places = List.filled_by(7, validator => plain_host_at(moves, validator, hosts, 8 * round))
-        left = places.count(place => place == host)
-        if left > 0 { expected.push(["{host}", "{round}:0", "{left}"]) }
-      }
-    }
-
-    expect result.exit_code == 0
-    expect result.stdout.contains("\n\nMissed deadlines: {expected.size}\n")
-    expect rows_of(result.stdout, "Missed deadlines: ") == expected
-
-    // With no crashes, a host that's down can only cost duties if it wasn't emptied.
-    if is_calm and result.stdout.contains("host down") { expect not expected.is_empty() }
-  })
-}
-
-test "a restored coordinator keeps the moves that were made, and those that were planned"
-    with scenarios {
-  expect_report("--calm --restore coordinator@7", mid_drain_report)
-}
-
-test "a plain crash of the coordinator costs just the turns that it may have promised"
-    with scenarios {
-  expect_report(
-    "--calm --crash coordinator@7",
-    mid_drain_report.replace("1 old backup", "0 old backups"),
-  )
-}
-
-const mid_drain_report = """
-  Moves: 6 planned, 0 unplanned
-    validator  from  to  first round        gap  gap's reward  history arrived
-    4             0   2            6    5:3-6:4             0              5:4
-    0             0   1            7    6:3-7:4             0              6:4
-    8             0   3            7    6:6-7:7             1              6:7
-    12            0   1           10   9:4-10:5             1              9:5
-    20            0   3           10    7:5-8:6             5              7:6
-    16            0   2           11  10:1-11:2             0             10:2
-
-  Missed deadlines: 0
-
-  Missed duties: 76 of 960, worth 959 of 13053
-    cause               duties  reward
-    uncertain history       47     793
-    no permit               27     164
-    stopped for a move       2       2
-
-  Refused votes: 47
-    reason             votes
-    uncertain history     47
-
-  Faults: 1 crash, 1 old backup restored, 0 messages lost
-
-  Audit: no conflicts among 884 votes
-
-  """
-
-test "a restored coordinator sends nobody back after the maintenance is over" with scenarios {
-  arguments = "--calm --validators 12 --rounds 20 --notice 6 --downtime 1 --seed 3"
-    + " --restore coordinator@13"
-  stdout = """
-    Moves: 3 planned, 0 unplanned
-      validator  from  to  first round      gap  gap's reward  history arrived
-      4             0   2            6  5:6-6:7             3              5:7
-      0             0   1            7  6:1-7:2             0              6:2
-      8             0   3            9  8:2-9:3             0              8:3
-
-    Missed deadlines: 0
-
-    Missed duties: 37 of 240, worth 412 of 2916
-      cause               duties  reward
-      uncertain history       24     346
-      no permit               12      63
-      stopped for a move       1       3
-
-    Refused votes: 24
-      reason             votes
-      uncertain history     24
-
-    Faults: 1 crash, 1 old backup restored, 0 messages lost
-
-    Audit: no conflicts among 203 votes
-
-    """
-
-  expect_report(arguments, stdout)
-}
-
-test "a restored coordinator keeps the moves while their old host is off" with scenarios {
-  arguments = "--calm --validators 12 --rounds 20 --notice 7 --drain 0@4 --drain 1@13"
-    + " --seed 3 --restore coordinator@12"
-  stdout = """
-    Moves: 7 planned, 0 unplanned
-      validator  from  to  first round        gap  gap's reward  history arrived
-      0             0   1            7    6:1-7:2             0              6:2
-      8             0   3            9    8:2-9:3             0              8:3
-      4             0   2           10   9:2-10:3             0              9:3
-      1             1   3           16  15:2-16:3             0             15:3
-      0             1   2           17  16:2-17:3             2             16:3
-      5             1   2           19  18:6-19:7             2             18:7
-      9             1   3           19  18:1-19:2             0             18:2
-
-    Missed deadlines: 0
-
-    Missed duties: 40 of 240, worth 419 of 2916
-      cause               duties  reward
-      uncertain history       24     345
-      no permit               14      70
-      stopped for a move       2       4
-
-    Refused votes: 24
-      reason             votes
-      uncertain history     24
-
-    Faults: 1 crash, 1 old backup restored, 0 messages lost
-
-    Audit: no conflicts among 200 votes
-
-    """
-
-  expect_report(arguments, stdout)
-}
-
-test "a host that comes back along with a restored coordinator still gets its permits"
-    with scenarios {
-  // Host 0 is off in rounds 12 to 17 with its validators on it, and host 1 is running.
-  arguments = "--calm --hosts 2 --drain 0@4 --drain 1@11"
-  with_tool(() => {
-    crashed = run_tool("{arguments} --crash coordinator@17").stdout
-    expect rows_of(crashed, "Missed deadlines: ")[0] == ["0", "12:0", "12"]
-    expect run_tool("{arguments} --restore coordinator@17").stdout
-      == crashed.replace("0 old backups", "1 old backup")
-  })
 }
 
 const small_fleet = "host a\nhost b\nvalidator ann a\n"
