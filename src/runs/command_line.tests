@@ -33,6 +33,25 @@ test "a wrong option exits with 2, and says what's wrong" with scenarios {
   expect_refusal(mistake.arguments, mistake.message)
 }
 
+const small_fleet = "host a\nhost b\nvalidator ann a\n"
+
+table FleetMistake | arguments: Str                | message: Str {
+  hosts            | "--hosts 4"                   | "--hosts can't be given with --fleet"
+  validators       | "--validators 24"             | "--validators can't be given with --fleet"
+  numbered_host    | "--calm --drain 0@4"          | "--drain names a host that doesn't exist"
+  coordinator      | "--drain coordinator@4"       | "--drain names a host that doesn't exist"
+  numbered_cancel  | "--cancel 0@8"                | "--cancel names a host that doesn't exist"
+  crash            | "--restore a@3 --crash 1@3"   | "--crash names a host that isn't in the fleet"
+  restore          | "--crash a@3 --restore ann@3" | "--restore names a host that isn't in the fleet"
+  after_the_end    | "--crash a@41"                | "a round that doesn't exist"
+  late_default     | "--rounds 11"                 | "more than --rounds"
+}
+
+test "an option that doesn't fit the fleet is refused by name" with scenarios {
+  mistake = each(FleetMistake.all)
+  expect_refusal(mistake.arguments, mistake.message, fleet: small_fleet)
+}
+
 test "--calm keeps a rate that's given before it" with scenarios {
   arguments = "--loss 10 --calm"
   stdout = """
