@@ -3,21 +3,12 @@ import ./events { Reassignment }
 import ./messages { Envelope, Move, Node }
 import ./plain_planner { plain_drop, plain_plan }
 import ./planner { Maintenance }
+import ./runs/samples {
+  Few, any_cancel, any_fleet, any_maintenance, call_off, close_drains, drain, duty_count,
+  no_maintenance, one_drain, rolling, rolling_with_faults, rough, with_any_cancels, with_cancel,
+  with_maintenance,
+}
 import ./votes { conflict }
-
-type Few = Int where 1 <= it <= 12
-
-fn drain(host: HostId, round: Round, notice: Round) -> Maintenance {
-  deadline = first_slot(round + notice)
-  Maintenance { host, begins: first_slot(round), deadline, ends: deadline + first_slot(3) }
-}
-
-// Three hosts and six validators, with each host emptied in turn.
-fn rolling(seed: u64, move_slots: Size = 8, notice: Round = 9) -> Scenario {
-  maintenance: List<Maintenance> = [drain(0, 1, notice), drain(1, 13, notice), drain(2, 25, notice)]
-  policy = Policy { calendar: Calendar { seed }, host_count: 3, maintenance, move_slots, lanes: 3 }
-  Scenario { policy, validator_count: 6, rounds: 40 }
-}
 
 fn events_of(scenario: Scenario) -> List<Event> {
   var events = List<Event>()
@@ -38,27 +29,29 @@ fn misses(events: [Event]) -> List<(Turn, Miss, Reward)> {
 }
 
 test "with no maintenance, every duty is done" {
-  scenario = Scenario { ..rolling(1), policy: Policy { ..rolling(1).policy, maintenance: [] } }
+  scenario = no_maintenance()
   events = events_of(scenario)
-  expect events.size == 6 * 40 and events.all(event => event is :voted(..))
+  expect events.size == duty_count(scenario) and events.all(event => event is :voted(..))
 }
 
 test "each validator votes on the host where the operator placed it" {
-  policy = Policy { ..rolling(1).policy, first_hosts: [2, 2, 0, 2, 2, 0], maintenance: [] }
-  events = events_of(Scenario { ..rolling(1), policy })
-  expect events.size == 6 * 40
+  var scenario = no_maintenance()
+  scenario.policy.first_hosts = [2, 2, 0, 2, 2, 0]
+  events = events_of(scenario)
+  expect events.size == duty_count(scenario)
   expect events.all(
-    event => event is :voted(host, vote, _) and host == policy.first_hosts[vote.validator]
+    event => event is :voted(host, vote, _) and host == scenario.policy.first_hosts[vote.validator]
   )
 }
 
 test "with no faults, moves cost just what was planned" (seed: u64, move_slots: Few) {
-  events = events_of(rolling(seed, move_slots))
+  scenario = rolling(seed, move_slots)
+  events = events_of(scenario)
   plans = reassignments(events).map(change => change.plan else panic("there's room for each move"))
   expect plans.size >= 8 and plans.all(move => events.has(:history_arrived(move)))
 
   expect misses(events).all(((_, cause, _)) => cause == :moving)
-  for validator in 0..6 {
+  for validator in 0..scenario.validator_count {
     lost = misses(events).filter(((turn, _, _)) => turn.validator == validator).sum(miss => miss.2)
     expect lost
       == plans.filter(move => move.validator == validator).sum(move => move.gap.missed_reward)
@@ -75,8 +68,9 @@ test "with no time for a gap, the host is still emptied, and its validators abst
 }
 
 test "validators with nowhere to go wait for their host" {
-  policy = Policy { ..rolling(1).policy, host_count: 1, maintenance: [drain(0, 1, 9)] }
-  events = events_of(Scenario { policy, validator_count: 1, rounds: 20 })
+  var scenario = with_maintenance(rolling(1), [drain(0, 1, 9)])
+  scenario.policy.host_count = 1
+  events = events_of(Scenario { ..scenario, validator_count: 1, rounds: 20 })
   expect misses(events).map(((turn, cause, _)) => (turn.round, cause)) == [
     (10, :host_down),
     (11, :host_down),
@@ -114,16 +108,6 @@ test "a stall costs nothing after a planned move, but silences a validator with 
   )
 }
 
-const rough = Faults {
-  loss: 30,
-  delays: 50,
-  duplicates: 30,
-  crashes: 8,
-  restores: 70,
-  stalls: 10,
-  forks: 10,
-}
-
 fn check_run(scenario: Scenario) {
   var ended = List<Turn>(), voted = List<Vote>()
   cast = run(scenario, (_, event) => {
@@ -135,22 +119,24 @@ fn check_run(scenario: Scenario) {
   })
 
   expect cast == voted and not cast.any(a => cast.any(b => conflict(a, b)))
-  expect ended.size == 6 * 40 and Set.of(ended).size == 6 * 40
+  expect ended.size == duty_count(scenario) and Set.of(ended).size == duty_count(scenario)
 }
 
 test "in a rough run, no votes conflict, and each duty is done or missed once" (seed: u64) {
-  check_run(Scenario { ..rolling(seed), faults: rough, seed })
+  check_run(rolling_with_faults(seed, rough))
 }
 
 test "the same holds for any rates of faults" (seed: u64, faults: Faults) {
-  check_run(Scenario { ..rolling(seed), faults, seed })
+  check_run(rolling_with_faults(seed, faults))
 }
 
 test "rough runs reach every cause of a miss, and still do most duties" {
-  var causes = Set<Miss>(), missed = 0
+  var causes = Set<Miss>(), duties = 0, missed = 0
   for seed in 0..20 {
-    found = misses(events_of(Scenario { ..rolling(u64(seed)), faults: rough, seed: u64(seed) }))
+    scenario = rolling_with_faults(u64(seed), rough)
+    found = misses(events_of(scenario))
     causes.extend(found.map(miss => miss.1))
+    duties += duty_count(scenario)
     missed += found.size
   }
 
@@ -165,17 +151,16 @@ test "rough runs reach every cause of a miss, and still do most duties" {
     :refused(:uncertain),
     :refused(:would_surround),
   ])
-  expect missed < 20 * 6 * 40 / 2
+  expect missed < duties / 2
 }
 
 test "when every message is lost, nobody votes" {
-  events = events_of(Scenario { ..rolling(1), faults: Faults { loss: 100 } })
-  expect misses(events).size == 6 * 40
+  scenario = Scenario { ..rolling(1), faults: Faults { loss: 100 } }
+  expect misses(events_of(scenario)).size == duty_count(scenario)
 }
 
 fn missed_by_first_validator(incidents: List<Incident>) -> List<(Round, Miss)> {
-  policy = Policy { ..rolling(1).policy, maintenance: [] }
-  misses(events_of(Scenario { ..rolling(1), policy, incidents }))
+  misses(events_of(Scenario { ..no_maintenance(), incidents }))
     .filter(((turn, _, _)) => turn.validator == 0)
     .map(((turn, cause, _)) => (turn.round, cause))
 }
@@ -196,14 +181,8 @@ test "whichever node is restored, at whatever point of a move, all is well soon 
   set_time_limit(120s)
 
   node = each(Node.coordinator, Node.host(0), Node.host(1))
-  policy = Policy { ..rolling(1).policy, maintenance: [drain(0, 4, 9)] }
   for round in 0..20 {
-    scenario = Scenario {
-      ..rolling(1),
-      policy,
-      incidents: [Incident { node, round, loses_disk: true }],
-    }
-
+    scenario = Scenario { ..one_drain(), incidents: [Incident { node, round, loses_disk: true }] }
     check_run(scenario)
     expect misses(events_of(scenario)).all(((turn, _, _)) => turn.round <= max(round, 13) + 5)
   }
@@ -219,8 +198,7 @@ test "two hosts can be emptied at any times, together or not, with no duty stran
 ) {
   // Host 2 always stays in service.
   maintenance = drains.map(((host, when)) => drain(host, 2 * when - 2, notice + 1))
-  policy = Policy { ..rolling(seed, move_slots).policy, maintenance }
-  events = events_of(Scenario { ..rolling(seed), policy })
+  events = events_of(with_maintenance(rolling(seed, move_slots), maintenance))
 
   unplanned = reassignments(events).filter(change => change.plan is none)
   for (turn, cause, _) in misses(events) {
@@ -256,44 +234,8 @@ test "two hosts that are emptied at once each have their own lanes" {
   check_plans(Scenario { policy, validator_count: 27, rounds: 16 })
 }
 
-// Each of the first `drained` hosts may be emptied, at any times.
-fn any_maintenance(seed: u64, drained: Size) -> Scenario {
-  var rng = random.new(seed)
-  notice = rng.between(2, 10)
-  policy = Policy {
-    calendar: Calendar { seed },
-    host_count: 3,
-    maintenance: List.filled_by(4, _ => drain(rng.below(drained), rng.below(20), notice)),
-    move_slots: rng.between(1, 18),
-    lanes: rng.between(1, 3),
-  }
-
-  Scenario { policy, validator_count: 6, rounds: 34 }
-}
-
 test "all through a run, the coordinator plans as the plain planner does" (seed: u64) {
   check_plans(any_maintenance(seed, drained: 3))
-}
-
-// The validators start anywhere, most hosts have little room to spare, and half the duties are
-// given.
-fn any_fleet(seed: u64) -> Scenario {
-  var scenario = any_maintenance(seed, drained: 3), rng = random.stream(seed, 1)
-  first_hosts = List<HostId>.filled_by(6, _ => rng.below(3))
-  scenario.policy.capacities = List<Size?>.filled_by(3, host => {
-    if rng.chance(0.8) { first_hosts.count(first => first == host) + rng.below(4) } else { none }
-  })
-
-  for validator in 0..6 {
-    for round in 1..=scenario.rounds {
-      duty = GivenDuty { slot: rng.below(8), reward: 10.pow(rng.below(10)) }
-      if rng.chance(0.5) { scenario.policy.calendar.given[(validator, round)] = duty }
-    }
-  }
-
-  scenario.policy.first_hosts = first_hosts
-  scenario.seed = seed
-  scenario
 }
 
 test "with any fleet, the coordinator plans as the plain planner does" (seed: u64) {
@@ -330,7 +272,7 @@ test "with a host to spare, a drained host is empty in time, and only gaps cost 
 
 fn check_costs(scenario: Scenario) {
   events = events_of(scenario)
-  for validator in 0..6 {
+  for validator in 0..scenario.validator_count {
     changes = reassignments(events).filter(change => change.validator == validator)
     gaps = changes.filter_map(change => change.plan?.gap)
 
@@ -339,7 +281,8 @@ fn check_costs(scenario: Scenario) {
     var expected = List<(Round, Miss)>()
     for round in 1..=scenario.rounds {
       slot = scenario.policy.calendar.duty(validator, round).slot
-      host = changes.last_where(change => change.first_round <= round)?.to else validator % 3
+      host = changes.last_where(change => change.first_round <= round)?.to
+        else validator % scenario.policy.host_count
       expect not scenario.policy.maintenance.any(
         job => job.host == host and job.deadline <= slot < job.ends
       )
@@ -412,14 +355,13 @@ test "one host with a current disk is enough to keep the moves, whatever befalls
   // The coordinator is down in round 7. The others are down for longer, or are back with old disks.
   witness = each(0..3)
   rounds = each([7, 8], [7], [6])
-  policy = Policy { ..rolling(1).policy, maintenance: [drain(0, 4, 9)] }
   others = [0, 1, 2].filter(host => host != witness).flat_map(host => {
     rounds.map(round => Incident { node: :host(host), round, loses_disk: true })
   })
 
   runs = [false, true].map(loses_disk => {
     incidents = others + [Incident { node: :coordinator, round: 7, loses_disk }]
-    reassignments(events_of(Scenario { ..rolling(1), policy, incidents }))
+    reassignments(events_of(Scenario { ..one_drain(), incidents }))
   })
 
   expect runs[0].size == 2 and runs[1] == runs[0]
@@ -435,9 +377,9 @@ test "whatever fails, the coordinator only goes back to an older plan by being r
   seed: u64,
   faults: Faults,
 ) {
-  var simulation = Simulation(Scenario { ..rolling(seed), faults, seed })
+  var simulation = Simulation(rolling_with_faults(seed, faults))
   var plans = Map.of_pairs([(0, simulation.cluster.coordinator.book.placements)])
-  for now in 0..first_slot(41) {
+  for now in 0..first_slot(simulation.scenario.rounds + 1) {
     before = simulation.cluster.coordinator.book.as_of
     simulation.run_slot(now)
     book = simulation.cluster.coordinator.book
@@ -451,22 +393,17 @@ test "whatever fails, the coordinator only goes back to an older plan by being r
 }
 
 test "moves outlast a restore though messages are lost, late and repeated" {
-  policy = Policy { ..rolling(1).policy, maintenance: [drain(0, 4, 9)] }
   faults = Faults { loss: 30, delays: 50, duplicates: 30 }
   var lost_reminders = 0
   for round in 5..20 {
     incidents: List<Incident> = [Incident { node: :coordinator, round, loses_disk: true }]
-    events = events_of(Scenario { ..rolling(1), policy, faults, incidents, seed: u64(round) })
+    events = events_of(Scenario { ..one_drain(), faults, incidents, seed: u64(round) })
     expect reassignments(events).map(change => change.plan)
-      == reassignments(events_of(Scenario { ..rolling(1), policy })).map(change => change.plan)
+      == reassignments(events_of(one_drain())).map(change => change.plan)
     lost_reminders += events.count(event => event is :message_lost(:coordinator))
   }
 
   expect lost_reminders > 100
-}
-
-fn call_off(job: Maintenance, round: Round) -> Maintenance {
-  Maintenance { ..job, ends: first_slot(round) }
 }
 
 fn timed_events(scenario: Scenario) -> List<(Slot, Event)> {
@@ -478,37 +415,10 @@ fn timed_events(scenario: Scenario) -> List<(Slot, Event)> {
 test "hosts whose maintenance is called off come first in their slot, once each and in order" {
   maintenance =
     [drain(2, 4, 9), drain(0, 5, 9), drain(2, 3, 9)].map(job => call_off(job, 5)) + [drain(1, 3, 2)]
-  events =
-    timed_events(Scenario { ..rolling(1), policy: Policy { ..rolling(1).policy, maintenance } })
+  events = timed_events(with_maintenance(rolling(1), maintenance))
   expect events.count(((_, event)) => event is :maintenance_called_off(_)) == 2
   expect events.filter(((now, _)) => now == first_slot(5)).map(((_, event)) => event)
     is [:maintenance_called_off(0), :maintenance_called_off(2), :maintenance_began(1), ..]
-}
-
-// A host, and a round in which one of its drains can be called off.
-fn any_cancel(scenario: Scenario, edit rng: Rng) -> (HostId, Round) {
-  job = scenario.policy.maintenance[rng.below(scenario.policy.maintenance.size)]
-  (job.host, rng.between(round_of(job.begins), round_of(job.deadline) - 1))
-}
-
-fn with_cancel(take scenario: Scenario, host: HostId, round: Round) -> Scenario {
-  for edit job in scenario.policy.maintenance {
-    if job.host == host and job.begins <= first_slot(round) < min(job.deadline, job.ends) {
-      job = call_off(job, round)
-    }
-  }
-
-  scenario
-}
-
-fn with_any_cancels(take scenario: Scenario, seed: u64) -> Scenario {
-  var rng = random.stream(seed, 2)
-  for _ in 0..rng.between(1, 3) {
-    (host, round) = any_cancel(scenario, edit rng)
-    scenario = with_cancel(scenario, host, round)
-  }
-
-  Scenario { ..scenario, seed }
 }
 
 test "until a cancel's round, a run goes as it would without that cancel" (seed: u64) {
@@ -545,8 +455,9 @@ test "with any cancels, a coordinator's restore goes just as its plain crash doe
 
 // Host 0's drain is called off in round 6, when one of its six moves is under way.
 fn called_off(incidents: List<Incident> = []) -> Scenario {
-  policy = Policy { ..rolling(1, move_slots: 16).policy, maintenance: [drain(0, 4, 20)], lanes: 1 }
-  with_cancel(Scenario { policy, validator_count: 18, rounds: 30, incidents }, 0, 6)
+  var scenario = with_maintenance(rolling(1, move_slots: 16), [call_off(drain(0, 4, 20), 6)])
+  scenario.policy.lanes = 1
+  Scenario { ..scenario, validator_count: 18, rounds: 30, incidents }
 }
 
 test "a coordinator that's down at a cancel drops the moves when it next plans" {
@@ -578,43 +489,12 @@ test "a dropped move sends no history, though a node is down for the cancel or i
 }
 
 test "a later drain can plan the very moves that were dropped, and their histories arrive" {
-  var scenario = called_off()
-  scenario.policy.maintenance.push(drain(0, 7, 17))
-  var uncanceled = called_off()
-  uncanceled.policy.maintenance = [drain(0, 4, 20)]
+  scenario = with_maintenance(called_off(), called_off().policy.maintenance + [drain(0, 7, 17)])
+  uncanceled = with_maintenance(called_off(), [drain(0, 4, 20)])
 
   events = events_of(scenario)
   expect histories(events).intersection(histories(events_of(uncanceled))).size >= 2
   expect histories(events).size == 6 and misses(events).all(((_, cause, _)) => cause == :moving)
-}
-
-// Drains that follow closely on each other, with the coordinator down for a few rounds among them.
-// So validators often move again before their new host has had a permit.
-fn close_drains(seed: u64) -> Scenario {
-  var rng = random.new(seed), maintenance = List<Maintenance>(), round = 0
-  host_count = rng.between(2, 3)
-  notice = rng.between(2, 4)
-  downtime = first_slot(rng.below(2))
-  for index in 0..6 {
-    round += rng.between(1, notice + 1)
-    job = drain(index % host_count, round, notice)
-    maintenance.push(Maintenance { ..job, ends: job.deadline + downtime })
-  }
-
-  policy = Policy {
-    calendar: Calendar { seed },
-    host_count,
-    maintenance,
-    move_slots: rng.between(1, 12),
-    lanes: rng.between(1, 3),
-  }
-
-  incidents = List.filled_by(rng.below(round), _ => {
-    Incident { node: :coordinator, round: rng.below(round), loses_disk: false }
-  })
-
-  scenario = Scenario { policy, validator_count: 6, rounds: round + notice, incidents, seed }
-  if rng.chance(0.5) { with_any_cancels(scenario, seed) } else { scenario }
 }
 
 // The rows that NOTES.md asks for, each with its slot, in a run with no restores. This goes by
@@ -630,7 +510,8 @@ fn plain_rows(scenario: Scenario) -> List<(Slot, Reassignment)> {
   }
 
   var rows = List<(Slot, Reassignment)>()
-  var hosts = List.filled_by(6, validator => scenario.policy.first_host(validator))
+  var hosts =
+    List.filled_by(scenario.validator_count, validator => scenario.policy.first_host(validator))
   for permit, now in granted {
     Turn { validator, round } = permit.turn
     if round > scenario.rounds { continue }
@@ -685,7 +566,8 @@ test "whatever fails, each row leaves the host that the rows before it lead to" 
   drawn: Faults,
 ) {
   scenario = Scenario { ..close_drains(seed), faults: each(drawn, rough) }
-  var hosts = List.filled_by(6, validator => scenario.policy.first_host(validator))
+  var hosts =
+    List.filled_by(scenario.validator_count, validator => scenario.policy.first_host(validator))
   var plans = Set<Move>()
   for event in events_of(scenario) {
     :reassigned(change) = event else continue
@@ -746,11 +628,8 @@ test "however long a node is down, it's restored to one of the last three backup
   seed: u64,
   downtime: Few,
 ) {
-  job = drain(0, 1, 9)
-  long = Maintenance { ..job, ends: job.deadline + first_slot(2 * downtime) }
   var simulation = Simulation(Scenario {
-    ..rolling(seed),
-    policy: Policy { ..rolling(seed).policy, maintenance: [long] },
+    ..with_maintenance(rolling(seed), [drain(0, 1, 9, downtime: 2 * downtime)]),
     faults: Faults { ..rough, crashes: 25 },
     incidents: [Incident { node: :host(0), round: 11, loses_disk: true }],
     seed,
@@ -759,7 +638,7 @@ test "however long a node is down, it's restored to one of the last three backup
   // Every node has a backup of its first disk, and then one every four rounds while it's running.
   nodes: List<Node> = [:host(0), :host(1), :host(2), :coordinator]
   var taken = Map<Node, List<Slot>>.of(nodes, node => (node, [0])), restores = 0
-  for now in 0..first_slot(41) {
+  for now in 0..first_slot(simulation.scenario.rounds + 1) {
     simulation.run_slot(now)
     for event in simulation.events {
       :restarted(node, some(backup)) = event else continue
@@ -800,9 +679,9 @@ test "a node that's down changes nothing, sends nothing and answers nothing" {
   for seed in 0..10 {
     // With no delays or duplicates, all that's in flight after a slot was sent in that slot.
     faults = Faults { ..rough, delays: 0, duplicates: 0, crashes: 25 }
-    var simulation = Simulation(Scenario { ..rolling(u64(seed)), faults, seed: u64(seed) })
+    var simulation = Simulation(rolling_with_faults(u64(seed), faults))
     var down = Set<Node>()
-    for now in 0..first_slot(41) {
+    for now in 0..first_slot(simulation.scenario.rounds + 1) {
       before = copy simulation.cluster
       simulation.run_slot(now)
       for event in simulation.events {
@@ -838,7 +717,7 @@ fn Simulation.flood(edit self) {
   for now in 0..first_slot(2) { @run_slot(now) }
   while not @cluster.in_flight.is_empty() { @cluster.discard(0) }
 
-  for _ in 0..1000 { @cluster.send_handovers(0, first_slot(40)) }
+  for _ in 0..1000 { @cluster.send_handovers(0, first_slot(@scenario.rounds)) }
   expect @cluster.in_flight.size == 1000
   @events.clear()
 }
@@ -883,12 +762,16 @@ test "a message to a host that's down is dropped, and isn't counted as lost" {
 }
 
 test "every host that has had a validator is remembered as holding its key" (seed: u64) {
-  var simulation = Simulation(Scenario { ..rolling(seed), faults: rough, seed })
-  var had = List.filled_by(6, validator => Set<HostId>.of([validator % 3]))
-  for now in 0..first_slot(41) {
+  scenario = rolling_with_faults(seed, rough)
+  var simulation = Simulation(scenario)
+  var had = List.filled_by(scenario.validator_count, validator => {
+    Set<HostId>.of([validator % scenario.policy.host_count])
+  })
+
+  for now in 0..first_slot(simulation.scenario.rounds + 1) {
     simulation.run_slot(now)
     for permit in simulation.cluster.coordinator.book.permits {
-      if permit.turn.round <= 40 { _ = had[permit.turn.validator].add(permit.host) }
+      if permit.turn.round <= scenario.rounds { _ = had[permit.turn.validator].add(permit.host) }
     }
   }
 
@@ -897,8 +780,9 @@ test "every host that has had a validator is remembered as holding its key" (see
 }
 
 test "every host that holds a key is asked to vote, however long ago it had the validator" {
-  policy = Policy { ..rolling(1).policy, host_count: 5, maintenance: [] }
-  var simulation = run_until(Scenario { policy, validator_count: 1, rounds: 2 }, first_slot(1))
+  var scenario = Scenario { ..no_maintenance(), validator_count: 1, rounds: 2 }
+  scenario.policy.host_count = 5
+  var simulation = run_until(scenario, first_slot(1))
 
   // Only host 0 has a permit, so only its answer shows.
   var holders: List<HostId> = [1, 2, 3, 4]
