@@ -1,7 +1,7 @@
 import random { Rng }
 import ./calendar { Calendar, first_slot }
 import ./planner { Maintenance }
-import ./votes { Round, conflict }
+import ./votes { Round, has_conflict }
 
 const host_count = 3
 
@@ -156,7 +156,7 @@ test "nodes that act in any order cast votes, and none that conflict" {
     var cluster = Cluster(policy, 1), rng = random.new(seed)
     for _ in 0..440 { cluster.take_any_step(edit rng) }
 
-    expect not cluster.cast.any(a => cluster.cast.any(b => conflict(a, b)))
+    expect not has_conflict(cluster.cast)
     vote_count += cluster.cast.size
   }
 

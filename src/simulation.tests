@@ -1,31 +1,38 @@
+import arrays
 import ./calendar { Calendar, GivenDuties, GivenDuty }
 import ./events { Reassignment }
 import ./messages { Envelope, Move, Node }
 import ./plain_planner { plain_drop, plain_plan }
 import ./planner { Maintenance }
+import ./runs/observers { events_of, histories, misses, reassignments, rounds_missed, timed_events }
 import ./runs/samples {
   Few, any_cancel, any_fleet, any_maintenance, call_off, close_drains, drain, duty_count,
   no_maintenance, one_drain, rolling, rolling_with_faults, rough, with_any_cancels, with_cancel,
   with_maintenance,
 }
-import ./votes { conflict }
+import ./votes { has_conflict }
 
-fn events_of(scenario: Scenario) -> List<Event> {
-  var events = List<Event>()
-  _ = run(scenario, (_, event) => events.push(event))
-  events
+fn end_of(scenario: Scenario) -> Slot { first_slot(scenario.rounds + 1) }
+
+fn run_until(scenario: Scenario, end: Slot) -> Simulation {
+  var simulation = Simulation(scenario)
+  for now in 0..end { simulation.run_slot(now) }
+  simulation
 }
 
-fn reassignments(events: [Event]) -> List<Reassignment> {
-  events.filter_map(event => if event is :reassigned(change) { change } else { none })
-}
+// The nodes as they are just before this slot.
+pub fn cluster_at(scenario: Scenario, slot: Slot) -> Cluster { run_until(scenario, slot).cluster }
 
-fn misses(events: [Event]) -> List<(Turn, Miss, Reward)> {
-  events.filter_map(event => if event is :missed(turn, cause, reward) {
-    (turn, cause, reward)
-  } else {
-    none
-  })
+// Runs the whole scenario. After each slot, `observe` gets the nodes and what has just happened.
+// Returns the nodes as they end up.
+pub fn each_slot(scenario: Scenario, observe: fn(Slot, Cluster, [Event])) -> Cluster {
+  var simulation = Simulation(scenario)
+  for now in 0..end_of(scenario) {
+    simulation.run_slot(now)
+    observe(now, simulation.cluster, simulation.events)
+  }
+
+  simulation.cluster
 }
 
 test "with no maintenance, every duty is done" {
@@ -50,9 +57,9 @@ test "with no faults, moves cost just what was planned" (seed: u64, move_slots: 
   plans = reassignments(events).map(change => change.plan else panic("there's room for each move"))
   expect plans.size >= 8 and plans.all(move => events.has(:history_arrived(move)))
 
-  expect misses(events).all(((_, cause, _)) => cause == :moving)
+  expect misses(events).all(miss => miss.cause == :moving)
   for validator in 0..scenario.validator_count {
-    lost = misses(events).filter(((turn, _, _)) => turn.validator == validator).sum(miss => miss.2)
+    lost = misses(events).filter(miss => miss.turn.validator == validator).sum(miss => miss.reward)
     expect lost
       == plans.filter(move => move.validator == validator).sum(move => move.gap.missed_reward)
   }
@@ -64,14 +71,14 @@ test "with no time for a gap, the host is still emptied, and its validators abst
   expect changes.size >= 8 and changes.all(change => change.plan is none)
 
   expect misses(events).size == 2 * changes.size
-  expect misses(events).all(((_, cause, _)) => cause == :refused(:uncertain))
+  expect misses(events).all(miss => miss.cause == :refused(:uncertain))
 }
 
 test "validators with nowhere to go wait for their host" {
   var scenario = with_maintenance(rolling(1), [drain(0, 1, 9)])
   scenario.policy.host_count = 1
   events = events_of(Scenario { ..scenario, validator_count: 1, rounds: 20 })
-  expect misses(events).map(((turn, cause, _)) => (turn.round, cause)) == [
+  expect rounds_missed(events, 0) == [
     (10, :host_down),
     (11, :host_down),
     (12, :host_down),
@@ -84,12 +91,12 @@ test "forks are refused, and a rival block costs no duty" {
   events = events_of(Scenario { ..rolling(1), faults: Faults { forks: 30 } })
   expect events.any(event => event is :refused(_, _, :second_vote))
   expect events.any(event => event is :refused(_, _, :would_surround))
-  expect misses(events).all(((_, cause, _)) => cause is :moving | :refused(:would_surround))
+  expect misses(events).all(miss => miss.cause is :moving | :refused(:would_surround))
 }
 
 test "a host that's sitting out a gap isn't counted as refusing a rival block" {
   events = events_of(Scenario { ..rolling(1, move_slots: 16), faults: Faults { forks: 100 } })
-  sat_out = misses(events).filter(((_, cause, _)) => cause == :moving).map(miss => miss.0)
+  sat_out = misses(events).filter(miss => miss.cause == :moving).map(miss => miss.turn)
   expect sat_out.size >= 8
   expect not events.any(event => {
     event is :refused(_, vote, _)
@@ -99,8 +106,7 @@ test "a host that's sitting out a gap isn't counted as refusing a rival block" {
 
 test "a stall costs nothing after a planned move, but silences a validator with no history" {
   faults = Faults { stalls: 100 }
-  expect misses(events_of(Scenario { ..rolling(1), faults }))
-    .all(((_, cause, _)) => cause == :moving)
+  expect misses(events_of(Scenario { ..rolling(1), faults })).all(miss => miss.cause == :moving)
 
   unplanned = events_of(Scenario { ..rolling(1, move_slots: 16, notice: 2), faults })
   expect not unplanned.any(
@@ -118,7 +124,7 @@ fn check_run(scenario: Scenario) {
     }
   })
 
-  expect cast == voted and not cast.any(a => cast.any(b => conflict(a, b)))
+  expect cast == voted and not has_conflict(cast)
   expect ended.size == duty_count(scenario) and Set.of(ended).size == duty_count(scenario)
 }
 
@@ -135,14 +141,14 @@ test "rough runs reach every cause of a miss, and still do most duties" {
   for seed in 0..20 {
     scenario = rolling_with_faults(u64(seed), rough)
     found = misses(events_of(scenario))
-    causes.extend(found.map(miss => miss.1))
+    causes.extend(found.map(miss => miss.cause))
     duties += duty_count(scenario)
     missed += found.size
   }
 
   // A gap of one round can nearly always miss every duty, and one of two rounds never can.
   long_moves = Scenario { ..rolling(1, move_slots: 16), faults: rough }
-  causes.extend(misses(events_of(long_moves)).map(miss => miss.1))
+  causes.extend(misses(events_of(long_moves)).map(miss => miss.cause))
 
   expect causes == Set<Miss>.of([
     :moving,
@@ -159,21 +165,15 @@ test "when every message is lost, nobody votes" {
   expect misses(events_of(scenario)).size == duty_count(scenario)
 }
 
-fn missed_by_first_validator(incidents: List<Incident>) -> List<(Round, Miss)> {
-  misses(events_of(Scenario { ..no_maintenance(), incidents }))
-    .filter(((turn, _, _)) => turn.validator == 0)
-    .map(((turn, cause, _)) => (turn.round, cause))
-}
-
 test "a host that was down over a turn abstains until spans are clear of it" {
   incident = Incident { node: :host(0), round: 10, loses_disk: each(false, true) }
-  expect missed_by_first_validator([incident])
+  expect rounds_missed(events_of(Scenario { ..no_maintenance(), incidents: [incident] }), 0)
     == [(10, :host_down), (11, :refused(:uncertain)), (12, :refused(:uncertain))]
 }
 
 test "hosts vote on while the coordinator is down, and then sit out what it may have promised" {
   incident = Incident { node: :coordinator, round: 10, loses_disk: each(false, true) }
-  expect missed_by_first_validator([incident])
+  expect rounds_missed(events_of(Scenario { ..no_maintenance(), incidents: [incident] }), 0)
     == [(12, :no_permit), (13, :refused(:uncertain)), (14, :refused(:uncertain))]
 }
 
@@ -184,7 +184,7 @@ test "whichever node is restored, at whatever point of a move, all is well soon 
   for round in 0..20 {
     scenario = Scenario { ..one_drain(), incidents: [Incident { node, round, loses_disk: true }] }
     check_run(scenario)
-    expect misses(events_of(scenario)).all(((turn, _, _)) => turn.round <= max(round, 13) + 5)
+    expect misses(events_of(scenario)).all(miss => miss.turn.round <= max(round, 13) + 5)
   }
 }
 
@@ -201,30 +201,28 @@ test "two hosts can be emptied at any times, together or not, with no duty stran
   events = events_of(with_maintenance(rolling(seed, move_slots), maintenance))
 
   unplanned = reassignments(events).filter(change => change.plan is none)
-  for (turn, cause, _) in misses(events) {
-    is_unplanned = unplanned.any(change => change.validator == turn.validator)
-    expect cause == :moving or (cause == :refused(:uncertain) and is_unplanned)
+  for miss in misses(events) {
+    is_unplanned = unplanned.any(change => change.validator == miss.turn.validator)
+    expect miss.cause == :moving or (miss.cause == :refused(:uncertain) and is_unplanned)
   }
 }
 
 // Runs a scenario with no faults. Each slot's plan has to be the plain planner's, given the permits
 // that were really granted before it.
 fn check_plans(scenario: Scenario) {
-  var simulation = Simulation(scenario)
+  var before = cluster_at(scenario, 0).coordinator.book.placements
   var unpromised = List<Round>.filled(scenario.validator_count, 1)
-  for now in 0..first_slot(scenario.rounds + 1) {
-    before = simulation.cluster.coordinator.book.placements
+  _ = each_slot(scenario, (now, cluster, _) => {
     kept = plain_drop(before, unpromised, scenario.policy, since: now, now)
-    expected = plain_plan(kept, unpromised, scenario.policy, now)
-    simulation.run_slot(now)
+    book = cluster.coordinator.book
+    expect book.placements.value == plain_plan(kept, unpromised, scenario.policy, now)
 
-    book = simulation.cluster.coordinator.book
-    expect book.placements.value == expected
+    before = book.placements
     for permit in book.permits {
       Turn { validator, round } = permit.turn
       unpromised[validator] = max(unpromised[validator], round + 1)
     }
-  }
+  })
 }
 
 test "two hosts that are emptied at once each have their own lanes" {
@@ -250,18 +248,15 @@ test "whatever fails, no plan overfills a host, and no fleet's votes conflict" (
 }
 
 fn check_capacities(scenario: Scenario) {
-  var simulation = Simulation(scenario)
-  for now in 0..first_slot(scenario.rounds + 1) {
-    simulation.run_slot(now)
-    placements = simulation.cluster.coordinator.book.placements.value
+  at_end = each_slot(scenario, (_, cluster, _) => {
+    placements = cluster.coordinator.book.placements.value
     for host, limit in scenario.policy.capacities {
       capacity = limit else continue
       expect placements.count(placement => placement.host == host) <= capacity
     }
-  }
+  })
 
-  cast = simulation.cluster.cast
-  expect not cast.any(a => cast.any(b => conflict(a, b)))
+  expect not has_conflict(at_end.cast)
 }
 
 test "with a host to spare, a drained host is empty in time, and only gaps cost duties" (
@@ -294,8 +289,7 @@ fn check_costs(scenario: Scenario) {
       }
     }
 
-    missed = misses(events).filter(((turn, _, _)) => turn.validator == validator)
-    expect missed.map(((turn, cause, _)) => (turn.round, cause)) == expected
+    expect rounds_missed(events, validator) == expected
   }
 }
 
@@ -303,20 +297,9 @@ fn is_switched_off(policy: Policy, host: HostId, round: Round) -> Bool {
   policy.maintenance.any(job => job.host == host and job.deadline <= first_slot(round) < job.ends)
 }
 
-// All that happens, and when, if the coordinator is down for this round. Its restart is left out.
-fn course_of(scenario: Scenario, round: Round, loses_disk: Bool) -> List<(Slot, Event)> {
-  var course = List<(Slot, Event)>()
-  incident = Incident { node: :coordinator, round, loses_disk }
-  _ = run(Scenario { ..scenario, incidents: [incident] }, (now, event) => {
-    if event is not :restarted(:coordinator, _) { course.push((now, event)) }
-  })
-
-  course
-}
-
-// The course without the refusals, or the causes of missed duties.
-fn outcomes(course: [(Slot, Event)]) -> List<(Slot, Event)> {
-  course.filter(((_, event)) => event is not :refused(..) | :missed(..))
+// The events without the refusals, or the causes of missed duties.
+fn outcomes(events: [(Slot, Event)]) -> List<(Slot, Event)> {
+  events.filter(((_, event)) => event is not :refused(..) | :missed(..))
 }
 
 test "with no other fault, a coordinator's restore goes just as its plain crash does" (seed: u64) {
@@ -339,9 +322,14 @@ fn check_restores(scenario: Scenario) {
   rounds = List.filled_by(2, _ => rng.below(scenario.rounds))
     + policy.maintenance.map(job => round_of(job.ends) - Int(not job.is_called_off()))
   for round in rounds {
-    placements = run_until(scenario, first_slot(round)).cluster.coordinator.book.placements
-    restored = course_of(scenario, round, loses_disk: true)
-    crashed = course_of(scenario, round, loses_disk: false)
+    // The restart itself says which disk it used, so it's left out.
+    [restored, crashed] = arrays.map([true, false], loses_disk => {
+      incident = Incident { node: :coordinator, round, loses_disk }
+      events = timed_events(Scenario { ..scenario, incidents: [incident] })
+      events.filter(((_, event)) => event is not :restarted(:coordinator, _))
+    })
+
+    placements = cluster_at(scenario, first_slot(round)).coordinator.book.placements
     if hosts.any(host => not is_switched_off(policy, host, round)) {
       expect restored == crashed
     } else if placements.all(placement => not is_switched_off(policy, placement.host, round + 1)) {
@@ -370,26 +358,27 @@ test "one host with a current disk is enough to keep the moves, whatever befalls
 test "a host that's down when the coordinator restarts holds up no other host's permits" {
   restore = Incident { node: :coordinator, round: 10, loses_disk: true }
   outage = [10, 11, 12, 13].map(round => Incident { node: :host(1), round, loses_disk: false })
-  expect missed_by_first_validator([restore] + outage) == missed_by_first_validator([restore])
+  alone = Scenario { ..no_maintenance(), incidents: [restore] }
+  together = Scenario { ..alone, incidents: [restore] + outage }
+  expect rounds_missed(events_of(together), 0) == rounds_missed(events_of(alone), 0)
 }
 
 test "whatever fails, the coordinator only goes back to an older plan by being restored" (
   seed: u64,
   faults: Faults,
 ) {
-  var simulation = Simulation(rolling_with_faults(seed, faults))
-  var plans = Map.of_pairs([(0, simulation.cluster.coordinator.book.placements)])
-  for now in 0..first_slot(simulation.scenario.rounds + 1) {
-    before = simulation.cluster.coordinator.book.as_of
-    simulation.run_slot(now)
-    book = simulation.cluster.coordinator.book
-    is_restored = simulation.events.any(event => event is :restarted(:coordinator, some(_)))
+  scenario = rolling_with_faults(seed, faults)
+  var plans = Map.of_pairs([(0, cluster_at(scenario, 0).coordinator.book.placements)]), before = 0
+  _ = each_slot(scenario, (now, cluster, events) => {
+    book = cluster.coordinator.book
+    is_restored = events.any(event => event is :restarted(:coordinator, some(_)))
     expect is_restored or book.as_of >= before
+    before = book.as_of
 
     // Any plan that it didn't make just now is one that it really had at that date.
     if book.as_of == now + 1 { plans[book.as_of] = book.placements }
     expect plans.get(book.as_of) == book.placements
-  }
+  })
 }
 
 test "moves outlast a restore though messages are lost, late and repeated" {
@@ -404,12 +393,6 @@ test "moves outlast a restore though messages are lost, late and repeated" {
   }
 
   expect lost_reminders > 100
-}
-
-fn timed_events(scenario: Scenario) -> List<(Slot, Event)> {
-  var events = List<(Slot, Event)>()
-  _ = run(scenario, (now, event) => events.push((now, event)))
-  events
 }
 
 test "hosts whose maintenance is called off come first in their slot, once each and in order" {
@@ -463,14 +446,10 @@ fn called_off(incidents: List<Incident> = []) -> Scenario {
 test "a coordinator that's down at a cancel drops the moves when it next plans" {
   scenario = called_off([Incident { node: :coordinator, round: 6, loses_disk: each(false, true) }])
   staying = [first_slot(7) + 6, first_slot(7) + 7].map(end => {
-    run_until(scenario, end).cluster.coordinator.book.placements.count(placed => placed.host == 0)
+    cluster_at(scenario, end).coordinator.book.placements.count(placed => placed.host == 0)
   })
 
   expect staying == [0, 5]
-}
-
-fn histories(events: [Event]) -> Set<Move> {
-  Set.of(events.filter_map(event => if event is :history_arrived(move) { move } else { none }))
 }
 
 test "with any cancels, just the moves that were made send a history" (seed: u64) {
@@ -494,20 +473,19 @@ test "a later drain can plan the very moves that were dropped, and their histori
 
   events = events_of(scenario)
   expect histories(events).intersection(histories(events_of(uncanceled))).size >= 2
-  expect histories(events).size == 6 and misses(events).all(((_, cause, _)) => cause == :moving)
+  expect histories(events).size == 6 and misses(events).all(miss => miss.cause == :moving)
 }
 
 // The rows that NOTES.md asks for, each with its slot, in a run with no restores. This goes by
 // every move that was ever in the plan, and every permit.
 fn plain_rows(scenario: Scenario) -> List<(Slot, Reassignment)> {
-  var simulation = Simulation(scenario), moves = List<Move>(), granted = Map<Permit, Slot>()
-  for now in 0..first_slot(scenario.rounds + 1) {
-    simulation.run_slot(now)
-    book = simulation.cluster.coordinator.book
+  var moves = List<Move>(), granted = Map<Permit, Slot>()
+  _ = each_slot(scenario, (now, cluster, _) => {
+    book = cluster.coordinator.book
     for move in book.placements.filter_map(placement => placement.move) { moves.push_unique(move) }
     moves.retain(move => not book.dropped.has(move))
     for permit in book.permits { _ = granted.get_or_insert(permit, now) }
-  }
+  })
 
   var rows = List<(Slot, Reassignment)>()
   var hosts =
@@ -553,7 +531,7 @@ test "with no restores, a duty is only stopped for a move in the gap of one of i
   scenario = Scenario { ..close_drains(seed), faults: each(Faults {}, rough_without_restores) }
   events = events_of(scenario)
   plans = reassignments(events).filter_map(change => change.plan)
-  for (turn, _, _) in misses(events).filter(((_, cause, _)) => cause == :moving) {
+  for turn in misses(events).filter(miss => miss.cause == :moving).map(miss => miss.turn) {
     slot = scenario.policy.calendar.duty(turn.validator, turn.round).slot
     expect plans.any(
       move => move.validator == turn.validator and move.gap.start <= slot < move.gap.end
@@ -586,12 +564,6 @@ test "with close drains, a coordinator's restore goes just as its plain crash do
 
 // The tests below look at the nodes themselves, since a fault could be reported and not inflicted.
 
-fn run_until(scenario: Scenario, end: Slot) -> Simulation {
-  var simulation = Simulation(scenario)
-  for now in 0..end { simulation.run_slot(now) }
-  simulation
-}
-
 test "a node restarts with the disk that it had at the reported backup, or else at its crash" {
   node = each(Node.coordinator, Node.host(1))
   loses_disk = each(false, true)
@@ -609,7 +581,7 @@ test "a node restarts with the disk that it had at the reported backup, or else 
     expect restarted == node
     _ = used.add(backup)
 
-    saved = run_until(scenario, backup else first_slot(14)).cluster
+    saved = cluster_at(scenario, backup else first_slot(14))
     after = simulation.cluster
     expect after.coordinator.book
       == (if node == :coordinator { saved } else { before }).coordinator.book
@@ -638,7 +610,7 @@ test "however long a node is down, it's restored to one of the last three backup
   // Every node has a backup of its first disk, and then one every four rounds while it's running.
   nodes: List<Node> = [:host(0), :host(1), :host(2), :coordinator]
   var taken = Map<Node, List<Slot>>.of(nodes, node => (node, [0])), restores = 0
-  for now in 0..first_slot(simulation.scenario.rounds + 1) {
+  for now in 0..end_of(simulation.scenario) {
     simulation.run_slot(now)
     for event in simulation.events {
       :restarted(node, some(backup)) = event else continue
@@ -681,7 +653,7 @@ test "a node that's down changes nothing, sends nothing and answers nothing" {
     faults = Faults { ..rough, delays: 0, duplicates: 0, crashes: 25 }
     var simulation = Simulation(rolling_with_faults(u64(seed), faults))
     var down = Set<Node>()
-    for now in 0..first_slot(simulation.scenario.rounds + 1) {
+    for now in 0..end_of(simulation.scenario) {
       before = copy simulation.cluster
       simulation.run_slot(now)
       for event in simulation.events {
@@ -768,7 +740,7 @@ test "every host that has had a validator is remembered as holding its key" (see
     Set<HostId>.of([validator % scenario.policy.host_count])
   })
 
-  for now in 0..first_slot(simulation.scenario.rounds + 1) {
+  for now in 0..end_of(simulation.scenario) {
     simulation.run_slot(now)
     for permit in simulation.cluster.coordinator.book.permits {
       if permit.turn.round <= scenario.rounds { _ = had[permit.turn.validator].add(permit.host) }

@@ -15,3 +15,6 @@ test "a span conflicts with one that it strictly surrounds, in either order" {
 test "different validators never conflict" {
   expect not conflict(vote(1, 5), Vote { ..vote(each(1, 2), each(4, 5)), validator: 1 })
 }
+
+// Tries every pair, which the audit doesn't.
+pub fn has_conflict(cast: [Vote]) -> Bool { cast.any(a => cast.any(b => conflict(a, b))) }
