@@ -1,3 +1,5 @@
+import ./votes { has_conflict }
+
 type Small = Int where 0 <= it <= 4
 
 test "the audit finds a conflict just when some pair has one" (
@@ -10,7 +12,7 @@ test "the audit finds a conflict just when some pair has one" (
     block: if is_fork { 1 } else { 0 },
   })
 
-  expect (find_conflict(cast) is not none) == cast.any(a => cast.any(b => conflict(a, b)))
+  expect (find_conflict(cast) is not none) == has_conflict(cast)
 }
 
 test "the audit finds a vote that surrounds one from long before" {

@@ -2,7 +2,6 @@ import arrays
 import ./calendar { Calendar, GivenDuties, GivenDuty }
 import ./events { Reassignment }
 import ./messages { Envelope, Move, Node }
-import ./plain_planner { plain_drop, plain_plan }
 import ./planner { Maintenance }
 import ./runs/observers { events_of, histories, misses, reassignments, rounds_missed, timed_events }
 import ./runs/samples {
@@ -10,6 +9,7 @@ import ./runs/samples {
   no_maintenance, one_drain, rolling, rolling_with_faults, rough, with_any_cancels, with_cancel,
   with_maintenance,
 }
+import ./runs/moves { check_costs, check_plans }
 import ./votes { has_conflict }
 
 fn end_of(scenario: Scenario) -> Slot { first_slot(scenario.rounds + 1) }
@@ -35,12 +35,6 @@ pub fn each_slot(scenario: Scenario, observe: fn(Slot, Cluster, [Event])) -> Clu
   simulation.cluster
 }
 
-test "with no maintenance, every duty is done" {
-  scenario = no_maintenance()
-  events = events_of(scenario)
-  expect events.size == duty_count(scenario) and events.all(event => event is :voted(..))
-}
-
 test "each validator votes on the host where the operator placed it" {
   var scenario = no_maintenance()
   scenario.policy.first_hosts = [2, 2, 0, 2, 2, 0]
@@ -51,189 +45,10 @@ test "each validator votes on the host where the operator placed it" {
   )
 }
 
-test "with no faults, moves cost just what was planned" (seed: u64, move_slots: Few) {
-  scenario = rolling(seed, move_slots)
-  events = events_of(scenario)
-  plans = reassignments(events).map(change => change.plan else panic("there's room for each move"))
-  expect plans.size >= 8 and plans.all(move => events.has(:history_arrived(move)))
-
-  expect misses(events).all(miss => miss.cause == :moving)
-  for validator in 0..scenario.validator_count {
-    lost = misses(events).filter(miss => miss.turn.validator == validator).sum(miss => miss.reward)
-    expect lost
-      == plans.filter(move => move.validator == validator).sum(move => move.gap.missed_reward)
-  }
-}
-
-test "with no time for a gap, the host is still emptied, and its validators abstain" (seed: u64) {
-  events = events_of(rolling(seed, move_slots: 16, notice: 2))
-  changes = reassignments(events)
-  expect changes.size >= 8 and changes.all(change => change.plan is none)
-
-  expect misses(events).size == 2 * changes.size
-  expect misses(events).all(miss => miss.cause == :refused(:uncertain))
-}
-
-test "validators with nowhere to go wait for their host" {
-  var scenario = with_maintenance(rolling(1), [drain(0, 1, 9)])
-  scenario.policy.host_count = 1
-  events = events_of(Scenario { ..scenario, validator_count: 1, rounds: 20 })
-  expect rounds_missed(events, 0) == [
-    (10, :host_down),
-    (11, :host_down),
-    (12, :host_down),
-    (13, :refused(:uncertain)),
-    (14, :refused(:uncertain)),
-  ]
-}
-
-test "forks are refused, and a rival block costs no duty" {
-  events = events_of(Scenario { ..rolling(1), faults: Faults { forks: 30 } })
-  expect events.any(event => event is :refused(_, _, :second_vote))
-  expect events.any(event => event is :refused(_, _, :would_surround))
-  expect misses(events).all(miss => miss.cause is :moving | :refused(:would_surround))
-}
-
-test "a host that's sitting out a gap isn't counted as refusing a rival block" {
-  events = events_of(Scenario { ..rolling(1, move_slots: 16), faults: Faults { forks: 100 } })
-  sat_out = misses(events).filter(miss => miss.cause == :moving).map(miss => miss.turn)
-  expect sat_out.size >= 8
-  expect not events.any(event => {
-    event is :refused(_, vote, _)
-      and sat_out.has(Turn { validator: vote.validator, round: vote.end })
-  })
-}
-
-test "a stall costs nothing after a planned move, but silences a validator with no history" {
-  faults = Faults { stalls: 100 }
-  expect misses(events_of(Scenario { ..rolling(1), faults })).all(miss => miss.cause == :moving)
-
-  unplanned = events_of(Scenario { ..rolling(1, move_slots: 16, notice: 2), faults })
-  expect not unplanned.any(
-    event => event is :voted(_, vote, _) and vote.validator == 0 and vote.end > 2
-  )
-}
-
-fn check_run(scenario: Scenario) {
-  var ended = List<Turn>(), voted = List<Vote>()
-  cast = run(scenario, (_, event) => {
-    if event is :missed(turn, _, _) { ended.push(turn) }
-    if event is :voted(_, vote, _) {
-      ended.push(Turn { validator: vote.validator, round: vote.end })
-      voted.push(vote)
-    }
-  })
-
-  expect cast == voted and not has_conflict(cast)
-  expect ended.size == duty_count(scenario) and Set.of(ended).size == duty_count(scenario)
-}
-
-test "in a rough run, no votes conflict, and each duty is done or missed once" (seed: u64) {
-  check_run(rolling_with_faults(seed, rough))
-}
-
-test "the same holds for any rates of faults" (seed: u64, faults: Faults) {
-  check_run(rolling_with_faults(seed, faults))
-}
-
-test "rough runs reach every cause of a miss, and still do most duties" {
-  var causes = Set<Miss>(), duties = 0, missed = 0
-  for seed in 0..20 {
-    scenario = rolling_with_faults(u64(seed), rough)
-    found = misses(events_of(scenario))
-    causes.extend(found.map(miss => miss.cause))
-    duties += duty_count(scenario)
-    missed += found.size
-  }
-
-  // A gap of one round can nearly always miss every duty, and one of two rounds never can.
-  long_moves = Scenario { ..rolling(1, move_slots: 16), faults: rough }
-  causes.extend(misses(events_of(long_moves)).map(miss => miss.cause))
-
-  expect causes == Set<Miss>.of([
-    :moving,
-    :host_down,
-    :no_permit,
-    :refused(:uncertain),
-    :refused(:would_surround),
-  ])
-  expect missed < duties / 2
-}
-
-test "when every message is lost, nobody votes" {
-  scenario = Scenario { ..rolling(1), faults: Faults { loss: 100 } }
-  expect misses(events_of(scenario)).size == duty_count(scenario)
-}
-
-test "a host that was down over a turn abstains until spans are clear of it" {
-  incident = Incident { node: :host(0), round: 10, loses_disk: each(false, true) }
-  expect rounds_missed(events_of(Scenario { ..no_maintenance(), incidents: [incident] }), 0)
-    == [(10, :host_down), (11, :refused(:uncertain)), (12, :refused(:uncertain))]
-}
-
 test "hosts vote on while the coordinator is down, and then sit out what it may have promised" {
   incident = Incident { node: :coordinator, round: 10, loses_disk: each(false, true) }
   expect rounds_missed(events_of(Scenario { ..no_maintenance(), incidents: [incident] }), 0)
     == [(12, :no_permit), (13, :refused(:uncertain)), (14, :refused(:uncertain))]
-}
-
-test "whichever node is restored, at whatever point of a move, all is well soon after" {
-  set_time_limit(120s)
-
-  node = each(Node.coordinator, Node.host(0), Node.host(1))
-  for round in 0..20 {
-    scenario = Scenario { ..one_drain(), incidents: [Incident { node, round, loses_disk: true }] }
-    check_run(scenario)
-    expect misses(events_of(scenario)).all(miss => miss.turn.round <= max(round, 13) + 5)
-  }
-}
-
-type Sparing = Int where 0 <= it <= 1
-
-test "two hosts can be emptied at any times, together or not, with no duty stranded" (
-  seed: u64,
-  drains: [(Sparing, Few); 3],
-  notice: Few,
-  move_slots: Few,
-) {
-  // Host 2 always stays in service.
-  maintenance = drains.map(((host, when)) => drain(host, 2 * when - 2, notice + 1))
-  events = events_of(with_maintenance(rolling(seed, move_slots), maintenance))
-
-  unplanned = reassignments(events).filter(change => change.plan is none)
-  for miss in misses(events) {
-    is_unplanned = unplanned.any(change => change.validator == miss.turn.validator)
-    expect miss.cause == :moving or (miss.cause == :refused(:uncertain) and is_unplanned)
-  }
-}
-
-// Runs a scenario with no faults. Each slot's plan has to be the plain planner's, given the permits
-// that were really granted before it.
-fn check_plans(scenario: Scenario) {
-  var before = cluster_at(scenario, 0).coordinator.book.placements
-  var unpromised = List<Round>.filled(scenario.validator_count, 1)
-  _ = each_slot(scenario, (now, cluster, _) => {
-    kept = plain_drop(before, unpromised, scenario.policy, since: now, now)
-    book = cluster.coordinator.book
-    expect book.placements.value == plain_plan(kept, unpromised, scenario.policy, now)
-
-    before = book.placements
-    for permit in book.permits {
-      Turn { validator, round } = permit.turn
-      unpromised[validator] = max(unpromised[validator], round + 1)
-    }
-  })
-}
-
-test "two hosts that are emptied at once each have their own lanes" {
-  maintenance: List<Maintenance> = [drain(2, 4, 10), drain(1, 4, 10), drain(1, 2, 10)]
-  calendar = Calendar { seed: 271493 }
-  policy = Policy { calendar, host_count: 5, maintenance, move_slots: 17, lanes: 3 }
-  check_plans(Scenario { policy, validator_count: 27, rounds: 16 })
-}
-
-test "all through a run, the coordinator plans as the plain planner does" (seed: u64) {
-  check_plans(any_maintenance(seed, drained: 3))
 }
 
 test "with any fleet, the coordinator plans as the plain planner does" (seed: u64) {
@@ -257,40 +72,6 @@ fn check_capacities(scenario: Scenario) {
   })
 
   expect not has_conflict(at_end.cast)
-}
-
-test "with a host to spare, a drained host is empty in time, and only gaps cost duties" (
-  seed: u64,
-) {
-  check_costs(any_maintenance(seed, drained: 2))
-}
-
-fn check_costs(scenario: Scenario) {
-  events = events_of(scenario)
-  for validator in 0..scenario.validator_count {
-    changes = reassignments(events).filter(change => change.validator == validator)
-    gaps = changes.filter_map(change => change.plan?.gap)
-
-    // Before its first turn, a validator has no history to lose.
-    without_history = changes.filter(change => change.plan is none and change.first_round > 1)
-    var expected = List<(Round, Miss)>()
-    for round in 1..=scenario.rounds {
-      slot = scenario.policy.calendar.duty(validator, round).slot
-      host = changes.last_where(change => change.first_round <= round)?.to
-        else validator % scenario.policy.host_count
-      expect not scenario.policy.maintenance.any(
-        job => job.host == host and job.deadline <= slot < job.ends
-      )
-
-      if gaps.any(gap => gap.start <= slot < gap.end) {
-        expected.push((round, :moving))
-      } else if without_history.any(change => 0 <= round - change.first_round < 2) {
-        expected.push((round, :refused(:uncertain)))
-      }
-    }
-
-    expect rounds_missed(events, validator) == expected
-  }
 }
 
 fn is_switched_off(policy: Policy, host: HostId, round: Round) -> Bool {

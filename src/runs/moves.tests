@@ -1,6 +1,15 @@
 // Draining a host: which moves are planned, and what they cost.
 import server/scenarios
+import /src/calendar { Calendar }
+import /src/events { Miss }
 import /src/main { expect_report, run_tool, with_tool }
+import /src/plain_planner { plain_drop, plain_plan }
+import /src/planner { Maintenance, Policy }
+import /src/simulation { Scenario, cluster_at, each_slot }
+import /src/turns { Turn }
+import /src/votes { Round }
+import ./observers { events_of, misses, reassignments, rounds_missed }
+import ./samples { Few, any_maintenance, drain, rolling, with_maintenance }
 
 pub const calm_report = """
   Moves: 6 planned, 0 unplanned
@@ -39,4 +48,124 @@ test "the order of two drains of one host doesn't let a move run past a deadline
     expect result.stdout.starts_with("Moves: 0 planned, 2 unplanned")
     expect result == run_tool("{arguments} --drain 1@2 --drain 1@4")
   })
+}
+
+test "with no faults, moves cost just what was planned" (seed: u64, move_slots: Few) {
+  scenario = rolling(seed, move_slots)
+  events = events_of(scenario)
+  plans = reassignments(events).map(change => change.plan else panic("there's room for each move"))
+  expect plans.size >= 8 and plans.all(move => events.has(:history_arrived(move)))
+
+  expect misses(events).all(miss => miss.cause == :moving)
+  for validator in 0..scenario.validator_count {
+    lost = misses(events).filter(miss => miss.turn.validator == validator).sum(miss => miss.reward)
+    expect lost
+      == plans.filter(move => move.validator == validator).sum(move => move.gap.missed_reward)
+  }
+}
+
+test "with no time for a gap, the host is still emptied, and its validators abstain" (seed: u64) {
+  events = events_of(rolling(seed, move_slots: 16, notice: 2))
+  changes = reassignments(events)
+  expect changes.size >= 8 and changes.all(change => change.plan is none)
+
+  expect misses(events).size == 2 * changes.size
+  expect misses(events).all(miss => miss.cause == :refused(:uncertain))
+}
+
+test "validators with nowhere to go wait for their host" {
+  var scenario = with_maintenance(rolling(1), [drain(0, 1, 9)])
+  scenario.policy.host_count = 1
+  events = events_of(Scenario { ..scenario, validator_count: 1, rounds: 20 })
+  expect rounds_missed(events, 0) == [
+    (10, :host_down),
+    (11, :host_down),
+    (12, :host_down),
+    (13, :refused(:uncertain)),
+    (14, :refused(:uncertain)),
+  ]
+}
+
+type Sparing = Int where 0 <= it <= 1
+
+test "two hosts can be emptied at any times, together or not, with no duty stranded" (
+  seed: u64,
+  drains: [(Sparing, Few); 3],
+  notice: Few,
+  move_slots: Few,
+) {
+  // Host 2 always stays in service.
+  maintenance = drains.map(((host, when)) => drain(host, 2 * when - 2, notice + 1))
+  events = events_of(with_maintenance(rolling(seed, move_slots), maintenance))
+
+  unplanned = reassignments(events).filter(change => change.plan is none)
+  for miss in misses(events) {
+    is_unplanned = unplanned.any(change => change.validator == miss.turn.validator)
+    expect miss.cause == :moving or (miss.cause == :refused(:uncertain) and is_unplanned)
+  }
+}
+
+// Runs a scenario with no faults. No duty may fall on a host that's off, and a move may cost just
+// the duties in its gap, or two rounds if it has none.
+pub fn check_costs(scenario: Scenario) {
+  events = events_of(scenario)
+  for validator in 0..scenario.validator_count {
+    changes = reassignments(events).filter(change => change.validator == validator)
+    gaps = changes.filter_map(change => change.plan?.gap)
+
+    // Before its first turn, a validator has no history to lose.
+    without_history = changes.filter(change => change.plan is none and change.first_round > 1)
+    var expected = List<(Round, Miss)>()
+    for round in 1..=scenario.rounds {
+      slot = scenario.policy.calendar.duty(validator, round).slot
+      host = changes.last_where(change => change.first_round <= round)?.to
+        else validator % scenario.policy.host_count
+      expect not scenario.policy.maintenance.any(
+        job => job.host == host and job.deadline <= slot < job.ends
+      )
+
+      if gaps.any(gap => gap.start <= slot < gap.end) {
+        expected.push((round, :moving))
+      } else if without_history.any(change => 0 <= round - change.first_round < 2) {
+        expected.push((round, :refused(:uncertain)))
+      }
+    }
+
+    expect rounds_missed(events, validator) == expected
+  }
+}
+
+test "with a host to spare, a drained host is empty in time, and only gaps cost duties" (
+  seed: u64,
+) {
+  check_costs(any_maintenance(seed, drained: 2))
+}
+
+// Runs a scenario with no faults. Each slot's plan has to be the plain planner's, given the permits
+// that were really granted before it.
+pub fn check_plans(scenario: Scenario) {
+  var before = cluster_at(scenario, 0).coordinator.book.placements
+  var unpromised = List<Round>.filled(scenario.validator_count, 1)
+  _ = each_slot(scenario, (now, cluster, _) => {
+    kept = plain_drop(before, unpromised, scenario.policy, since: now, now)
+    book = cluster.coordinator.book
+    expect book.placements.value == plain_plan(kept, unpromised, scenario.policy, now)
+
+    before = book.placements
+    for permit in book.permits {
+      Turn { validator, round } = permit.turn
+      unpromised[validator] = max(unpromised[validator], round + 1)
+    }
+  })
+}
+
+test "two hosts that are emptied at once each have their own lanes" {
+  maintenance: List<Maintenance> = [drain(2, 4, 10), drain(1, 4, 10), drain(1, 2, 10)]
+  calendar = Calendar { seed: 271493 }
+  policy = Policy { calendar, host_count: 5, maintenance, move_slots: 17, lanes: 3 }
+  check_plans(Scenario { policy, validator_count: 27, rounds: 16 })
+}
+
+test "all through a run, the coordinator plans as the plain planner does" (seed: u64) {
+  check_plans(any_maintenance(seed, drained: 3))
 }
