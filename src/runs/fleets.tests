@@ -1,7 +1,13 @@
 // The operator's own hosts, validators and duties. src/fleet.tests has the file's format.
 import random
 import server/scenarios { CommandResult }
+import /src/faults { Faults }
 import /src/main { expect_refusal, expect_report, run_tool, with_tool }
+import /src/simulation { Scenario, each_slot }
+import /src/votes { has_conflict }
+import ./moves { check_plans }
+import ./observers { events_of }
+import ./samples { any_fleet, drain, duty_count, no_maintenance }
 
 test "a bad fleet file is refused, with its first bad line and the reason" with scenarios {
   (fleet, message) = each(
@@ -336,4 +342,38 @@ test "validators wait for room, and move once there is some" with scenarios {
     """
 
   expect_report(arguments, stdout, fleet)
+}
+
+test "each validator votes on the host where the operator placed it" {
+  var scenario = no_maintenance()
+  scenario.policy.first_hosts = [2, 2, 0, 2, 2, 0]
+  events = events_of(scenario)
+  expect events.size == duty_count(scenario)
+  expect events.all(
+    event => event is :voted(host, vote, _) and host == scenario.policy.first_hosts[vote.validator]
+  )
+}
+
+test "with any fleet, the coordinator plans as the plain planner does" (seed: u64) {
+  check_plans(any_fleet(seed))
+}
+
+// No slot's plan may overfill a host, and no votes may conflict.
+pub fn check_capacities(scenario: Scenario) {
+  at_end = each_slot(scenario, (_, cluster, _) => {
+    placements = cluster.coordinator.book.placements.value
+    for host, limit in scenario.policy.capacities {
+      capacity = limit else continue
+      expect placements.count(placement => placement.host == host) <= capacity
+    }
+  })
+
+  expect not has_conflict(at_end.cast)
+}
+
+test "whatever fails, no plan overfills a host, and no fleet's votes conflict" (
+  seed: u64,
+  faults: Faults,
+) {
+  check_capacities(Scenario { ..any_fleet(seed), faults })
 }

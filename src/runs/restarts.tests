@@ -1,6 +1,19 @@
 // What a crash or a restore of the coordinator costs, and which moves outlast it.
+import arrays
+import random
 import server/scenarios
+import /src/calendar { Slot, first_slot, round_of }
+import /src/events { Event }
+import /src/faults { Faults, Incident }
 import /src/main { expect_report, rows_of, run_tool, with_tool }
+import /src/messages { HostId }
+import /src/planner { Policy }
+import /src/simulation { Scenario, cluster_at, each_slot }
+import /src/votes { Round }
+import ./observers { events_of, reassignments, rounds_missed, timed_events }
+import ./samples {
+  any_fleet, any_maintenance, close_drains, drain, no_maintenance, one_drain, rolling_with_faults,
+}
 
 test "--restore uses a backup from before the crash" with scenarios {
   // The coordinator is down in round 7, and a backup is due just as it comes back.
@@ -128,4 +141,117 @@ test "a host that comes back along with a restored coordinator still gets its pe
     expect run_tool("{arguments} --restore coordinator@17").stdout
       == crashed.replace("0 old backups", "1 old backup")
   })
+}
+
+test "hosts vote on while the coordinator is down, and then sit out what it may have promised" {
+  incident = Incident { node: :coordinator, round: 10, loses_disk: each(false, true) }
+  expect rounds_missed(events_of(Scenario { ..no_maintenance(), incidents: [incident] }), 0)
+    == [(12, :no_permit), (13, :refused(:uncertain)), (14, :refused(:uncertain))]
+}
+
+test "a host that's down when the coordinator restarts holds up no other host's permits" {
+  restore = Incident { node: :coordinator, round: 10, loses_disk: true }
+  outage = [10, 11, 12, 13].map(round => Incident { node: :host(1), round, loses_disk: false })
+  alone = Scenario { ..no_maintenance(), incidents: [restore] }
+  together = Scenario { ..alone, incidents: [restore] + outage }
+  expect rounds_missed(events_of(together), 0) == rounds_missed(events_of(alone), 0)
+}
+
+test "one host with a current disk is enough to keep the moves, whatever befalls the others" {
+  // The coordinator is down in round 7. The others are down for longer, or are back with old disks.
+  witness = each(0..3)
+  rounds = each([7, 8], [7], [6])
+  others = [0, 1, 2].filter(host => host != witness).flat_map(host => {
+    rounds.map(round => Incident { node: :host(host), round, loses_disk: true })
+  })
+
+  runs = [false, true].map(loses_disk => {
+    incidents = others + [Incident { node: :coordinator, round: 7, loses_disk }]
+    reassignments(events_of(Scenario { ..one_drain(), incidents }))
+  })
+
+  expect runs[0].size == 2 and runs[1] == runs[0]
+}
+
+test "moves outlast a restore though messages are lost, late and repeated" {
+  faults = Faults { loss: 30, delays: 50, duplicates: 30 }
+  var lost_reminders = 0
+  for round in 5..20 {
+    incidents: List<Incident> = [Incident { node: :coordinator, round, loses_disk: true }]
+    events = events_of(Scenario { ..one_drain(), faults, incidents, seed: u64(round) })
+    expect reassignments(events).map(change => change.plan)
+      == reassignments(events_of(one_drain())).map(change => change.plan)
+    lost_reminders += events.count(event => event is :message_lost(:coordinator))
+  }
+
+  expect lost_reminders > 100
+}
+
+test "whatever fails, the coordinator only goes back to an older plan by being restored" (
+  seed: u64,
+  faults: Faults,
+) {
+  scenario = rolling_with_faults(seed, faults)
+  var plans = Map.of_pairs([(0, cluster_at(scenario, 0).coordinator.book.placements)]), before = 0
+  _ = each_slot(scenario, (now, cluster, events) => {
+    book = cluster.coordinator.book
+    is_restored = events.any(event => event is :restarted(:coordinator, some(_)))
+    expect is_restored or book.as_of >= before
+    before = book.as_of
+
+    // Any plan that it didn't make just now is one that it really had at that date.
+    if book.as_of == now + 1 { plans[book.as_of] = book.placements }
+    expect plans.get(book.as_of) == book.placements
+  })
+}
+
+fn is_switched_off(policy: Policy, host: HostId, round: Round) -> Bool {
+  policy.maintenance.any(job => job.host == host and job.deadline <= first_slot(round) < job.ends)
+}
+
+// The events without the refusals, or the causes of missed duties.
+fn outcomes(events: [(Slot, Event)]) -> List<(Slot, Event)> {
+  events.filter(((_, event)) => event is not :refused(..) | :missed(..))
+}
+
+// A restore of the coordinator has to go as its plain crash does, as far as NOTES.md promises.
+pub fn check_restores(scenario: Scenario) {
+  policy = scenario.policy
+  hosts = List<HostId>.filled_by(policy.host_count, host => host)
+
+  // The coordinator comes back at any time, or just as a host does, or it's down for a cancel.
+  var rng = random.new(scenario.seed)
+  rounds = List.filled_by(2, _ => rng.below(scenario.rounds))
+    + policy.maintenance.map(job => round_of(job.ends) - Int(not job.is_called_off()))
+  for round in rounds {
+    // The restart itself says which disk it used, so it's left out.
+    [restored, crashed] = arrays.map([true, false], loses_disk => {
+      incident = Incident { node: :coordinator, round, loses_disk }
+      events = timed_events(Scenario { ..scenario, incidents: [incident] })
+      events.filter(((_, event)) => event is not :restarted(:coordinator, _))
+    })
+
+    placements = cluster_at(scenario, first_slot(round)).coordinator.book.placements
+    if hosts.any(host => not is_switched_off(policy, host, round)) {
+      expect restored == crashed
+    } else if placements.all(placement => not is_switched_off(policy, placement.host, round + 1)) {
+      // Only the lost disk had the last permits, but their turns are missed either way.
+      expect outcomes(restored) == outcomes(crashed)
+    }
+  }
+}
+
+test "with no other fault, a coordinator's restore goes just as its plain crash does" (seed: u64) {
+  // With two hosts, validators often have nowhere to go.
+  (host_count, drawn) = each(
+    (2, any_maintenance(seed, drained: 2)),
+    (3, any_maintenance(seed, drained: 3)),
+    (3, any_fleet(seed)),
+  )
+
+  check_restores(Scenario { ..drawn, policy: Policy { ..drawn.policy, host_count }, seed })
+}
+
+test "with close drains, a coordinator's restore goes just as its plain crash does" (seed: u64) {
+  check_restores(close_drains(seed))
 }
