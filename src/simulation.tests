@@ -1,15 +1,13 @@
+// These tests look at the nodes themselves, since a fault could be reported and not inflicted. The
+// other tests of whole runs are in runs/, a file for each subject.
 import ./calendar { Calendar, GivenDuties, GivenDuty }
 import ./events { Reassignment }
 import ./messages { Envelope, Move, Node }
-import ./runs/observers { events_of, histories, misses, reassignments, rounds_missed, timed_events }
 import ./runs/samples {
   Few, any_cancel, any_fleet, any_maintenance, call_off, close_drains, drain, duty_count,
   no_maintenance, one_drain, rolling, rolling_with_faults, rough, with_any_cancels, with_cancel,
   with_maintenance,
 }
-import ./runs/moves { check_costs, check_plans }
-import ./runs/fleets { check_capacities }
-import ./runs/restarts { check_restores }
 
 fn end_of(scenario: Scenario) -> Slot { first_slot(scenario.rounds + 1) }
 
@@ -33,171 +31,6 @@ pub fn each_slot(scenario: Scenario, observe: fn(Slot, Cluster, [Event])) -> Clu
 
   simulation.cluster
 }
-
-test "hosts whose maintenance is called off come first in their slot, once each and in order" {
-  maintenance =
-    [drain(2, 4, 9), drain(0, 5, 9), drain(2, 3, 9)].map(job => call_off(job, 5)) + [drain(1, 3, 2)]
-  events = timed_events(with_maintenance(rolling(1), maintenance))
-  expect events.count(((_, event)) => event is :maintenance_called_off(_)) == 2
-  expect events.filter(((now, _)) => now == first_slot(5)).map(((_, event)) => event)
-    is [:maintenance_called_off(0), :maintenance_called_off(2), :maintenance_began(1), ..]
-}
-
-test "until a cancel's round, a run goes as it would without that cancel" (seed: u64) {
-  faults = each(Faults {}, rough)
-  without = with_any_cancels(Scenario { ..any_fleet(seed), faults }, seed)
-  var rng = random.stream(seed, 3)
-  (host, round) = any_cancel(without, edit rng)
-  runs = [without, with_cancel(without, host, round)].map(scenario => {
-    timed_events(scenario).filter(((now, _)) => now < first_slot(round))
-  })
-
-  expect runs[0] == runs[1]
-}
-
-test "with any cancels, the coordinator drops and plans as the plain planner does" (seed: u64) {
-  check_plans(with_any_cancels(each(any_maintenance(seed, drained: 3), any_fleet(seed)), seed))
-}
-
-test "with any cancels, only the gaps of the moves that were made cost duties" (seed: u64) {
-  check_costs(with_any_cancels(any_maintenance(seed, drained: 2), seed))
-}
-
-test "whatever fails, no cancel overfills a host or leads to a conflict" (
-  seed: u64,
-  drawn: Faults,
-) {
-  faults = each(drawn, rough)
-  check_capacities(with_any_cancels(Scenario { ..any_fleet(seed), faults }, seed))
-}
-
-test "with any cancels, a coordinator's restore goes just as its plain crash does" (seed: u64) {
-  check_restores(with_any_cancels(each(any_maintenance(seed, drained: 3), any_fleet(seed)), seed))
-}
-
-// Host 0's drain is called off in round 6, when one of its six moves is under way.
-fn called_off(incidents: List<Incident> = []) -> Scenario {
-  var scenario = with_maintenance(rolling(1, move_slots: 16), [call_off(drain(0, 4, 20), 6)])
-  scenario.policy.lanes = 1
-  Scenario { ..scenario, validator_count: 18, rounds: 30, incidents }
-}
-
-test "a coordinator that's down at a cancel drops the moves when it next plans" {
-  scenario = called_off([Incident { node: :coordinator, round: 6, loses_disk: each(false, true) }])
-  staying = [first_slot(7) + 6, first_slot(7) + 7].map(end => {
-    cluster_at(scenario, end).coordinator.book.placements.count(placed => placed.host == 0)
-  })
-
-  expect staying == [0, 5]
-}
-
-test "with any cancels, just the moves that were made send a history" (seed: u64) {
-  events = events_of(with_any_cancels(any_maintenance(seed, drained: 2), seed))
-  expect histories(events) == Set.of(reassignments(events).filter_map(change => change.plan))
-}
-
-test "a dropped move sends no history, though a node is down for the cancel or is restored later" {
-  incident = Incident {
-    node: each(Node.coordinator, Node.host(0)),
-    round: each(6..=16),
-    loses_disk: each(false, true),
-  }
-
-  expect histories(events_of(called_off([incident]))).map(move => move.validator) == [3]
-}
-
-test "a later drain can plan the very moves that were dropped, and their histories arrive" {
-  scenario = with_maintenance(called_off(), called_off().policy.maintenance + [drain(0, 7, 17)])
-  uncanceled = with_maintenance(called_off(), [drain(0, 4, 20)])
-
-  events = events_of(scenario)
-  expect histories(events).intersection(histories(events_of(uncanceled))).size >= 2
-  expect histories(events).size == 6 and misses(events).all(miss => miss.cause == :moving)
-}
-
-// The rows that NOTES.md asks for, each with its slot, in a run with no restores. This goes by
-// every move that was ever in the plan, and every permit.
-fn plain_rows(scenario: Scenario) -> List<(Slot, Reassignment)> {
-  var moves = List<Move>(), granted = Map<Permit, Slot>()
-  _ = each_slot(scenario, (now, cluster, _) => {
-    book = cluster.coordinator.book
-    for move in book.placements.filter_map(placement => placement.move) { moves.push_unique(move) }
-    moves.retain(move => not book.dropped.has(move))
-    for permit in book.permits { _ = granted.get_or_insert(permit, now) }
-  })
-
-  var rows = List<(Slot, Reassignment)>()
-  var hosts =
-    List.filled_by(scenario.validator_count, validator => scenario.policy.first_host(validator))
-  for permit, now in granted {
-    Turn { validator, round } = permit.turn
-    if round > scenario.rounds { continue }
-
-    slot = scenario.policy.calendar.duty(validator, round).slot
-    begun = moves.filter(move => move.validator == validator and move.gap.start <= slot)
-    moves.retain(move => not begun.has(move))
-
-    var stops = List<(HostId, Move?)>()
-    for move in begun { stops.append([(move.from, none), (move.to, move)]) }
-    stops.push((permit.host, none))
-    for (to, plan) in stops {
-      from = replace(edit hosts[validator], to)
-      if from == to { continue }
-
-      rows.push((now, Reassignment { validator, from, to, first_round: round, plan }))
-    }
-  }
-
-  rows
-}
-
-const rough_without_restores = Faults { ..rough, restores: 0 }
-
-test "each planned move that isn't dropped has its row, at the first permit from its gap on" (
-  seed: u64,
-) {
-  scenario = Scenario { ..close_drains(seed), faults: each(Faults {}, rough_without_restores) }
-  rows = timed_events(scenario).filter_map(((now, event)) => {
-    if event is :reassigned(change) { (now, change) } else { none }
-  })
-
-  expect rows == plain_rows(scenario)
-}
-
-test "with no restores, a duty is only stopped for a move in the gap of one of its rows" (
-  seed: u64,
-) {
-  scenario = Scenario { ..close_drains(seed), faults: each(Faults {}, rough_without_restores) }
-  events = events_of(scenario)
-  plans = reassignments(events).filter_map(change => change.plan)
-  for turn in misses(events).filter(miss => miss.cause == :moving).map(miss => miss.turn) {
-    slot = scenario.policy.calendar.duty(turn.validator, turn.round).slot
-    expect plans.any(
-      move => move.validator == turn.validator and move.gap.start <= slot < move.gap.end
-    )
-  }
-}
-
-test "whatever fails, each row leaves the host that the rows before it lead to" (
-  seed: u64,
-  drawn: Faults,
-) {
-  scenario = Scenario { ..close_drains(seed), faults: each(drawn, rough) }
-  var hosts =
-    List.filled_by(scenario.validator_count, validator => scenario.policy.first_host(validator))
-  var plans = Set<Move>()
-  for event in events_of(scenario) {
-    :reassigned(change) = event else continue
-    expect change.from == replace(edit hosts[change.validator], change.to)
-    expect change.from != change.to
-
-    // No move has two rows, even if a restore brings it back.
-    move = change.plan else continue
-    expect (move.from, move.to) == (change.from, change.to) and plans.add(move)
-  }
-}
-
-// The tests below look at the nodes themselves, since a fault could be reported and not inflicted.
 
 test "a node restarts with the disk that it had at the reported backup, or else at its crash" {
   node = each(Node.coordinator, Node.host(1))

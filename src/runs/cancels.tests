@@ -1,7 +1,19 @@
 // Calling off a maintenance.
+import random
 import server/scenarios
+import /src/calendar { first_slot }
+import /src/faults { Faults, Incident }
 import /src/main { expect_report, rows_of, run_tool, with_tool }
-import ./moves { calm_report }
+import /src/messages { Node }
+import /src/simulation { Scenario, cluster_at }
+import ./fleets { check_capacities }
+import ./moves { calm_report, check_costs, check_plans }
+import ./observers { events_of, histories, misses, reassignments, timed_events }
+import ./restarts { check_restores }
+import ./samples {
+  any_cancel, any_fleet, any_maintenance, call_off, drain, rolling, rough, with_any_cancels,
+  with_cancel, with_maintenance,
+}
 
 test "a cancel lets the moves that are under way finish, and drops the rest" with scenarios {
   arguments = "--calm --cancel 0@8"
@@ -211,4 +223,85 @@ test "a drain can be called off in its first round, and the trace says so" with 
     """
 
   expect_report(arguments, stdout)
+}
+
+test "hosts whose maintenance is called off come first in their slot, once each and in order" {
+  maintenance =
+    [drain(2, 4, 9), drain(0, 5, 9), drain(2, 3, 9)].map(job => call_off(job, 5)) + [drain(1, 3, 2)]
+  events = timed_events(with_maintenance(rolling(1), maintenance))
+  expect events.count(((_, event)) => event is :maintenance_called_off(_)) == 2
+  expect events.filter(((now, _)) => now == first_slot(5)).map(((_, event)) => event)
+    is [:maintenance_called_off(0), :maintenance_called_off(2), :maintenance_began(1), ..]
+}
+
+test "until a cancel's round, a run goes as it would without that cancel" (seed: u64) {
+  faults = each(Faults {}, rough)
+  without = with_any_cancels(Scenario { ..any_fleet(seed), faults }, seed)
+  var rng = random.stream(seed, 3)
+  (host, round) = any_cancel(without, edit rng)
+  runs = [without, with_cancel(without, host, round)].map(scenario => {
+    timed_events(scenario).filter(((now, _)) => now < first_slot(round))
+  })
+
+  expect runs[0] == runs[1]
+}
+
+test "with any cancels, the coordinator drops and plans as the plain planner does" (seed: u64) {
+  check_plans(with_any_cancels(each(any_maintenance(seed, drained: 3), any_fleet(seed)), seed))
+}
+
+test "with any cancels, only the gaps of the moves that were made cost duties" (seed: u64) {
+  check_costs(with_any_cancels(any_maintenance(seed, drained: 2), seed))
+}
+
+test "with any cancels, just the moves that were made send a history" (seed: u64) {
+  events = events_of(with_any_cancels(any_maintenance(seed, drained: 2), seed))
+  expect histories(events) == Set.of(reassignments(events).filter_map(change => change.plan))
+}
+
+test "whatever fails, no cancel overfills a host or leads to a conflict" (
+  seed: u64,
+  drawn: Faults,
+) {
+  faults = each(drawn, rough)
+  check_capacities(with_any_cancels(Scenario { ..any_fleet(seed), faults }, seed))
+}
+
+test "with any cancels, a coordinator's restore goes just as its plain crash does" (seed: u64) {
+  check_restores(with_any_cancels(each(any_maintenance(seed, drained: 3), any_fleet(seed)), seed))
+}
+
+// Host 0's drain is called off in round 6, when one of its six moves is under way.
+fn called_off(incidents: List<Incident> = []) -> Scenario {
+  var scenario = with_maintenance(rolling(1, move_slots: 16), [call_off(drain(0, 4, 20), 6)])
+  scenario.policy.lanes = 1
+  Scenario { ..scenario, validator_count: 18, rounds: 30, incidents }
+}
+
+test "a coordinator that's down at a cancel drops the moves when it next plans" {
+  scenario = called_off([Incident { node: :coordinator, round: 6, loses_disk: each(false, true) }])
+  staying = [first_slot(7) + 6, first_slot(7) + 7].map(end => {
+    cluster_at(scenario, end).coordinator.book.placements.count(placed => placed.host == 0)
+  })
+
+  expect staying == [0, 5]
+}
+
+test "a dropped move sends no history, though a node is down for the cancel or is restored later" {
+  incident = Incident {
+    node: each(Node.coordinator, Node.host(0)),
+    round: each(6..=16),
+    loses_disk: each(false, true),
+  }
+
+  expect histories(events_of(called_off([incident]))).map(move => move.validator) == [3]
+}
+
+test "a later drain can plan the very moves that were dropped, and their histories arrive" {
+  scenario = with_maintenance(called_off(), called_off().policy.maintenance + [drain(0, 7, 17)])
+  uncanceled = with_maintenance(called_off(), [drain(0, 4, 20)])
+
+  events = events_of(scenario)
+  expect histories(events).intersection(histories(events_of(uncanceled))).size >= 2
+  expect histories(events).size == 6 and misses(events).all(miss => miss.cause == :moving)
 }

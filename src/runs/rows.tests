@@ -1,7 +1,15 @@
 // The rows of the Moves table, above all when a validator moves on before its new host has had a
 // permit, or a restore forgets a move.
 import server/scenarios
+import /src/calendar { Slot }
+import /src/events { Reassignment }
+import /src/faults { Faults }
 import /src/main { expect_report, rows_of, run_tool, with_tool }
+import /src/messages { HostId, Move, Permit }
+import /src/simulation { Scenario, each_slot }
+import /src/turns { Turn }
+import ./observers { events_of, misses, reassignments, timed_events }
+import ./samples { close_drains, drain, rough }
 
 test "a later drain leaves an earlier move planned, and its deadline met" with scenarios {
   arguments = "--calm --hosts 3 --validators 1 --seed 12 --drain 0@4 --drain 1@12"
@@ -238,4 +246,86 @@ test "a move that an old backup repeats isn't reported as planned again" with sc
     expect lines[2].words().list() == ["0", "0", "1", "9", "8:2-8:3", "0", "8:3"]
     expect lines[4].words().list() == ["0", "0", "1", "20", "unplanned", "-", "-"]
   })
+}
+
+// The rows that NOTES.md asks for, each with its slot, in a run with no restores. This goes by
+// every move that was ever in the plan, and every permit.
+fn plain_rows(scenario: Scenario) -> List<(Slot, Reassignment)> {
+  var moves = List<Move>(), granted = Map<Permit, Slot>()
+  _ = each_slot(scenario, (now, cluster, _) => {
+    book = cluster.coordinator.book
+    for move in book.placements.filter_map(placement => placement.move) { moves.push_unique(move) }
+    moves.retain(move => not book.dropped.has(move))
+    for permit in book.permits { _ = granted.get_or_insert(permit, now) }
+  })
+
+  var rows = List<(Slot, Reassignment)>()
+  var hosts =
+    List.filled_by(scenario.validator_count, validator => scenario.policy.first_host(validator))
+  for permit, now in granted {
+    Turn { validator, round } = permit.turn
+    if round > scenario.rounds { continue }
+
+    slot = scenario.policy.calendar.duty(validator, round).slot
+    begun = moves.filter(move => move.validator == validator and move.gap.start <= slot)
+    moves.retain(move => not begun.has(move))
+
+    var stops = List<(HostId, Move?)>()
+    for move in begun { stops.append([(move.from, none), (move.to, move)]) }
+    stops.push((permit.host, none))
+    for (to, plan) in stops {
+      from = replace(edit hosts[validator], to)
+      if from == to { continue }
+
+      rows.push((now, Reassignment { validator, from, to, first_round: round, plan }))
+    }
+  }
+
+  rows
+}
+
+const rough_without_restores = Faults { ..rough, restores: 0 }
+
+test "each planned move that isn't dropped has its row, at the first permit from its gap on" (
+  seed: u64,
+) {
+  scenario = Scenario { ..close_drains(seed), faults: each(Faults {}, rough_without_restores) }
+  rows = timed_events(scenario).filter_map(((now, event)) => {
+    if event is :reassigned(change) { (now, change) } else { none }
+  })
+
+  expect rows == plain_rows(scenario)
+}
+
+test "with no restores, a duty is only stopped for a move in the gap of one of its rows" (
+  seed: u64,
+) {
+  scenario = Scenario { ..close_drains(seed), faults: each(Faults {}, rough_without_restores) }
+  events = events_of(scenario)
+  plans = reassignments(events).filter_map(change => change.plan)
+  for turn in misses(events).filter(miss => miss.cause == :moving).map(miss => miss.turn) {
+    slot = scenario.policy.calendar.duty(turn.validator, turn.round).slot
+    expect plans.any(
+      move => move.validator == turn.validator and move.gap.start <= slot < move.gap.end
+    )
+  }
+}
+
+test "whatever fails, each row leaves the host that the rows before it lead to" (
+  seed: u64,
+  drawn: Faults,
+) {
+  scenario = Scenario { ..close_drains(seed), faults: each(drawn, rough) }
+  var hosts =
+    List.filled_by(scenario.validator_count, validator => scenario.policy.first_host(validator))
+  var plans = Set<Move>()
+  for event in events_of(scenario) {
+    :reassigned(change) = event else continue
+    expect change.from == replace(edit hosts[change.validator], change.to)
+    expect change.from != change.to
+
+    // No move has two rows, even if a restore brings it back.
+    move = change.plan else continue
+    expect (move.from, move.to) == (change.from, change.to) and plans.add(move)
+  }
 }
