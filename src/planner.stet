@@ -4,9 +4,9 @@ import ./calendar { Calendar, Reward, Slot }
 import ./gaps { cheapest_gap }
 import ./messages { Gap, HostId, Move }
 import ./plan_rules {
-  are_right_drops, is_called_off, beats, can_take_over, has_best_gap, has_successor, has_to_move,
-  is_after_permits, is_available, is_draining, is_moved_well, is_priced_right, is_right_plan,
-  is_settled, lanes_in_use, meets_deadline, is_full, is_out_of_room, is_within_capacity, load_of,
+  are_right_drops, beats, can_take_over, has_best_gap, has_successor, has_to_move, is_after_permits,
+  is_available, is_draining, is_moved_well, is_priced_right, is_right_plan, is_settled,
+  lanes_in_use, meets_deadline, is_full, is_out_of_room, is_within_capacity, load_of,
   waits_only_for_room,
 }
 import ./timetable { Outlook, Timetable, is_outlook }

@@ -1,12 +1,8 @@
 // These tests look at the nodes themselves, since a fault could be reported and not inflicted. The
 // other tests of whole runs are in runs/, a file for each subject.
-import ./calendar { Calendar, GivenDuties, GivenDuty }
-import ./events { Reassignment }
-import ./messages { Envelope, Move, Node }
+import ./messages { Envelope, Node }
 import ./runs/samples {
-  Few, any_cancel, any_fleet, any_maintenance, call_off, close_drains, drain, duty_count,
-  no_maintenance, one_drain, rolling, rolling_with_faults, rough, with_any_cancels, with_cancel,
-  with_maintenance,
+  Few, drain, no_maintenance, rolling, rolling_with_faults, rough, with_maintenance,
 }
 
 fn end_of(scenario: Scenario) -> Slot { first_slot(scenario.rounds + 1) }
