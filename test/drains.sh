@@ -2,6 +2,7 @@
 # Thousands of drains mustn't slow a run down. Each run here may take twice the processor time of a
 # quick twin that simulates as much, and no more.
 set -eu
+. "$(dirname "$0")/helpers.sh"
 
 failed=0
 
@@ -29,13 +30,7 @@ compare() {
   failed=1
 }
 
-# Prints the options that the awk expression $2 gives, for each i below $1.
-each() { awk "BEGIN { for (i = 0; i < $1; i++) print $2 }"; }
-
-awk 'BEGIN {
-  for (h = 0; h < 2000; h++) print "host h" h, 5
-  for (v = 0; v < 10000; v++) print "validator v" v, "h" v % 2000
-}' > full.txt
+full_fleet > full.txt
 
 compare 'no host to spare' \
   "--validators 2000 --rounds 500 --notice 500 $(each 2000 '"--drain " i "@0"')" \
