@@ -3,11 +3,11 @@ import random
 import server/scenarios
 import /src/calendar { first_slot }
 import /src/faults { Faults, Incident }
-import /src/main { expect_report, rows_of, run_tool, with_tool }
+import /src/main { expect_report }
 import /src/messages { Node }
 import /src/simulation { Scenario, cluster_at }
 import ./fleets { check_capacities }
-import ./moves { calm_report, check_costs, check_plans }
+import ./moves { check_costs, check_plans }
 import ./observers { events_of, histories, misses, reassignments, timed_events }
 import ./restarts { check_restores }
 import ./samples {
@@ -44,10 +44,31 @@ test "a cancel lets the moves that are under way finish, and drops the rest" wit
 
 test "a move that has a permit is under way, though its gap hasn't started" with scenarios {
   // Validator 12's gap starts at 9:4, and its permit for round 10 is granted in round 8.
-  with_tool(() => {
-    moves = rows_of(run_tool("--calm --cancel 0@9").stdout, "Moves: ")
-    expect moves == rows_of(calm_report, "Moves: ")[..5]
-  })
+  arguments = "--calm --cancel 0@9"
+  stdout = """
+    Moves: 5 planned, 0 unplanned
+      validator  from  to  first round       gap  gap's reward  history arrived
+      4             0   2            6   5:3-6:4             0              5:4
+      0             0   1            7   6:3-7:4             0              6:4
+      8             0   3            7   6:6-7:7             1              6:7
+      20            0   3            8   7:5-8:6             5              7:6
+      12            0   1           10  9:4-10:5             1              9:5
+
+    Missed deadlines: 0
+
+    Missed duties: 3 of 960, worth 7 of 13053
+      cause               duties  reward
+      stopped for a move       3       7
+
+    Refused votes: 0
+
+    Faults: 0 crashes, 0 old backups restored, 0 messages lost
+
+    Audit: no conflicts among 957 votes
+
+    """
+
+  expect_report(arguments, stdout)
 }
 
 test "an unplanned move goes ahead, and dropped moves stay dropped after a restore" with scenarios {

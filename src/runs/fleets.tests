@@ -344,6 +344,51 @@ test "validators wait for room, and move once there is some" with scenarios {
   expect_report(arguments, stdout, fleet)
 }
 
+test "hosts that are emptied at once get the room in the order of their --drain options"
+    with scenarios {
+  fleet = """
+    host a
+    host b
+    host spare 1
+    validator ann a
+    validator bob b
+
+    """
+
+  arguments = "--calm --rounds 14 --notice 6 --downtime 2 --drain b@2 --drain a@2"
+  stdout = """
+    Fleet: 0 of 28 duties given
+      host   capacity  at start  at end
+      a             -         1       1
+      b             -         1       0
+      spare         1         0       1
+
+    Moves: 1 planned, 0 unplanned
+      validator  from     to  first round      gap  gap's reward  history arrived
+      bob           b  spare            5  4:1-5:2             0              4:2
+
+    Missed deadlines: 1
+      host  deadline  validators left
+      a          8:0                1
+
+    Missed duties: 4 of 28, worth 18 of 506
+      cause              duties  reward
+      host down               2      13
+      uncertain history       2       5
+
+    Refused votes: 2
+      reason             votes
+      uncertain history      2
+
+    Faults: 0 crashes, 0 old backups restored, 0 messages lost
+
+    Audit: no conflicts among 24 votes
+
+    """
+
+  expect_report(arguments, stdout, fleet)
+}
+
 test "each validator votes on the host where the operator placed it" {
   var scenario = no_maintenance()
   scenario.policy.first_hosts = [2, 2, 0, 2, 2, 0]

@@ -4,7 +4,7 @@ import server/scenarios
 import /src/calendar { Slot }
 import /src/events { Reassignment }
 import /src/faults { Faults }
-import /src/main { expect_report, rows_of, run_tool, with_tool }
+import /src/main { expect_report, run_tool, with_tool }
 import /src/messages { HostId, Move, Permit }
 import /src/simulation { Scenario, each_slot }
 import /src/turns { Turn }
@@ -228,10 +228,32 @@ test "a move that's forgotten before its first permit has no row" with scenarios
 
 test "a forgotten move keeps the row that it had, and one that's planned afresh has its own"
     with scenarios {
-  with_tool(() => {
-    expect rows_of(run_tool(forgetful).stdout, "Moves: ").map(row => row.join(" "))
-      == ["0 0 1 7 6:3-7:4 0 6:4", "0 1 0 10 unplanned - -", "0 0 1 10 9:3-10:4 0 9:4"]
-  })
+  stdout = """
+    Moves: 2 planned, 1 unplanned
+      validator  from  to  first round        gap  gap's reward  history arrived
+      0             0   1            7    6:3-7:4             0              6:4
+      0             1   0           10  unplanned             -                -
+      0             0   1           10   9:3-10:4             0              9:4
+
+    Missed deadlines: 0
+
+    Missed duties: 5 of 16, worth 21 of 264
+      cause              duties  reward
+      host down               2      11
+      uncertain history       2       5
+      no permit               1       5
+
+    Refused votes: 2
+      reason             votes
+      uncertain history      2
+
+    Faults: 5 crashes, 1 old backup restored, 0 messages lost
+
+    Audit: no conflicts among 11 votes
+
+    """
+
+  expect_report(forgetful, stdout)
 }
 
 test "a move that an old backup repeats isn't reported as planned again" with scenarios {
