@@ -188,6 +188,20 @@ test "messages are lost, held back and repeated at the rates that were asked for
   expect is_near(simulation.cluster.in_flight.size - receipts, weather.stay)
 }
 
+test "a duplicate that's lost counts as lost, though its message had arrived" {
+  var simulation = Simulation(Scenario { ..rolling(1), validator_count: 1 })
+  simulation.flood()
+  simulation.scenario.faults = Faults { duplicates: 30 }
+  simulation.deliver_messages()
+  duplicates = simulation.cluster.in_flight.count(envelope => envelope.message is :handover(..))
+
+  // The receipts go to host 0, and the duplicates to the new host.
+  simulation.scenario.faults = Faults { loss: 100 }
+  simulation.deliver_messages()
+  lost = simulation.events.count(event => event is :message_lost(to) and to != :host(0))
+  expect duplicates > 0 and lost == duplicates
+}
+
 test "a message to a host that's down is dropped, and isn't counted as lost" {
   incidents = [1, 2].map(host => Incident { node: :host(host), round: 2, loses_disk: false })
   var simulation = Simulation(Scenario { ..rolling(1), validator_count: 1, incidents })

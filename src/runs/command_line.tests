@@ -33,6 +33,27 @@ test "a wrong option exits with 2, and says what's wrong" with scenarios {
   expect_refusal(mistake.arguments, mistake.message)
 }
 
+test "of several mistakes, the user is told of a bad form first, and then of each option in turn"
+    with scenarios {
+  (arguments, message) = each(
+    ("--cancel 0 --drain old@4", "--cancel must be HOST@ROUND, as in 0@4"),
+    ("--crash 1 --drain old@4", "--crash must be HOST@ROUND or coordinator@ROUND"),
+    ("--crash old@3 --drain old@4", "--drain must be HOST@ROUND, as in 0@4"),
+    ("--restore old@3 --crash old@3", "--crash must be HOST@ROUND or coordinator@ROUND"),
+    ("--drain 4@1 --restore old@3", "--restore must be HOST@ROUND or coordinator@ROUND"),
+    ("--drain 0@33 --drain 4@1", "--drain names a host that doesn't exist"),
+    ("--cancel 4@8 --drain 0@33", "a --drain's round plus --notice is more than --rounds"),
+    ("--crash 4@3 --cancel old@8", "--cancel names a host that doesn't exist"),
+  )
+
+  expect_refusal(arguments, "handover: {message} (see --help)\n")
+}
+
+test "fewer than 12 rounds are enough with an earlier drain, or a shorter notice" with scenarios {
+  arguments = each("--rounds 11 --drain 0@3", "--rounds 11 --notice 7")
+  with_tool(() => { expect run_tool(arguments).exit_code == 0 })
+}
+
 const small_fleet = "host a\nhost b\nvalidator ann a\n"
 
 table FleetMistake | arguments: Str                | message: Str {
