@@ -26,12 +26,6 @@ pub fn first_slot(round: Round) -> Slot { round * slots_per_round }
 
 pub fn round_of(slot: Slot) -> Round { slot / slots_per_round }
 
-// The items whose slots are from `first` to `last`, in a list that's in order of those slots.
-pub inline fn between<T>(items: [T], first: Slot, last: Slot, slot_of: fn(T) -> Slot) -> [T] {
-  rest = items[items.partition_point(item => slot_of(item) < first)..]
-  rest[..rest.partition_point(item => slot_of(item) <= last)]
-}
-
 pub fn Calendar.duty(self, validator: Validator, round: Round) -> Duty {
   require round >= 1
 

@@ -7,7 +7,7 @@ import ./host { Answer, Disk, Host }
 import ./ledger { Ledger }
 import ./messages { Envelope, HostId, Message, Move, Permit }
 import ./plan_rules { is_right_revision, is_within_capacity, starts_within_capacity }
-import ./planner { Policy }
+import ./policies { Policy }
 import ./turns { Turn, Turns }
 import ./votes { Validator, Vote, conflict, is_harmless }
 

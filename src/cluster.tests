@@ -1,6 +1,6 @@
 import random { Rng }
 import ./calendar { Calendar, first_slot }
-import ./planner { Maintenance }
+import ./maintenance { Maintenance }
 import ./votes { Round, has_conflict }
 
 const host_count = 3

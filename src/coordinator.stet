@@ -7,7 +7,8 @@ import ./plan_rules {
   are_right_drops, is_right_revision, follows_plan, is_right_plan, is_within_capacity,
   starts_within_capacity,
 }
-import ./planner { Placement, Policy, drop_moves, plan_moves }
+import ./planner { Placement, drop_moves, plan_moves }
+import ./policies { Policy }
 import ./roster { Roster }
 import ./timetable { Timetable }
 import ./turns { Turn, Turns }

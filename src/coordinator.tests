@@ -1,5 +1,5 @@
 import ./calendar { Calendar }
-import ./planner { Maintenance }
+import ./maintenance { Maintenance }
 
 const policy = Policy { calendar: Calendar { seed: 1 }, host_count: 2, move_slots: 16, lanes: 1 }
 

@@ -2,7 +2,7 @@
 import ./calendar { Slot, first_slot, round_of }
 import ./events { Reassignment }
 import ./messages { HostId }
-import ./planner { Policy }
+import ./policies { Policy }
 
 pub data MissedDeadline { host: HostId, deadline: Slot, validators_left: Int }
 

@@ -1,6 +1,6 @@
 import ./calendar { Calendar }
+import ./maintenance { Maintenance }
 import ./messages { Gap, Move }
-import ./planner { Maintenance }
 
 // All three hosts are switched off in slot 80, so the result says where validator 0 is then.
 const policy = Policy {

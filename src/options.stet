@@ -4,9 +4,10 @@ import ./calendar { Calendar, Slot, first_slot }
 import ./coordinator { lead_rounds }
 import ./faults { Faults, Incident, Lingering, Percent }
 import ./fleet { Fleet }
+import ./maintenance { Maintenance }
 import ./messages { HostId, Node }
 import ./plan_rules { starts_within_capacity }
-import ./planner { Maintenance, Policy }
+import ./policies { Policy }
 import ./simulation { Scenario }
 
 // This is far more than memory allows. It only keeps sums of slots and rewards from overflowing.

@@ -2,7 +2,8 @@
 // everything afresh for each validator, and calls none of the real planner's functions.
 import ./calendar { Slot, round_of }
 import ./messages { Gap, HostId, Move }
-import ./planner { Placement, Policy }
+import ./planner { Placement }
+import ./policies { Policy }
 import ./votes { Round, Validator }
 
 // What's left of the moves once it has dealt with the cancels from the slot `since` up to now.

@@ -1,8 +1,10 @@
 // What a plan has to be, in terms of the calendar, the permits, the other moves and the
 // maintenance. The planner is proved against these. None of this runs.
 import ./calendar { Calendar, Slot, slots_per_round }
+import ./maintenance { Maintenance }
 import ./messages { Gap, HostId, Move, Permit }
-import ./planner { Maintenance, Placement, Policy }
+import ./planner { Placement }
+import ./policies { Policy }
 import ./votes { Round, Validator }
 
 // Whether each validator that has to move is moved well, unless there's no room left for it, and

@@ -9,39 +9,11 @@ import ./plan_rules {
   lanes_in_use, meets_deadline, is_full, is_out_of_room, is_within_capacity, load_of,
   waits_only_for_room,
 }
+import ./policies { Policy }
 import ./timetable { Outlook, Timetable, is_outlook }
 import ./votes { Round, Validator }
 
 part proofs/planner
-
-// The host is emptied from the slot `begins`, and is switched off from `deadline` until `ends`.
-// A maintenance that's called off ends there and then, before its deadline. The planner only asks
-// whether one has ended by now, so it can't see that coming.
-pub data Maintenance { host: HostId, begins: Slot, deadline: Slot, ends: Slot }
-  where begins <= deadline and begins <= ends
-
-pub fn Maintenance.is_called_off(self) -> Bool { @ends < @deadline }
-
-// The operator's settings, which no crash or backup changes.
-pub data Policy {
-  calendar: Calendar,
-  host_count: Size,
-  first_hosts: List<HostId> = [],  // Where each validator starts, if the operator has said.
-  capacities: List<Size?> = [],    // The most that each host may have, where there's a limit.
-  maintenance: List<Maintenance> = [],
-  move_slots: Size,  // How long a move keeps its validator stopped.
-  lanes: Size,       // How many moves may be leaving one host at once.
-} where host_count >= 1 and move_slots >= 1
-
-// Unless the operator has placed them, the validators start out dealt evenly to the hosts.
-pub fn Policy.first_host(self, validator: Validator) -> HostId {
-  @first_hosts.get(validator) else (validator % @host_count)
-}
-
-// Whether a host that has `load` validators may be given another.
-fn Policy.has_room(self, host: HostId, load: Int) -> Bool {
-  not (@capacities.get(host) is some(some(capacity)) and load >= capacity)
-}
 
 // `host` is where the validator is or will be, and `move` is the planned move that takes it there.
 pub data Placement { host: HostId, move: Move? = none }
@@ -119,7 +91,8 @@ pub fn drop_moves(
 
     move = placements[validator].move else continue
     if hosts.has(move.from)
-        and move.gap.start >= policy.earliest_start(validator, unpromised[validator], now) {
+        and move.gap.start
+          >= earliest_start(policy.calendar, validator, unpromised[validator], now) {
       placements[validator] = Placement { host: move.from }
       dropped.push(move)
     }
@@ -162,7 +135,7 @@ pub fn plan_moves(
   }
 
   var loads = count_loads(placements, policy.host_count)
-  var room_until = policy.room_until(outlooks, loads)
+  var room_until = latest_room(policy, outlooks, loads)
   if every host, outlook in outlooks { not can_send(outlook, loads[host], room_until, now) } {
     prove every placement in placements {
       if is_draining(policy.maintenance, placement.host, now) {
@@ -186,7 +159,7 @@ pub fn plan_moves(
     if job.begins <= now < job.ends {
       if can_send(outlooks[job.host], loads[job.host], room_until, now) {
         empty_host(edit placements, edit loads, unpromised, policy, outlooks, job.host, now)
-        room_until = policy.room_until(outlooks, loads)
+        room_until = latest_room(policy, outlooks, loads)
       }
 
       proof one_more_job(policy, at, start, earlier, placements, unpromised, now)
@@ -195,14 +168,14 @@ pub fn plan_moves(
 }
 
 // The latest slot up to which some host that has room stays in service.
-fn Policy.room_until(self, outlooks: [Outlook], loads: [Int]) -> Int {
+fn latest_room(policy: Policy, outlooks: [Outlook], loads: [Int]) -> Int {
   claim every host, outlook in outlooks {
-    if @has_room(host, loads[host]) { outlook.begins <= result }
+    if policy.has_room(host, loads[host]) { outlook.begins <= result }
   }
 
   var latest = 0
   for host, outlook in outlooks {
-    if @has_room(host, loads[host]) { latest = max(latest, outlook.begins) }
+    if policy.has_room(host, loads[host]) { latest = max(latest, outlook.begins) }
   }
 
   latest
@@ -268,7 +241,7 @@ fn empty_host(
     if not policy.has_room(to, loads[to]) { destinations.retain(host => host != to) }
 
     spec decided = placements
-    best = policy.best_gap(validator, unpromised[validator], lanes)
+    best = best_gap(policy, validator, unpromised[validator], lanes)
     proof best_fit_is_best_gap(policy, placements, validator, from, unpromised, lanes, best)
 
     placements[validator] = Placement { host: to }
@@ -283,26 +256,26 @@ fn empty_host(
 
 // A permit can't be taken back, so a gap can only be planned, or dropped, if it starts after the
 // last duty that may have one.
-fn Policy.earliest_start(self, validator: Validator, unpromised: Round, now: Slot) -> Slot {
-  claim is_earliest_start(@calendar, validator, unpromised, now, result)
+fn earliest_start(calendar: Calendar, validator: Validator, unpromised: Round, now: Slot) -> Slot {
+  claim is_earliest_start(calendar, validator, unpromised, now, result)
 
-  last_promised = if unpromised > 1 { @calendar.duty(validator, unpromised - 1).slot } else { 0 }
+  last_promised = if unpromised > 1 { calendar.duty(validator, unpromised - 1).slot } else { 0 }
   max(last_promised, now) + 1
 }
 
-fn Policy.best_gap(self, validator: Validator, unpromised: Round, lanes: Lanes) -> Gap? {
-  claim @is_best_fit(validator, unpromised, lanes, result)
+fn best_gap(policy: Policy, validator: Validator, unpromised: Round, lanes: Lanes) -> Gap? {
+  claim is_best_fit(policy, validator, unpromised, lanes, result)
 
-  earliest = @earliest_start(validator, unpromised, lanes.now)
+  earliest = earliest_start(policy.calendar, validator, unpromised, lanes.now)
   if earliest >= lanes.deadline { return none }
 
-  rewards = @calendar.rewards(validator, earliest, lanes.deadline)
-  is_taken = lanes.in_use[earliest - lanes.now..].map(count => count >= @lanes)
-  proof lists_match(self, validator, unpromised, lanes, earliest, rewards, is_taken)
+  rewards = policy.calendar.rewards(validator, earliest, lanes.deadline)
+  is_taken = lanes.in_use[earliest - lanes.now..].map(count => count >= policy.lanes)
+  proof lists_match(policy, validator, unpromised, lanes, earliest, rewards, is_taken)
 
-  best = try cheapest_gap(rewards, is_taken, @move_slots)
+  best = try cheapest_gap(rewards, is_taken, policy.move_slots)
   start = earliest + best.start
-  Gap { start, end: start + @move_slots, missed_reward: best.missed_reward }
+  Gap { start, end: start + policy.move_slots, missed_reward: best.missed_reward }
 }
 
 // How many moves are leaving a host in each slot from now until its deadline.

@@ -1,5 +1,6 @@
 import random
 import ./calendar { GivenDuties, GivenDuty, round_of }
+import ./maintenance { Maintenance }
 import ./plain_planner { plain_plan }
 
 const job = Maintenance { host: 0, begins: 16, deadline: 80, ends: 100 }

@@ -1,10 +1,12 @@
 // Decides which nodes are running, and what disk each comes back with.
 import random { Rng }
-import ./calendar { Slot, between, first_slot, slots_per_round }
+import ./calendar { Slot, first_slot, slots_per_round }
 import ./events { Event }
 import ./faults { Faults, Incident, happens }
+import ./maintenance { Maintenance }
 import ./messages { HostId, Node }
-import ./planner { Maintenance, Policy }
+import ./policies { Policy }
+import ./search { between }
 
 const longest_crash = 2 * slots_per_round
 const backups_kept = 3

@@ -6,7 +6,7 @@ import ./events { Event, Miss, Reassignment }
 import ./history { Refusal }
 import ./messages { HostId, Move }
 import ./names { Names }
-import ./planner { Policy }
+import ./policies { Policy }
 
 data Tally { duties: Int = 0, reward: Int = 0 }
 

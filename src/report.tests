@@ -1,6 +1,6 @@
 import ./calendar { Calendar }
+import ./maintenance { Maintenance }
 import ./messages { Gap }
-import ./planner { Maintenance }
 import ./turns { Turn }
 import ./votes { Vote }
 

@@ -9,7 +9,7 @@ import ./host { Answer }
 import ./messages { HostId, Permit }
 import ./move_log { MoveLog }
 import ./plan_rules { starts_within_capacity }
-import ./planner { Policy }
+import ./policies { Policy }
 import ./power { Power }
 import ./turns { Turn }
 import ./votes { Round, Validator, Vote }

@@ -1,9 +1,10 @@
 // The operator's maintenance, arranged by host and by time. The coordinator asks about it in every
 // slot, and there can be thousands of jobs, so no answer may take a pass through them all.
-import ./calendar { Slot, between }
+import ./calendar { Slot }
+import ./maintenance { Maintenance }
 import ./messages { HostId }
 import ./plan_rules { is_called_off }
-import ./planner { Maintenance }
+import ./search { between }
 
 // Later than any slot.
 pub const no_slot = Int.max_value()

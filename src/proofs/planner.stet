@@ -19,33 +19,33 @@ spec fn Lanes.counts(
 }
 
 // Being available, in terms of the lanes that were counted.
-spec fn Policy.fits(
-  self,
+spec fn fits(
+  policy: Policy,
   validator: Validator,
   unpromised: Round,
   lanes: Lanes,
   start: Int,
 ) -> Bool {
   lanes.now < start
-    and is_after_permits(@calendar, validator, unpromised, start)
-    and start + @move_slots <= lanes.deadline
-    and every slot in start..start + @move_slots { lanes.at(slot) < @lanes }
+    and is_after_permits(policy.calendar, validator, unpromised, start)
+    and start + policy.move_slots <= lanes.deadline
+    and every slot in start..start + policy.move_slots { lanes.at(slot) < policy.lanes }
 }
 
-spec fn Policy.is_best_fit(
-  self,
+spec fn is_best_fit(
+  policy: Policy,
   validator: Validator,
   unpromised: Round,
   lanes: Lanes,
   best: Gap?,
 ) -> Bool {
   if best is some(gap) {
-    if not is_priced_right(self, validator, gap) { return false }
-    if not @fits(validator, unpromised, lanes, gap.start) { return false }
+    if not is_priced_right(policy, validator, gap) { return false }
+    if not fits(policy, validator, unpromised, lanes, gap.start) { return false }
   }
 
   every start: Int {
-    if @fits(validator, unpromised, lanes, start) { beats(best, self, validator, start) }
+    if fits(policy, validator, unpromised, lanes, start) { beats(best, policy, validator, start) }
   }
 }
 
@@ -89,7 +89,7 @@ proof fn lists_match(
   }
 
   claim every start: Int {
-    policy.fits(validator, unpromised, lanes, start)
+    fits(policy, validator, unpromised, lanes, start)
       == gaps.is_available(is_taken, start - earliest, length)
   }
 }
@@ -124,7 +124,7 @@ proof fn best_fit_is_best_gap(
 ) {
   require validator < unpromised.size, is_deadline(policy, from, lanes.now, lanes.deadline)
   require lanes.counts(placements, from, lanes.now, lanes.deadline)
-  require policy.is_best_fit(validator, unpromised[validator], lanes, best)
+  require is_best_fit(policy, validator, unpromised[validator], lanes, best)
 
   claim has_best_gap(policy, placements, validator, from, unpromised[validator], lanes.now, best)
 }

@@ -3,8 +3,9 @@ import server/scenarios
 import /src/calendar { Calendar }
 import /src/events { Miss }
 import /src/main { expect_report, run_tool, with_tool }
+import /src/maintenance { Maintenance }
 import /src/plain_planner { plain_drop, plain_plan }
-import /src/planner { Maintenance, Policy }
+import /src/policies { Policy }
 import /src/simulation { Scenario, cluster_at, each_slot }
 import /src/turns { Turn }
 import /src/votes { Round }

@@ -7,7 +7,7 @@ import /src/events { Event }
 import /src/faults { Faults, Incident }
 import /src/main { expect_report, rows_of, run_tool, with_tool }
 import /src/messages { HostId }
-import /src/planner { Policy }
+import /src/policies { Policy }
 import /src/simulation { Scenario, cluster_at, each_slot }
 import /src/votes { Round }
 import ./observers { events_of, reassignments, rounds_missed, timed_events }

@@ -2,8 +2,9 @@
 import random { Rng }
 import /src/calendar { Calendar, GivenDuty, first_slot, round_of, slots_per_round }
 import /src/faults { Faults, Incident }
+import /src/maintenance { Maintenance }
 import /src/messages { HostId }
-import /src/planner { Maintenance, Policy }
+import /src/policies { Policy }
 import /src/simulation { Scenario }
 import /src/votes { Round }
 
