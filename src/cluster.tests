@@ -15,7 +15,7 @@ const policy = Policy {
       host: index % host_count,
       begins: first_slot(8 * index + 1),
       deadline,
-      ends: deadline,
+      ending: :comes_back(deadline),
     }
   }),
   move_slots: 8,

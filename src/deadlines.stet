@@ -46,9 +46,9 @@ pub fn missed_deadlines(
   moves: [Reassignment],
 ) -> List<MissedDeadline> {
   // Every host that still had a validator at its deadline is listed, and no other. A maintenance
-  // that ended before its deadline was called off, and doesn't count.
+  // that's called off doesn't count.
   claim every job in policy.maintenance {
-    if job.deadline <= job.ends
+    if job.ending is :comes_back(_)
         and validators_on(policy, validator_count, moves, job.host, job.deadline) > 0 {
       any row in result { row.host == job.host and row.deadline == job.deadline }
     }
@@ -59,11 +59,11 @@ pub fn missed_deadlines(
       and row.validators_left
         == validators_on(policy, validator_count, moves, row.host, row.deadline)
       and any job in policy.maintenance {
-        row.host == job.host and row.deadline == job.deadline and job.deadline <= job.ends
+        row.host == job.host and row.deadline == job.deadline and job.ending is :comes_back(_)
       }
   }
 
-  jobs = policy.maintenance.filter(job => not job.is_called_off())
+  jobs = policy.maintenance.filter(job => job.ending is :comes_back(_))
   var deadlines = jobs.map(job => (job.deadline, job.host)).sorted()
   deadlines.dedup()
 

@@ -6,7 +6,12 @@ import ./messages { Gap, Move }
 const policy = Policy {
   calendar: Calendar { seed: 1 },
   host_count: 3,
-  maintenance: List.filled_by(3, host => Maintenance { host, begins: 0, deadline: 80, ends: 80 }),
+  maintenance: List.filled_by(3, host => Maintenance {
+    host,
+    begins: 0,
+    deadline: 80,
+    ending: :comes_back(80),
+  }),
   move_slots: 4,
   lanes: 1,
 }
@@ -45,6 +50,6 @@ test "a validator that never moves is where the operator placed it" {
 
 test "a maintenance that's called off has no deadline to miss" {
   var settings = policy
-  settings.maintenance[1].ends = 79
+  settings.maintenance[1].ending = :called_off(79)
   expect missed_deadlines(settings, 3, []).map(missed => missed.host) == [0, 2]
 }

@@ -185,7 +185,7 @@ fn Options.maintenance(self, fleet: Fleet?) -> List<Maintenance> {
     host,
     begins: first_slot(round),
     deadline: first_slot(round + @notice),
-    ends: first_slot(round + @notice + @downtime),
+    ending: :comes_back(first_slot(round + @notice + @downtime)),
   })
 
   for cancel in @cancels {
@@ -196,14 +196,14 @@ fn Options.maintenance(self, fleet: Fleet?) -> List<Maintenance> {
   jobs
 }
 
-// Ends each of the host's maintenances that has begun by this slot and has its deadline later,
-// unless an earlier cancel ends it sooner.
+// Calls off each of the host's maintenances that has begun by this slot and has its deadline later,
+// unless another cancel does that sooner.
 fn call_off(edit jobs: List<Maintenance>, host: HostId, slot: Slot) {
   var fits_any = false
   for edit job in jobs {
     if job.host != host or not (job.begins <= slot < job.deadline) { continue }
 
-    job.ends = min(job.ends, slot)
+    if not job.is_over(slot) { job.ending = :called_off(slot) }
     fits_any = true
   }
 

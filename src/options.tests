@@ -31,7 +31,7 @@ test "each option reaches its place in the scenario" {
     policy: Policy {
       calendar: Calendar { seed: 99 },
       host_count: 5,
-      maintenance: [Maintenance { host: 2, begins: 32, deadline: 112, ends: 168 }],
+      maintenance: [Maintenance { host: 2, begins: 32, deadline: 112, ending: :comes_back(168) }],
       move_slots: 17,
       lanes: 3,
     },
@@ -93,7 +93,7 @@ test "a fleet reaches its place in the scenario, without the duties after the la
       host_count: 3,
       first_hosts: [2, 0],
       capacities: [3, none, 9],
-      maintenance: [Maintenance { host: 0, begins: 32, deadline: 112, ends: 168 }],
+      maintenance: [Maintenance { host: 0, begins: 32, deadline: 112, ending: :comes_back(168) }],
     },
     validator_count: 2,
     incidents: [
@@ -109,6 +109,12 @@ test "a cancel ends each drain of its host that it fits, and the earlier of two 
     ((host, round)) => Drain { host, round }
   )
   cancels = each([12, 14], [14, 12]).map(round => Drain { host: "2", round })
-  expect Options { ..chosen, drains, cancels }.maintenance(none).map(job => job.ends)
-    == [19, 12, 12, 29, 14, 32].map(round => first_slot(round))
+  expect Options { ..chosen, drains, cancels }.maintenance(none).map(job => job.ending) == [
+    :comes_back(first_slot(19)),
+    :called_off(first_slot(12)),
+    :called_off(first_slot(12)),
+    :comes_back(first_slot(29)),
+    :called_off(first_slot(14)),
+    :comes_back(first_slot(32)),
+  ]
 }

@@ -1,6 +1,7 @@
 // A slow and obvious planner, written from NOTES.md, to compare the real one with. It counts
 // everything afresh for each validator, and calls none of the real planner's functions.
 import ./calendar { Slot, round_of }
+import ./maintenance { has_ended, has_host_off }
 import ./messages { Gap, HostId, Move }
 import ./planner { Placement }
 import ./policies { Policy }
@@ -16,7 +17,8 @@ pub fn plain_drop(
 ) -> List<Placement> {
   var placements = copy before
   for job in policy.maintenance {
-    if job.ends >= job.deadline or job.ends < since or job.ends > now { continue }
+    :called_off(slot) = job.ending else continue
+    if slot < since or slot > now { continue }
 
     for validator, placement in before {
       move = placement.move else continue
@@ -41,10 +43,14 @@ pub fn plain_plan(
   now: Slot,
 ) -> List<Placement> {
   var placements = copy before
-  for job in policy.maintenance.filter(any_job => any_job.begins <= now < any_job.ends) {
+  for job in policy.maintenance.filter(
+    any_job => any_job.begins <= now and not has_ended(any_job, now)
+  ) {
     var deadline = job.deadline
     for other in policy.maintenance {
-      if other.host == job.host and now < other.ends { deadline = min(deadline, other.deadline) }
+      if other.host == job.host and not has_ended(other, now) {
+        deadline = min(deadline, other.deadline)
+      }
     }
 
     for validator in 0..placements.size {
@@ -70,8 +76,10 @@ fn emptiest_host(placements: [Placement], policy: Policy, now: Slot, deadline: S
   var hosts = List<HostId>.filled_by(policy.host_count, host => host)
   for slot in now..=max(deadline - 1, now) {
     // A maintenance that has yet to be called off counts in full.
-    for job in policy.maintenance.filter(any_job => now < any_job.ends) {
-      if job.begins <= slot < max(job.deadline, job.ends) { hosts.retain(host => host != job.host) }
+    for job in policy.maintenance.filter(any_job => not has_ended(any_job, now)) {
+      if job.begins <= slot < job.deadline or has_host_off(job, slot) {
+        hosts.retain(host => host != job.host)
+      }
     }
   }
 

@@ -74,16 +74,16 @@ pub spec fn has_to_drop(
   since: Slot,
   now: Slot,
 ) -> Bool {
-  is_called_off(policy.maintenance, move.from, since, now)
+  has_cancel(policy.maintenance, move.from, since, now)
     and now < move.gap.start
     and unpromised.get(validator) is some(round)
     and is_after_permits(policy.calendar, validator, round, move.gap.start)
 }
 
-// Whether one of the host's jobs ends before its deadline, in a slot from `first` to `last`.
-pub spec fn is_called_off(jobs: [Maintenance], host: HostId, first: Slot, last: Slot) -> Bool {
+// Whether one of the host's jobs is called off in a slot from `first` to `last`.
+pub spec fn has_cancel(jobs: [Maintenance], host: HostId, first: Slot, last: Slot) -> Bool {
   any job in jobs {
-    job.host == host and job.ends < job.deadline and first <= job.ends <= last
+    job.host == host and job.ending is :called_off(slot) and first <= slot <= last
   }
 }
 
@@ -154,7 +154,16 @@ pub spec fn has_to_move(
 
 // Whether one of these jobs has the host being emptied, or switched off.
 pub spec fn is_draining(jobs: [Maintenance], host: HostId, now: Slot) -> Bool {
-  any job in jobs { job.host == host and job.begins <= now < job.ends }
+  any job in jobs {
+    job.host == host and job.begins <= now and is_outstanding(job, now)
+  }
+}
+
+// Whether the job has yet to bring its host back, or to be called off. It may not have begun.
+pub spec fn is_outstanding(job: Maintenance, now: Slot) -> Bool {
+  match job.ending {
+    :comes_back(slot) | :called_off(slot) => now < slot
+  }
 }
 
 // Whether the validator's last move, if it had one, is over.
@@ -169,7 +178,7 @@ pub spec fn has_successor(policy: Policy, from: HostId, now: Slot) -> Bool {
 // Whether the host `to` has no maintenance from now until the deadline of the host `from`.
 pub spec fn can_take_over(policy: Policy, to: HostId, from: HostId, now: Slot) -> Bool {
   to < policy.host_count and every job in policy.maintenance {
-    if job.host == to and now < job.ends {
+    if job.host == to and is_outstanding(job, now) {
       now < job.begins and not meets_deadline(policy, from, now, job.begins + 1)
     }
   }
@@ -269,7 +278,7 @@ pub spec fn is_after_permits(
 // Whether a move that's over by `end` is done before the host is next switched off.
 pub spec fn meets_deadline(policy: Policy, host: HostId, now: Slot, end: Int) -> Bool {
   every job in policy.maintenance {
-    if job.host == host and now < job.ends { end <= job.deadline }
+    if job.host == host and is_outstanding(job, now) { end <= job.deadline }
   }
 }
 

@@ -128,7 +128,7 @@ pub fn plan_moves(
   outlooks = timetable.outlooks(policy.host_count, now)
   if outlooks.all(outlook => now < outlook.begins) {
     prove every job in policy.maintenance {
-      outlooks[job.host].begins > now and not (job.begins <= now < job.ends)
+      outlooks[job.host].begins > now and not job.is_active(now)
     }
 
     return
@@ -156,7 +156,7 @@ pub fn plan_moves(
     invariant has_no_room_after(room_until, policy, outlooks, placements)
 
     spec earlier = placements
-    if job.begins <= now < job.ends {
+    if job.is_active(now) {
       if can_send(outlooks[job.host], loads[job.host], room_until, now) {
         empty_host(edit placements, edit loads, unpromised, policy, outlooks, job.host, now)
         room_until = latest_room(policy, outlooks, loads)

@@ -3,7 +3,7 @@ import ./calendar { GivenDuties, GivenDuty, round_of }
 import ./maintenance { Maintenance }
 import ./plain_planner { plain_plan }
 
-const job = Maintenance { host: 0, begins: 16, deadline: 80, ends: 100 }
+const job = Maintenance { host: 0, begins: 16, deadline: 80, ending: :comes_back(100) }
 
 const policy = Policy {
   calendar: Calendar { seed: 1 },
@@ -39,7 +39,7 @@ test "a host that's full is passed over, though it has the fewest" {
 
 test "with no room, a validator waits and takes no lane, and it moves once there's room" {
   // Host 2 is back in service in slot 24.
-  service = Maintenance { host: 2, begins: 0, deadline: 16, ends: 24 }
+  service = Maintenance { host: 2, begins: 0, deadline: 16, ending: :comes_back(24) }
   limited = Policy { ..policy, capacities: [none, 0, 1], maintenance: [job, service], lanes: 1 }
   var placements = planned([0, 0], limited, 23)
   expect placements == [Placement { host: 0 }, Placement { host: 0 }]
@@ -58,7 +58,7 @@ test "two hosts that are emptied at once share the room, and the first drain is 
 test "a host whose own maintenance begins before the deadline gets nothing" {
   soon = Policy {
     ..policy,
-    maintenance: [job, Maintenance { host: 1, begins: 79, deadline: 99, ends: 99 }],
+    maintenance: [job, Maintenance { host: 1, begins: 79, deadline: 99, ending: :comes_back(99) }],
   }
 
   expect planned([0, 2], soon, 16)[0].host == 2
@@ -66,7 +66,7 @@ test "a host whose own maintenance begins before the deadline gets nothing" {
 }
 
 test "a host takes validators once its maintenance is called off, and no sooner" {
-  other = Maintenance { host: 1, begins: each(0, 24), deadline: 72, ends: 24 }
+  other = Maintenance { host: 1, begins: each(0, 24), deadline: 72, ending: :called_off(24) }
   pair = Policy { ..policy, host_count: 2, maintenance: [job, other] }
   expect planned([0, 1], pair, 23).map(placement => placement.host) == [0, 1]
   expect planned([0, 1], pair, 24).map(placement => placement.host) == [1, 1]
@@ -85,7 +85,7 @@ test "a later plan leaves an earlier one alone, and keeps out of its lane" {
 }
 
 test "a host that's drained twice is emptied by the earlier deadline, in either order" {
-  later = Maintenance { host: 0, begins: 32, deadline: 200, ends: 220 }
+  later = Maintenance { host: 0, begins: 32, deadline: 200, ending: :comes_back(220) }
   twice = Policy {
     ..policy,
     maintenance: if each(false, true) { [job, later] } else { [later, job] },
@@ -174,7 +174,10 @@ test "a validator that's still arriving isn't moved on until its gap is over" {
 }
 
 // Host 0's maintenance is called off in slot 32.
-const called_off = Policy { ..policy, maintenance: [Maintenance { ..job, ends: 32 }] }
+const called_off = Policy {
+  ..policy,
+  maintenance: [Maintenance { ..job, ending: :called_off(32) }],
+}
 
 fn leaving(from: HostId, start: Slot) -> Placement {
   gap = Gap { start, end: start + 8, missed_reward: 0 }
@@ -217,7 +220,12 @@ fn any_policy(edit rng: random.Rng) -> Policy {
   maintenance = List.filled_by(rng.between(1, 5), _ => {
     begins = 4 * rng.below(16)
     deadline = begins + 4 * rng.between(1, 16)
-    Maintenance { host: rng.below(host_count), begins, deadline, ends: deadline + 4 * rng.below(4) }
+    Maintenance {
+      host: rng.below(host_count),
+      begins,
+      deadline,
+      ending: :comes_back(deadline + 4 * rng.below(4)),
+    }
   })
 
   Policy {

@@ -59,7 +59,7 @@ pub fn Power.needed_backups(self) -> Set<Slot> {
 
 // Returns what changes at the start of this slot.
 pub fn Power.step(edit self, now: Slot) -> List<Event> {
-  // A host only goes down by a crash, or at the deadline of a maintenance that hasn't ended before.
+  // A host only goes down by a crash, or at the deadline of a maintenance that isn't called off.
   claim every host: HostId {
     if (old self).is_up(:host(host)) and not @is_up(:host(host)) {
       result.has(:crashed(:host(host))) or is_due(@maintenance, host, now)
@@ -72,9 +72,8 @@ pub fn Power.step(edit self, now: Slot) -> List<Event> {
 
   var events = List<Event>()
   for job in copy between(@maintenance, now, now, planned => planned.deadline) {
-    if job.is_called_off() { continue }
-
-    @switch_off(:host(job.host), Outage { until: job.ends })
+    :comes_back(until) = job.ending else continue
+    @switch_off(:host(job.host), Outage { until })
     events.push(:maintenance_began(job.host))
   }
 
@@ -106,7 +105,9 @@ pub fn Power.step(edit self, now: Slot) -> List<Event> {
 }
 
 spec fn is_due(jobs: [Maintenance], host: HostId, now: Slot) -> Bool {
-  any job in jobs { job.host == host and job.deadline == now and now <= job.ends }
+  any job in jobs {
+    job.host == host and job.deadline == now and job.ending is :comes_back(_)
+  }
 }
 
 // A node that's down already stays down until both outages are over.

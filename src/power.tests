@@ -1,6 +1,6 @@
 import ./calendar { Calendar }
 
-const job = Maintenance { host: 0, begins: 0, deadline: 40, ends: 80 }
+const job = Maintenance { host: 0, begins: 0, deadline: 40, ending: :comes_back(80) }
 
 const policy = Policy {
   calendar: Calendar { seed: 1 },
@@ -105,7 +105,7 @@ test "outages that overlap end with the last of them, and a lost disk stays lost
 }
 
 test "a maintenance that's called off never switches its host off" {
-  called_off = Maintenance { ..job, ends: each(0, 8, 39) }
+  called_off = Maintenance { ..job, ending: :called_off(each(0, 8, 39)) }
   var power = Power(Policy { ..policy, maintenance: [called_off] }, [], Faults {}, random.new(1))
   for now in 0..100 { expect power.step(now) == [] and power.is_up(:host(0)) }
 }
@@ -113,7 +113,7 @@ test "a maintenance that's called off never switches its host off" {
 test "what's due in one slot happens in the order in which it was given" {
   maintenance: List<Maintenance> = [
     Maintenance { ..job, host: 1 },
-    Maintenance { ..job, deadline: 8, ends: 9 },
+    Maintenance { ..job, deadline: 8, ending: :comes_back(9) },
     job,
   ]
   incidents = [(Node.host(1), 5), (Node.host(0), 2), (Node.coordinator, 5)].map(

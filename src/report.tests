@@ -27,7 +27,7 @@ test "a report has each move, its history's first arrival, and the totals" {
     :message_lost(:host(1)),
   ]
 
-  job = Maintenance { host: 0, begins: 0, deadline: 32, ends: 40 }
+  job = Maintenance { host: 0, begins: 0, deadline: 32, ending: :comes_back(40) }
   policy = Policy {
     calendar: Calendar { seed: 1 },
     host_count: 2,
@@ -70,7 +70,7 @@ fn named_report() -> Report {
     host_count: 3,
     first_hosts: [0, 0],
     capacities: [none, 40, 0],
-    maintenance: [Maintenance { host: 0, begins: 0, deadline: 32, ends: 40 }],
+    maintenance: [Maintenance { host: 0, begins: 0, deadline: 32, ending: :comes_back(40) }],
     move_slots: 8,
     lanes: 2,
   }

@@ -3,7 +3,7 @@
 import ./calendar { Slot }
 import ./maintenance { Maintenance }
 import ./messages { HostId }
-import ./plan_rules { is_called_off }
+import ./plan_rules { has_cancel, is_outstanding }
 import ./search { between }
 
 // Later than any slot.
@@ -18,16 +18,16 @@ pub fn Outlook.needs_cover_until(self, now: Slot) -> Int { max(@deadline, now + 
 
 pub spec fn is_outlook(jobs: [Maintenance], host: Int, now: Slot, outlook: Outlook) -> Bool {
   (every job in jobs {
-    if job.host == host and now < job.ends {
+    if job.host == host and is_outstanding(job, now) {
       outlook.begins <= job.begins and outlook.deadline <= job.deadline
     }
   })
     and (outlook == Outlook {}
       or ((any job in jobs {
-        job.host == host and now < job.ends and job.begins == outlook.begins
+        job.host == host and is_outstanding(job, now) and job.begins == outlook.begins
       })
         and any job in jobs {
-          job.host == host and now < job.ends and job.deadline == outlook.deadline
+          job.host == host and is_outstanding(job, now) and job.deadline == outlook.deadline
         }))
 }
 
@@ -36,7 +36,7 @@ type HostJobs {
   jobs: List<Maintenance>,
   outlooks: List<Outlook>,  // With none of them left, with one, and so on.
 }
-  claim @jobs.sorted((a, b) => a.ends > b.ends) and @outlooks.size == @jobs.size + 1
+  claim @jobs.sorted((a, b) => a.over_at() > b.over_at()) and @outlooks.size == @jobs.size + 1
   claim every count, outlook in @outlooks { is_earliest(@jobs[..count], outlook) }
 
 spec fn is_earliest(jobs: [Maintenance], outlook: Outlook) -> Bool {
@@ -51,7 +51,7 @@ spec fn is_earliest(jobs: [Maintenance], outlook: Outlook) -> Bool {
 fn HostJobs.new(given: [Maintenance]) -> HostJobs {
   claim every job: Maintenance { result.jobs.has(job) == given.has(job) }
 
-  jobs = given.sorted_by(job => -job.ends)
+  jobs = given.sorted_by(job => -job.over_at())
   var outlooks: List<Outlook> = [Outlook {}]
   for at, job in jobs {
     so_far = outlooks[at]
@@ -65,9 +65,9 @@ fn HostJobs.new(given: [Maintenance]) -> HostJobs {
 }
 
 fn HostJobs.outlook(self, now: Slot) -> Outlook {
-  claim is_earliest(@jobs.filter(job => now < job.ends), result)
+  claim is_earliest(@jobs.filter(job => is_outstanding(job, now)), result)
 
-  left = @jobs.partition_point(job => now < job.ends)
+  left = @jobs.partition_point(job => not job.is_over(now))
   @outlooks[left]
 }
 
@@ -80,9 +80,9 @@ pub type Timetable {
   claim every host, own in @by_host {
     every job: Maintenance { own.jobs.has(job) == (@jobs.has(job) and job.host == host) }
   }
-  claim @called_off.sorted((a, b) => a.ends < b.ends)
-  claim every job in @called_off { @jobs.has(job) and job.ends < job.deadline }
-  claim every job in @jobs { job.deadline <= job.ends or @called_off.has(job) }
+  claim @called_off.sorted((a, b) => a.over_at() < b.over_at())
+  claim every job in @called_off { @jobs.has(job) and job.ending is :called_off(_) }
+  claim every job in @jobs { job.ending is :comes_back(_) or @called_off.has(job) }
 
 pub fn Timetable.new(jobs: [Maintenance]) -> Timetable {
   claim result.jobs == jobs
@@ -90,7 +90,7 @@ pub fn Timetable.new(jobs: [Maintenance]) -> Timetable {
   var by_host = Map<HostId, HostJobs>()
   for host, own in jobs.group_by(job => job.host) { by_host[host] = HostJobs(own) }
 
-  called_off = jobs.filter(job => job.is_called_off()).sorted_by(job => job.ends)
+  called_off = jobs.filter(job => job.ending is :called_off(_)).sorted_by(job => job.over_at())
   Timetable { jobs, by_host, called_off }
 }
 
@@ -118,9 +118,9 @@ pub fn Timetable.hosts_switched_off(self, slot: Slot) -> List<HostId> {
 
 // The hosts with a maintenance that's called off in a slot from `first` to `last`.
 pub fn Timetable.hosts_called_off(self, first: Slot, last: Slot) -> Set<HostId> {
-  claim every host: HostId { result.has(host) == is_called_off(@jobs, host, first, last) }
+  claim every host: HostId { result.has(host) == has_cancel(@jobs, host, first, last) }
 
-  due = between(@called_off, first, last, job => job.ends)
+  due = between(@called_off, first, last, job => job.over_at())
 
   var hosts = Set<HostId>()
   for at, job in due {

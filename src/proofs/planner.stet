@@ -287,7 +287,7 @@ proof fn one_more_job(
   now: Slot,
 ) {
   require at < policy.maintenance.size
-  require policy.maintenance[at].begins <= now < policy.maintenance[at].ends
+  require policy.maintenance[at].is_active(now)
   require is_planned_for(policy, at, before, earlier, unpromised, now)
   require if is_draining(policy.maintenance[..at], policy.maintenance[at].host, now) {
     identical(after, earlier)

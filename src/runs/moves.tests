@@ -3,7 +3,7 @@ import server/scenarios
 import /src/calendar { Calendar }
 import /src/events { Miss }
 import /src/main { expect_report, run_tool, with_tool }
-import /src/maintenance { Maintenance }
+import /src/maintenance { Maintenance, has_host_off }
 import /src/plain_planner { plain_drop, plain_plan }
 import /src/policies { Policy }
 import /src/simulation { Scenario, cluster_at, each_slot }
@@ -122,7 +122,7 @@ pub fn check_costs(scenario: Scenario) {
       host = changes.last_where(change => change.first_round <= round)?.to
         else validator % scenario.policy.host_count
       expect not scenario.policy.maintenance.any(
-        job => job.host == host and job.deadline <= slot < job.ends
+        job => job.host == host and has_host_off(job, slot)
       )
 
       if gaps.any(gap => gap.start <= slot < gap.end) {

@@ -6,6 +6,7 @@ import /src/calendar { Slot, first_slot, round_of }
 import /src/events { Event }
 import /src/faults { Faults, Incident }
 import /src/main { expect_report, rows_of, run_tool, with_tool }
+import /src/maintenance { has_host_off }
 import /src/messages { HostId }
 import /src/policies { Policy }
 import /src/simulation { Scenario, cluster_at, each_slot }
@@ -206,7 +207,7 @@ test "whatever fails, the coordinator only goes back to an older plan by being r
 }
 
 fn is_switched_off(policy: Policy, host: HostId, round: Round) -> Bool {
-  policy.maintenance.any(job => job.host == host and job.deadline <= first_slot(round) < job.ends)
+  policy.maintenance.any(job => job.host == host and has_host_off(job, first_slot(round)))
 }
 
 // The events without the refusals, or the causes of missed duties.
@@ -222,7 +223,11 @@ pub fn check_restores(scenario: Scenario) {
   // The coordinator comes back at any time, or just as a host does, or it's down for a cancel.
   var rng = random.new(scenario.seed)
   rounds = List.filled_by(2, _ => rng.below(scenario.rounds))
-    + policy.maintenance.map(job => round_of(job.ends) - Int(not job.is_called_off()))
+    + policy.maintenance.map(job => match job.ending {
+      :comes_back(slot) => round_of(slot) - 1
+      :called_off(slot) => round_of(slot)
+    })
+
   for round in rounds {
     // The restart itself says which disk it used, so it's left out.
     [restored, crashed] = arrays.map([true, false], loses_disk => {

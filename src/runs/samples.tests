@@ -27,7 +27,8 @@ pub fn duty_count(scenario: Scenario) -> Int { scenario.validator_count * scenar
 
 pub fn drain(host: HostId, round: Round, notice: Round, downtime: Round = 3) -> Maintenance {
   deadline = first_slot(round + notice)
-  Maintenance { host, begins: first_slot(round), deadline, ends: deadline + first_slot(downtime) }
+  back = deadline + first_slot(downtime)
+  Maintenance { host, begins: first_slot(round), deadline, ending: :comes_back(back) }
 }
 
 // Each host is emptied in turn, and nothing goes wrong.
@@ -119,7 +120,7 @@ pub fn close_drains(seed: u64) -> Scenario {
 }
 
 pub fn call_off(job: Maintenance, round: Round) -> Maintenance {
-  Maintenance { ..job, ends: first_slot(round) }
+  Maintenance { ..job, ending: :called_off(first_slot(round)) }
 }
 
 // A host, and a round in which one of its drains can be called off.
@@ -130,7 +131,7 @@ pub fn any_cancel(scenario: Scenario, edit rng: Rng) -> (HostId, Round) {
 
 pub fn with_cancel(scenario: Scenario, host: HostId, round: Round) -> Scenario {
   with_maintenance(scenario, scenario.policy.maintenance.map(job => {
-    fits = job.host == host and job.begins <= first_slot(round) < min(job.deadline, job.ends)
+    fits = job.host == host and job.begins <= first_slot(round) < min(job.deadline, job.over_at())
     if fits { call_off(job, round) } else { job }
   }))
 }
