@@ -1,6 +1,7 @@
 import random { Rng }
 import ./calendar { Calendar, first_slot }
 import ./maintenance { Maintenance }
+import ./timetable { Timetable }
 import ./votes { Round, has_conflict }
 
 const host_count = 3
@@ -9,7 +10,7 @@ const host_count = 3
 const policy = Policy {
   calendar: Calendar { seed: 1 },
   host_count,
-  maintenance: List.filled_by(6, index => {
+  timetable: Timetable(List.filled_by(6, index => {
     deadline = first_slot(8 * index + 7)
     Maintenance {
       host: index % host_count,
@@ -17,7 +18,7 @@ const policy = Policy {
       deadline,
       ending: :comes_back(deadline),
     }
-  }),
+  })),
   move_slots: 8,
   lanes: 1,
 }

@@ -10,7 +10,6 @@ import ./plan_rules {
 import ./planner { Placement, drop_moves, plan_moves }
 import ./policies { Policy }
 import ./roster { Roster }
-import ./timetable { Timetable }
 import ./turns { Turn, Turns }
 import ./votes { Round, Validator }
 
@@ -56,7 +55,6 @@ fn Book.revise(edit self, take placements: List<Placement>, just_dropped: [Move]
 
 pub type Coordinator {
   pub readonly policy: Policy,
-  pub readonly timetable: Timetable,
   pub readonly book: Book,
   // Each validator's first round that certainly has no permit. A backup of this would be wrong, so
   // it isn't in the book.
@@ -64,7 +62,6 @@ pub type Coordinator {
   // It decides nothing until it plans in this slot or later.
   pub readonly waits_until: Slot? = none,
 }
-  claim @timetable.jobs == @policy.maintenance
 
 // The very first start.
 pub fn Coordinator.new(policy: Policy, validator_count: Size) -> Coordinator {
@@ -76,7 +73,6 @@ pub fn Coordinator.new(policy: Policy, validator_count: Size) -> Coordinator {
     List.filled_by(validator_count, validator => Placement { host: policy.first_host(validator) })
   Coordinator {
     policy,
-    timetable: Timetable(policy.maintenance),
     book: Book { placements: Frozen.of(placements) },
     unpromised: List.filled(validator_count, 1),
   }
@@ -129,9 +125,9 @@ pub fn Coordinator.plan(edit self, now: Slot) {
 
   // The plan's date says which cancels it has dealt with, even if it's from a backup or a host.
   var placements = copy @book.placements.value
-  dropped = drop_moves(edit placements, @unpromised, @policy, @timetable, since: @book.as_of, now)
+  dropped = drop_moves(edit placements, @unpromised, @policy, since: @book.as_of, now)
   spec kept = placements
-  plan_moves(edit placements, @unpromised, @policy, @timetable, now)
+  plan_moves(edit placements, @unpromised, @policy, now)
   spec planned = placements
 
   // A new list in every slot would leave a different one with each host that's down.
@@ -248,7 +244,7 @@ pub fn Coordinator.orders(self, now: Slot) -> List<Envelope> {
 
   // A host that's off when these arrive may be back in time for its permits, so the others hold
   // them.
-  undelivered = @timetable.hosts_switched_off(now + 1).flat_map(host => permits[host])
+  undelivered = @policy.timetable.hosts_switched_off(now + 1).flat_map(host => permits[host])
   roster = Roster {
     as_of: @book.as_of,
     placements: @book.placements,

@@ -1,5 +1,6 @@
 import ./calendar { Calendar }
 import ./maintenance { Maintenance }
+import ./timetable { Timetable }
 
 const policy = Policy { calendar: Calendar { seed: 1 }, host_count: 2, move_slots: 16, lanes: 1 }
 
@@ -45,7 +46,8 @@ test "a host's orders hold its own permits for the turns that are ahead" {
 
 test "permits follow a move: the old host's, then paused ones, then the new host's" {
   job = Maintenance { host: 0, begins: 0, deadline: 80, ending: :comes_back(80) }
-  var coordinator = Coordinator(Policy { ..policy, maintenance: [job] }, 1), turns = Turns(1)
+  var coordinator = Coordinator(Policy { ..policy, timetable: Timetable([job]) }, 1)
+  var turns = Turns(1)
   expect coordinator.grant_all(turns) == [1, 2]
 
   coordinator.plan(0)
@@ -67,7 +69,7 @@ test "permits follow a move: the old host's, then paused ones, then the new host
 
 test "every host is sent the whole plan, dated by the latest slot in which it was made" {
   job = Maintenance { host: 0, begins: 5, deadline: 80, ending: :comes_back(80) }
-  var coordinator = Coordinator(Policy { ..policy, host_count: 3, maintenance: [job] }, 1)
+  var coordinator = Coordinator(Policy { ..policy, host_count: 3, timetable: Timetable([job]) }, 1)
   for now in 0..8 {
     coordinator.plan(now)
     for envelope in coordinator.orders(now) {
@@ -80,7 +82,8 @@ test "every host is sent the whole plan, dated by the latest slot in which it wa
 
 test "a coordinator that has restarted waits for six slots, and then decides" {
   job = Maintenance { host: 0, begins: 0, deadline: 80, ending: :comes_back(80) }
-  var coordinator = Coordinator(Policy { ..policy, maintenance: [job] }, 1), turns = Turns(1)
+  var coordinator = Coordinator(Policy { ..policy, timetable: Timetable([job]) }, 1)
+  var turns = Turns(1)
   backup = copy coordinator.book
   coordinator.restart(backup, turns, 8)
   turns.advance(0)

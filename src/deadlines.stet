@@ -47,7 +47,7 @@ pub fn missed_deadlines(
 ) -> List<MissedDeadline> {
   // Every host that still had a validator at its deadline is listed, and no other. A maintenance
   // that's called off doesn't count.
-  claim every job in policy.maintenance {
+  claim every job in policy.timetable.jobs {
     if job.ending is :comes_back(_)
         and validators_on(policy, validator_count, moves, job.host, job.deadline) > 0 {
       any row in result { row.host == job.host and row.deadline == job.deadline }
@@ -58,12 +58,12 @@ pub fn missed_deadlines(
     row.validators_left > 0
       and row.validators_left
         == validators_on(policy, validator_count, moves, row.host, row.deadline)
-      and any job in policy.maintenance {
+      and any job in policy.timetable.jobs {
         row.host == job.host and row.deadline == job.deadline and job.ending is :comes_back(_)
       }
   }
 
-  jobs = policy.maintenance.filter(job => job.ending is :comes_back(_))
+  jobs = policy.timetable.jobs.filter(job => job.ending is :comes_back(_))
   var deadlines = jobs.map(job => (job.deadline, job.host)).sorted()
   deadlines.dedup()
 

@@ -1,17 +1,18 @@
 import ./calendar { Calendar }
 import ./maintenance { Maintenance }
 import ./messages { Gap, Move }
+import ./timetable { Timetable }
 
 // All three hosts are switched off in slot 80, so the result says where validator 0 is then.
 const policy = Policy {
   calendar: Calendar { seed: 1 },
   host_count: 3,
-  maintenance: List.filled_by(3, host => Maintenance {
+  timetable: Timetable(List.filled_by(3, host => Maintenance {
     host,
     begins: 0,
     deadline: 80,
     ending: :comes_back(80),
-  }),
+  })),
   move_slots: 4,
   lanes: 1,
 }
@@ -49,7 +50,8 @@ test "a validator that never moves is where the operator placed it" {
 }
 
 test "a maintenance that's called off has no deadline to miss" {
-  var settings = policy
-  settings.maintenance[1].ending = :called_off(79)
+  var jobs = copy policy.timetable.jobs
+  jobs[1].ending = :called_off(79)
+  settings = Policy { ..policy, timetable: Timetable(jobs) }
   expect missed_deadlines(settings, 3, []).map(missed => missed.host) == [0, 2]
 }

@@ -9,6 +9,7 @@ import ./messages { HostId, Node }
 import ./plan_rules { starts_within_capacity }
 import ./policies { Policy }
 import ./simulation { Scenario }
+import ./timetable { Timetable }
 
 // This is far more than memory allows. It only keeps sums of slots and rewards from overflowing.
 const largest = 1_000_000_000
@@ -139,7 +140,7 @@ pub fn Options.scenario(self, fleet: Fleet?) -> Scenario {
   var policy = Policy {
     calendar: Calendar { seed: @seed },
     host_count: fleet?.hosts.size else @hosts else default_hosts,
-    maintenance: @maintenance(fleet),
+    timetable: Timetable(@maintenance(fleet)),
     move_slots: @move_slots,
     lanes: @lanes,
   }

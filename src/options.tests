@@ -31,7 +31,9 @@ test "each option reaches its place in the scenario" {
     policy: Policy {
       calendar: Calendar { seed: 99 },
       host_count: 5,
-      maintenance: [Maintenance { host: 2, begins: 32, deadline: 112, ending: :comes_back(168) }],
+      timetable: Timetable([
+        Maintenance { host: 2, begins: 32, deadline: 112, ending: :comes_back(168) },
+      ]),
       move_slots: 17,
       lanes: 3,
     },
@@ -93,7 +95,9 @@ test "a fleet reaches its place in the scenario, without the duties after the la
       host_count: 3,
       first_hosts: [2, 0],
       capacities: [3, none, 9],
-      maintenance: [Maintenance { host: 0, begins: 32, deadline: 112, ending: :comes_back(168) }],
+      timetable: Timetable([
+        Maintenance { host: 0, begins: 32, deadline: 112, ending: :comes_back(168) },
+      ]),
     },
     validator_count: 2,
     incidents: [

@@ -16,7 +16,7 @@ pub fn plain_drop(
   now: Slot,
 ) -> List<Placement> {
   var placements = copy before
-  for job in policy.maintenance {
+  for job in policy.timetable.jobs {
     :called_off(slot) = job.ending else continue
     if slot < since or slot > now { continue }
 
@@ -43,11 +43,11 @@ pub fn plain_plan(
   now: Slot,
 ) -> List<Placement> {
   var placements = copy before
-  for job in policy.maintenance.filter(
+  for job in policy.timetable.jobs.filter(
     any_job => any_job.begins <= now and not has_ended(any_job, now)
   ) {
     var deadline = job.deadline
-    for other in policy.maintenance {
+    for other in policy.timetable.jobs {
       if other.host == job.host and not has_ended(other, now) {
         deadline = min(deadline, other.deadline)
       }
@@ -76,7 +76,7 @@ fn emptiest_host(placements: [Placement], policy: Policy, now: Slot, deadline: S
   var hosts = List<HostId>.filled_by(policy.host_count, host => host)
   for slot in now..=max(deadline - 1, now) {
     // A maintenance that has yet to be called off counts in full.
-    for job in policy.maintenance.filter(any_job => not has_ended(any_job, now)) {
+    for job in policy.timetable.jobs.filter(any_job => not has_ended(any_job, now)) {
       if job.begins <= slot < job.deadline or has_host_off(job, slot) {
         hosts.retain(host => host != job.host)
       }

@@ -17,9 +17,9 @@ pub spec fn is_right_plan(
   now: Slot,
 ) -> Bool {
   after.size == before.size
-    and waits_only_for_room(policy, policy.maintenance, after, now)
+    and waits_only_for_room(policy, policy.timetable.jobs, after, now)
     and every validator, placement in before {
-      if has_to_move(policy, policy.maintenance, placement, now)
+      if has_to_move(policy, policy.timetable.jobs, placement, now)
           and after[validator].host != placement.host {
         is_moved_well(policy, before, after, unpromised, now, validator)
       } else {
@@ -74,7 +74,7 @@ pub spec fn has_to_drop(
   since: Slot,
   now: Slot,
 ) -> Bool {
-  has_cancel(policy.maintenance, move.from, since, now)
+  has_cancel(policy.timetable.jobs, move.from, since, now)
     and now < move.gap.start
     and unpromised.get(validator) is some(round)
     and is_after_permits(policy.calendar, validator, round, move.gap.start)
@@ -177,7 +177,7 @@ pub spec fn has_successor(policy: Policy, from: HostId, now: Slot) -> Bool {
 
 // Whether the host `to` has no maintenance from now until the deadline of the host `from`.
 pub spec fn can_take_over(policy: Policy, to: HostId, from: HostId, now: Slot) -> Bool {
-  to < policy.host_count and every job in policy.maintenance {
+  to < policy.host_count and every job in policy.timetable.jobs {
     if job.host == to and is_outstanding(job, now) {
       now < job.begins and not meets_deadline(policy, from, now, job.begins + 1)
     }
@@ -277,7 +277,7 @@ pub spec fn is_after_permits(
 
 // Whether a move that's over by `end` is done before the host is next switched off.
 pub spec fn meets_deadline(policy: Policy, host: HostId, now: Slot, end: Int) -> Bool {
-  every job in policy.maintenance {
+  every job in policy.timetable.jobs {
     if job.host == host and is_outstanding(job, now) { end <= job.deadline }
   }
 }

@@ -10,7 +10,7 @@ import ./plan_rules {
   waits_only_for_room,
 }
 import ./policies { Policy }
-import ./timetable { Outlook, Timetable, is_outlook }
+import ./timetable { Outlook, is_outlook }
 import ./votes { Round, Validator }
 
 part proofs/planner
@@ -46,12 +46,9 @@ pub fn drop_moves(
   edit placements: List<Placement>,
   unpromised: [Round],
   policy: Policy,
-  timetable: Timetable,
   since: Slot,
   now: Slot,
 ) -> List<Move> {
-  proved require timetable.jobs == policy.maintenance
-
   claim are_right_drops(policy, old placements, placements, unpromised, since, now)
   claim every move: Move {
     result.has(move) == any at, placement in old placements {
@@ -65,7 +62,7 @@ pub fn drop_moves(
 
   spec start = placements
   var dropped = List<Move>()
-  hosts = timetable.hosts_called_off(since, now)
+  hosts = policy.timetable.hosts_called_off(since, now)
   if hosts.is_empty() { return dropped }
 
   for validator in 0..placements.size {
@@ -112,11 +109,8 @@ pub fn plan_moves(
   edit placements: List<Placement>,
   unpromised: [Round],
   policy: Policy,
-  timetable: Timetable,
   now: Slot,
 ) {
-  proved require timetable.jobs == policy.maintenance
-
   claim is_right_plan(policy, old placements, placements, unpromised, now)
   claim if is_within_capacity(policy.capacities, old placements) {
     is_within_capacity(policy.capacities, placements)
@@ -125,9 +119,9 @@ pub fn plan_moves(
   // This runs in every slot, so it only goes through the jobs if some validator can move. Even
   // then, a host that's empty already, or whose validators have to wait, mustn't cost a pass of its
   // own.
-  outlooks = timetable.outlooks(policy.host_count, now)
+  outlooks = policy.timetable.outlooks(policy.host_count, now)
   if outlooks.all(outlook => now < outlook.begins) {
-    prove every job in policy.maintenance {
+    prove every job in policy.timetable.jobs {
       outlooks[job.host].begins > now and not job.is_active(now)
     }
 
@@ -138,7 +132,7 @@ pub fn plan_moves(
   var room_until = latest_room(policy, outlooks, loads)
   if every host, outlook in outlooks { not can_send(outlook, loads[host], room_until, now) } {
     prove every placement in placements {
-      if is_draining(policy.maintenance, placement.host, now) {
+      if is_draining(policy.timetable.jobs, placement.host, now) {
         is_out_of_room(policy, placements, placement.host, now)
       }
     } by {
@@ -149,9 +143,9 @@ pub fn plan_moves(
   }
 
   spec start = placements
-  for at, job in policy.maintenance {
+  for at, job in policy.timetable.jobs {
     invariant is_planned_for(policy, at, start, placements, unpromised, now)
-    invariant waits_only_for_room(policy, policy.maintenance[..at], placements, now)
+    invariant waits_only_for_room(policy, policy.timetable.jobs[..at], placements, now)
     invariant are_loads(loads, placements) and grows_within_capacity(policy, start, placements)
     invariant has_no_room_after(room_until, policy, outlooks, placements)
 
@@ -195,7 +189,7 @@ fn empty_host(
   from: HostId,
   now: Slot,
 ) {
-  proved require is_draining(policy.maintenance, from, now), are_loads(loads, placements)
+  proved require is_draining(policy.timetable.jobs, from, now), are_loads(loads, placements)
   proved require are_outlooks(policy, outlooks, now)
 
   claim is_emptied_up_to(placements.size, policy, from, old placements, placements, unpromised, now)

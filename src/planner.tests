@@ -2,25 +2,22 @@ import random
 import ./calendar { GivenDuties, GivenDuty, round_of }
 import ./maintenance { Maintenance }
 import ./plain_planner { plain_plan }
+import ./timetable { Timetable }
 
 const job = Maintenance { host: 0, begins: 16, deadline: 80, ending: :comes_back(100) }
 
 const policy = Policy {
   calendar: Calendar { seed: 1 },
   host_count: 3,
-  maintenance: [job],
+  timetable: Timetable([job]),
   move_slots: 8,
   lanes: 2,
-}
-
-fn plan(edit placements: List<Placement>, unpromised: [Round], settings: Policy, now: Slot) {
-  plan_moves(edit placements, unpromised, settings, Timetable(settings.maintenance), now)
 }
 
 // Every validator has permits up to round 3.
 fn planned(hosts: [HostId], settings: Policy, now: Slot) -> List<Placement> {
   var placements = hosts.map(host => Placement { host })
-  plan(edit placements, List<Round>.filled(hosts.size, 4), settings, now)
+  plan_moves(edit placements, List<Round>.filled(hosts.size, 4), settings, now)
   placements
 }
 
@@ -40,25 +37,34 @@ test "a host that's full is passed over, though it has the fewest" {
 test "with no room, a validator waits and takes no lane, and it moves once there's room" {
   // Host 2 is back in service in slot 24.
   service = Maintenance { host: 2, begins: 0, deadline: 16, ending: :comes_back(24) }
-  limited = Policy { ..policy, capacities: [none, 0, 1], maintenance: [job, service], lanes: 1 }
+  limited = Policy {
+    ..policy,
+    capacities: [none, 0, 1],
+    timetable: Timetable([job, service]),
+    lanes: 1,
+  }
+
   var placements = planned([0, 0], limited, 23)
   expect placements == [Placement { host: 0 }, Placement { host: 0 }]
 
-  plan(edit placements, [4, 4], limited, 24)
+  plan_moves(edit placements, [4, 4], limited, 24)
   expect placements[0].host == 2 and placements[0].move?.gap == plain_best_gap(limited, 0, [])
   expect placements[1] == Placement { host: 0 }
 }
 
 test "two hosts that are emptied at once share the room, and the first drain is served first" {
   other = Maintenance { ..job, host: 1 }
-  limited = Policy { ..policy, capacities: [none, none, 1], maintenance: [other, job] }
+  limited = Policy { ..policy, capacities: [none, none, 1], timetable: Timetable([other, job]) }
   expect planned([0, 1], limited, 16).map(placement => placement.host) == [0, 2]
 }
 
 test "a host whose own maintenance begins before the deadline gets nothing" {
   soon = Policy {
     ..policy,
-    maintenance: [job, Maintenance { host: 1, begins: 79, deadline: 99, ending: :comes_back(99) }],
+    timetable: Timetable([
+      job,
+      Maintenance { host: 1, begins: 79, deadline: 99, ending: :comes_back(99) },
+    ]),
   }
 
   expect planned([0, 2], soon, 16)[0].host == 2
@@ -67,7 +73,7 @@ test "a host whose own maintenance begins before the deadline gets nothing" {
 
 test "a host takes validators once its maintenance is called off, and no sooner" {
   other = Maintenance { host: 1, begins: each(0, 24), deadline: 72, ending: :called_off(24) }
-  pair = Policy { ..policy, host_count: 2, maintenance: [job, other] }
+  pair = Policy { ..policy, host_count: 2, timetable: Timetable([job, other]) }
   expect planned([0, 1], pair, 23).map(placement => placement.host) == [0, 1]
   expect planned([0, 1], pair, 24).map(placement => placement.host) == [1, 1]
 }
@@ -80,7 +86,7 @@ test "when it's too late for a gap, the validator moves without one" {
 test "a later plan leaves an earlier one alone, and keeps out of its lane" {
   first = Move { validator: 0, from: 0, to: 1, gap: Gap { start: 17, end: 72, missed_reward: 0 } }
   var placements: List<Placement> = [Placement { host: 1, move: first }, Placement { host: 0 }]
-  plan(edit placements, [4, 4], Policy { ..policy, lanes: 1 }, 20)
+  plan_moves(edit placements, [4, 4], Policy { ..policy, lanes: 1 }, 20)
   expect placements[0].move == first and placements[1].move?.gap.start == 72
 }
 
@@ -88,7 +94,7 @@ test "a host that's drained twice is emptied by the earlier deadline, in either 
   later = Maintenance { host: 0, begins: 32, deadline: 200, ending: :comes_back(220) }
   twice = Policy {
     ..policy,
-    maintenance: if each(false, true) { [job, later] } else { [later, job] },
+    timetable: Timetable(if each(false, true) { [job, later] } else { [later, job] }),
   }
 
   expect planned([0, 0, 0], twice, 71).map(placement => placement.move?.gap.end) == [80, 80, none]
@@ -155,7 +161,7 @@ test "a move that's leaving another host takes none of this one's lanes" {
   }
 
   var placements: List<Placement> = [Placement { host: 1, move: elsewhere }, Placement { host: 0 }]
-  plan(edit placements, [4, 4], Policy { ..policy, lanes: 1 }, 20)
+  plan_moves(edit placements, [4, 4], Policy { ..policy, lanes: 1 }, 20)
   expect placements[1].move?.gap == plain_best_gap(policy, 1, [])
 }
 
@@ -169,14 +175,14 @@ test "a validator that's still arriving isn't moved on until its gap is over" {
 
   (now, host) = each((24, 0), (25, 1))
   var placements: List<Placement> = [Placement { host: 0, move: arriving }]
-  plan(edit placements, [4], policy, now)
+  plan_moves(edit placements, [4], policy, now)
   expect placements[0].host == host
 }
 
 // Host 0's maintenance is called off in slot 32.
 const called_off = Policy {
   ..policy,
-  maintenance: [Maintenance { ..job, ending: :called_off(32) }],
+  timetable: Timetable([Maintenance { ..job, ending: :called_off(32) }]),
 }
 
 fn leaving(from: HostId, start: Slot) -> Placement {
@@ -186,14 +192,7 @@ fn leaving(from: HostId, start: Slot) -> Placement {
 
 fn after_drop(placement: Placement, unpromised: Round, since: Slot, now: Slot) -> Placement {
   var placements: List<Placement> = [placement]
-  dropped = drop_moves(
-    edit placements,
-    [unpromised],
-    called_off,
-    Timetable(called_off.maintenance),
-    since,
-    now,
-  )
+  dropped = drop_moves(edit placements, [unpromised], called_off, since, now)
   expect dropped.first() == if placements[0] == placement { none } else { placement.move }
   placements[0]
 }
@@ -231,7 +230,7 @@ fn any_policy(edit rng: random.Rng) -> Policy {
   Policy {
     calendar: Calendar { seed: rng.next() },
     host_count,
-    maintenance,
+    timetable: Timetable(maintenance),
     move_slots: rng.between(1, 18),
     lanes: rng.between(1, 3),
   }
@@ -254,7 +253,7 @@ test "with any maintenance, and at any moment, the plan is the plain planner's" 
     while now < 140 {
       unpromised = List<Round>.filled_by(12, _ => max(round_of(now) + rng.below(4), 1))
       expected = plain_plan(placements, unpromised, settings, now)
-      plan(edit placements, unpromised, settings, now)
+      plan_moves(edit placements, unpromised, settings, now)
       expect placements == expected
 
       // The coordinator may be down for a while.

@@ -1,7 +1,7 @@
 // The operator's settings, which no crash or backup changes.
 import ./calendar { Calendar }
-import ./maintenance { Maintenance }
 import ./messages { HostId }
+import ./timetable { Timetable }
 import ./votes { Validator }
 
 pub data Policy {
@@ -9,7 +9,7 @@ pub data Policy {
   host_count: Size,
   first_hosts: List<HostId> = [],  // Where each validator starts, if the operator has said.
   capacities: List<Size?> = [],    // The most that each host may have, where there's a limit.
-  maintenance: List<Maintenance> = [],
+  timetable: Timetable = Timetable([]),
   move_slots: Size,  // How long a move keeps its validator stopped.
   lanes: Size,       // How many moves may be leaving one host at once.
 } where host_count >= 1 and move_slots >= 1

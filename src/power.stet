@@ -31,7 +31,7 @@ pub fn Power.new(policy: Policy, incidents: [Incident], faults: Faults, take rng
   backups = Map<Node, List<Slot>>.of(nodes, node => (node, [0]))
   Power {
     nodes,
-    maintenance: policy.maintenance.sorted_by(job => job.deadline),
+    maintenance: policy.timetable.jobs.sorted_by(job => job.deadline),
     incidents: incidents.sorted_by(incident => incident.round),
     faults,
     rng,

@@ -1,14 +1,17 @@
 import ./calendar { Calendar }
+import ./timetable { Timetable }
 
 const job = Maintenance { host: 0, begins: 0, deadline: 40, ending: :comes_back(80) }
 
 const policy = Policy {
   calendar: Calendar { seed: 1 },
   host_count: 2,
-  maintenance: [job],
+  timetable: Timetable([job]),
   move_slots: 1,
   lanes: 1,
 }
+
+const no_maintenance = Policy { ..policy, timetable: Timetable([]) }
 
 test "a crash never brings a host back during its maintenance" (seed: u64) {
   var power = Power(policy, [], Faults { crashes: 100 }, random.new(seed))
@@ -20,8 +23,7 @@ test "a crash never brings a host back during its maintenance" (seed: u64) {
 
 test "a node comes back from a backup only if it lost its disk" {
   restores = each(0, 100)
-  var power =
-    Power(Policy { ..policy, maintenance: [] }, [], Faults { crashes: 50, restores }, random.new(1))
+  var power = Power(no_maintenance, [], Faults { crashes: 50, restores }, random.new(1))
   for time in [3, 5, 7] { power.back_up(time) }
 
   var used = Set<Slot?>()
@@ -37,7 +39,7 @@ test "a node comes back from a backup only if it lost its disk" {
 
 test "a share of the crashes end with an old backup" {
   faults = Faults { crashes: 100, restores: 30 }
-  var power = Power(Policy { ..policy, maintenance: [] }, [], faults, random.new(1))
+  var power = Power(no_maintenance, [], faults, random.new(1))
   var backups = List<Slot?>(), now = 0
   while backups.size < 2000 {
     for event in power.step(now) {
@@ -51,8 +53,7 @@ test "a share of the crashes end with an old backup" {
 }
 
 test "each node crashes in its share of the rounds, for 1 to 16 slots" {
-  unplanned = Policy { ..policy, maintenance: [] }
-  var power = Power(unplanned, [], Faults { crashes: 10 }, random.new(1))
+  var power = Power(no_maintenance, [], Faults { crashes: 10 }, random.new(1))
   var crashed_at = Map<Node, Slot>(), counts = Map<Node, Int>(), lengths = Set<Int>()
   for now in 0..first_slot(4000) {
     for event in power.step(now) {
@@ -74,7 +75,7 @@ test "each node crashes in its share of the rounds, for 1 to 16 slots" {
 
 test "at any rate, the nodes crash that many times per 100 rounds that they run" {
   crashes = each(2, 25, 50, 75, 100)
-  var power = Power(Policy { ..policy, maintenance: [] }, [], Faults { crashes }, random.new(1))
+  var power = Power(no_maintenance, [], Faults { crashes }, random.new(1))
   var crash_count = 0, running_slots = 0, now = 0
   while crash_count < 4000 {
     crash_count += power.step(now).count(event => event is :crashed(_))
@@ -106,21 +107,22 @@ test "outages that overlap end with the last of them, and a lost disk stays lost
 
 test "a maintenance that's called off never switches its host off" {
   called_off = Maintenance { ..job, ending: :called_off(each(0, 8, 39)) }
-  var power = Power(Policy { ..policy, maintenance: [called_off] }, [], Faults {}, random.new(1))
+  var power =
+    Power(Policy { ..policy, timetable: Timetable([called_off]) }, [], Faults {}, random.new(1))
   for now in 0..100 { expect power.step(now) == [] and power.is_up(:host(0)) }
 }
 
 test "what's due in one slot happens in the order in which it was given" {
-  maintenance: List<Maintenance> = [
+  timetable = Timetable([
     Maintenance { ..job, host: 1 },
     Maintenance { ..job, deadline: 8, ending: :comes_back(9) },
     job,
-  ]
+  ])
   incidents = [(Node.host(1), 5), (Node.host(0), 2), (Node.coordinator, 5)].map(
     ((node, round)) => Incident { node, round, loses_disk: false }
   )
 
-  var power = Power(Policy { ..policy, maintenance }, incidents, Faults {}, random.new(1))
+  var power = Power(Policy { ..policy, timetable }, incidents, Faults {}, random.new(1))
   for now in 0..40 { _ = power.step(now) }
   expect power.step(40)
     == [:maintenance_began(1), :maintenance_began(0), :crashed(:host(1)), :crashed(:coordinator)]

@@ -1,6 +1,7 @@
 import ./calendar { Calendar }
 import ./maintenance { Maintenance }
 import ./messages { Gap }
+import ./timetable { Timetable }
 import ./turns { Turn }
 import ./votes { Vote }
 
@@ -31,7 +32,7 @@ test "a report has each move, its history's first arrival, and the totals" {
   policy = Policy {
     calendar: Calendar { seed: 1 },
     host_count: 2,
-    maintenance: [job],
+    timetable: Timetable([job]),
     move_slots: 8,
     lanes: 2,
   }
@@ -70,7 +71,9 @@ fn named_report() -> Report {
     host_count: 3,
     first_hosts: [0, 0],
     capacities: [none, 40, 0],
-    maintenance: [Maintenance { host: 0, begins: 0, deadline: 32, ending: :comes_back(40) }],
+    timetable: Timetable([
+      Maintenance { host: 0, begins: 0, deadline: 32, ending: :comes_back(40) },
+    ]),
     move_slots: 8,
     lanes: 2,
   }

@@ -100,7 +100,7 @@ fn Simulation.run_slot(edit self, now: Slot) {
 }
 
 fn Simulation.begin_round(edit self, round: Round) {
-  for host in @cluster.coordinator.timetable.hosts_called_off(@now, @now).keys().sorted() {
+  for host in @scenario.policy.timetable.hosts_called_off(@now, @now).keys().sorted() {
     @events.push(:maintenance_called_off(host))
   }
 

@@ -136,7 +136,7 @@ spec fn is_deadline(policy: Policy, host: HostId, now: Slot, deadline: Slot) -> 
 
 spec fn are_outlooks(policy: Policy, outlooks: [Outlook], now: Slot) -> Bool {
   outlooks.size == policy.host_count
-    and every host, outlook in outlooks { is_outlook(policy.maintenance, host, now, outlook) }
+    and every host, outlook in outlooks { is_outlook(policy.timetable.jobs, host, now, outlook) }
 }
 
 // Whether every host that stays in service past the slot `until` is full.
@@ -163,7 +163,7 @@ proof fn has_to_wait(
 
   claim if from < outlooks.size
       and room_until < max(outlooks[from].deadline, now + 1)
-      and is_draining(policy.maintenance, from, now) {
+      and is_draining(policy.timetable.jobs, from, now) {
     is_out_of_room(policy, placements, from, now)
   }
 }
@@ -264,10 +264,10 @@ spec fn is_planned_for(
   unpromised: [Round],
   now: Slot,
 ) -> Bool {
-  count <= policy.maintenance.size
+  count <= policy.timetable.jobs.size
     and after.size == before.size
     and every validator, placement in before {
-      if has_to_move(policy, policy.maintenance[..count], placement, now)
+      if has_to_move(policy, policy.timetable.jobs[..count], placement, now)
           and after[validator].host != placement.host {
         is_moved_well(policy, before, after, unpromised, now, validator)
       } else {
@@ -286,17 +286,17 @@ proof fn one_more_job(
   unpromised: [Round],
   now: Slot,
 ) {
-  require at < policy.maintenance.size
-  require policy.maintenance[at].is_active(now)
+  require at < policy.timetable.jobs.size
+  require policy.timetable.jobs[at].is_active(now)
   require is_planned_for(policy, at, before, earlier, unpromised, now)
-  require if is_draining(policy.maintenance[..at], policy.maintenance[at].host, now) {
+  require if is_draining(policy.timetable.jobs[..at], policy.timetable.jobs[at].host, now) {
     identical(after, earlier)
   }
 
   require is_emptied_up_to(
     after.size,
     policy,
-    policy.maintenance[at].host,
+    policy.timetable.jobs[at].host,
     earlier,
     after,
     unpromised,
@@ -305,8 +305,8 @@ proof fn one_more_job(
 
   claim is_planned_for(policy, at + 1, before, after, unpromised, now)
 
-  host = policy.maintenance[at].host
-  done = policy.maintenance[..at]
+  host = policy.timetable.jobs[at].host
+  done = policy.timetable.jobs[..at]
 
   // No validator moves twice, since none is sent to a host that's being emptied.
   prove every validator, placement in before {

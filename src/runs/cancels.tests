@@ -319,7 +319,7 @@ test "a dropped move sends no history, though a node is down for the cancel or i
 }
 
 test "a later drain can plan the very moves that were dropped, and their histories arrive" {
-  scenario = with_maintenance(called_off(), called_off().policy.maintenance + [drain(0, 7, 17)])
+  scenario = with_maintenance(called_off(), called_off().policy.timetable.jobs + [drain(0, 7, 17)])
   uncanceled = with_maintenance(called_off(), [drain(0, 4, 20)])
 
   events = events_of(scenario)

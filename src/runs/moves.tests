@@ -3,10 +3,11 @@ import server/scenarios
 import /src/calendar { Calendar }
 import /src/events { Miss }
 import /src/main { expect_report, run_tool, with_tool }
-import /src/maintenance { Maintenance, has_host_off }
+import /src/maintenance { has_host_off }
 import /src/plain_planner { plain_drop, plain_plan }
 import /src/policies { Policy }
 import /src/simulation { Scenario, cluster_at, each_slot }
+import /src/timetable { Timetable }
 import /src/turns { Turn }
 import /src/votes { Round }
 import ./observers { events_of, misses, reassignments, rounds_missed }
@@ -121,7 +122,7 @@ pub fn check_costs(scenario: Scenario) {
       slot = scenario.policy.calendar.duty(validator, round).slot
       host = changes.last_where(change => change.first_round <= round)?.to
         else validator % scenario.policy.host_count
-      expect not scenario.policy.maintenance.any(
+      expect not scenario.policy.timetable.jobs.any(
         job => job.host == host and has_host_off(job, slot)
       )
 
@@ -161,9 +162,9 @@ pub fn check_plans(scenario: Scenario) {
 }
 
 test "two hosts that are emptied at once each have their own lanes" {
-  maintenance: List<Maintenance> = [drain(2, 4, 10), drain(1, 4, 10), drain(1, 2, 10)]
+  timetable = Timetable([drain(2, 4, 10), drain(1, 4, 10), drain(1, 2, 10)])
   calendar = Calendar { seed: 271493 }
-  policy = Policy { calendar, host_count: 5, maintenance, move_slots: 17, lanes: 3 }
+  policy = Policy { calendar, host_count: 5, timetable, move_slots: 17, lanes: 3 }
   check_plans(Scenario { policy, validator_count: 27, rounds: 16 })
 }
 

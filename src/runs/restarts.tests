@@ -207,7 +207,7 @@ test "whatever fails, the coordinator only goes back to an older plan by being r
 }
 
 fn is_switched_off(policy: Policy, host: HostId, round: Round) -> Bool {
-  policy.maintenance.any(job => job.host == host and has_host_off(job, first_slot(round)))
+  policy.timetable.jobs.any(job => job.host == host and has_host_off(job, first_slot(round)))
 }
 
 // The events without the refusals, or the causes of missed duties.
@@ -223,7 +223,7 @@ pub fn check_restores(scenario: Scenario) {
   // The coordinator comes back at any time, or just as a host does, or it's down for a cancel.
   var rng = random.new(scenario.seed)
   rounds = List.filled_by(2, _ => rng.below(scenario.rounds))
-    + policy.maintenance.map(job => match job.ending {
+    + policy.timetable.jobs.map(job => match job.ending {
       :comes_back(slot) => round_of(slot) - 1
       :called_off(slot) => round_of(slot)
     })

@@ -6,6 +6,7 @@ import /src/maintenance { Maintenance }
 import /src/messages { HostId }
 import /src/policies { Policy }
 import /src/simulation { Scenario }
+import /src/timetable { Timetable }
 import /src/votes { Round }
 
 const host_count = 3
@@ -33,8 +34,8 @@ pub fn drain(host: HostId, round: Round, notice: Round, downtime: Round = 3) -> 
 
 // Each host is emptied in turn, and nothing goes wrong.
 pub fn rolling(seed: u64, move_slots: Size = 8, notice: Round = 9) -> Scenario {
-  maintenance: List<Maintenance> = [drain(0, 1, notice), drain(1, 13, notice), drain(2, 25, notice)]
-  policy = Policy { calendar: Calendar { seed }, host_count, maintenance, move_slots, lanes: 3 }
+  timetable = Timetable([drain(0, 1, notice), drain(1, 13, notice), drain(2, 25, notice)])
+  policy = Policy { calendar: Calendar { seed }, host_count, timetable, move_slots, lanes: 3 }
   Scenario { policy, validator_count, rounds: 40 }
 }
 
@@ -45,7 +46,7 @@ pub fn rolling_with_faults(seed: u64, faults: Faults) -> Scenario {
 
 // These jobs take the place of the scenario's own.
 pub fn with_maintenance(take scenario: Scenario, jobs: [Maintenance]) -> Scenario {
-  scenario.policy.maintenance = jobs
+  scenario.policy.timetable = Timetable(jobs)
   scenario
 }
 
@@ -61,7 +62,7 @@ pub fn any_maintenance(seed: u64, drained: Size) -> Scenario {
   policy = Policy {
     calendar: Calendar { seed },
     host_count,
-    maintenance: List.filled_by(4, _ => drain(rng.below(drained), rng.below(20), notice)),
+    timetable: Timetable(List.filled_by(4, _ => drain(rng.below(drained), rng.below(20), notice))),
     move_slots: rng.between(1, 18),
     lanes: rng.between(1, 3),
   }
@@ -106,7 +107,7 @@ pub fn close_drains(seed: u64) -> Scenario {
   policy = Policy {
     calendar: Calendar { seed },
     host_count: hosts,
-    maintenance,
+    timetable: Timetable(maintenance),
     move_slots: rng.between(1, 12),
     lanes: rng.between(1, 3),
   }
@@ -125,12 +126,12 @@ pub fn call_off(job: Maintenance, round: Round) -> Maintenance {
 
 // A host, and a round in which one of its drains can be called off.
 pub fn any_cancel(scenario: Scenario, edit rng: Rng) -> (HostId, Round) {
-  job = scenario.policy.maintenance[rng.below(scenario.policy.maintenance.size)]
+  job = scenario.policy.timetable.jobs[rng.below(scenario.policy.timetable.jobs.size)]
   (job.host, rng.between(round_of(job.begins), round_of(job.deadline) - 1))
 }
 
 pub fn with_cancel(scenario: Scenario, host: HostId, round: Round) -> Scenario {
-  with_maintenance(scenario, scenario.policy.maintenance.map(job => {
+  with_maintenance(scenario, scenario.policy.timetable.jobs.map(job => {
     fits = job.host == host and job.begins <= first_slot(round) < min(job.deadline, job.over_at())
     if fits { call_off(job, round) } else { job }
   }))
