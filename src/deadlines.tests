@@ -17,19 +17,13 @@ const policy = Policy {
   lanes: 1,
 }
 
-fn listed_hosts(moves: [Reassignment]) -> List<HostId> {
-  missed_deadlines(policy, 1, moves).map(missed => missed.host)
+fn listed_hosts(rows: [MoveRow]) -> List<HostId> {
+  missed_deadlines(policy, 1, rows).map(missed => missed.host)
 }
 
-fn planned(from: HostId, to: HostId, start: Slot) -> Reassignment {
+fn planned(from: HostId, to: HostId, start: Slot) -> MoveRow {
   gap = Gap { start, end: start + 4, missed_reward: 0 }
-  Reassignment {
-    validator: 0,
-    from,
-    to,
-    first_round: 13,
-    plan: Move { validator: 0, from, to, gap },
-  }
+  MoveRow { validator: 0, from, to, first_round: 13, move: Move { validator: 0, from, to, gap } }
 }
 
 test "a planned move is in time if its gap starts at the deadline, and no later" {
@@ -39,7 +33,7 @@ test "a planned move is in time if its gap starts at the deadline, and no later"
 
 test "the last row that counts decides, even if an earlier row counts from later" {
   first_round = each(10, 11)
-  unplanned = Reassignment { validator: 0, from: 0, to: 1, first_round, plan: none }
+  unplanned = MoveRow { validator: 0, from: 0, to: 1, first_round, move: none }
   expect listed_hosts([unplanned, planned(1, 2, 70)]) == [2]
 }
 

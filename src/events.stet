@@ -7,13 +7,13 @@ import ./votes { Round, Validator, Vote }
 
 pub type Miss = moving | refused(Refusal) | host_down | no_permit
 
-// A validator's permits go to another host from `first_round` on. With no plan, no history follows.
-pub data Reassignment {
+// A row of the Moves table: a validator's permits go to another host from `first_round` on.
+pub data MoveRow {
   validator: Validator,
   from: HostId,
   to: HostId,
   first_round: Round,
-  plan: Move?,
+  move: Move?,  // The planned move. Without one the row is unplanned, and no history follows.
 }
 
 // Each duty ends in one `voted` or one `missed`.
@@ -21,7 +21,7 @@ pub type Event =
   | voted(host: HostId, vote: Vote, reward: Reward)
   | missed(turn: Turn, cause: Miss, reward: Reward)
   | refused(host: HostId, vote: Vote, reason: Refusal)
-  | reassigned(Reassignment)
+  | row_added(MoveRow)
   | history_arrived(Move)
   | maintenance_began(HostId)
   | maintenance_called_off(HostId)

@@ -3,7 +3,7 @@
 // A plan holds only each validator's latest move, and several can go by between two of its permits.
 // So the earlier ones are kept here until the next permit.
 import ./calendar { Calendar, Slot, round_of }
-import ./events { Reassignment }
+import ./events { MoveRow }
 import ./messages { HostId, Move, Permit }
 import ./planner { Placement }
 import ./turns { Turn }
@@ -48,7 +48,7 @@ pub fn MoveLog.note_permit(
   from: HostId,
   latest: Move?,
   calendar: Calendar,
-) -> List<Reassignment> {
+) -> List<MoveRow> {
   Turn { validator, round } = permit.turn
   previous = replace(edit @latest_permits[validator], round)
 
@@ -74,15 +74,15 @@ fn has_begun_by(move: Move, round: Round, calendar: Calendar) -> Bool {
 }
 
 // A row for each move, and an unplanned one wherever those leave a step out.
-fn rows_through(moves: [Move], from: HostId, permit: Permit) -> List<Reassignment> {
+fn rows_through(moves: [Move], from: HostId, permit: Permit) -> List<MoveRow> {
   claim are_joined(from, result) and last_host(from, result) == permit.host
   claim every move in moves {
     any row in result {
-      row.plan == move and row.from == move.from and row.to == move.to
+      row.move == move and row.from == move.from and row.to == move.to
     }
   }
 
-  var rows = List<Reassignment>(), host = from
+  var rows = List<MoveRow>(), host = from
   for move in moves {
     if host != move.from { rows.push(row_of(permit, host, move.from, none)) }
     rows.push(row_of(permit, move.from, move.to, move))
@@ -93,13 +93,13 @@ fn rows_through(moves: [Move], from: HostId, permit: Permit) -> List<Reassignmen
   rows
 }
 
-fn row_of(permit: Permit, from: HostId, to: HostId, plan: Move?) -> Reassignment {
-  Reassignment { validator: permit.turn.validator, from, to, first_round: permit.turn.round, plan }
+fn row_of(permit: Permit, from: HostId, to: HostId, move: Move?) -> MoveRow {
+  MoveRow { validator: permit.turn.validator, from, to, first_round: permit.turn.round, move }
 }
 
 // Whether each row leaves the host that the ones before it lead to.
-spec fn are_joined(from: HostId, rows: [Reassignment]) -> Bool {
+spec fn are_joined(from: HostId, rows: [MoveRow]) -> Bool {
   every at, row in rows { row.from == last_host(from, rows[..at]) }
 }
 
-spec fn last_host(from: HostId, rows: [Reassignment]) -> HostId { rows.last()?.to else from }
+spec fn last_host(from: HostId, rows: [MoveRow]) -> HostId { rows.last()?.to else from }

@@ -14,10 +14,10 @@ fn after_three_moves() -> MoveLog {
   log
 }
 
-// The plans of the rows that a permit for this round begins.
+// The moves of the rows that a permit for this round begins.
 fn MoveLog.grant(edit self, round: Size, from: HostId, placement: Placement) -> List<Move?> {
   permit = Permit { turn: Turn { validator: 0, round }, host: placement.host }
-  @note_permit(permit, from, placement.move, Calendar { seed: 1 }).map(row => row.plan)
+  @note_permit(permit, from, placement.move, Calendar { seed: 1 }).map(row => row.move)
 }
 
 test "every move since the last permit has its row, and just once" {

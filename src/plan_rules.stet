@@ -198,15 +198,15 @@ pub spec fn is_moved_well(
   }
 
   from = before[validator].host
-  Placement { host: to, move: plan } = after[validator]
-  if plan is some(move) and (move.validator, move.from, move.to) != (validator, from, to) {
+  Placement { host: to, move: planned } = after[validator]
+  if planned is some(move) and (move.validator, move.from, move.to) != (validator, from, to) {
     return false
   }
 
   // Validators are planned in order of number.
   decided = after[..validator] + before[validator..]
   can_take_over(policy, to, from, now)
-    and has_best_gap(policy, decided, validator, from, unpromised[validator], now, plan?.gap)
+    and has_best_gap(policy, decided, validator, from, unpromised[validator], now, planned?.gap)
 }
 
 // Whether the move has the cheapest available gap, or there's no move since no gap is available.

@@ -2,7 +2,7 @@
 import unicode
 import ./calendar { Slot, round_of, slots_per_round }
 import ./deadlines { missed_deadlines }
-import ./events { Event, Miss, Reassignment }
+import ./events { Event, Miss, MoveRow }
 import ./history { Refusal }
 import ./messages { HostId, Move }
 import ./names { Names }
@@ -14,7 +14,7 @@ pub type Report {
   policy: Policy,
   validator_count: Size,
   names: Names,
-  moves: List<Reassignment> = [],
+  move_rows: List<MoveRow> = [],
   arrivals: Map<Move, Slot> = Map(),
   done: Tally = Tally {},
   missed: Map<Miss, Tally> = Map(),
@@ -38,7 +38,7 @@ pub fn Report.add(edit self, now: Slot, event: Event) {
     :voted(_, _, reward) => @done.add(reward)
     :missed(_, cause, reward) => @missed.get_or_insert(cause, Tally {}).add(reward)
     :refused(_, _, reason) => @refused.increment(reason)
-    :reassigned(change) => @moves.push(change)
+    :row_added(row) => @move_rows.push(row)
     :history_arrived(move) => _ = @arrivals.get_or_insert(move, now)
     :crashed(_) => @crashes += 1
     :restarted(_, backup) => if backup is not none { @restores += 1 }
@@ -73,14 +73,14 @@ fn section(title: Str, header: List<Text>, rows: List<List<Text>>) -> Text {
   text
 }
 
-fn Report.moves_in_order(self) -> List<Reassignment> {
-  @moves.sorted_by(change => (change.first_round, change.validator))
+fn Report.rows_in_order(self) -> List<MoveRow> {
+  @move_rows.sorted_by(row => (row.first_round, row.validator))
 }
 
 fn Report.fleet_section(self) -> Text {
   var places = List.filled_by(@validator_count, validator => @policy.first_host(validator))
   at_start = @count_by_host(places)
-  for change in @moves_in_order() { places[change.validator] = change.to }
+  for row in @rows_in_order() { places[row.validator] = row.to }
   at_end = @count_by_host(places)
 
   duties = @done.duties + @missed.values().sum(tally => tally.duties)
@@ -103,34 +103,38 @@ fn Report.count_by_host(self, places: [HostId]) -> List<Int> {
 }
 
 fn Report.moves_section(self) -> Text {
-  planned = @moves.count(change => change.plan is not none)
+  planned = @move_rows.count(row => row.move is not none)
   section(
-    "Moves: {planned} planned, {@moves.size - planned} unplanned",
+    "Moves: {planned} planned, {@move_rows.size - planned} unplanned",
     ["validator", "from", "to", "first round", "gap", "gap's reward", "history arrived"],
-    @moves_in_order().map(change => @move_row(change)),
+    @rows_in_order().map(row => @cells_of(row)),
   )
 }
 
-fn Report.move_row(self, change: Reassignment) -> List<Text> {
-  row: List<Text> = [
-    @names.validator(change.validator),
-    @names.host(change.from),
-    @names.host(change.to),
-    "{change.first_round}",
+fn Report.cells_of(self, row: MoveRow) -> List<Text> {
+  cells: List<Text> = [
+    @names.validator(row.validator),
+    @names.host(row.from),
+    @names.host(row.to),
+    "{row.first_round}",
   ]
 
-  move = change.plan else return row + ["unplanned", "-", "-"]
+  move = row.move else return cells + ["unplanned", "-", "-"]
   gap = "{time_text(move.gap.start)}-{time_text(move.gap.end - 1)}"
   arrival = @arrivals.get(move).map(slot => time_text(slot)) else "never"
-  row + [gap, "{move.gap.missed_reward}", arrival]
+  cells + [gap, "{move.gap.missed_reward}", arrival]
 }
 
 fn Report.deadlines_section(self) -> Text {
-  rows = missed_deadlines(@policy, @validator_count, @moves_in_order())
+  listed = missed_deadlines(@policy, @validator_count, @rows_in_order())
   section(
-    "Missed deadlines: {rows.size}",
+    "Missed deadlines: {listed.size}",
     ["host", "deadline", "validators left"],
-    rows.map(row => [@names.host(row.host), time_text(row.deadline), "{row.validators_left}"]),
+    listed.map(missed => [
+      @names.host(missed.host),
+      time_text(missed.deadline),
+      "{missed.validators_left}",
+    ]),
   )
 }
 

@@ -7,13 +7,13 @@ import ./votes { Vote }
 
 test "a report has each move, its history's first arrival, and the totals" {
   move = Move { validator: 4, from: 0, to: 1, gap: Gap { start: 20, end: 28, missed_reward: 7 } }
-  change = Reassignment { validator: 4, from: 0, to: 1, first_round: 3, plan: move }
+  row = MoveRow { validator: 4, from: 0, to: 1, first_round: 3, move: move }
   vote = Vote { validator: 4, start: 1, end: 3, block: 0 }
   turn = Turn { validator: 4, round: 3 }
   events: List<Event> = [
-    :reassigned(change),
-    :reassigned(Reassignment { ..change, validator: 5, plan: Move { ..move, validator: 5 } }),
-    :reassigned(Reassignment { ..change, validator: 6, plan: none }),
+    :row_added(row),
+    :row_added(MoveRow { ..row, validator: 5, move: Move { ..move, validator: 5 } }),
+    :row_added(MoveRow { ..row, validator: 6, move: none }),
     :history_arrived(move),
     :history_arrived(move),
     :voted(0, vote, 100),
@@ -79,10 +79,10 @@ fn named_report() -> Report {
   }
 
   var report = Report(policy, 2, :given(["west", "east", "shut"], ["zoe", "ann"]))
-  change = Reassignment { validator: 0, from: 0, to: 1, first_round: 5, plan: none }
-  report.add(0, :reassigned(Reassignment { ..change, first_round: 3 }))
-  report.add(0, :reassigned(Reassignment { ..change, validator: 1 }))
-  report.add(0, :reassigned(Reassignment { ..change, from: 1, to: 0 }))
+  row = MoveRow { validator: 0, from: 0, to: 1, first_round: 5, move: none }
+  report.add(0, :row_added(MoveRow { ..row, first_round: 3 }))
+  report.add(0, :row_added(MoveRow { ..row, validator: 1 }))
+  report.add(0, :row_added(MoveRow { ..row, from: 1, to: 0 }))
   report
 }
 

@@ -191,7 +191,7 @@ fn Simulation.note_permit(edit self, permit: Permit) {
 
   latest = @cluster.coordinator.book.placements[validator].move
   for row in @move_log.note_permit(permit, from, latest, @scenario.policy.calendar) {
-    @events.push(:reassigned(row))
+    @events.push(:row_added(row))
   }
 }
 

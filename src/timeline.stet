@@ -16,10 +16,10 @@ pub fn line(now: Slot, event: Event, names: Names) -> Text {
       validator = names.validator(turn.validator)
       "{time} validator {validator} misses a duty worth {reward}: {cause.label()}"
     }
-    :reassigned(change) => {
-      validator = names.validator(change.validator)
-      to = names.host(change.to)
-      "{time} validator {validator} belongs to host {to} from round {change.first_round}"
+    :row_added(row) => {
+      validator = names.validator(row.validator)
+      to = names.host(row.to)
+      "{time} validator {validator} belongs to host {to} from round {row.first_round}"
     }
     :history_arrived(move) => {
       validator = names.validator(move.validator)

@@ -1,4 +1,4 @@
-import ./events { Reassignment }
+import ./events { MoveRow }
 import ./messages { Gap, Move }
 import ./turns { Turn }
 
@@ -9,7 +9,7 @@ test "every event calls its hosts and its validator by name" {
     :voted(0, vote, 5),
     :refused(1, vote, :uncertain),
     :missed(Turn { validator: 0, round: 3 }, :no_permit, 5),
-    :reassigned(Reassignment { validator: 0, from: 0, to: 1, first_round: 4, plan: none }),
+    :row_added(MoveRow { validator: 0, from: 0, to: 1, first_round: 4, move: none }),
     :history_arrived(move),
     :maintenance_began(0),
     :maintenance_called_off(1),

@@ -8,7 +8,7 @@ import /src/messages { Node }
 import /src/simulation { Scenario, cluster_at }
 import ./fleets { check_capacities }
 import ./moves { check_costs, check_plans }
-import ./observers { events_of, histories, misses, reassignments, timed_events }
+import ./observers { events_of, histories, misses, move_rows, timed_events }
 import ./restarts { check_restores }
 import ./samples {
   any_cancel, any_fleet, any_maintenance, call_off, drain, rolling, rough, with_any_cancels,
@@ -277,7 +277,7 @@ test "with any cancels, only the gaps of the moves that were made cost duties" (
 
 test "with any cancels, just the moves that were made send a history" (seed: u64) {
   events = events_of(with_any_cancels(any_maintenance(seed, drained: 2), seed))
-  expect histories(events) == Set.of(reassignments(events).filter_map(change => change.plan))
+  expect histories(events) == Set.of(move_rows(events).filter_map(row => row.move))
 }
 
 test "whatever fails, no cancel overfills a host or leads to a conflict" (

@@ -10,7 +10,7 @@ import /src/simulation { Scenario, cluster_at, each_slot }
 import /src/timetable { Timetable }
 import /src/turns { Turn }
 import /src/votes { Round }
-import ./observers { events_of, misses, reassignments, rounds_missed }
+import ./observers { events_of, misses, move_rows, rounds_missed }
 import ./samples { Few, any_maintenance, drain, rolling, with_maintenance }
 
 test "a calm run empties host 0, and misses only what it planned to" with scenarios {
@@ -55,23 +55,23 @@ test "the order of two drains of one host doesn't let a move run past a deadline
 test "with no faults, moves cost just what was planned" (seed: u64, move_slots: Few) {
   scenario = rolling(seed, move_slots)
   events = events_of(scenario)
-  plans = reassignments(events).map(change => change.plan else panic("there's room for each move"))
-  expect plans.size >= 8 and plans.all(move => events.has(:history_arrived(move)))
+  planned = move_rows(events).map(row => row.move else panic("there's room for each move"))
+  expect planned.size >= 8 and planned.all(move => events.has(:history_arrived(move)))
 
   expect misses(events).all(miss => miss.cause == :moving)
   for validator in 0..scenario.validator_count {
     lost = misses(events).filter(miss => miss.turn.validator == validator).sum(miss => miss.reward)
     expect lost
-      == plans.filter(move => move.validator == validator).sum(move => move.gap.missed_reward)
+      == planned.filter(move => move.validator == validator).sum(move => move.gap.missed_reward)
   }
 }
 
 test "with no time for a gap, the host is still emptied, and its validators abstain" (seed: u64) {
   events = events_of(rolling(seed, move_slots: 16, notice: 2))
-  changes = reassignments(events)
-  expect changes.size >= 8 and changes.all(change => change.plan is none)
+  rows = move_rows(events)
+  expect rows.size >= 8 and rows.all(row => row.move is none)
 
-  expect misses(events).size == 2 * changes.size
+  expect misses(events).size == 2 * rows.size
   expect misses(events).all(miss => miss.cause == :refused(:uncertain))
 }
 
@@ -100,9 +100,9 @@ test "two hosts can be emptied at any times, together or not, with no duty stran
   maintenance = drains.map(((host, when)) => drain(host, 2 * when - 2, notice + 1))
   events = events_of(with_maintenance(rolling(seed, move_slots), maintenance))
 
-  unplanned = reassignments(events).filter(change => change.plan is none)
+  unplanned = move_rows(events).filter(row => row.move is none)
   for miss in misses(events) {
-    is_unplanned = unplanned.any(change => change.validator == miss.turn.validator)
+    is_unplanned = unplanned.any(row => row.validator == miss.turn.validator)
     expect miss.cause == :moving or (miss.cause == :refused(:uncertain) and is_unplanned)
   }
 }
@@ -112,15 +112,15 @@ test "two hosts can be emptied at any times, together or not, with no duty stran
 pub fn check_costs(scenario: Scenario) {
   events = events_of(scenario)
   for validator in 0..scenario.validator_count {
-    changes = reassignments(events).filter(change => change.validator == validator)
-    gaps = changes.filter_map(change => change.plan?.gap)
+    rows = move_rows(events).filter(row => row.validator == validator)
+    gaps = rows.filter_map(row => row.move?.gap)
 
     // Before its first turn, a validator has no history to lose.
-    without_history = changes.filter(change => change.plan is none and change.first_round > 1)
+    without_history = rows.filter(row => row.move is none and row.first_round > 1)
     var expected = List<(Round, Miss)>()
     for round in 1..=scenario.rounds {
       slot = scenario.policy.calendar.duty(validator, round).slot
-      host = changes.last_where(change => change.first_round <= round)?.to
+      host = rows.last_where(row => row.first_round <= round)?.to
         else validator % scenario.policy.host_count
       expect not scenario.policy.timetable.jobs.any(
         job => job.host == host and has_host_off(job, slot)
@@ -128,7 +128,7 @@ pub fn check_costs(scenario: Scenario) {
 
       if gaps.any(gap => gap.start <= slot < gap.end) {
         expected.push((round, :moving))
-      } else if without_history.any(change => 0 <= round - change.first_round < 2) {
+      } else if without_history.any(row => 0 <= round - row.first_round < 2) {
         expected.push((round, :refused(:uncertain)))
       }
     }

@@ -1,7 +1,7 @@
 // Runs a scenario, and picks out the events that a test asks about. To look at the nodes as it
 // runs, use `each_slot` or `cluster_at`, from src/simulation.tests.
 import /src/calendar { Reward, Slot }
-import /src/events { Event, Miss, Reassignment }
+import /src/events { Event, Miss, MoveRow }
 import /src/messages { Move }
 import /src/simulation { Scenario, run }
 import /src/turns { Turn }
@@ -19,8 +19,8 @@ pub fn events_of(scenario: Scenario) -> List<Event> {
   timed_events(scenario).map(((_, event)) => event)
 }
 
-pub fn reassignments(events: [Event]) -> List<Reassignment> {
-  events.filter_map(event => if event is :reassigned(change) { change } else { none })
+pub fn move_rows(events: [Event]) -> List<MoveRow> {
+  events.filter_map(event => if event is :row_added(row) { row } else { none })
 }
 
 // The moves whose history reached the new host.

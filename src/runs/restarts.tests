@@ -11,7 +11,7 @@ import /src/messages { HostId }
 import /src/policies { Policy }
 import /src/simulation { Scenario, cluster_at, each_slot }
 import /src/votes { Round }
-import ./observers { events_of, reassignments, rounds_missed, timed_events }
+import ./observers { events_of, move_rows, rounds_missed, timed_events }
 import ./samples {
   any_fleet, any_maintenance, close_drains, drain, no_maintenance, one_drain, rolling_with_faults,
 }
@@ -168,7 +168,7 @@ test "one host with a current disk is enough to keep the moves, whatever befalls
 
   runs = [false, true].map(loses_disk => {
     incidents = others + [Incident { node: :coordinator, round: 7, loses_disk }]
-    reassignments(events_of(Scenario { ..one_drain(), incidents }))
+    move_rows(events_of(Scenario { ..one_drain(), incidents }))
   })
 
   expect runs[0].size == 2 and runs[1] == runs[0]
@@ -180,8 +180,8 @@ test "moves outlast a restore though messages are lost, late and repeated" {
   for round in 5..20 {
     incidents: List<Incident> = [Incident { node: :coordinator, round, loses_disk: true }]
     events = events_of(Scenario { ..one_drain(), faults, incidents, seed: u64(round) })
-    expect reassignments(events).map(change => change.plan)
-      == reassignments(events_of(one_drain())).map(change => change.plan)
+    expect move_rows(events).map(row => row.move)
+      == move_rows(events_of(one_drain())).map(row => row.move)
     lost_reminders += events.count(event => event is :message_lost(:coordinator))
   }
 

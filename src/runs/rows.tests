@@ -2,13 +2,13 @@
 // permit, or a restore forgets a move.
 import server/scenarios
 import /src/calendar { Slot }
-import /src/events { Reassignment }
+import /src/events { MoveRow }
 import /src/faults { Faults }
 import /src/main { expect_report, run_tool, with_tool }
 import /src/messages { HostId, Move, Permit }
 import /src/simulation { Scenario, each_slot }
 import /src/turns { Turn }
-import ./observers { events_of, misses, reassignments, timed_events }
+import ./observers { events_of, misses, move_rows, timed_events }
 import ./samples { close_drains, drain, rough }
 
 test "a later drain leaves an earlier move planned, and its deadline met" with scenarios {
@@ -272,7 +272,7 @@ test "a move that an old backup repeats isn't reported as planned again" with sc
 
 // The rows that NOTES.md asks for, each with its slot, in a run with no restores. This goes by
 // every move that was ever in the plan, and every permit.
-fn plain_rows(scenario: Scenario) -> List<(Slot, Reassignment)> {
+fn plain_rows(scenario: Scenario) -> List<(Slot, MoveRow)> {
   var moves = List<Move>(), granted = Map<Permit, Slot>()
   _ = each_slot(scenario, (now, cluster, _) => {
     book = cluster.coordinator.book
@@ -281,7 +281,7 @@ fn plain_rows(scenario: Scenario) -> List<(Slot, Reassignment)> {
     for permit in book.permits { _ = granted.get_or_insert(permit, now) }
   })
 
-  var rows = List<(Slot, Reassignment)>()
+  var rows = List<(Slot, MoveRow)>()
   var hosts =
     List.filled_by(scenario.validator_count, validator => scenario.policy.first_host(validator))
   for permit, now in granted {
@@ -295,11 +295,11 @@ fn plain_rows(scenario: Scenario) -> List<(Slot, Reassignment)> {
     var stops = List<(HostId, Move?)>()
     for move in begun { stops.append([(move.from, none), (move.to, move)]) }
     stops.push((permit.host, none))
-    for (to, plan) in stops {
+    for (to, move) in stops {
       from = replace(edit hosts[validator], to)
       if from == to { continue }
 
-      rows.push((now, Reassignment { validator, from, to, first_round: round, plan }))
+      rows.push((now, MoveRow { validator, from, to, first_round: round, move }))
     }
   }
 
@@ -313,7 +313,7 @@ test "each planned move that isn't dropped has its row, at the first permit from
 ) {
   scenario = Scenario { ..close_drains(seed), faults: each(Faults {}, rough_without_restores) }
   rows = timed_events(scenario).filter_map(((now, event)) => {
-    if event is :reassigned(change) { (now, change) } else { none }
+    if event is :row_added(row) { (now, row) } else { none }
   })
 
   expect rows == plain_rows(scenario)
@@ -324,10 +324,10 @@ test "with no restores, a duty is only stopped for a move in the gap of one of i
 ) {
   scenario = Scenario { ..close_drains(seed), faults: each(Faults {}, rough_without_restores) }
   events = events_of(scenario)
-  plans = reassignments(events).filter_map(change => change.plan)
+  planned = move_rows(events).filter_map(row => row.move)
   for turn in misses(events).filter(miss => miss.cause == :moving).map(miss => miss.turn) {
     slot = scenario.policy.calendar.duty(turn.validator, turn.round).slot
-    expect plans.any(
+    expect planned.any(
       move => move.validator == turn.validator and move.gap.start <= slot < move.gap.end
     )
   }
@@ -340,14 +340,14 @@ test "whatever fails, each row leaves the host that the rows before it lead to" 
   scenario = Scenario { ..close_drains(seed), faults: each(drawn, rough) }
   var hosts =
     List.filled_by(scenario.validator_count, validator => scenario.policy.first_host(validator))
-  var plans = Set<Move>()
+  var planned = Set<Move>()
   for event in events_of(scenario) {
-    :reassigned(change) = event else continue
-    expect change.from == replace(edit hosts[change.validator], change.to)
-    expect change.from != change.to
+    :row_added(row) = event else continue
+    expect row.from == replace(edit hosts[row.validator], row.to)
+    expect row.from != row.to
 
     // No move has two rows, even if a restore brings it back.
-    move = change.plan else continue
-    expect (move.from, move.to) == (change.from, change.to) and plans.add(move)
+    move = row.move else continue
+    expect (move.from, move.to) == (row.from, row.to) and planned.add(move)
   }
 }
