@@ -12,13 +12,17 @@ import ./votes { Round, Validator }
 // A move that was over, and the slot in which the validator's next one took its place in the plan.
 data Replaced { move: Move, slot: Slot }
 
+// A validator's rows so far lead to the host of its latest permit. Until it has had one, the round
+// is 0, and the host is where it starts.
+data LatestPermit { round: Round = 0, host: HostId }
+
 pub type MoveLog {
-  latest_permits: List<Round>,  // The round of each validator's latest permit, or 0.
+  latest_permits: List<LatestPermit>,                // One for each validator.
   replaced: Map<Validator, List<Replaced>> = Map(),  // Since that permit, in order.
 }
 
-pub fn MoveLog.new(validator_count: Size) -> MoveLog {
-  MoveLog { latest_permits: List.filled(validator_count, 0) }
+pub fn MoveLog.new(starting_hosts: [HostId]) -> MoveLog {
+  MoveLog { latest_permits: starting_hosts.map(host => LatestPermit { host }) }
 }
 
 // The coordinator has just made the plan `after` from the plan `before`, whose date is `as_of`.
@@ -40,25 +44,26 @@ pub fn MoveLog.note_plan(
   }
 }
 
-// Returns the rows that begin with this permit. The validator's rows so far lead to the host
-// `from`, and `latest` is its move in the plan.
+// Returns the rows that begin with this permit. `latest` is the validator's move in the plan.
 pub fn MoveLog.note_permit(
   edit self,
   permit: Permit,
-  from: HostId,
   latest: Move?,
   calendar: Calendar,
 ) -> List<MoveRow> {
   Turn { validator, round } = permit.turn
-  previous = replace(edit @latest_permits[validator], round)
+  previous = replace(edit @latest_permits[validator], LatestPermit { round, host: permit.host })
 
   var moves = List<Move>()
   for entry in @replaced.swap_remove(validator) else [] {
-    if begins_between(entry.move, previous, round, calendar) { moves.push(entry.move) }
+    if begins_between(entry.move, previous.round, round, calendar) { moves.push(entry.move) }
   }
 
-  if latest is some(move) and begins_between(move, previous, round, calendar) { moves.push(move) }
-  rows_through(moves, from, permit)
+  if latest is some(move) and begins_between(move, previous.round, round, calendar) {
+    moves.push(move)
+  }
+
+  rows_through(moves, previous.host, permit)
 }
 
 // A move only has a row at the first permit from its gap's start on. If a restore brings it back

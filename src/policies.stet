@@ -19,6 +19,11 @@ pub fn Policy.first_host(self, validator: Validator) -> HostId {
   @first_hosts.get(validator) else (validator % @host_count)
 }
 
+// Where each validator starts.
+pub fn Policy.starting_hosts(self, validator_count: Size) -> List<HostId> {
+  List.filled_by(validator_count, validator => @first_host(validator))
+}
+
 // Whether a host that has `load` validators may be given another.
 pub fn Policy.has_room(self, host: HostId, load: Int) -> Bool {
   not (@capacities.get(host) is some(some(capacity)) and load >= capacity)

@@ -67,15 +67,15 @@ fn Simulation.new(scenario: Scenario) -> Simulation {
 
   var cluster = Cluster(scenario.policy, scenario.validator_count)
   cluster.back_up()
-  key_holders: List<List<HostId>> =
-    cluster.coordinator.book.placements.map(placement => [placement.host])
+  starting_hosts = scenario.policy.starting_hosts(scenario.validator_count)
+  key_holders: List<List<HostId>> = starting_hosts.map(host => [host])
 
   // The calendar uses the seed's streams from 0 up.
   chain = Chain(scenario.faults, random.stream(scenario.seed, -1))
   power =
     Power(scenario.policy, scenario.incidents, scenario.faults, random.stream(scenario.seed, -2))
   network_rng = random.stream(scenario.seed, -3)
-  move_log = MoveLog(scenario.validator_count)
+  move_log = MoveLog(starting_hosts)
   Simulation { scenario, cluster, chain, power, network_rng, move_log, key_holders }
 }
 
@@ -182,17 +182,20 @@ fn Simulation.note_permit(edit self, permit: Permit) {
   @permitted[permit.turn] = permit.host
   if round > @scenario.rounds { return }
 
-  edit holders = @key_holders[validator]
-  from = holders.last() else panic("a validator starts on a host")
-  if permit.host != from {
-    holders.retain(host => host != permit.host)
-    holders.push(permit.host)
-  }
-
+  @note_key_holder(validator, permit.host)
   latest = @cluster.coordinator.book.placements[validator].move
-  for row in @move_log.note_permit(permit, from, latest, @scenario.policy.calendar) {
+  for row in @move_log.note_permit(permit, latest, @scenario.policy.calendar) {
     @events.push(:row_added(row))
   }
+}
+
+// Holders are asked to vote in this order, so it decides which of them the seed shows a fork to.
+fn Simulation.note_key_holder(edit self, validator: Validator, host: HostId) {
+  edit holders = @key_holders[validator]
+  if holders.last() == host { return }
+
+  holders.retain(other => other != host)
+  holders.push(host)
 }
 
 // Every host that has ever had the validator tries to vote. Only their own rules hold them back.

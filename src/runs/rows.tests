@@ -282,8 +282,7 @@ fn plain_rows(scenario: Scenario) -> List<(Slot, MoveRow)> {
   })
 
   var rows = List<(Slot, MoveRow)>()
-  var hosts =
-    List.filled_by(scenario.validator_count, validator => scenario.policy.first_host(validator))
+  var hosts = scenario.policy.starting_hosts(scenario.validator_count)
   for permit, now in granted {
     Turn { validator, round } = permit.turn
     if round > scenario.rounds { continue }
@@ -338,8 +337,7 @@ test "whatever fails, each row leaves the host that the rows before it lead to" 
   drawn: Faults,
 ) {
   scenario = Scenario { ..close_drains(seed), faults: each(drawn, rough) }
-  var hosts =
-    List.filled_by(scenario.validator_count, validator => scenario.policy.first_host(validator))
+  var hosts = scenario.policy.starting_hosts(scenario.validator_count)
   var planned = Set<Move>()
   for event in events_of(scenario) {
     :row_added(row) = event else continue
