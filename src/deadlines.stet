@@ -1,6 +1,7 @@
 // Works out from the Moves table which hosts weren't empty when they were switched off.
 import ./calendar { Slot, first_slot, round_of }
 import ./events { MoveRow }
+import ./loads { count_loads }
 import ./messages { HostId }
 import ./policies { Policy }
 
@@ -123,10 +124,8 @@ type Census { hosts: List<HostId>, positions: List<Size?>, loads: List<Int> }
   claim every host, load in @loads { load == @hosts.count(place => place == host) }
 
 fn Census.new(policy: Policy, validator_count: Size) -> Census {
-  hosts = List.filled_by(validator_count, validator => policy.first_host(validator))
-  var loads = List.filled(policy.host_count, 0)
-  for host in hosts { loads[host] += 1 }
-
+  hosts = policy.starting_hosts(validator_count)
+  loads = count_loads(hosts, policy.host_count, host => host)
   Census { hosts, positions: List.filled(validator_count, none), loads }
 }
 

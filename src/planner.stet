@@ -2,6 +2,7 @@
 // mistake here can cost rewards, but can't cause a conflicting vote.
 import ./calendar { Calendar, Reward, Slot }
 import ./gaps { cheapest_gap }
+import ./loads { count_loads }
 import ./messages { Gap, HostId, Move }
 import ./plan_rules {
   are_right_drops, beats, can_take_over, has_best_gap, has_successor, has_to_move, is_after_permits,
@@ -31,13 +32,11 @@ pub fn Placement.unfinished_move(self, now: Slot) -> Move? {
   if now < move.gap.end { move } else { none }
 }
 
-// How many validators each host has. One that's moving counts against its new host alone.
-fn count_loads(placements: [Placement], host_count: Size) -> List<Int> {
+// A validator that's moving counts against its new host alone.
+fn planned_loads(placements: [Placement], host_count: Size) -> List<Int> {
   claim result.size == host_count and are_loads(result, placements)
 
-  var loads = List.filled(host_count, 0)
-  for placement in placements { loads[placement.host] += 1 }
-  loads
+  count_loads(placements, host_count, placement => placement.host)
 }
 
 // Drops the moves off each host whose maintenance has been called off, in the slot `since` or
@@ -95,7 +94,7 @@ pub fn drop_moves(
     }
   }
 
-  loads = count_loads(placements, policy.host_count)
+  loads = planned_loads(placements, policy.host_count)
   if hosts.any(host => not policy.has_room(host, loads[host] - 1)) {
     panic("a host that's being emptied is sent nobody, so its own validators still fit")
   }
@@ -128,7 +127,7 @@ pub fn plan_moves(
     return
   }
 
-  var loads = count_loads(placements, policy.host_count)
+  var loads = planned_loads(placements, policy.host_count)
   var room_until = latest_room(policy, outlooks, loads)
   if every host, outlook in outlooks { not can_send(outlook, loads[host], room_until, now) } {
     prove every placement in placements {

@@ -4,6 +4,7 @@ import ./calendar { Slot, round_of, slots_per_round }
 import ./deadlines { missed_deadlines }
 import ./events { Event, Miss, MoveRow }
 import ./history { Refusal }
+import ./loads { count_loads }
 import ./messages { HostId, Move }
 import ./names { Names }
 import ./policies { Policy }
@@ -78,10 +79,10 @@ fn Report.rows_in_order(self) -> List<MoveRow> {
 }
 
 fn Report.fleet_section(self) -> Text {
-  var places = List.filled_by(@validator_count, validator => @policy.first_host(validator))
-  at_start = @count_by_host(places)
+  var places = @policy.starting_hosts(@validator_count)
+  at_start = count_loads(places, @policy.host_count, host => host)
   for row in @rows_in_order() { places[row.validator] = row.to }
-  at_end = @count_by_host(places)
+  at_end = count_loads(places, @policy.host_count, host => host)
 
   duties = @done.duties + @missed.values().sum(tally => tally.duties)
   section(
@@ -94,12 +95,6 @@ fn Report.fleet_section(self) -> Text {
       "{at_end[host]}",
     ]),
   )
-}
-
-fn Report.count_by_host(self, places: [HostId]) -> List<Int> {
-  var counts = List.filled(@policy.host_count, 0)
-  for host in places { counts[host] += 1 }
-  counts
 }
 
 fn Report.moves_section(self) -> Text {
