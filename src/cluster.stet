@@ -60,13 +60,13 @@ pub type Cluster {
 
   // The plan never overfills a host. Nor does any plan that could take its place, from a backup or
   // from a host's roster.
-  claim is_within_capacity(@coordinator.policy.capacities, @coordinator.book.placements)
+  claim is_within_capacity(@coordinator.policy.capacities, @coordinator.book.plan.placements)
   claim every host in @hosts { disk_fits(@coordinator.policy.capacities, host.disk) }
   claim every envelope in @in_flight {
     message_fits(@coordinator.policy.capacities, envelope.message)
   }
   claim every backup in @backups {
-    is_within_capacity(@coordinator.policy.capacities, backup.book.placements)
+    is_within_capacity(@coordinator.policy.capacities, backup.book.plan.placements)
       and every disk in backup.disks { disk_fits(@coordinator.policy.capacities, disk) }
   }
 
@@ -83,12 +83,17 @@ pub type Cluster {
   }
 
 spec fn disk_fits(capacities: [Size?], disk: Disk) -> Bool {
-  if disk.roster is some(roster) { is_within_capacity(capacities, roster.placements) } else { true }
+  if disk.roster is some(roster) {
+    is_within_capacity(capacities, roster.plan.placements)
+  } else {
+    true
+  }
 }
 
 spec fn message_fits(capacities: [Size?], message: Message) -> Bool {
   match message {
-    :orders(_, _, roster) | :reminder(roster) => is_within_capacity(capacities, roster.placements)
+    :orders(_, _, roster) | :reminder(roster) =>
+      is_within_capacity(capacities, roster.plan.placements)
     :handover(..) | :receipt(_) => true
   }
 }
@@ -139,13 +144,13 @@ pub fn Cluster.plan(edit self, now: Slot) {
   } else {
     is_right_revision(
       @coordinator.policy,
-      old @coordinator.book.placements,
-      @coordinator.book.placements,
+      old @coordinator.book.plan.placements,
+      @coordinator.book.plan.placements,
       @coordinator.unpromised,
-      old @coordinator.book.as_of,
+      old @coordinator.book.plan.as_of,
       now,
     )
-      and @coordinator.book.as_of == now + 1
+      and @coordinator.book.plan.as_of == now + 1
       and @coordinator.waits_until is none
   }
 
@@ -196,8 +201,8 @@ pub fn Cluster.deliver(edit self, index: Size) {
   // The coordinator takes up a plan just if it's newer than its own. No message changes what counts
   // as promised, or how long it waits.
   claim if (old @in_flight)[index] is Envelope { to: :coordinator, message: :reminder(roster) }
-      and roster.as_of > old @coordinator.book.as_of {
-    @coordinator.book.has_plan_of(roster)
+      and roster.plan.as_of > old @coordinator.book.plan.as_of {
+    @coordinator.book.plan == roster.plan
   } else {
     identical(@coordinator.book, old @coordinator.book)
   }

@@ -95,7 +95,7 @@ test "a new host votes on the handed history, however many turns it sat out" {
 
     // Every vote starts in round 0, so the new host needs all that the old one knew.
     vote = Vote { validator: 0, start: 0, end: round, block: 0 }
-    move = cluster.coordinator.book.placements[0].move else panic("there's time for a move")
+    move = cluster.coordinator.book.plan.placements[0].move else panic("there's time for a move")
     slot = policy.calendar.duty(0, round).slot
     if slot < move.gap.start {
       expect cluster.ask(move.from, vote) == :voted
@@ -114,11 +114,11 @@ test "a coordinator restored to before a move has it back from any host" {
   var cluster = Cluster(policy, 1)
   cluster.back_up()
   cluster.plan(first_slot(1))
-  planned = copy cluster.coordinator.book.placements
+  planned = copy cluster.coordinator.book.plan.placements
   expect planned[0].move is not none
 
   cluster.recover_from_host(each(0..host_count), 0, first_slot(1), first_slot(2))
-  expect cluster.coordinator.book.placements == planned
+  expect cluster.coordinator.book.plan.placements == planned
 }
 
 fn Cluster.pick_backup(self, edit rng: Rng) -> Size? {

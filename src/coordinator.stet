@@ -2,12 +2,12 @@
 // names two for one turn, even after it's restored from an old backup.
 import ./calendar { Slot }
 import ./messages { Envelope, Message, Move, Permit }
-import ./move_set { MoveSet }
+import ./plan { Placement, Plan }
 import ./plan_rules {
   are_right_drops, is_right_revision, follows_plan, is_right_plan, is_within_capacity,
   starts_within_capacity,
 }
-import ./planner { Placement, drop_moves, plan_moves }
+import ./planner { drop_moves, plan_moves }
 import ./policies { Policy }
 import ./roster { Roster }
 import ./turns { Turn, Turns }
@@ -24,33 +24,8 @@ pub const wait_slots = 6
 
 // What outlasts a crash, and what a backup holds.
 pub data Book {
-  placements: Frozen<List<Placement>>,  // One for each validator.
-  dropped: Frozen<MoveSet> = Frozen.of(MoveSet()),  // By a cancel, and not planned again since.
-  as_of: Slot = 0,  // The placements are what had been decided before this slot.
+  plan: Plan,
   permits: List<Permit> = [],  // Those that are still being sent.
-}
-
-pub spec fn Book.has_plan_of(self, roster: Roster) -> Bool {
-  @as_of == roster.as_of and @placements == roster.placements and @dropped == roster.dropped
-}
-
-// A later drain can plan the very move that was dropped, and then its history has to be sent.
-fn Book.revise(edit self, take placements: List<Placement>, just_dropped: [Move]) {
-  claim identical(@placements.value, old placements)
-
-  // No host is told to forget a move that's in the plan.
-  claim every placement in @placements {
-    if placement.move is some(move) { not @dropped.has(move) }
-  }
-
-  var dropped = copy @dropped.value
-  for move in just_dropped { dropped.add(move) }
-  for placement in placements {
-    if placement.move is some(move) { dropped.remove(move) }
-  }
-
-  @dropped = Frozen.of(dropped)
-  @placements = Frozen.of(placements)
 }
 
 pub type Coordinator {
@@ -66,14 +41,14 @@ pub type Coordinator {
 // The very first start.
 pub fn Coordinator.new(policy: Policy, validator_count: Size) -> Coordinator {
   claim if starts_within_capacity(policy, validator_count) {
-    is_within_capacity(policy.capacities, result.book.placements)
+    is_within_capacity(policy.capacities, result.book.plan.placements)
   }
 
   placements =
     List.filled_by(validator_count, validator => Placement { host: policy.first_host(validator) })
   Coordinator {
     policy,
-    book: Book { placements: Frozen.of(placements) },
+    book: Book { plan: Plan { placements: Frozen.of(placements) } },
     unpromised: List.filled(validator_count, 1),
   }
 }
@@ -92,11 +67,9 @@ pub fn Coordinator.is_waiting(self, now: Slot) -> Bool { @waits_until is some(en
 // Each plan is dated, so once the coordinator has planned again, no reminder can change anything.
 pub fn Coordinator.receive(edit self, message: Message) {
   :reminder(roster) = message else return
-  if roster.as_of <= @book.as_of { return }
+  if roster.plan.as_of <= @book.plan.as_of { return }
 
-  @book.placements = roster.placements
-  @book.dropped = roster.dropped
-  @book.as_of = roster.as_of
+  @book.plan = roster.plan
   @book.permits.extend(roster.undelivered)
 }
 
@@ -106,40 +79,46 @@ pub fn Coordinator.plan(edit self, now: Slot) {
   } else {
     is_right_revision(
       @policy,
-      old @book.placements,
-      @book.placements,
+      old @book.plan.placements,
+      @book.plan.placements,
       @unpromised,
-      old @book.as_of,
+      old @book.plan.as_of,
       now,
     )
-      and @book.as_of == now + 1
+      and @book.plan.as_of == now + 1
       and @waits_until is none
   }
 
-  claim if is_within_capacity(@policy.capacities, old @book.placements) {
-    is_within_capacity(@policy.capacities, @book.placements)
+  claim if is_within_capacity(@policy.capacities, old @book.plan.placements) {
+    is_within_capacity(@policy.capacities, @book.plan.placements)
   }
 
   if @is_waiting(now) { return }
   @waits_until = none
 
   // The plan's date says which cancels it has dealt with, even if it's from a backup or a host.
-  var placements = copy @book.placements.value
-  dropped = drop_moves(edit placements, @unpromised, @policy, since: @book.as_of, now)
+  var placements = copy @book.plan.placements.value
+  dropped = drop_moves(edit placements, @unpromised, @policy, since: @book.plan.as_of, now)
   spec kept = placements
   plan_moves(edit placements, @unpromised, @policy, now)
   spec planned = placements
 
   // A new list in every slot would leave a different one with each host that's down.
-  if placements != @book.placements.value { @book.revise(placements, dropped) }
+  if placements != @book.plan.placements.value { @book.plan.revise(placements, dropped) }
 
   // Without these two steps, the last one needs a long search.
-  prove @book.placements.size == planned.size
-    and every at, placement in planned { @book.placements[at] == placement }
-  prove identical(@book.placements.value, planned)
-  prove are_right_drops(@policy, old @book.placements, kept, @unpromised, @book.as_of, now)
-    and is_right_plan(@policy, kept, @book.placements, @unpromised, now)
-  @book.as_of = now + 1
+  prove @book.plan.placements.size == planned.size
+    and every at, placement in planned { @book.plan.placements[at] == placement }
+  prove identical(@book.plan.placements.value, planned)
+  prove are_right_drops(
+    @policy,
+    old @book.plan.placements,
+    kept,
+    @unpromised,
+    @book.plan.as_of,
+    now,
+  ) and is_right_plan(@policy, kept, @book.plan.placements, @unpromised, now)
+  @book.plan.as_of = now + 1
 }
 
 // Grants a permit for the validator's next turn that has none, unless that's too far ahead.
@@ -155,7 +134,7 @@ pub fn Coordinator.grant(edit self, validator: Validator, turns: Turns) -> Permi
       and @book.permits.has(permit)
       and follows_plan(
         permit,
-        @book.placements[validator],
+        @book.plan.placements[validator],
         @policy.calendar.duty(validator, permit.turn.round).slot,
       )
   }
@@ -174,7 +153,7 @@ pub fn Coordinator.grant(edit self, validator: Validator, turns: Turns) -> Permi
   round = max(@unpromised[validator], current + 1)
   if round > current + lead_rounds { return none }
 
-  placement = @book.placements[validator]
+  placement = @book.plan.placements[validator]
   slot = @policy.calendar.duty(validator, round).slot
   permit = Permit {
     turn: Turn { validator, round },
@@ -202,7 +181,7 @@ pub fn Coordinator.orders(self, now: Slot) -> List<Envelope> {
 
   // Every host is sent the whole plan.
   claim every envelope in result {
-    envelope.message is :orders(_, _, roster) and @book.has_plan_of(roster)
+    envelope.message is :orders(_, _, roster) and roster.plan == @book.plan
   }
 
   // Each permit goes to its host, and each move that isn't over goes to the host that it leaves.
@@ -212,7 +191,7 @@ pub fn Coordinator.orders(self, now: Slot) -> List<Envelope> {
     result.get(permit.host)?.message is some(:orders(sent, _, _)) and sent.has(permit)
   }
 
-  claim every placement in @book.placements {
+  claim every placement in @book.plan.placements {
     if placement.move is some(move) and now < move.gap.end {
       result.get(move.from)?.message is some(:orders(_, moves, _)) and moves.has(move)
     }
@@ -232,8 +211,8 @@ pub fn Coordinator.orders(self, now: Slot) -> List<Envelope> {
   }
 
   var departures = List.filled(@policy.host_count, List<Move>())
-  for at, placement in @book.placements {
-    invariant every done in @book.placements[..at] {
+  for at, placement in @book.plan.placements {
+    invariant every done in @book.plan.placements[..at] {
       if done.move is some(move) and now < move.gap.end {
         move.from < departures.size and departures[move.from].has(move)
       }
@@ -245,13 +224,7 @@ pub fn Coordinator.orders(self, now: Slot) -> List<Envelope> {
   // A host that's off when these arrive may be back in time for its permits, so the others hold
   // them.
   undelivered = @policy.timetable.hosts_switched_off(now + 1).flat_map(host => permits[host])
-  roster = Roster {
-    as_of: @book.as_of,
-    placements: @book.placements,
-    dropped: @book.dropped,
-    undelivered: Frozen.of(undelivered),
-  }
-
+  roster = Roster { plan: @book.plan, undelivered: Frozen.of(undelivered) }
   List.filled_by(@policy.host_count, to => Envelope {
     to: :host(to),
     message: :orders(permits[to], departures[to], roster),

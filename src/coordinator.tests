@@ -51,7 +51,7 @@ test "permits follow a move: the old host's, then paused ones, then the new host
   expect coordinator.grant_all(turns) == [1, 2]
 
   coordinator.plan(0)
-  move = coordinator.book.placements[0].move else panic("there's time for a move")
+  move = coordinator.book.plan.placements[0].move else panic("there's time for a move")
   expect coordinator.orders(move.gap.end - 1)[0].message is :orders(_, moves, _) and moves == [move]
   expect coordinator.orders(move.gap.end)[0].message is :orders(_, [], _)
 
@@ -74,8 +74,8 @@ test "every host is sent the whole plan, dated by the latest slot in which it wa
     coordinator.plan(now)
     for envelope in coordinator.orders(now) {
       expect envelope.message is :orders(_, _, roster)
-        and roster.as_of == now + 1
-        and (roster.placements[0].host == 1) == (now >= 5)
+        and roster.plan.as_of == now + 1
+        and (roster.plan.placements[0].host == 1) == (now >= 5)
     }
   }
 }
@@ -93,14 +93,13 @@ test "a coordinator that has restarted waits for six slots, and then decides" {
   }
 
   coordinator.plan(14)
-  expect coordinator.book.placements[0].host == 1
+  expect coordinator.book.plan.placements[0].host == 1
   expect coordinator.grant_all(turns) == [3]
 }
 
 fn reminder(as_of: Slot, host: Size) -> Message {
   :reminder(Roster {
-    as_of,
-    placements: Frozen.of([Placement { host }]),
+    plan: Plan { as_of, placements: Frozen.of([Placement { host }]) },
     undelivered: Frozen.of([]),
   })
 }
@@ -116,7 +115,7 @@ test "a coordinator goes by the newest of its own plan and the reminders, in any
   // Each reminder names its own date as the host.
   for as_of in dates { coordinator.receive(reminder(as_of, host: as_of)) }
 
-  expect coordinator.book.placements[0].host
+  expect coordinator.book.plan.placements[0].host
     == (dates.filter(as_of => as_of > Int(own) + 1).max() else 0)
 }
 
@@ -129,5 +128,5 @@ test "a reminder counts up to the sixth slot after a restart, and a later one ch
     coordinator.plan(now)
   }
 
-  expect (coordinator.book.placements[0].host == 1) == (arrival <= 46)
+  expect (coordinator.book.plan.placements[0].host == 1) == (arrival <= 46)
 }

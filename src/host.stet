@@ -32,7 +32,7 @@ pub fn Disk.history(self, validator: Validator) -> History {
 }
 
 pub spec fn Disk.is_dropped(self, move: Move) -> Bool {
-  @roster is some(roster) and roster.dropped.has(move)
+  @roster is some(roster) and roster.plan.dropped.has(move)
 }
 
 // Whether this host can no longer vote in the turn.
@@ -165,11 +165,12 @@ pub fn Host.receive(edit self, message: Message, turns: Turns) -> Envelope? {
 
   // It keeps the newest roster.
   claim @disk.roster
-    == if message is :orders(_, _, roster) and roster.as_of > ((old @disk).roster?.as_of else -1) {
-      roster
-    } else {
-      old @disk.roster
-    }
+    == if message is :orders(_, _, roster)
+        and roster.plan.as_of > ((old @disk).roster?.plan.as_of else -1) {
+          roster
+        } else {
+          old @disk.roster
+        }
 
   // It confirms a move only when it has merged that move's history with its own.
   claim if message is :handover(move, history) {
@@ -199,7 +200,7 @@ pub fn Host.receive(edit self, message: Message, turns: Turns) -> Envelope? {
 
       // It goes by the newest roster, so orders that come late can't bring a dropped move back.
       if @disk.roster is some(newest) {
-        @disk.departures.retain(move => not newest.dropped.has(move))
+        @disk.departures.retain(move => not newest.plan.dropped.has(move))
       }
 
       none
@@ -244,5 +245,9 @@ pub spec fn Host.handover(self, move: Move) -> Envelope {
 // in the very slot that the coordinator comes back.
 pub fn Host.reminder(self, now: Slot) -> Envelope? {
   roster = try @disk.roster
-  if roster.as_of < now { Envelope { to: :coordinator, message: :reminder(roster) } } else { none }
+  if roster.plan.as_of < now {
+    Envelope { to: :coordinator, message: :reminder(roster) }
+  } else {
+    none
+  }
 }

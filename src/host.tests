@@ -1,4 +1,5 @@
 import ./messages { Gap }
+import ./plan { Plan }
 import ./votes { Round }
 
 const move = Move {
@@ -19,7 +20,7 @@ fn permit(host: HostId, round: Round) -> Permit {
 }
 
 fn roster_at(as_of: Slot) -> Roster {
-  Roster { as_of, placements: Frozen.of([]), undelivered: Frozen.of([]) }
+  Roster { plan: Plan { as_of, placements: Frozen.of([]) }, undelivered: Frozen.of([]) }
 }
 
 fn host_with(id: HostId, permits: [Permit]) -> Host {
@@ -90,13 +91,13 @@ test "a history is sent from the start of the gap until there's a receipt" {
 }
 
 test "the newest roster says whether a move is dropped, in whatever order they arrive" {
-  var dropped = MoveSet()
-  dropped.add(move)
+  var dropping = roster_at(2)
+  dropping.plan.dropped.edit_value(dropped => dropped.add(move))
 
   // The move is planned, dropped, and planned again.
   orders: List<Message> = [
     :orders([], [move], roster_at(1)),
-    :orders([], [], Roster { ..roster_at(2), dropped: Frozen.of(dropped) }),
+    :orders([], [], dropping),
     :orders([], [move], roster_at(3)),
   ]
 

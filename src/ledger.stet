@@ -37,7 +37,7 @@ pub spec fn Ledger.backs_disk(self, cast: [Vote], disk: Disk) -> Bool {
     and if disk.roster is some(roster) { @backs_roster(roster) } else { true }
 }
 
-// Its placements need no backing, since no placement can cause a conflicting vote.
+// Its plan needs no backing, since no placement can cause a conflicting vote.
 pub spec fn Ledger.backs_roster(self, roster: Roster) -> Bool {
   every permit in roster.undelivered { @granted.has(permit) }
 }

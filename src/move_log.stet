@@ -5,7 +5,7 @@
 import ./calendar { Calendar, Slot, round_of }
 import ./events { MoveRow }
 import ./messages { HostId, Move, Permit }
-import ./planner { Placement }
+import ./plan { Plan }
 import ./turns { Turn }
 import ./votes { Round, Validator }
 
@@ -25,20 +25,16 @@ pub fn MoveLog.new(starting_hosts: [HostId]) -> MoveLog {
   MoveLog { latest_permits: starting_hosts.map(host => LatestPermit { host }) }
 }
 
-// The coordinator has just made the plan `after` from the plan `before`, whose date is `as_of`.
-pub fn MoveLog.note_plan(
-  edit self,
-  before: [Placement],
-  as_of: Slot,
-  after: [Placement],
-  now: Slot,
-) {
-  // A restore has forgotten whatever was decided since that date.
-  for _, edit earlier in @replaced { earlier.retain(entry => entry.slot < as_of) }
+// The coordinator has just made the plan `after` from the plan `before`.
+pub fn MoveLog.note_plan(edit self, before: Plan, after: Plan, now: Slot) {
+  // A restore has forgotten whatever was decided since the date of `before`.
+  for _, edit earlier in @replaced { earlier.retain(entry => entry.slot < before.as_of) }
 
   // A move that leaves the plan before it's over was dropped.
-  for validator, placement in before {
-    if placement.move is some(move) and move.gap.end <= now and after[validator].move != move {
+  for validator, placement in before.placements {
+    if placement.move is some(move)
+        and move.gap.end <= now
+        and after.placements[validator].move != move {
       @replaced.get_or_insert(validator, []).push(Replaced { move, slot: now })
     }
   }

@@ -3,7 +3,7 @@
 import ./calendar { Slot, round_of }
 import ./maintenance { has_ended, has_host_off }
 import ./messages { Gap, HostId, Move }
-import ./planner { Placement }
+import ./plan { Placement }
 import ./policies { Policy }
 import ./votes { Round, Validator }
 

@@ -3,7 +3,7 @@
 import ./calendar { Calendar, Slot, slots_per_round }
 import ./maintenance { Maintenance }
 import ./messages { Gap, HostId, Move, Permit }
-import ./planner { Placement }
+import ./plan { Placement }
 import ./policies { Policy }
 import ./votes { Round, Validator }
 

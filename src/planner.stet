@@ -4,6 +4,7 @@ import ./calendar { Calendar, Reward, Slot }
 import ./gaps { cheapest_gap }
 import ./loads { count_loads }
 import ./messages { Gap, HostId, Move }
+import ./plan { Placement }
 import ./plan_rules {
   are_right_drops, beats, can_take_over, has_best_gap, has_successor, has_to_move, is_after_permits,
   is_available, is_draining, is_moved_well, is_priced_right, is_right_plan, is_settled,
@@ -15,22 +16,6 @@ import ./timetable { Outlook, is_outlook }
 import ./votes { Round, Validator }
 
 part proofs/planner
-
-// `host` is where the validator is or will be, and `move` is the planned move that takes it there.
-pub data Placement { host: HostId, move: Move? = none }
-
-pub fn Placement.host_at(self, slot: Slot) -> HostId {
-  if @move is some(move) and slot < move.gap.start { move.from } else { @host }
-}
-
-pub fn Placement.is_paused_at(self, slot: Slot) -> Bool {
-  @move is some(move) and move.gap.start <= slot < move.gap.end
-}
-
-pub fn Placement.unfinished_move(self, now: Slot) -> Move? {
-  move = try @move
-  if now < move.gap.end { move } else { none }
-}
 
 // A validator that's moving counts against its new host alone.
 fn planned_loads(placements: [Placement], host_count: Size) -> List<Int> {

@@ -5,7 +5,7 @@ import ./deadlines { missed_deadlines }
 import ./events { Event, Miss, MoveRow }
 import ./history { Refusal }
 import ./loads { count_loads }
-import ./messages { HostId, Move }
+import ./messages { Move }
 import ./names { Names }
 import ./policies { Policy }
 

@@ -171,10 +171,9 @@ fn Simulation.run_coordinator(edit self) {
 }
 
 fn Simulation.plan(edit self) {
-  before = @cluster.coordinator.book.placements
-  as_of = @cluster.coordinator.book.as_of
+  before = @cluster.coordinator.book.plan
   @cluster.plan(@now)
-  @move_log.note_plan(before.value, as_of, @cluster.coordinator.book.placements.value, @now)
+  @move_log.note_plan(before, @cluster.coordinator.book.plan, @now)
 }
 
 fn Simulation.note_permit(edit self, permit: Permit) {
@@ -183,7 +182,7 @@ fn Simulation.note_permit(edit self, permit: Permit) {
   if round > @scenario.rounds { return }
 
   @note_key_holder(validator, permit.host)
-  latest = @cluster.coordinator.book.placements[validator].move
+  latest = @cluster.coordinator.book.plan.placements[validator].move
   for row in @move_log.note_permit(permit, latest, @scenario.policy.calendar) {
     @events.push(:row_added(row))
   }

@@ -68,13 +68,13 @@ pub fn Cluster.vote_after_handover(edit self, move: Move, vote: Vote, now: Slot)
 // The coordinator's orders reach a host, the coordinator restarts at `later`, and that host's
 // reminder reaches it.
 pub fn Cluster.recover_from_host(edit self, host: HostId, backup: Size?, now: Slot, later: Slot) {
-  spec before = old @coordinator.book
+  spec before = old @coordinator.book.plan
 
   // However old the backup is, every move is back as it was, with its destination and its gap.
   claim if before.as_of < later
-      and ((old @hosts)[host].disk.roster?.as_of else 0) < before.as_of
-      and (backup.map(index => (old @backups)[index].book.as_of) else 0) < before.as_of {
-    @coordinator.book.placements == before.placements
+      and ((old @hosts)[host].disk.roster?.plan.as_of else 0) < before.as_of
+      and (backup.map(index => (old @backups)[index].book.plan.as_of) else 0) < before.as_of {
+    @coordinator.book.plan.placements == before.placements
   }
 
   orders_at = @in_flight.size + host

@@ -302,7 +302,7 @@ fn called_off(incidents: List<Incident> = []) -> Scenario {
 test "a coordinator that's down at a cancel drops the moves when it next plans" {
   scenario = called_off([Incident { node: :coordinator, round: 6, loses_disk: each(false, true) }])
   staying = [first_slot(7) + 6, first_slot(7) + 7].map(end => {
-    cluster_at(scenario, end).coordinator.book.placements.count(placed => placed.host == 0)
+    cluster_at(scenario, end).coordinator.book.plan.placements.count(placed => placed.host == 0)
   })
 
   expect staying == [0, 5]

@@ -406,7 +406,7 @@ test "with any fleet, the coordinator plans as the plain planner does" (seed: u6
 // No slot's plan may overfill a host, and no votes may conflict.
 pub fn check_capacities(scenario: Scenario) {
   at_end = each_slot(scenario, (_, cluster, _) => {
-    placements = cluster.coordinator.book.placements.value
+    placements = cluster.coordinator.book.plan.placements.value
     for host, limit in scenario.policy.capacities {
       capacity = limit else continue
       expect placements.count(placement => placement.host == host) <= capacity

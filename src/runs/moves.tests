@@ -146,14 +146,14 @@ test "with a host to spare, a drained host is empty in time, and only gaps cost 
 // Runs a scenario with no faults. Each slot's plan has to be the plain planner's, given the permits
 // that were really granted before it.
 pub fn check_plans(scenario: Scenario) {
-  var before = cluster_at(scenario, 0).coordinator.book.placements
+  var before = cluster_at(scenario, 0).coordinator.book.plan.placements
   var unpromised = List<Round>.filled(scenario.validator_count, 1)
   _ = each_slot(scenario, (now, cluster, _) => {
     kept = plain_drop(before, unpromised, scenario.policy, since: now, now)
     book = cluster.coordinator.book
-    expect book.placements.value == plain_plan(kept, unpromised, scenario.policy, now)
+    expect book.plan.placements.value == plain_plan(kept, unpromised, scenario.policy, now)
 
-    before = book.placements
+    before = book.plan.placements
     for permit in book.permits {
       Turn { validator, round } = permit.turn
       unpromised[validator] = max(unpromised[validator], round + 1)

@@ -193,16 +193,17 @@ test "whatever fails, the coordinator only goes back to an older plan by being r
   faults: Faults,
 ) {
   scenario = rolling_with_faults(seed, faults)
-  var plans = Map.of_pairs([(0, cluster_at(scenario, 0).coordinator.book.placements)]), before = 0
+  var plans = Map.of_pairs([(0, cluster_at(scenario, 0).coordinator.book.plan.placements)])
+  var before = 0
   _ = each_slot(scenario, (now, cluster, events) => {
     book = cluster.coordinator.book
     is_restored = events.any(event => event is :restarted(:coordinator, some(_)))
-    expect is_restored or book.as_of >= before
-    before = book.as_of
+    expect is_restored or book.plan.as_of >= before
+    before = book.plan.as_of
 
     // Any plan that it didn't make just now is one that it really had at that date.
-    if book.as_of == now + 1 { plans[book.as_of] = book.placements }
-    expect plans.get(book.as_of) == book.placements
+    if book.plan.as_of == now + 1 { plans[book.plan.as_of] = book.plan.placements }
+    expect plans.get(book.plan.as_of) == book.plan.placements
   })
 }
 
@@ -236,7 +237,7 @@ pub fn check_restores(scenario: Scenario) {
       events.filter(((_, event)) => event is not :restarted(:coordinator, _))
     })
 
-    placements = cluster_at(scenario, first_slot(round)).coordinator.book.placements
+    placements = cluster_at(scenario, first_slot(round)).coordinator.book.plan.placements
     if hosts.any(host => not is_switched_off(policy, host, round)) {
       expect restored == crashed
     } else if placements.all(placement => not is_switched_off(policy, placement.host, round + 1)) {

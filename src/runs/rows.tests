@@ -276,8 +276,11 @@ fn plain_rows(scenario: Scenario) -> List<(Slot, MoveRow)> {
   var moves = List<Move>(), granted = Map<Permit, Slot>()
   _ = each_slot(scenario, (now, cluster, _) => {
     book = cluster.coordinator.book
-    for move in book.placements.filter_map(placement => placement.move) { moves.push_unique(move) }
-    moves.retain(move => not book.dropped.has(move))
+    for move in book.plan.placements.filter_map(placement => placement.move) {
+      moves.push_unique(move)
+    }
+
+    moves.retain(move => not book.plan.dropped.has(move))
     for permit in book.permits { _ = granted.get_or_insert(permit, now) }
   })
 
