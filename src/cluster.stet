@@ -236,7 +236,8 @@ pub fn Cluster.restart_host(edit self, host: HostId, backup: Size?) {
 }
 
 pub fn Cluster.restart_coordinator(edit self, backup: Size?, now: Slot) {
-  // The wait is the same after any restart, and depends on no host.
+  // The wait is the same after any restart, and depends on no host. README.md promises six slots,
+  // and that's written out here so that it doesn't rest on `wait_slots` being right.
   claim @coordinator.waits_until == now + 6
 
   book = if backup is some(index) { @backups[index].book } else { @coordinator.book }

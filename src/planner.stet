@@ -79,8 +79,10 @@ pub fn drop_moves(
     }
   }
 
+  // The claim on capacities rests on this check. That it passes depends on all the earlier plans,
+  // which the proof doesn't follow.
   loads = planned_loads(placements, policy.host_count)
-  if hosts.any(host => not policy.has_room(host, loads[host] - 1)) {
+  if hosts.any(host => policy.is_overfull(host, loads[host])) {
     panic("a host that's being emptied is sent nobody, so its own validators still fit")
   }
 

@@ -28,3 +28,7 @@ pub fn Policy.starting_hosts(self, validator_count: Size) -> List<HostId> {
 pub fn Policy.has_room(self, host: HostId, load: Int) -> Bool {
   not (@capacities.get(host) is some(some(capacity)) and load >= capacity)
 }
+
+pub fn Policy.is_overfull(self, host: HostId, load: Int) -> Bool {
+  @capacities.get(host) is some(some(capacity)) and load > capacity
+}
