@@ -35,41 +35,37 @@ type HostCount = Int where 2 <= it <= largest
 // With less, a host could hold permits for turns after its deadline.
 type Notice = Int where lead_rounds <= it <= largest
 
-// What --drain and --cancel take. A host stays as it was typed, since only --fleet says whether
-// that's a name or a number.
-data Drain { host: Text, round: Whole }
+// NAME@ROUND. The name stays as it was typed, since only --fleet says whether it's a host's name or
+// its number. `F` only decides what the user is told of a value that doesn't have this form.
+data Target<F> { name: Text, round: Whole }
 
-Drain is Shown {
-  fn text(self) -> Text { "{@host}@{@round}" }
+type HostTarget = Target<HostForm>
+type NodeTarget = Target<NodeForm>
+
+trait Form { const misfit: Str }
+
+type HostForm {}
+type NodeForm {}
+
+HostForm is Form { misfit = "must be HOST@ROUND, as in 0@4" }
+NodeForm is Form { misfit = "must be HOST@ROUND or coordinator@ROUND" }
+
+Target<F> is Shown {
+  fn text(self) -> Text { "{@name}@{@round}" }
 }
 
-Drain is FromText {
-  misfit = "must be HOST@ROUND, as in 0@4"
+Target<F: Form> is FromText {
+  misfit = F.misfit
 
-  fn read(text: Str) -> Drain? {
-    (host, round) = text.cut('@')
-    Drain { host, round: try parse_whole(try round) }
+  fn read(text: Str) -> Target<F>? {
+    (name, round) = text.cut('@')
+    Target { name, round: try parse_whole(try round) }
   }
 }
 
-data Crash { node: Text, round: Whole }
+fn Target.is_coordinator(self) -> Bool { @name == "coordinator" }
 
-Crash is Shown {
-  fn text(self) -> Text { "{@node}@{@round}" }
-}
-
-Crash is FromText {
-  misfit = "must be HOST@ROUND or coordinator@ROUND"
-
-  fn read(text: Str) -> Crash? {
-    (node, round) = text.cut('@')
-    Crash { node, round: try parse_whole(try round) }
-  }
-}
-
-fn Crash.is_coordinator(self) -> Bool { @node == "coordinator" }
-
-fn Crash.is_numbered(self) -> Bool { @is_coordinator() or parse_whole(@node) is not none }
+fn Target.is_number(self) -> Bool { parse_whole(@name) is not none }
 
 fn parse_whole(text: Str) -> Whole? { Whole.of(try text.parse_digits(10)) }
 
@@ -82,14 +78,14 @@ pub data Options {
   rounds: Positive = 40,
   seed: u64 = 1,  // chooses the calendar and the faults
   // start to empty a host then (by default the first, at round 4)
-  drains: List<Drain>,
-  cancels: List<Drain>,       // call off that host's drains that have begun by then
+  drains: List<HostTarget>,
+  cancels: List<HostTarget>,  // call off that host's drains that have begun by then
   notice: Notice = 8,         // rounds from then until it's switched off
   downtime: Whole = 6,        // rounds that it stays off
   move_slots: Positive = 10,  // slots that a move stops its validator for
   lanes: Positive = 2,        // moves that may leave a host at once
-  crash: List<Crash>,         // take a host, or the coordinator, down for that round
-  restore: List<Crash>,       // the same, and bring it back from an old backup
+  crash: List<NodeTarget>,    // take a host, or the coordinator, down for that round
+  restore: List<NodeTarget>,  // the same, and bring it back from an old backup
   loss: Percent?,             // percent of messages that are lost, 10 by default
   delays: Lingering?,         // percent of messages that wait another slot, 20 by default
   duplicates: Lingering?,     // percent of messages that arrive again, 5 by default
@@ -104,11 +100,11 @@ pub data Options {
 }
   where fleet is none or hosts is none, "--hosts can't be given with --fleet",
     fleet is none or validators is none, "--validators can't be given with --fleet",
-    fleet is not none or drains.all(drain => parse_whole(drain.host) is not none),
+    fleet is not none or drains.all(drain => drain.is_number()),
     "--drain must be HOST@ROUND, as in 0@4",
-    fleet is not none or crash.all(chosen => chosen.is_numbered()),
+    fleet is not none or crash.all(chosen => chosen.is_number() or chosen.is_coordinator()),
     "--crash must be HOST@ROUND or coordinator@ROUND",
-    fleet is not none or restore.all(chosen => chosen.is_numbered()),
+    fleet is not none or restore.all(chosen => chosen.is_number() or chosen.is_coordinator()),
     "--restore must be HOST@ROUND or coordinator@ROUND"
 
 pub table Mistake | message: LogLine {
@@ -175,7 +171,7 @@ fn Options.find_host(self, name: Str, fleet: Fleet?) -> HostId? {
 fn Options.maintenance(self, fleet: Fleet?) -> List<Maintenance> {
   var drains = List<(HostId, Whole)>()
   for drain in @drains {
-    host = @find_host(drain.host, fleet) else fail Mistake.drain_host
+    host = @find_host(drain.name, fleet) else fail Mistake.drain_host
     drains.push((host, drain.round))
   }
 
@@ -190,7 +186,7 @@ fn Options.maintenance(self, fleet: Fleet?) -> List<Maintenance> {
   })
 
   for cancel in @cancels {
-    host = @find_host(cancel.host, fleet) else fail Mistake.cancel_host
+    host = @find_host(cancel.name, fleet) else fail Mistake.cancel_host
     call_off(edit jobs, host, first_slot(cancel.round))
   }
 
@@ -211,8 +207,8 @@ fn call_off(edit jobs: List<Maintenance>, host: HostId, slot: Slot) {
   if not fits_any { fail Mistake.cancel_round }
 }
 
-fn Options.incident(self, crash: Crash, fleet: Fleet?, loses_disk: Bool) -> Incident {
-  node: Node = match @find_host(crash.node, fleet) {
+fn Options.incident(self, crash: NodeTarget, fleet: Fleet?, loses_disk: Bool) -> Incident {
+  node: Node = match @find_host(crash.name, fleet) {
     some(host) => :host(host)
     none if crash.is_coordinator() => :coordinator
     none if fleet is none => fail Mistake.no_such_crash

@@ -7,14 +7,14 @@ const chosen = Options {
   validators: 27,
   rounds: 50,
   seed: 99,
-  drains: [Drain { host: "2", round: 4 }],
+  drains: [Target { name: "2", round: 4 }],
   cancels: [],
   notice: 10,
   downtime: 7,
   move_slots: 17,
   lanes: 3,
-  crash: [Crash { node: "1", round: 20 }],
-  restore: [Crash { node: "coordinator", round: 21 }],
+  crash: [Target { name: "1", round: 20 }],
+  restore: [Target { name: "coordinator", round: 21 }],
   loss: 31,
   delays: 32,
   duplicates: 33,
@@ -110,9 +110,9 @@ test "a fleet reaches its place in the scenario, without the duties after the la
 test "a cancel ends each drain of its host that it fits, and the earlier of two counts" {
   // Each has its deadline 10 rounds after it begins, and would end 7 rounds after that.
   drains = [("2", 2), ("2", 3), ("2", 12), ("1", 12), ("2", 13), ("2", 15)].map(
-    ((host, round)) => Drain { host, round }
+    ((name, round)) => HostTarget { name, round }
   )
-  cancels = each([12, 14], [14, 12]).map(round => Drain { host: "2", round })
+  cancels = each([12, 14], [14, 12]).map(round => HostTarget { name: "2", round })
   expect Options { ..chosen, drains, cancels }.maintenance(none).map(job => job.ending) == [
     :comes_back(first_slot(19)),
     :called_off(first_slot(12)),
