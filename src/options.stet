@@ -67,6 +67,8 @@ fn Target.is_coordinator(self) -> Bool { @name == "coordinator" }
 
 fn Target.is_number(self) -> Bool { parse_whole(@name) is not none }
 
+fn Target.is_numbered_node(self) -> Bool { @is_number() or @is_coordinator() }
+
 fn parse_whole(text: Str) -> Whole? { Whole.of(try text.parse_digits(10)) }
 
 // Simulates moving validators between hosts, and reports the moves, missed duties and refused
@@ -99,23 +101,7 @@ pub data Options {
   trace: Bool,      // print every event before the report
 }
   where fleet is none or hosts is none, "--hosts can't be given with --fleet",
-    fleet is none or validators is none, "--validators can't be given with --fleet",
-    fleet is not none or drains.all(drain => drain.is_number()),
-    "--drain must be HOST@ROUND, as in 0@4",
-    fleet is not none or crash.all(chosen => chosen.is_number() or chosen.is_coordinator()),
-    "--crash must be HOST@ROUND or coordinator@ROUND",
-    fleet is not none or restore.all(chosen => chosen.is_number() or chosen.is_coordinator()),
-    "--restore must be HOST@ROUND or coordinator@ROUND"
-
-pub table Mistake | message: LogLine {
-  drain_host      | "--drain names a host that doesn't exist"
-  late_drain      | "a --drain's round plus --notice is more than --rounds"
-  cancel_host     | "--cancel names a host that doesn't exist"
-  cancel_round    | "a --cancel's round must be from the start of a drain of that host to before its deadline"
-  crash_host      | "--crash names a host that isn't in the fleet"
-  restore_host    | "--restore names a host that isn't in the fleet"
-  no_such_crash   | "--crash or --restore names a host or a round that doesn't exist"
-}
+    fleet is none or validators is none, "--validators can't be given with --fleet"
 
 pub Options is cli.Cli {
   fleet as "--fleet FILE"
@@ -125,6 +111,28 @@ pub Options is cli.Cli {
   restore as "--restore NODE@ROUND"
 }
 
+// Why a host or a round that has the right form is refused. The user is told of the first mistake
+// that's found, and they're looked for in these groups, from the top down.
+pub table Mistake    | message: LogLine {
+  // There's no --fleet, and a host isn't a number. For --cancel, that's `cancel_host`.
+  drain_not_number   | "--drain must be HOST@ROUND, as in 0@4"
+  crash_not_number   | "--crash must be HOST@ROUND or coordinator@ROUND"
+  restore_not_number | "--restore must be HOST@ROUND or coordinator@ROUND"
+
+  // The host of every --drain, and then the round of every one.
+  drain_host         | "--drain names a host that doesn't exist"
+  late_drain         | "a --drain's round plus --notice is more than --rounds"
+
+  // Each --cancel in turn.
+  cancel_host        | "--cancel names a host that doesn't exist"
+  cancel_round       | "a --cancel's round must be from the start of a drain of that host to before its deadline"
+
+  // Each --crash in turn, and then each --restore. The first two need a --fleet.
+  crash_host         | "--crash names a host that isn't in the fleet"
+  restore_host       | "--restore names a host that isn't in the fleet"
+  no_such_crash      | "--crash or --restore names a host or a round that doesn't exist"
+}
+
 // `fleet` is what the --fleet file holds, if there is one.
 pub fn Options.scenario(self, fleet: Fleet?) -> Scenario {
   claim if succeeds {
@@ -132,6 +140,8 @@ pub fn Options.scenario(self, fleet: Fleet?) -> Scenario {
   }
 
   claim if succeeds and fleet is some(own) { result.policy.capacities == own.capacities }
+
+  if fleet is none { @check_hosts_are_numbers() }
 
   var policy = Policy {
     calendar: Calendar { seed: @seed },
@@ -158,6 +168,12 @@ pub fn Options.scenario(self, fleet: Fleet?) -> Scenario {
     incidents,
     seed: @seed,
   }
+}
+
+fn Options.check_hosts_are_numbers(self) {
+  if not @drains.all(drain => drain.is_number()) { fail Mistake.drain_not_number }
+  if not @crash.all(crash => crash.is_numbered_node()) { fail Mistake.crash_not_number }
+  if not @restore.all(crash => crash.is_numbered_node()) { fail Mistake.restore_not_number }
 }
 
 // A fleet's hosts go by name alone, even if their names are digits.
