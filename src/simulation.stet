@@ -41,7 +41,7 @@ type Simulation {
 }
 
 // Returns every vote that was cast.
-pub fn run(scenario: Scenario, observe: fn(Slot, Event)) -> List<Vote> {
+pub fn run(take scenario: Scenario, observe: fn(Slot, Event)) -> List<Vote> {
   proved require starts_within_capacity(scenario.policy, scenario.validator_count)
 
   // The spec's two rules, written out so that they don't rest on `conflict` being right.
@@ -54,7 +54,7 @@ pub fn run(scenario: Scenario, observe: fn(Slot, Event)) -> List<Vote> {
   }
 
   var simulation = Simulation(scenario)
-  for now in 0..first_slot(scenario.rounds + 1) {
+  for now in 0..first_slot(simulation.scenario.rounds + 1) {
     simulation.run_slot(now)
     for event in simulation.events { observe(now, event) }
   }
@@ -62,7 +62,7 @@ pub fn run(scenario: Scenario, observe: fn(Slot, Event)) -> List<Vote> {
   simulation.cluster.cast
 }
 
-fn Simulation.new(scenario: Scenario) -> Simulation {
+fn Simulation.new(take scenario: Scenario) -> Simulation {
   proved require starts_within_capacity(scenario.policy, scenario.validator_count)
 
   var cluster = Cluster(scenario.policy, scenario.validator_count)
