@@ -30,6 +30,9 @@ pub fn MoveLog.note_plan(edit self, before: Plan, after: Plan, now: Slot) {
   // A restore has forgotten whatever was decided since the date of `before`.
   for _, edit earlier in @replaced { earlier.retain(entry => entry.slot < before.as_of) }
 
+  // In most slots nothing has changed, which is quicker to see than what has.
+  if before.placements == after.placements { return }
+
   // A move that leaves the plan before it's over was dropped.
   for validator, placement in before.placements {
     if placement.move is some(move)
