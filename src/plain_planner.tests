@@ -1,5 +1,5 @@
-// A slow and obvious planner, written from NOTES.md, to compare the real one with. It counts
-// everything afresh for each validator, and calls none of the real planner's functions.
+// A slow and obvious planner, written from README.md and NOTES.md, to compare the real one with. It
+// counts everything afresh for each validator, and calls none of the real planner's functions.
 import ./calendar { Slot, round_of }
 import ./maintenance { has_ended, has_host_off }
 import ./messages { Gap, HostId, Move }

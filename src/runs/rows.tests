@@ -270,7 +270,7 @@ test "a move that an old backup repeats isn't reported as planned again" with sc
   })
 }
 
-// The rows that NOTES.md asks for, each with its slot, in a run with no restores. This goes by
+// The rows that README.md asks for, each with its slot, in a run with no restores. This goes by
 // every move that was ever in the plan, and every permit.
 fn plain_rows(scenario: Scenario) -> List<(Slot, MoveRow)> {
   var moves = List<Move>(), granted = Map<Permit, Slot>()
