@@ -5,6 +5,9 @@ import ./runs/samples {
   Few, drain, no_maintenance, rolling, rolling_with_faults, rough, with_maintenance,
 }
 
+// Those of `rolling`.
+const nodes: List<Node> = [:host(0), :host(1), :host(2), :coordinator]
+
 fn end_of(scenario: Scenario) -> Slot { first_slot(scenario.rounds + 1) }
 
 fn run_until(scenario: Scenario, end: Slot) -> Simulation {
@@ -72,7 +75,6 @@ test "however long a node is down, it's restored to one of the last three backup
   })
 
   // Every node has a backup of its first disk, and then one every four rounds while it's running.
-  nodes: List<Node> = [:host(0), :host(1), :host(2), :coordinator]
   var taken = Map<Node, List<Slot>>.of(nodes, node => (node, [0])), restores = 0
   for now in 0..end_of(simulation.scenario) {
     simulation.run_slot(now)
@@ -94,7 +96,6 @@ test "however long a node is down, it's restored to one of the last three backup
 }
 
 test "no backup is kept from a time when every node was down" {
-  nodes: List<Node> = [:host(0), :host(1), :host(2), :coordinator]
   incidents = nodes.map(node => Incident { node, round: 4, loses_disk: false })
   simulation = run_until(Scenario { ..rolling(1), incidents }, first_slot(5))
   expect simulation.backup_times == [0] and simulation.cluster.backups.size == 1

@@ -1,5 +1,4 @@
 // What a crash or a restore of the coordinator costs, and which moves outlast it.
-import arrays
 import random
 import server/scenarios
 import /src/calendar { Slot, first_slot, round_of }
@@ -231,7 +230,7 @@ pub fn check_restores(scenario: Scenario) {
 
   for round in rounds {
     // The restart itself says which disk it used, so it's left out.
-    [restored, crashed] = arrays.map([true, false], loses_disk => {
+    runs = [true, false].map(loses_disk => {
       incident = Incident { node: :coordinator, round, loses_disk }
       events = timed_events(Scenario { ..scenario, incidents: [incident] })
       events.filter(((_, event)) => event is not :restarted(:coordinator, _))
@@ -239,10 +238,10 @@ pub fn check_restores(scenario: Scenario) {
 
     placements = cluster_at(scenario, first_slot(round)).coordinator.book.plan.placements
     if hosts.any(host => not is_switched_off(policy, host, round)) {
-      expect restored == crashed
+      expect runs[0] == runs[1]
     } else if placements.all(placement => not is_switched_off(policy, placement.host, round + 1)) {
       // Only the lost disk had the last permits, but their turns are missed either way.
-      expect outcomes(restored) == outcomes(crashed)
+      expect outcomes(runs[0]) == outcomes(runs[1])
     }
   }
 }
