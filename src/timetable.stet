@@ -101,6 +101,7 @@ pub fn Timetable.outlooks(self, host_count: Size, now: Slot) -> List<Outlook> {
 
   var outlooks = List.filled(host_count, Outlook {})
   for host, own in @by_host {
+    // Each host's outlook is right, apart from those of the hosts that are still to come.
     invariant every id, outlook in outlooks {
       if _rest.has(id) { outlook == Outlook {} } else { is_outlook(@jobs, id, now, outlook) }
     }

@@ -29,6 +29,7 @@ pub fn Cluster.vote_by_permit(edit self, permit: Permit, vote: Vote, now: Slot) 
       and held.turn == permit.turn
   }
 
+  // So it has this one. Without this step, the claim needs a long search.
   prove if is_due { @hosts[permit.host].disk.permits.get(permit.turn) == permit }
   @open_next_turn(vote.validator)
   @ask(permit.host, vote)
